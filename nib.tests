@@ -1,0 +1,72 @@
+import ./helpers { nib_of, points }
+
+const square: List<(Int, Int)> = [(0, 0), (2, 0), (2, 2), (0, 2)]
+
+test "a counterclockwise polygon is kept as it is" {
+  expect nib_of(square).corners == points(square)
+}
+
+test "a clockwise polygon is reversed, and keeps its first corner" {
+  expect nib_of([(0, 0), (0, 2), (2, 2), (2, 0)]).corners == points(square)
+}
+
+test "repeated corners are dropped" {
+  expect nib_of([(0, 0), (2, 0), (2, 0), (2, 2), (0, 2), (0, 0)]).corners == points(square)
+}
+
+test "a circle may end a rounding error away from where it began" {
+  angles = List.filled_by(13, index => F64(index) * tau / 12.0)
+  expect Nib(angles.map(angle => vec2(angle.cos(), angle.sin()))).corners.size == 12
+}
+
+test "a corner on a straight side is allowed, even if rounding dents it" {
+  along = F64(each(1..10)) / 10.0
+  corners = [vec2(0.0, 0.0), vec2(0.3 * along, 0.7 * along), vec2(0.3, 0.7), vec2(-1.0, 1.0)]
+  expect Nib(corners).corners == corners
+}
+
+test "a nib may be very large, very small or very thin" {
+  (width, height) = each((1e300, 1e300), (1e-300, 1e-300), (1.0, 1e-12))
+  corners = [vec2(0.0, 0.0), vec2(width, 0.0), vec2(width, height), vec2(0.0, height)]
+  expect Nib(corners).corners == corners
+}
+
+expect nib_of([]) fails :no_area
+expect nib_of([(1, 1)]) fails :no_area
+expect nib_of([(0, 0), (0, 0), (0, 0)]) fails :no_area
+expect nib_of([(0, 0), (3, 1)]) fails :no_area
+expect nib_of([(0, 0), (1, 1), (5, 5)]) fails :no_area
+expect Nib([vec2(0.0, 0.0), vec2(1.0, F64.nan()), vec2(0.0, 1.0)]) fails :corner_not_finite(1)
+
+test "a dent, a bow tie, a star, a spike, a slit and a double loop aren't convex" {
+  expect nib_of([(0, 0), (4, 0), (1, 1), (0, 4)]) fails :not_convex
+  expect nib_of([(0, 0), (2, 2), (2, 0), (0, 2)]) fails :not_convex
+  expect nib_of([(0, 10), (-6, -8), (10, 3), (-10, 3), (6, -8)]) fails :not_convex
+  expect nib_of([(0, 0), (4, 0), (2, 0), (2, 2), (0, 2)]) fails :not_convex
+  expect nib_of([(0, 0), (2, 0), (1, 1), (2, 0), (2, 2), (0, 2)]) fails :not_convex
+  expect nib_of(square + square) fails :not_convex
+}
+
+type Small = Int where 0 <= it <= 3
+type FewCorners = List<(Small, Small)> where it.size <= 6
+
+test "no corner of an accepted nib is outside any of its sides" (pairs: FewCorners) {
+  nib = nib_of(pairs.map(((x, y)) => (Int(x), Int(y)))) catch _ { return }
+  for index, from in nib.corners {
+    to = nib.corners[(index + 1) % nib.corners.size]
+    expect nib.corners.all(corner => (to - from).cross(corner - from) >= 0.0)
+  }
+}
+
+test "a pose scales and turns the nib about its origin, and then moves it" {
+  pose = Pose { x: 10.0, y: 20.0, angle: pi / 2.0, scale: 3.0 }
+  expect nib_of(square).at(pose) == points([(10, 20), (10, 26), (4, 26), (4, 20)])
+}
+
+test "right angles are exact" {
+  quarters = each(-8..=8)
+  expected = points([(1, 0), (0, 1), (-1, 0), (0, -1)])[quarters.floor_mod(4)]
+  expect direction(F64(90 * quarters).to_radians()) == expected
+}
+
+expect (direction(pi / 6.0) - vec2(0.75.sqrt(), 0.5)).length() < 1e-15
