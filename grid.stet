@@ -1,0 +1,42 @@
+// Outlines are worked out on a very fine integer grid, where there's never any doubt about which
+// side of a line a point is on.
+
+import vectors { vec2 }
+import ./nib { Point }
+
+// Every integer in this range is also a float, so leaving the grid loses nothing.
+const coordinate_limit = 1 << 53
+const smallest_float = 5e-324
+
+pub type Coordinate = Int where -coordinate_limit <= it <= coordinate_limit
+pub data Node { x: Coordinate, y: Coordinate }
+
+pub fn Node.plus(self, offset: Node) -> Node { Node { x: @x + offset.x, y: @y + offset.y } }
+
+// Twice a triangle's area. It's positive if the corners run counterclockwise, and zero if they're
+// on one line.
+pub fn signed_area(a: Node, b: Node, c: Node) -> i128 {
+  i128(b.x - a.x) * (c.y - a.y) - i128(b.y - a.y) * (c.x - a.x)
+}
+
+// The spacing is a power of two, so that integers, halves and so on are on the grid.
+pub type Grid { pub readonly spacing: F64 }
+
+// Returns the finest grid that holds coordinates up to `reach`, with as much again to spare for
+// rounding. Returns none if the distances across it would be too large for floats.
+pub fn Grid.covering(reach: F64) -> Grid? {
+  if not (8.0 * reach).is_finite() { return none }
+  (_, exponent) = reach.frexp()
+  Grid { spacing: max(1.0.ldexp(exponent - 52), smallest_float) }
+}
+
+pub fn Grid.nearest(self, point: Point) -> Node {
+  Node { x: @coordinate_of(point.x), y: @coordinate_of(point.y) }
+}
+
+fn Grid.coordinate_of(self, value: F64) -> Coordinate {
+  (value / @spacing).round().to_int(-coordinate_limit, coordinate_limit)
+    else panic("the grid covers the whole stroke")
+}
+
+pub fn Grid.point_at(self, node: Node) -> Point { vec2(F64(node.x), F64(node.y)) * @spacing }

@@ -1,0 +1,25 @@
+fn round_trip(point: Point, reach: F64) -> Point {
+  grid = Grid.covering(reach) else panic("the test's reach is in range")
+  grid.point_at(grid.nearest(point))
+}
+
+test "integers below 2^52 are on the grid" {
+  value = F64(each(0, 1, 12345, (1 << 52) - 1))
+  expect round_trip(vec2(value, -1.0), max(value, 1.0)) == vec2(value, -1.0)
+}
+
+test "any other point moves by at most one part in 2^52 of the reach" {
+  reach = each(5e-324, 1e-300, 0.7, 1000.0, 1e300)
+  point = vec2(reach, -reach / 3.0)
+  expect (round_trip(point, reach) - point).max_abs_component() <= reach * F64.epsilon()
+}
+
+expect round_trip(vec2(0.0, 0.0), 0.0) == vec2(0.0, 0.0)
+expect Grid.covering(F64.max_value()) is none
+expect Grid.covering(F64.infinity()) is none
+
+test "the smallest area is exact at the edge of the grid" {
+  far = coordinate_limit
+  (a, b, c) = (Node { x: 0, y: 0 }, Node { x: far, y: far - 1 }, Node { x: far - 1, y: far - 2 })
+  expect signed_area(a, b, c) == -1 and signed_area(a, c, b) == 1 and signed_area(a, b, b) == 0
+}
