@@ -1,6 +1,5 @@
 import random
-
-fn nodes(pairs: [(Int, Int)]) -> List<Node> { pairs.map(((x, y)) => Node { x, y }) }
+import ./helpers { nodes }
 
 fn edges_around(cycle: [Node]) -> List<Edge> {
   List.filled_by(cycle.size, at => Edge { from: cycle[at], to: cycle[(at + 1) % cycle.size] })

@@ -13,6 +13,10 @@ pub data Node { x: Coordinate, y: Coordinate }
 
 pub fn Node.plus(self, offset: Node) -> Node { Node { x: @x + offset.x, y: @y + offset.y } }
 
+pub fn Node.distance_to(self, other: Node) -> F64 {
+  vec2(F64(other.x - @x), F64(other.y - @y)).length()
+}
+
 // Twice a triangle's area. It's positive if the corners run counterclockwise, and zero if they're
 // on one line.
 pub fn signed_area(a: Node, b: Node, c: Node) -> i128 {
