@@ -23,6 +23,24 @@ pub fn signed_area(a: Node, b: Node, c: Node) -> i128 {
   i128(b.x - a.x) * (c.y - a.y) - i128(b.y - a.y) * (c.x - a.x)
 }
 
+const whole_way = 1 << 52
+
+// Returns a node that's a fraction of the way along a line. It's rounded to the line's right, so
+// adding it to a counterclockwise polygon's side never makes the polygon smaller.
+pub fn node_along(from: Node, to: Node, fraction: F64) -> Node {
+  require 0.0 <= fraction <= 1.0
+
+  share = (fraction * F64(whole_way)).to_int(0, whole_way) else panic("a fraction is from 0 to 1")
+  Node {
+    x: from.x + part_of(to.x - from.x, share, rounds_up: to.y > from.y),
+    y: from.y + part_of(to.y - from.y, share, rounds_up: to.x < from.x),
+  }
+}
+
+fn part_of(length: Int, share: Int, rounds_up: Bool) -> Int {
+  Int((i128(length) * share + if rounds_up { whole_way - 1 } else { 0 }).floor_div(whole_way))
+}
+
 // The spacing is a power of two, so that integers, halves and so on are on the grid.
 pub type Grid { pub readonly spacing: F64 }
 

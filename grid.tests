@@ -23,3 +23,12 @@ test "the smallest area is exact at the edge of the grid" {
   (a, b, c) = (Node { x: 0, y: 0 }, Node { x: far, y: far - 1 }, Node { x: far - 1, y: far - 2 })
   expect signed_area(a, b, c) == -1 and signed_area(a, c, b) == 1 and signed_area(a, b, b) == 0
 }
+
+test "a node along a line is never to its left" (from: Node, to: Node, tenths: u8) {
+  fraction = F64(tenths % 11) / 10.0
+  node = node_along(from, to, fraction)
+  expect signed_area(from, node, to) >= 0
+  expect (from.distance_to(node) - fraction * from.distance_to(to)).abs() <= 16.0
+}
+
+expect node_along(Node { x: 0, y: 0 }, Node { x: 9, y: 3 }, 0.5) == Node { x: 5, y: 1 }

@@ -8,39 +8,49 @@
 // Only a border between an inked triangle and a blank one is recorded, since the rest cancel out.
 // That leaves the tracks of the leading corners, which lie between the sides that advance and those
 // that retreat, and a side of the polygon wherever the lead passes from one corner to the next.
+//
+// A side that turns may advance at one end and retreat at the other. It's then split at its pivot,
+// which leads as a corner does.
+//
+// The choice of pivots and diagonals decides how close and how tidy the outline is. Whatever they
+// are, each triangle is inked by its exact area, so no choice can cut a hole.
 
 import ./contours { Edge, join_edges }
-import ./grid { Node, signed_area }
+import ./grid { Node, node_along, signed_area }
 
 // One edge of a triangle, taken in the triangle's own direction.
 data Face { from: Node, to: Node, is_inked: Bool }
 
-// The three faces of a strip that no other triangle has met yet. `start_track` leads from where
-// the side began to `front`, and `end_track` leads back.
-data Strip { start_track: Face, front: Face, end_track: Face }
+// A side of the polygon, as the faces of the last triangles that it passed over.
+type Side = whole(Face) | split(Face, Face)
 
-// Each side is a face of the last triangle that it passed over.
-pub type Sweep { sides: List<Face>, borders: List<Edge> }
+// The faces of a strip that no other triangle has met yet. `start_track` leads from where the side
+// began to `front`, and `end_track` leads back.
+data Strip<Front: Plain> { start_track: Face, front: Front, end_track: Face }
+
+pub type Sweep { sides: List<Side>, borders: List<Edge> }
 
 // The polygon grows from its first corner, which inks it as any other move would.
 pub fn Sweep.new(corners: [Node]) -> Sweep {
   require not corners.is_empty()
 
-  seed = Face { from: corners[0], to: corners[0], is_inked: true }
+  seed = Side.whole(empty_face(corners[0]))
   var sweep = Sweep { sides: List.filled(corners.size, seed), borders: [] }
   sweep.move_to(corners)
   sweep
 }
+
+fn empty_face(at: Node) -> Face { Face { from: at, to: at, is_inked: true } }
 
 // Moves each corner in a straight line to its new place.
 pub fn Sweep.move_to(edit self, corners: [Node]) {
   require not corners.is_empty(), corners.size == @sides.size
 
   last = corners.size - 1
-  closing = sweep_face(edit @borders, @sides[last], corners[last], corners[0])
+  closing = sweep_side(edit @borders, @sides[last], corners[last], corners[0])
   var track = closing.end_track
   for index in 0..last {
-    strip = sweep_face(edit @borders, @sides[index], corners[index], corners[index + 1])
+    strip = sweep_side(edit @borders, @sides[index], corners[index], corners[index + 1])
     meet(edit @borders, track, strip.start_track)
     @sides[index] = strip.front
     track = strip.end_track
@@ -52,12 +62,79 @@ pub fn Sweep.move_to(edit self, corners: [Node]) {
 
 pub fn Sweep.finish(take self) -> List<List<Node>> {
   var borders = take @borders
-  for side in @sides { record(edit borders, side) }
+  for side in @sides {
+    match side {
+      :whole(face) => record(edit borders, face)
+      :split(first, second) => {
+        record(edit borders, first)
+        record(edit borders, second)
+      }
+    }
+  }
+
   join_edges(borders)
 }
 
+// Moves a side so that it runs between `from` and `to`.
+fn sweep_side(edit borders: List<Edge>, side: Side, from: Node, to: Node) -> Strip<Side> {
+  (first, second) = halves_of(side, from)
+  pivot = pivot_of(first.from, first.to, second.to, from, to)
+  if pivot is none and side is :whole(face) {
+    strip = sweep_face(edit borders, face, from, to)
+    return Strip {
+      start_track: strip.start_track,
+      front: Side.whole(strip.front),
+      end_track: strip.end_track,
+    }
+  }
+
+  middle = pivot else apex_of(first.from, second.to, from, to)
+  start = sweep_face(edit borders, first, from, middle)
+  end = sweep_face(edit borders, second, middle, to)
+  meet(edit borders, start.end_track, end.start_track)
+  front: Side = if middle == from {
+    :whole(end.front)
+  } else if middle == to {
+    :whole(start.front)
+  } else {
+    :split(start.front, end.front)
+  }
+
+  Strip { start_track: start.start_track, front, end_track: end.end_track }
+}
+
+// Splits a side at its last pivot, as its start is about to move to `from`. If it had none, a pivot
+// comes in at the end which stops doing what the whole side did.
+fn halves_of(side: Side, from: Node) -> (Face, Face) {
+  match side {
+    :split(first, second) => (first, second)
+    :whole(face) if face.is_inked == (signed_area(face.from, from, face.to) > 0) =>
+      (face, empty_face(face.to))
+    :whole(face) => (empty_face(face.from), face)
+  }
+}
+
+// How far past the old side a pivot is put, in grid spacings. On the side itself, it would make a
+// sliver that rounding could turn either way, and the outline would have a hair there.
+const pivot_overshoot = 8.0
+
+// Returns where the new side crosses the old one, if it does.
+fn pivot_of(old_from: Node, old_pivot: Node, old_to: Node, from: Node, to: Node) -> Node? {
+  start_lead = signed_area(old_from, from, old_to)
+  end_lead = signed_area(old_from, to, old_to)
+  if not are_opposite(start_lead, end_lead) { return none }
+  old_start_lead = signed_area(from, old_from, to)
+  if not are_opposite(old_start_lead, signed_area(from, old_to, to)) { return none }
+
+  crossing = F64(start_lead) / F64(start_lead - end_lead)
+  overshoot = pivot_overshoot * old_from.distance_to(old_to) / F64(start_lead - end_lead).abs()
+  is_heading_for_start = are_opposite(old_start_lead, signed_area(from, old_pivot, to))
+  fraction = if is_heading_for_start { crossing - overshoot } else { crossing + overshoot }
+  if 0.0 < fraction < 1.0 { node_along(from, to, fraction) } else { none }
+}
+
 // Moves a face so that it runs between `from` and `to`.
-fn sweep_face(edit borders: List<Edge>, face: Face, from: Node, to: Node) -> Strip {
+fn sweep_face(edit borders: List<Edge>, face: Face, from: Node, to: Node) -> Strip<Face> {
   // The near triangle lies against the old face, and the far one against the new.
   apex = apex_of(face.from, face.to, from, to)
   near_area = signed_area(face.from, apex, face.to)

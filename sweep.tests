@@ -40,18 +40,32 @@ test "the leading corners switch where the path turns" {
     == nodes([(-1, 0), (0, -1), (5, -1), (6, 0), (6, 5), (5, 6), (4, 5), (4, 0), (5, 1), (0, 1)])
 }
 
+test "a side that pivots leaves a bow tie, and not the hull of its two places" {
+  // A bar's ends move by 400,000 in opposite directions, so its top side pivots at (0, 1000).
+  level = nodes([(-1_000_000, 0), (1_000_000, 0), (1_000_000, 1000), (-1_000_000, 1000)])
+  tilted = level.map(corner => Node { ..corner, y: corner.y + corner.x * 2 / 5 })
+  contours = swept([level, tilted]).map(as_points)
+  expect contours.size == 1 and contours[0].size == 6  // Four corners and two pivots.
+  expect winding_at(contours, vec2(500_000.0, 100_000.0)) == 1
+  expect winding_at(contours, vec2(-500_000.0, -100_000.0)) == 1
+  expect winding_at(contours, vec2(0.0, 1020.0)) == 0
+  expect winding_at(contours, vec2(0.0, -20.0)) == 0
+}
+
 type Small = Int where 0 <= it <= 4
 type Quadrilaterals = List<[(Small, Small); 4]> where 1 <= it.size <= 5
 
 fn as_points(contour: [Node]) -> List<Point> { contour.map(at => vec2(F64(at.x), F64(at.y))) }
 
 test "no move takes ink away, even if the polygon turns inside out" (shapes: Quadrilaterals) {
-  polygons = shapes.map(shape => shape.map(((x, y)) => Node { x, y }))
+  // At the larger size, there's room for pivots.
+  size = each(1, 1000)
+  polygons = shapes.map(shape => shape.map(((x, y)) => Node { x: x * size, y: y * size }))
   count = polygons.size
   before = if count > 1 { swept(polygons[..count - 1]).map(as_points) } else { [] }
   after = swept(polygons).map(as_points)
   for index in 0..144 {
-    spot = vec2(F64(index % 12) / 3.0 + 0.011, F64(index / 12) / 3.0 + 0.0173)
+    spot = vec2(F64(index % 12) / 3.0 + 0.011, F64(index / 12) / 3.0 + 0.0173) * F64(size)
     expect winding_at(after, spot) >= max(winding_at(before, spot), 0)
     expect winding_at(after, spot) >= winding_at([as_points(polygons[count - 1])], spot)
   }
