@@ -95,6 +95,11 @@ fn is_convex(bends: [Bend]) -> Bool {
     and (bends.sum(bend => bend.angle()) / tau).round() == 1.0
 }
 
+// The distance from the nib's origin to its farthest corner.
+pub fn Nib.radius(self) -> F64 {
+  @corners.map(corner => corner.x.hypot(corner.y)).max() else panic("a nib has corners")
+}
+
 // Returns the nib's corners in a pose.
 pub fn Nib.at(self, pose: Pose) -> List<Point> {
   heading = direction(pose.angle)

@@ -2,9 +2,17 @@
 
 pub module
 
-import ./nib
+import ./nib as nibs
+import ./stroke
 
-pub type Point = nib.Point
-pub type Pose = nib.Pose
-pub type Nib = nib.Nib
-pub type NibError = nib.NibError
+pub type Point = nibs.Point
+pub type Pose = nibs.Pose
+pub type Nib = nibs.Nib
+pub type NibError = nibs.NibError
+pub type StrokeError = stroke.StrokeError
+
+// Returns the outline of the mark that the nib leaves as it goes through the poses in order. Fill
+// the contours together, wherever their winding count is nonzero.
+pub fn outline(nib: Nib, poses: [Pose]) -> List<List<Point>> fails StrokeError {
+  stroke.outline(nib, poses)
+}

@@ -1,0 +1,105 @@
+import math { pi }
+import vectors { vec2 }
+import ./helpers { nib_of, points, winding_at }
+import ./model { Pair, drag_covers }
+
+const chisel: List<Pair> = [(-3, -1), (3, -1), (3, 1), (-3, 1)]
+
+// There's a sharp one, one that's away from its origin, and one with a corner on a straight side.
+const shapes: List<List<Pair>> = [
+  chisel,
+  [(0, 0), (5, 4), (4, 4)],
+  [(2, 1), (4, 2), (4, 4), (2, 5), (1, 3)],
+  [(-1, -1), (0, -1), (1, -1), (1, 1), (-1, 1)],
+  [(0, -2), (2, 0), (0, 2), (-2, 0)],
+]
+
+type Shape = Int where 0 <= it <= 4
+type Place = Int where -4 <= it <= 4
+type Route = List<(Place, Place)> where 1 <= it.size <= 7
+
+fn at(x: Int, y: Int) -> Pose { Pose { x: F64(x), y: F64(y) } }
+
+fn has_corners(contours: [List<Point>], corners: [Pair]) -> Bool {
+  contours is [contour]
+    and contour.size == corners.size
+    and points(corners).all(corner => contour.has(corner))
+}
+
+expect outline(nib_of(chisel), []) == []
+
+test "a stroke that never moves or changes returns the nib itself" {
+  nib = Nib([vec2(0.1, 0.0), vec2(70.3, 1e-7), vec2(0.2, 0.9)])
+  count = each(1, 2, 9)
+  expect outline(nib, List.filled(count, at(0, 0))) == [nib.corners]
+
+  held = Pose { x: 3.3, y: -1e6, angle: 0.4, scale: 1.7 }
+  expect outline(nib, List.filled(count, held)) == [nib.at(held)]
+}
+
+test "with integer positions and a fixed nib, the outline is exact" (shape: Shape, route: Route) {
+  contours = outline(nib_of(shapes[shape]), route.map(((x, y)) => at(x, y)))
+  expect contours.all(contour => contour.all(corner => corner.map(F64.round) == corner))
+
+  // The model counts in 1024ths. These spots are on no line through two nearby integer points.
+  polygon = shapes[shape].map(((x, y)) => (1024 * x, 1024 * y))
+  for cell in 0..34 * 34 {
+    spot = (512 * (cell % 34 - 15) + 1, 512 * (cell / 34 - 15) + 37)
+    is_covered = List
+      .filled_by(route.size, index => {
+        (from, to) = (route[max(index - 1, 0)], route[index])
+        move = (1024 * (to.0 - from.0), 1024 * (to.1 - from.1))
+        drag_covers(polygon, move, (spot.0 - 1024 * from.0, spot.1 - 1024 * from.1))
+      })
+      .has(true)
+
+    expect winding_at(contours, vec2(F64(spot.0), F64(spot.1)) / 1024.0).sign()
+      == if is_covered { 1 } else { 0 }
+  }
+}
+
+test "the outline is still exact at 15 digits" {
+  far = 4_000_000_000_000_001
+  corners = [(-3, -1), (3, -1), (far + 3, 6), (far + 3, 8), (far - 3, 8), (-3, 1)]
+  expect has_corners(outline(nib_of(chisel), [at(0, 0), at(far, 7)]), corners)
+}
+
+test "a nib that's fixed at a right angle and a whole scale is exact too" {
+  start = Pose { x: 0.0, y: 0.0, angle: pi / 2.0, scale: 2.0 }
+  contours = outline(nib_of(chisel), [start, Pose { ..start, x: 10.0 }])
+  expect has_corners(contours, [(-2, -6), (12, -6), (12, 6), (-2, 6)])
+}
+
+test "a loop keeps its hole, and retracing it cuts no other" {
+  ring: List<Pose> = [at(0, 0), at(20, 0), at(20, 20), at(0, 20), at(0, 0)]
+  contours = outline(nib_of(chisel), each(ring, ring + ring, ring + ring.reversed()))
+  expect winding_at(contours, vec2(10.5, 10.5)) == 0
+  expect points([(10, 0), (20, 10), (10, 20), (0, 10)]).all(spot => winding_at(contours, spot) > 0)
+}
+
+test "a stroke can taper to a point" {
+  contours = outline(nib_of(chisel), [at(0, 0), Pose { x: 20.0, y: 0.0, scale: 0.0 }])
+  expect has_corners(contours, [(-3, -1), (3, -1), (20, 0), (3, 1), (-3, 1)])
+}
+
+test "a nib that swells in place leaves its largest size" {
+  poses = [1.0, 3.0, 2.0].map(scale => Pose { x: 0.0, y: 0.0, scale })
+  expect has_corners(outline(nib_of(chisel), poses), [(-9, -3), (9, -3), (9, 3), (-9, 3)])
+}
+
+test "a nib of no size leaves no mark" {
+  poses = [at(0, 0), at(5, 0), at(5, 5)].map(pose => Pose { ..pose, scale: 0.0 })
+  expect outline(nib_of(chisel), poses) == []
+}
+
+test "a pose that can't be drawn is refused" {
+  nib = nib_of(chisel)
+  bad = each(F64.nan(), F64.infinity(), -F64.infinity())
+  good = at(0, 0)
+  expect outline(nib, [Pose { ..good, x: bad }]) fails :pose_not_finite(0)
+  expect outline(nib, [good, Pose { ..good, y: bad }]) fails :pose_not_finite(1)
+  expect outline(nib, [good, Pose { ..good, angle: bad }]) fails :pose_not_finite(1)
+  expect outline(nib, [good, Pose { ..good, scale: bad }]) fails :pose_not_finite(1)
+  expect outline(nib, [good, Pose { ..good, scale: -1.0 }]) fails :negative_scale(1)
+  expect outline(nib, [good, Pose { ..good, scale: 1e308 }]) fails :too_large
+}
