@@ -13,6 +13,20 @@ pub type StrokeError = stroke.StrokeError
 
 // Returns the outline of the mark that the nib leaves as it goes through the poses in order. Fill
 // the contours together, wherever their winding count is nonzero.
-pub fn outline(nib: Nib, poses: [Pose]) -> List<List<Point>> fails StrokeError {
-  stroke.outline(nib, poses)
+//
+// Between poses, the position, angle and scale change at steady rates. Angles aren't wrapped, so
+// going from 0 to 2π is a full turn. Where the nib turns, the outline is within `tolerance` of the
+// true mark, in the same units as the positions.
+//
+// Each turn is cut into steps, and a large enough angle needs more of them than memory can hold.
+// For poses that you don't trust, set `max_steps` to the most steps that may be added between them.
+pub fn outline(
+  nib: Nib,
+  poses: [Pose],
+  tolerance: F64,
+  max_steps: Int = Int.max_value(),
+) -> List<List<Point>> fails StrokeError {
+  require max_steps >= 0
+
+  stroke.outline(nib, poses, tolerance, max_steps)
 }

@@ -26,19 +26,19 @@ fn has_corners(contours: [List<Point>], corners: [Pair]) -> Bool {
     and points(corners).all(corner => contour.has(corner))
 }
 
-expect outline(nib_of(chisel), []) == []
+expect outline(nib_of(chisel), [], 0.1) == []
 
 test "a stroke that never moves or changes returns the nib itself" {
   nib = Nib([vec2(0.1, 0.0), vec2(70.3, 1e-7), vec2(0.2, 0.9)])
   count = each(1, 2, 9)
-  expect outline(nib, List.filled(count, at(0, 0))) == [nib.corners]
+  expect outline(nib, List.filled(count, at(0, 0)), 0.1) == [nib.corners]
 
   held = Pose { x: 3.3, y: -1e6, angle: 0.4, scale: 1.7 }
-  expect outline(nib, List.filled(count, held)) == [nib.at(held)]
+  expect outline(nib, List.filled(count, held), 0.1) == [nib.at(held)]
 }
 
 test "with integer positions and a fixed nib, the outline is exact" (shape: Shape, route: Route) {
-  contours = outline(nib_of(shapes[shape]), route.map(((x, y)) => at(x, y)))
+  contours = outline(nib_of(shapes[shape]), route.map(((x, y)) => at(x, y)), 0.1)
   expect contours.all(contour => contour.all(corner => corner.map(F64.round) == corner))
 
   // The model counts in 1024ths. These spots are on no line through two nearby integer points.
@@ -61,45 +61,84 @@ test "with integer positions and a fixed nib, the outline is exact" (shape: Shap
 test "the outline is still exact at 15 digits" {
   far = 4_000_000_000_000_001
   corners = [(-3, -1), (3, -1), (far + 3, 6), (far + 3, 8), (far - 3, 8), (-3, 1)]
-  expect has_corners(outline(nib_of(chisel), [at(0, 0), at(far, 7)]), corners)
+  expect has_corners(outline(nib_of(chisel), [at(0, 0), at(far, 7)], 0.1), corners)
 }
 
 test "a nib that's fixed at a right angle and a whole scale is exact too" {
   start = Pose { x: 0.0, y: 0.0, angle: pi / 2.0, scale: 2.0 }
-  contours = outline(nib_of(chisel), [start, Pose { ..start, x: 10.0 }])
+  contours = outline(nib_of(chisel), [start, Pose { ..start, x: 10.0 }], 0.1)
   expect has_corners(contours, [(-2, -6), (12, -6), (12, 6), (-2, 6)])
 }
 
 test "a loop keeps its hole, and retracing it cuts no other" {
   ring: List<Pose> = [at(0, 0), at(20, 0), at(20, 20), at(0, 20), at(0, 0)]
-  contours = outline(nib_of(chisel), each(ring, ring + ring, ring + ring.reversed()))
+  contours = outline(nib_of(chisel), each(ring, ring + ring, ring + ring.reversed()), 0.1)
   expect winding_at(contours, vec2(10.5, 10.5)) == 0
   expect points([(10, 0), (20, 10), (10, 20), (0, 10)]).all(spot => winding_at(contours, spot) > 0)
 }
 
 test "a stroke can taper to a point" {
-  contours = outline(nib_of(chisel), [at(0, 0), Pose { x: 20.0, y: 0.0, scale: 0.0 }])
+  contours = outline(nib_of(chisel), [at(0, 0), Pose { x: 20.0, y: 0.0, scale: 0.0 }], 0.1)
   expect has_corners(contours, [(-3, -1), (3, -1), (20, 0), (3, 1), (-3, 1)])
 }
 
 test "a nib that swells in place leaves its largest size" {
   poses = [1.0, 3.0, 2.0].map(scale => Pose { x: 0.0, y: 0.0, scale })
-  expect has_corners(outline(nib_of(chisel), poses), [(-9, -3), (9, -3), (9, 3), (-9, 3)])
+  expect has_corners(outline(nib_of(chisel), poses, 0.1), [(-9, -3), (9, -3), (9, 3), (-9, 3)])
 }
 
 test "a nib of no size leaves no mark" {
   poses = [at(0, 0), at(5, 0), at(5, 5)].map(pose => Pose { ..pose, scale: 0.0 })
-  expect outline(nib_of(chisel), poses) == []
+  expect outline(nib_of(chisel), poses, 0.1) == []
 }
 
 test "a pose that can't be drawn is refused" {
   nib = nib_of(chisel)
   bad = each(F64.nan(), F64.infinity(), -F64.infinity())
   good = at(0, 0)
-  expect outline(nib, [Pose { ..good, x: bad }]) fails :pose_not_finite(0)
-  expect outline(nib, [good, Pose { ..good, y: bad }]) fails :pose_not_finite(1)
-  expect outline(nib, [good, Pose { ..good, angle: bad }]) fails :pose_not_finite(1)
-  expect outline(nib, [good, Pose { ..good, scale: bad }]) fails :pose_not_finite(1)
-  expect outline(nib, [good, Pose { ..good, scale: -1.0 }]) fails :negative_scale(1)
-  expect outline(nib, [good, Pose { ..good, scale: 1e308 }]) fails :too_large
+  expect outline(nib, [Pose { ..good, x: bad }], 0.1) fails :pose_not_finite(0)
+  expect outline(nib, [good, Pose { ..good, y: bad }], 0.1) fails :pose_not_finite(1)
+  expect outline(nib, [good, Pose { ..good, angle: bad }], 0.1) fails :pose_not_finite(1)
+  expect outline(nib, [good, Pose { ..good, scale: bad }], 0.1) fails :pose_not_finite(1)
+  expect outline(nib, [good, Pose { ..good, scale: -1.0 }], 0.1) fails :negative_scale(1)
+  expect outline(nib, [good, Pose { ..good, scale: 1e308 }], 0.1) fails :too_large
+}
+
+test "a tolerance has to be above zero, and finite" {
+  tolerance = each(0.0, -1.0, F64.nan(), F64.infinity())
+  expect outline(nib_of(chisel), [at(0, 0)], tolerance) fails :invalid_tolerance
+}
+
+test "a tolerance that's finer than rounding is refused, but only if the nib turns" {
+  nib = nib_of(chisel)
+  expect outline(nib, [at(0, 0), at(9, 2)], 1e-30) == outline(nib, [at(0, 0), at(9, 2)], 5.0)
+
+  turning = [at(0, 0), Pose { ..at(9, 2), angle: 1e-9 }]
+  expect outline(nib, turning, 1e-30) fails :tolerance_too_fine(finest) and finest < 1e-11
+  expect outline(nib, turning, 1e-11) succeeds
+}
+
+test "max_steps limits the steps that turns add, over the whole stroke" {
+  nib = nib_of([(0, 0), (8, 0), (0, 1)])
+  there_and_back = [at(0, 0), Pose { ..at(0, 0), angle: 2.0 }, at(0, 0)]  // Each way is 4 steps.
+  expect outline(nib, there_and_back, 1.0, max_steps: 6) succeeds
+  expect outline(nib, there_and_back, 1.0, max_steps: 5) fails :too_many_steps
+  expect outline(nib, [at(0, 0), at(5, 5), at(9, 0)], 1.0, max_steps: 0) succeeds
+  expect outline(nib, [at(0, 0), Pose { ..at(0, 0), angle: 1e300 }], 1.0) fails :too_many_steps
+}
+
+test "a full turn on the spot fills a disk" {
+  contours = outline(nib_of(chisel), [at(0, 0), Pose { ..at(0, 0), angle: 2.0 * pi }], 0.01)
+  for degrees in 0..360 {
+    ray = vec2(F64(degrees).to_radians().cos(), F64(degrees).to_radians().sin())
+    expect [0.3, 1.5, 10.0.sqrt() - 0.01].all(radius => winding_at(contours, ray * radius) > 0)
+    expect winding_at(contours, ray * (10.0.sqrt() + 1e-9)) == 0
+  }
+}
+
+test "any numbers give finite contours or a refusal" (shape: Shape, poses: List<Pose>, size: F64) {
+  factor = each(1.0, size)
+  nib = Nib(points(shapes[shape]).map(corner => corner * factor)) catch _ { return }
+  contours = outline(nib, poses, each(0.1, 1e300), max_steps: 200) catch _ { return }
+  expect contours.all(contour => contour.size >= 3 and contour.all(corner => corner.is_finite()))
 }

@@ -1,12 +1,18 @@
 // Takes a nib through a series of poses.
 
-import vectors { vec2 }
 import ./grid { Grid, Node }
-import ./nib { Nib, Point, Pose, direction }
+import ./motion { Placement, placement_between, placement_of, steps_between }
+import ./nib { Nib, Point, Pose }
 import ./sweep { Sweep }
 
 // The cases about a pose hold its index.
-pub type StrokeError = pose_not_finite(Int) | negative_scale(Int) | too_large
+pub type StrokeError =
+  | pose_not_finite(Int)
+  | negative_scale(Int)
+  | too_large
+  | invalid_tolerance
+  | tolerance_too_fine(F64)  // This holds the finest tolerance that the stroke allows.
+  | too_many_steps
 
 StrokeError is Shown {
   fn text(self) -> Text {
@@ -14,11 +20,19 @@ StrokeError is Shown {
       :pose_not_finite(index) => "pose {index} has a number that isn't finite"
       :negative_scale(index) => "pose {index} has a negative scale"
       :too_large => "the stroke reaches too far from the origin for floats to measure"
+      :invalid_tolerance => "the tolerance has to be a finite number above zero"
+      :tolerance_too_fine(finest) => "floats can't follow this stroke more closely than {finest}"
+      :too_many_steps => "the nib's turns need more than max_steps steps at this tolerance"
     }
   }
 }
 
-pub fn outline(nib: Nib, poses: [Pose]) -> List<List<Point>> fails StrokeError {
+// In grid spacings. It leaves rounding and a pivot's overshoot as a small part of the tolerance.
+const finest_tolerance = 1024.0
+
+pub fn outline(nib: Nib, poses: [Pose], tolerance: F64, max_steps: Int) -> List<List<Point>>
+    fails StrokeError {
+  if not (tolerance > 0.0 and tolerance.is_finite()) { fail :invalid_tolerance }
   check_poses(poses)
   first = poses.first() else return []
   grid = grid_for(nib, poses)
@@ -26,7 +40,13 @@ pub fn outline(nib: Nib, poses: [Pose]) -> List<List<Point>> fails StrokeError {
   // This keeps clear of the grid, so that the nib comes back to the last digit.
   if poses.all(pose => pose == first) { return [nib.at(first)] }
 
-  outline_on_grid(nib, poses, grid).map(contour => contour.map(node => grid.point_at(node)))
+  finest = finest_tolerance * grid.spacing
+  if tolerance < finest and poses.any(pose => pose.angle != first.angle) {
+    fail :tolerance_too_fine(finest)
+  }
+
+  steps = plan_steps(poses, nib.radius(), tolerance, max_steps)
+  outline_on_grid(nib, poses, steps, grid).map(contour => contour.map(node => grid.point_at(node)))
 }
 
 fn check_poses(poses: [Pose]) fails StrokeError {
@@ -50,15 +70,40 @@ fn grid_for(nib: Nib, poses: [Pose]) -> Grid fails StrokeError {
   Grid.covering(reach) else fail :too_large
 }
 
-fn outline_on_grid(nib: Nib, poses: [Pose], grid: Grid) -> List<List<Node>> {
-  var sweep = Sweep(corners_at(nib, poses[0], grid))
-  for index in 1..poses.size { sweep.move_to(corners_at(nib, poses[index], grid)) }
+// Returns the number of steps from each pose to the next. `max_steps` limits the extra ones that
+// turns need, since the caller can already see how many poses there are.
+fn plan_steps(poses: [Pose], radius: F64, tolerance: F64, max_steps: Int) -> List<Int>
+    fails StrokeError {
+  var steps = List<Int>(), steps_left = max_steps
+  for index in 1..poses.size {
+    count =
+      steps_between(poses[index - 1], poses[index], radius, tolerance) else fail :too_many_steps
+    if count - 1 > steps_left { fail :too_many_steps }
+    steps_left -= count - 1
+    steps.push(count)
+  }
+
+  steps
+}
+
+fn outline_on_grid(nib: Nib, poses: [Pose], steps: [Int], grid: Grid) -> List<List<Node>> {
+  var sweep = Sweep(corners_at(nib, placement_of(poses[0]), grid))
+  for index in 1..poses.size {
+    (from, to, count) = (poses[index - 1], poses[index], steps[index - 1])
+    for step in 1..count {
+      sweep.move_to(corners_at(nib, placement_between(from, to, F64(step) / F64(count)), grid))
+    }
+
+    sweep.move_to(corners_at(nib, placement_of(to), grid))
+  }
+
   sweep.finish()
 }
 
 // The position and the shape are rounded apart, so a fixed nib is the same polygon everywhere.
-fn corners_at(nib: Nib, pose: Pose, grid: Grid) -> List<Node> {
-  position = grid.nearest(vec2(pose.x, pose.y))
-  heading = direction(pose.angle)
-  nib.corners.map(corner => position.plus(grid.nearest((corner * pose.scale).rotate(heading))))
+fn corners_at(nib: Nib, placement: Placement, grid: Grid) -> List<Node> {
+  position = grid.nearest(placement.position)
+  nib.corners.map(corner => {
+    position.plus(grid.nearest((corner * placement.scale).rotate(placement.heading)))
+  })
 }
