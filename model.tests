@@ -1,5 +1,8 @@
 // Slow, plain versions of the spec's rules. They share no code with the package.
 
+import vectors { vec2 }
+import ./nib { Point, Pose }
+
 pub type Pair = (Int, Int)
 
 // Whether a convex polygon that's dragged from (0, 0) to `move` ever has the spot strictly inside.
@@ -17,4 +20,54 @@ pub fn drag_covers(polygon: [Pair], move: Pair, spot: Pair) -> Bool {
     sides = both_ends.map(((x, y)) => dx * (y - spot.1) - dy * (x - spot.0))
     sides.any(side => side < 0) and sides.any(side => side > 0)
   })
+}
+
+// The nib's corners, part of the way from one pose to another.
+pub fn corners_between(corners: [Point], from: Pose, to: Pose, time: F64) -> List<Point> {
+  angle = from.angle + (to.angle - from.angle) * time
+  scale = from.scale + (to.scale - from.scale) * time
+  (cos, sin) = (angle.cos(), angle.sin())
+  corners.map(
+    corner => vec2(
+      from.x + (to.x - from.x) * time + scale * (corner.x * cos - corner.y * sin),
+      from.y + (to.y - from.y) * time + scale * (corner.x * sin + corner.y * cos),
+    )
+  )
+}
+
+pub fn distance_to_border(polygon: [Point], spot: Point) -> F64 {
+  var nearest = F64.infinity()
+  for index, from in polygon {
+    side = polygon[(index + 1) % polygon.size] - from
+    along = if side == vec2(0.0, 0.0) { 0.0 } else { (spot - from).dot(side) / side.dot(side) }
+    nearest = min(nearest, (from + side * along.clamp(0.0, 1.0) - spot).length())
+  }
+
+  nearest
+}
+
+fn is_inside(convex: [Point], spot: Point) -> Bool {
+  for index, from in convex {
+    if (convex[(index + 1) % convex.size] - from).cross(spot - from) <= 0.0 { return false }
+  }
+
+  true
+}
+
+// Whether the nib is seen within `distance` of the spot on its way. It skips the times when the nib
+// couldn't have come that near yet, and may miss a pass that's within 5% of `distance`.
+pub fn passes_within(corners: [Point], from: Pose, to: Pose, spot: Point, distance: F64) -> Bool {
+  radius = corners.map(corner => corner.length()).max() else panic("a nib has corners")
+  top_speed = vec2(to.x - from.x, to.y - from.y).length()
+    + radius * (to.scale - from.scale).abs()
+    + radius * max(from.scale, to.scale) * (to.angle - from.angle).abs()
+
+  var time = 0.0
+  loop {
+    polygon = corners_between(corners, from, to, time)
+    gap = distance_to_border(polygon, spot)
+    if gap <= distance or is_inside(polygon, spot) { return true }
+    if time == 1.0 { return false }
+    time = min(time + (gap - 0.95 * distance) / top_speed, 1.0)
+  }
 }

@@ -1,0 +1,125 @@
+// Compares strokes that move, turn and change size with the true mark.
+
+import math { tau }
+import random { Rng }
+import vectors { vec2 }
+import ../helpers { winding_at }
+import ../model { corners_between, distance_to_border, passes_within }
+import ../penstroke { Nib, Point, Pose, outline }
+
+fn between(edit rng: Rng, low: F64, high: F64) -> F64 { low + (high - low) * rng.float() }
+
+// Its corners are on an ellipse, which may be very thin, and needn't be around the origin.
+fn random_nib(edit rng: Rng) -> Nib {
+  count = rng.between(3, 6)
+  thickness = [0.01, 0.5, 5.0][rng.below(3)]
+  center = vec2(between(edit rng, -6.0, 6.0), between(edit rng, -6.0, 6.0)) * F64(rng.below(2))
+  Nib(List.filled_by(count, index => {
+    angle = (F64(index) + between(edit rng, 0.0, 0.8)) * tau / F64(count)
+    center + vec2(5.0 * angle.cos(), thickness * angle.sin())
+  }))
+}
+
+// Each part of the pose changes by nothing, a little or a lot, so that any of them can dominate.
+fn random_poses(edit rng: Rng) -> List<Pose> {
+  var pose = Pose { x: 0.0, y: 0.0, angle: between(edit rng, 0.0, tau) }
+  var poses: List<Pose> = [pose]
+  for _ in 0..rng.between(1, 4) {
+    stride = [0.0, 1.0, 6.0, 40.0][rng.below(4)]
+    pose.x += between(edit rng, -stride, stride)
+    pose.y += between(edit rng, -stride, stride)
+    pose.angle += between(edit rng, -1.0, 1.0) * [0.0, 0.1, 1.0, 7.0][rng.below(4)]
+
+    // A nib that stays at no size leaves no mark to compare with, so it always grows again.
+    if pose.scale == 0.0 or rng.chance(0.3) {
+      pose.scale = between(edit rng, 0.1, 3.0)
+    } else if rng.chance(0.2) {
+      pose.scale = 0.0
+    }
+
+    poses.push(pose)
+  }
+
+  poses
+}
+
+data Stroke { nib: Nib, poses: List<Pose>, tolerance: F64 }
+
+fn random_stroke(edit rng: Rng) -> Stroke {
+  tolerance = [0.02, 0.2, 2.0, 20.0][rng.below(4)]
+  Stroke { nib: random_nib(edit rng), poses: random_poses(edit rng), tolerance }
+}
+
+fn Stroke.contours(self) -> List<List<Point>> { outline(@nib, @poses, @tolerance) }
+
+fn Stroke.is_near(self, spot: Point) -> Bool {
+  List
+    .filled_by(@poses.size - 1, index => index)
+    .any(index => passes_within(@nib.corners, @poses[index], @poses[index + 1], spot, @tolerance))
+}
+
+fn spot_on_border(edit rng: Rng, polygon: [Point]) -> Point {
+  index = rng.below(polygon.size)
+  along = if rng.chance(0.25) { 0.0 } else { rng.float() }
+  polygon[index].mix(polygon[(index + 1) % polygon.size], along)
+}
+
+// A spot that the nib's border passes over at some moment.
+fn Stroke.touched_spot(self, edit rng: Rng) -> Point {
+  index = rng.below(@poses.size - 1)
+  corners = corners_between(@nib.corners, @poses[index], @poses[index + 1], rng.float())
+  spot_on_border(edit rng, corners)
+}
+
+fn Stroke.nearby_spot(self, edit rng: Rng) -> Point {
+  @touched_spot(edit rng) + vec2(rng.normal(), rng.normal()) * (2.0 * @tolerance)
+}
+
+test "no part of the true mark is farther than the tolerance from ink" (seed: u64) {
+  var rng = random.new(seed)
+  stroke = random_stroke(edit rng)
+  contours = stroke.contours()
+  for _ in 0..200 {
+    spot = stroke.touched_spot(edit rng)
+    expect winding_at(contours, spot) > 0
+      or contours.any(contour => distance_to_border(contour, spot) <= stroke.tolerance)
+  }
+}
+
+test "no ink is farther than the tolerance from the true mark" (seed: u64) {
+  var rng = random.new(seed)
+  stroke = random_stroke(edit rng)
+  contours = stroke.contours()
+  for _ in 0..100 {
+    contour = contours[rng.below(contours.size)]
+    expect stroke.is_near(spot_on_border(edit rng, contour))
+    spot = stroke.nearby_spot(edit rng)
+    expect winding_at(contours, spot) == 0 or stroke.is_near(spot)
+  }
+}
+
+test "the ink includes the nib at every pose, however coarse the tolerance" (seed: u64) {
+  var rng = random.new(seed)
+  stroke = random_stroke(edit rng)
+  contours = stroke.contours()
+  for pose in stroke.poses.filter(pose => pose.scale > 0.0) {
+    corners = corners_between(stroke.nib.corners, pose, pose, 0.0)
+    inside = (corners[0] + corners[1] + corners[2]) / 3.0
+    for _ in 0..30 {
+      spot = spot_on_border(edit rng, corners).mix(inside, [1e-6, 0.5][rng.below(2)])
+      expect winding_at(contours, spot) > 0
+    }
+  }
+}
+
+test "going back over a stroke and then along it again cuts no hole" (seed: u64) {
+  var rng = random.new(seed)
+  stroke = random_stroke(edit rng)
+  once = stroke.contours()
+  poses = stroke.poses + stroke.poses.reversed() + stroke.poses
+  retraced = Stroke { ..stroke, poses }.contours()
+  for _ in 0..100 {
+    spot = stroke.nearby_spot(edit rng)
+    expect winding_at(retraced, spot) >= winding_at(once, spot) >= 0
+  }
+}
