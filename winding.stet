@@ -1,0 +1,83 @@
+// Defines the winding count, which the package's claims are written in. None of this is compiled.
+
+import ./grid { Node, signed_area }
+
+// The point (x / per, y / per), so that a claim about every spot covers those between nodes too.
+pub spec data Spot { x: Int, y: Int, per: Int }
+
+// A node as it's seen from a spot, at `per` times the size.
+spec data Offset { x: Int, y: Int }
+
+spec fn offset_of(node: Node, spot: Spot) -> Offset {
+  Offset { x: node.x * spot.per - spot.x, y: node.y * spot.per - spot.y }
+}
+
+spec fn cross(a: Offset, b: Offset) -> Int { a.x * b.y - a.y * b.x }
+
+spec fn ray_crossing(a: Offset, b: Offset) -> Int {
+  if a.y <= 0 < b.y and cross(a, b) > 0 { return 1 }
+  if b.y <= 0 < a.y and cross(a, b) < 0 { -1 } else { 0 }
+}
+
+// This is 1 if the edge goes up across the ray to the spot's right, and -1 if it goes down.
+pub spec fn crossing(from: Node, to: Node, spot: Spot) -> Int {
+  opaque
+  ray_crossing(offset_of(from, spot), offset_of(to, spot))
+}
+
+pub spec fn path_crossings(path: [Node], spot: Spot) -> Int {
+  last = path.size - 1
+  if last < 1 { return 0 }
+  path_crossings(path[..last], spot) + crossing(path[last - 1], path[last], spot)
+}
+
+pub spec fn winding(contour: [Node], spot: Spot) -> Int {
+  if contour.size == 0 { return 0 }
+  path_crossings(contour, spot) + crossing(contour[contour.size - 1], contour[0], spot)
+}
+
+pub spec fn total_winding(contours: [List<Node>], spot: Spot) -> Int {
+  contours.sum(contour => winding(contour, spot))
+}
+
+pub proof fn reversed_edge_cancels(a: Node, b: Node, spot: Spot) {
+  about crossing(a, b, spot)
+  claim crossing(a, b, spot) + crossing(b, a, spot) == 0 by {
+    unfold crossing(a, b, spot)
+    unfold crossing(b, a, spot)
+  }
+}
+
+pub spec fn triangle_winding(a: Node, b: Node, c: Node, spot: Spot) -> Int {
+  crossing(a, b, spot) + crossing(b, c, spot) + crossing(c, a, spot)
+}
+
+// A triangle's winding count never has the opposite sign to its area. All else follows from this.
+pub proof fn triangle_follows_its_area(a: Node, b: Node, c: Node) {
+  claim every spot: Spot {
+    (if signed_area(a, b, c) >= 0 { triangle_winding(a, b, c, spot) >= 0 })
+      and (if signed_area(a, b, c) <= 0 { triangle_winding(a, b, c, spot) <= 0 })
+  } by {
+    counterclockwise_adds(a, b, c, spot)
+    counterclockwise_adds(a, c, b, spot)
+  }
+}
+
+proof fn counterclockwise_adds(a: Node, b: Node, c: Node, spot: Spot) {
+  claim if signed_area(a, b, c) >= 0 { triangle_winding(a, b, c, spot) >= 0 }
+
+  (p, q, r) = (offset_of(a, spot), offset_of(b, spot), offset_of(c, spot))
+  prove cross(p, q) + cross(q, r) + cross(r, p) == spot.per * spot.per * signed_area(a, b, c)
+  counterclockwise_offsets_add(p, q, r)
+  prove crossing(a, b, spot) == ray_crossing(p, q) by { unfold crossing(a, b, spot) }
+  prove crossing(b, c, spot) == ray_crossing(q, r) by { unfold crossing(b, c, spot) }
+  prove crossing(c, a, spot) == ray_crossing(r, p) by { unfold crossing(c, a, spot) }
+}
+
+proof fn counterclockwise_offsets_add(a: Offset, b: Offset, c: Offset) {
+  claim if cross(a, b) + cross(b, c) + cross(c, a) >= 0 {
+    ray_crossing(a, b) + ray_crossing(b, c) + ray_crossing(c, a) >= 0
+  }
+
+  prove cross(a, b) * c.y + cross(b, c) * a.y + cross(c, a) * b.y == 0
+}
