@@ -30,14 +30,25 @@ const whole_way = 1 << 52
 pub fn node_along(from: Node, to: Node, fraction: F64) -> Node {
   require 0.0 <= fraction <= 1.0
 
+  claim signed_area(from, result, to) >= 0
+
   share = (fraction * F64(whole_way)).to_int(0, whole_way) else panic("a fraction is from 0 to 1")
-  Node {
-    x: from.x + part_of(to.x - from.x, share, rounds_up: to.y > from.y),
-    y: from.y + part_of(to.y - from.y, share, rounds_up: to.x < from.x),
-  }
+  (width, height) = (to.x - from.x, to.y - from.y)
+  x = part_of(width, share, rounds_up: height > 0)
+  y = part_of(height, share, rounds_up: width < 0)
+  prove (x * whole_way - width * share) * height >= 0
+  prove (y * whole_way - height * share) * width <= 0
+  prove x * height - y * width >= 0
+  Node { x: from.x + x, y: from.y + y }
 }
 
 fn part_of(length: Int, share: Int, rounds_up: Bool) -> Int {
+  claim if rounds_up {
+    result * whole_way >= length * share
+  } else {
+    result * whole_way <= length * share
+  }
+
   Int((i128(length) * share + if rounds_up { whole_way - 1 } else { 0 }).floor_div(whole_way))
 }
 

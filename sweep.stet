@@ -15,8 +15,11 @@
 // The choice of pivots and diagonals decides how close and how tidy the outline is. Whatever they
 // are, each triangle is inked by its exact area, so no choice can cut a hole.
 
-import ./contours { Edge, join_edges }
+import ./contours { Edge, edge_crossings, join_edges }
 import ./grid { Node, node_along, signed_area }
+import ./winding {
+  Spot, crossing, path_crossings, total_winding, triangle_follows_its_area, winding,
+}
 
 // One edge of a triangle, taken in the triangle's own direction.
 data Face { from: Node, to: Node, is_inked: Bool }
@@ -29,10 +32,20 @@ type Side = whole(Face) | split(Face, Face)
 data Strip<Front: Plain> { start_track: Face, front: Front, end_track: Face }
 
 pub type Sweep { sides: List<Side>, borders: List<Edge> }
+  claim is_ring(@sides)
+  // There's never less ink than none, nor less than the polygon would have where it is now.
+  claim every spot: Spot {
+    ink_of(@borders, @sides, spot) >= max(0, @sides.sum(side => side.crossings(spot)))
+  }
+
+// The winding count that the outline would have at a spot, if the sweep were finished now.
+pub spec fn Sweep.ink(self, spot: Spot) -> Int { ink_of(@borders, @sides, spot) }
 
 // The polygon grows from its first corner, which inks it as any other move would.
 pub fn Sweep.new(corners: [Node]) -> Sweep {
   require not corners.is_empty()
+
+  claim every spot: Spot { result.ink(spot) >= winding(corners, spot) }
 
   seed = Side.whole(empty_face(corners[0]))
   var sweep = Sweep { sides: List.filled(corners.size, seed), borders: [] }
@@ -46,10 +59,40 @@ fn empty_face(at: Node) -> Face { Face { from: at, to: at, is_inked: true } }
 pub fn Sweep.move_to(edit self, corners: [Node]) {
   require not corners.is_empty(), corners.size == @sides.size
 
+  // No move takes ink away, and each one inks the polygon where it lands.
+  claim every spot: Spot { @ink(spot) >= (old self).ink(spot) }
+  claim every spot: Spot { @ink(spot) >= winding(corners, spot) }
+
   last = corners.size - 1
   closing = sweep_side(edit @borders, @sides[last], corners[last], corners[0])
   var track = closing.end_track
   for index in 0..last {
+    invariant @sides.size == corners.size
+    invariant every at in index..=last { @sides[at] == (old @sides)[at] }
+    invariant every at in 0..index { @sides[at].runs(corners[at], corners[at + 1]) }
+    invariant track.from == corners[index] and track.to == (old @sides)[index].from()
+    invariant every spot: Spot {
+      @sides[..index].sum(side => side.crossings(spot))
+        >= path_crossings(corners[..index + 1], spot)
+    }
+
+    invariant every spot: Spot {
+      is_gain(
+        ink_of(@borders, @sides, spot)
+          - ink_of(old @borders, old @sides, spot)
+          + track.ink(spot)
+          + closing.start_track.ink(spot)
+          + closing.front.ink(spot)
+          - @sides[last].ink(spot),
+        @sides.sum(side => side.crossings(spot))
+          - (old @sides).sum(side => side.crossings(spot))
+          + track.crossings(spot)
+          + closing.start_track.crossings(spot)
+          + closing.front.crossings(spot)
+          - @sides[last].crossings(spot),
+      )
+    }
+
     strip = sweep_side(edit @borders, @sides[index], corners[index], corners[index + 1])
     meet(edit @borders, track, strip.start_track)
     @sides[index] = strip.front
@@ -61,8 +104,16 @@ pub fn Sweep.move_to(edit self, corners: [Node]) {
 }
 
 pub fn Sweep.finish(take self) -> List<List<Node>> {
+  claim every spot: Spot { total_winding(result, spot) == (old self).ink(spot) >= 0 }
+
+  spec earlier = @borders
+  spec sides = @sides
   var borders = take @borders
-  for side in @sides {
+  for index, side in @sides {
+    invariant every spot: Spot {
+      edge_crossings(borders, spot) == ink_of(earlier, sides[..index], spot)
+    }
+
     match side {
       :whole(face) => record(edit borders, face)
       :split(first, second) => {
@@ -77,6 +128,26 @@ pub fn Sweep.finish(take self) -> List<List<Node>> {
 
 // Moves a side so that it runs between `from` and `to`.
 fn sweep_side(edit borders: List<Edge>, side: Side, from: Node, to: Node) -> Strip<Side> {
+  proved require side.is_joined()
+
+  claim result.front.runs(from, to) and result.start_track.runs(side.from(), from)
+  claim result.end_track.runs(to, side.to())
+  claim every spot: Spot { result.front.crossings(spot) >= crossing(from, to, spot) }
+  claim every spot: Spot {
+    is_gain(
+      edge_crossings(borders, spot)
+        - edge_crossings(old borders, spot)
+        - side.ink(spot)
+        + result.start_track.ink(spot)
+        + result.front.ink(spot)
+        + result.end_track.ink(spot),
+      result.start_track.crossings(spot)
+        + result.front.crossings(spot)
+        + result.end_track.crossings(spot)
+        - side.crossings(spot),
+    )
+  }
+
   (first, second) = halves_of(side, from)
   pivot = pivot_of(first.from, first.to, second.to, from, to)
   if pivot is none and side is :whole(face) {
@@ -89,6 +160,7 @@ fn sweep_side(edit borders: List<Edge>, side: Side, from: Node, to: Node) -> Str
   }
 
   middle = pivot else apex_of(first.from, second.to, from, to)
+  proof triangle_follows_its_area(from, middle, to)
   start = sweep_face(edit borders, first, from, middle)
   end = sweep_face(edit borders, second, middle, to)
   meet(edit borders, start.end_track, end.start_track)
@@ -120,6 +192,8 @@ const pivot_overshoot = 8.0
 
 // Returns where the new side crosses the old one, if it does.
 fn pivot_of(old_from: Node, old_pivot: Node, old_to: Node, from: Node, to: Node) -> Node? {
+  claim if result is some(pivot) { signed_area(from, pivot, to) >= 0 }
+
   start_lead = signed_area(old_from, from, old_to)
   end_lead = signed_area(old_from, to, old_to)
   if not are_opposite(start_lead, end_lead) { return none }
@@ -135,10 +209,29 @@ fn pivot_of(old_from: Node, old_pivot: Node, old_to: Node, from: Node, to: Node)
 
 // Moves a face so that it runs between `from` and `to`.
 fn sweep_face(edit borders: List<Edge>, face: Face, from: Node, to: Node) -> Strip<Face> {
+  claim result.front.runs(from, to) and result.start_track.runs(face.from, from)
+  claim result.end_track.runs(to, face.to)
+  claim every spot: Spot {
+    is_gain(
+      edge_crossings(borders, spot)
+        - edge_crossings(old borders, spot)
+        - face.ink(spot)
+        + result.start_track.ink(spot)
+        + result.front.ink(spot)
+        + result.end_track.ink(spot),
+      result.start_track.crossings(spot)
+        + result.front.crossings(spot)
+        + result.end_track.crossings(spot)
+        - face.crossings(spot),
+    )
+  }
+
   // The near triangle lies against the old face, and the far one against the new.
   apex = apex_of(face.from, face.to, from, to)
   near_area = signed_area(face.from, apex, face.to)
   far_area = signed_area(from, to, if apex == from { face.to } else { face.from })
+  proof triangle_follows_its_area(face.from, apex, face.to)
+  proof triangle_follows_its_area(from, to, if apex == from { face.to } else { face.from })
 
   // A triangle with no area fills nothing, so it follows its neighbor and makes no border.
   is_near_inked = is_positive(near_area) else is_positive(far_area) else face.is_inked
@@ -165,6 +258,8 @@ fn is_positive(area: i128) -> Bool? {
 // which stays inside the strip. If neither does, the side slid along itself as it turned, and the
 // lead passed from its rear corner to its front corner, which is along the longer diagonal.
 fn apex_of(old_from: Node, old_to: Node, from: Node, to: Node) -> Node {
+  claim result == from or result == to
+
   if not are_opposite(signed_area(old_from, from, old_to), signed_area(from, to, old_to)) {
     from
   } else if not are_opposite(signed_area(old_from, to, old_to), signed_area(from, to, old_from)) {
@@ -180,11 +275,85 @@ fn are_opposite(a: i128, b: i128) -> Bool { a < 0 < b or b < 0 < a }
 
 // Takes the two faces of an edge that two triangles share.
 fn meet(edit borders: List<Edge>, one: Face, other: Face) {
+  proved require other.runs(one.to, one.from)
+
+  claim every spot: Spot {
+    edge_crossings(borders, spot)
+      == edge_crossings(old borders, spot) + one.ink(spot) + other.ink(spot)
+  }
+
   if one.is_inked != other.is_inked {
     record(edit borders, if one.is_inked { one } else { other })
   }
 }
 
 fn record(edit borders: List<Edge>, face: Face) {
+  claim every spot: Spot {
+    edge_crossings(borders, spot) == edge_crossings(old borders, spot) + face.ink(spot)
+  }
+
   if face.is_inked and face.from != face.to { borders.push(Edge { from: face.from, to: face.to }) }
+}
+
+// The claims above are written in terms of these definitions, which are never compiled.
+
+// Whether a change in the ink at a spot is no loss, and keeps up with the change in the polygon's
+// own winding count there.
+spec fn is_gain(ink_change: Int, polygon_change: Int) -> Bool {
+  ink_change >= 0 and ink_change >= polygon_change
+}
+
+spec fn ink_of(borders: [Edge], sides: [Side], spot: Spot) -> Int {
+  edge_crossings(borders, spot) + sides.sum(side => side.ink(spot))
+}
+
+spec fn is_ring(sides: [Side]) -> Bool {
+  sides.size > 0
+    and sides[sides.size - 1].to() == sides[0].from()
+    and (every side in sides { side.is_joined() })
+    and every index in 1..sides.size { sides[index - 1].to() == sides[index].from() }
+}
+
+spec fn Face.runs(self, from: Node, to: Node) -> Bool { @from == from and @to == to }
+spec fn Face.crossings(self, spot: Spot) -> Int { crossing(@from, @to, spot) }
+
+spec fn Face.ink(self, spot: Spot) -> Int {
+  if @is_inked { @crossings(spot) } else { 0 }
+}
+
+spec fn Side.from(self) -> Node {
+  match self {
+    :whole(face) | :split(face, _) => face.from
+  }
+}
+
+spec fn Side.to(self) -> Node {
+  match self {
+    :whole(face) | :split(_, face) => face.to
+  }
+}
+
+spec fn Side.is_joined(self) -> Bool {
+  match self {
+    :whole(_) => true
+    :split(first, second) => first.to == second.from
+  }
+}
+
+spec fn Side.runs(self, from: Node, to: Node) -> Bool {
+  @is_joined() and @from() == from and @to() == to
+}
+
+spec fn Side.crossings(self, spot: Spot) -> Int {
+  match self {
+    :whole(face) => face.crossings(spot)
+    :split(first, second) => first.crossings(spot) + second.crossings(spot)
+  }
+}
+
+spec fn Side.ink(self, spot: Spot) -> Int {
+  match self {
+    :whole(face) => face.ink(spot)
+    :split(first, second) => first.ink(spot) + second.ink(spot)
+  }
 }
