@@ -4,6 +4,7 @@ import ./grid { Grid, Node }
 import ./motion { Placement, placement_between, placement_of, steps_between }
 import ./nib { Nib, Point, Pose }
 import ./sweep { Sweep }
+import ./winding { Spot, total_winding, winding }
 
 // The cases about a pose hold its index.
 pub type StrokeError =
@@ -32,6 +33,10 @@ const finest_tolerance = 1024.0
 
 pub fn outline(nib: Nib, poses: [Pose], tolerance: F64, max_steps: Int) -> List<List<Point>>
     fails StrokeError {
+  claim if succeeds and not poses.is_empty() and poses.all(pose => pose == poses[0]) {
+    result.size == 1 and identical(result[0], nib.at(poses[0]))
+  }
+
   if not (tolerance > 0.0 and tolerance.is_finite()) { fail :invalid_tolerance }
   check_poses(poses)
   first = poses.first() else return []
@@ -87,10 +92,27 @@ fn plan_steps(poses: [Pose], radius: F64, tolerance: F64, max_steps: Int) -> Lis
 }
 
 fn outline_on_grid(nib: Nib, poses: [Pose], steps: [Int], grid: Grid) -> List<List<Node>> {
+  // No contour cancels another, and wherever a pose's nib is filled, so is the outline.
+  claim every spot: Spot { total_winding(result, spot) >= 0 }
+  claim every pose in poses {
+    every spot: Spot {
+      total_winding(result, spot) >= winding(corners_at(nib, placement_of(pose), grid), spot)
+    }
+  }
+
   var sweep = Sweep(corners_at(nib, placement_of(poses[0]), grid))
   for index in 1..poses.size {
+    invariant every pose in poses[..index] {
+      every spot: Spot {
+        sweep.ink(spot) >= winding(corners_at(nib, placement_of(pose), grid), spot)
+      }
+    }
+
     (from, to, count) = (poses[index - 1], poses[index], steps[index - 1])
+    spec before = sweep
     for step in 1..count {
+      invariant every spot: Spot { sweep.ink(spot) >= before.ink(spot) }
+
       sweep.move_to(corners_at(nib, placement_between(from, to, F64(step) / F64(count)), grid))
     }
 

@@ -81,3 +81,21 @@ proof fn counterclockwise_offsets_add(a: Offset, b: Offset, c: Offset) {
 
   prove cross(a, b) * c.y + cross(b, c) * a.y + cross(c, a) * b.y == 0
 }
+
+// This checks the definitions, since the claims would also hold of a count that was always 0.
+pub proof fn inside_of_a_triangle_is_filled(a: Node, b: Node, c: Node, spot: Spot) {
+  require is_left_of(a, b, spot), is_left_of(b, c, spot), is_left_of(c, a, spot)
+
+  claim winding([a, b, c], spot) == 1
+
+  (p, q, r) = (offset_of(a, spot), offset_of(b, spot), offset_of(c, spot))
+  prove cross(p, q) * r.y + cross(q, r) * p.y + cross(r, p) * q.y == 0
+  prove crossing(a, b, spot) == ray_crossing(p, q) by { unfold crossing(a, b, spot) }
+  prove crossing(b, c, spot) == ray_crossing(q, r) by { unfold crossing(b, c, spot) }
+  prove crossing(c, a, spot) == ray_crossing(r, p) by { unfold crossing(c, a, spot) }
+  prove triangle_winding(a, b, c, spot) == 1
+}
+
+pub spec fn is_left_of(from: Node, to: Node, spot: Spot) -> Bool {
+  cross(offset_of(from, spot), offset_of(to, spot)) > 0
+}
