@@ -142,3 +142,20 @@ test "any numbers give finite contours or a refusal" (shape: Shape, poses: List<
   contours = outline(nib, poses, each(0.1, 1e300), max_steps: 200) catch _ { return }
   expect contours.all(contour => contour.size >= 3 and contour.all(corner => corner.is_finite()))
 }
+
+fn perimeter(contour: [Point]) -> F64 {
+  List
+    .filled_by(contour.size, index => contour[(index + 1) % contour.size] - contour[index])
+    .sum(side => side.length())
+}
+
+test "a nib that pivots leaves one contour, with no hairs along its sides" {
+  blade = nib_of([(-100, -1), (100, -1), (100, 1), (-100, 1)])
+  start = Pose { ..at(0, 0), angle: each(0.0, 0.4, -2.0) }
+  end = Pose { ..at(each(0, 20), 0), angle: start.angle + each(1.0, -1.0) }
+  contours = outline(blade, [start, end], 0.01)
+
+  // That's two lengths of the blade, and at each end an arc of about 100 for both corners and for
+  // the pivot between them. A hair would add 200.
+  expect contours.size == 1 and perimeter(contours[0]) < 1100.0
+}

@@ -187,7 +187,8 @@ fn halves_of(side: Side, from: Node) -> (Face, Face) {
 }
 
 // How far past the old side a pivot is put, in grid spacings. On the side itself, it would make a
-// sliver that rounding could turn either way, and the outline would have a hair there.
+// sliver that rounding could turn either way, which would add a hair to the outline or lead to the
+// wrong diagonal.
 const pivot_overshoot = 8.0
 
 // Returns where the new side crosses the old one, if it does.
