@@ -67,11 +67,6 @@ fn take_cycle(edit unused: [Edge?], successors: [Int], first: Int) -> List<Node>
   var cycle: List<Node> = [opening.from]
   var end = opening.to, index = successors[first]
   while unused[index].take() is some(edge) {
-    invariant cycle.size > 0 and cycle[0] == opening.from and unused[first] is none
-    invariant every at in 0..unused.size {
-      if (old unused)[at] is none { unused[at] is none }
-    }
-
     invariant every spot: Spot {
       path_crossings(cycle, spot)
           + crossing(cycle[cycle.size - 1], end, spot)
@@ -109,8 +104,6 @@ fn straightened(cycle: [Node]) -> List<Node> {
 
   // That leaves the two nodes where the cycle closes.
   while kept.size >= 3 {
-    invariant every spot: Spot { winding(kept, spot) == winding(cycle, spot) }
-
     last = kept.size - 1
     proof triangle_follows_its_area(kept[last], kept[0], kept[1])
     proof triangle_follows_its_area(kept[last - 1], kept[last], kept[0])
@@ -135,11 +128,6 @@ fn extend_straight(edit path: List<Node>, node: Node) {
   }
 
   while path is [.., a, b] and signed_area(a, b, node) == 0 {
-    invariant (path + [node])[0] == (old path + [node])[0]
-    invariant every spot: Spot {
-      path_crossings(path + [node], spot) == path_crossings(old path + [node], spot)
-    }
-
     proof triangle_follows_its_area(a, b, node)
     _ = path.pop()
   }

@@ -36,9 +36,12 @@ pub fn node_along(from: Node, to: Node, fraction: F64) -> Node {
   (width, height) = (to.x - from.x, to.y - from.y)
   x = part_of(width, share, rounds_up: height > 0)
   y = part_of(height, share, rounds_up: width < 0)
+
+  // Rounding x doesn't move the node to the left.
   prove (x * whole_way - width * share) * height >= 0
+
+  // Nor does rounding y.
   prove (y * whole_way - height * share) * width <= 0
-  prove x * height - y * width >= 0
   Node { x: from.x + x, y: from.y + y }
 }
 

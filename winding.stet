@@ -42,10 +42,7 @@ pub spec fn total_winding(contours: [List<Node>], spot: Spot) -> Int {
 
 pub proof fn reversed_edge_cancels(a: Node, b: Node, spot: Spot) {
   about crossing(a, b, spot)
-  claim crossing(a, b, spot) + crossing(b, a, spot) == 0 by {
-    unfold crossing(a, b, spot)
-    unfold crossing(b, a, spot)
-  }
+  claim crossing(a, b, spot) + crossing(b, a, spot) == 0
 }
 
 pub spec fn triangle_winding(a: Node, b: Node, c: Node, spot: Spot) -> Int {
@@ -58,6 +55,7 @@ pub proof fn triangle_follows_its_area(a: Node, b: Node, c: Node) {
     (if signed_area(a, b, c) >= 0 { triangle_winding(a, b, c, spot) >= 0 })
       and (if signed_area(a, b, c) <= 0 { triangle_winding(a, b, c, spot) <= 0 })
   } by {
+    // A clockwise triangle is a counterclockwise one with its edges reversed.
     counterclockwise_adds(a, b, c, spot)
     counterclockwise_adds(a, c, b, spot)
   }
@@ -69,9 +67,6 @@ proof fn counterclockwise_adds(a: Node, b: Node, c: Node, spot: Spot) {
   (p, q, r) = (offset_of(a, spot), offset_of(b, spot), offset_of(c, spot))
   prove cross(p, q) + cross(q, r) + cross(r, p) == spot.per * spot.per * signed_area(a, b, c)
   counterclockwise_offsets_add(p, q, r)
-  prove crossing(a, b, spot) == ray_crossing(p, q) by { unfold crossing(a, b, spot) }
-  prove crossing(b, c, spot) == ray_crossing(q, r) by { unfold crossing(b, c, spot) }
-  prove crossing(c, a, spot) == ray_crossing(r, p) by { unfold crossing(c, a, spot) }
 }
 
 proof fn counterclockwise_offsets_add(a: Offset, b: Offset, c: Offset) {
@@ -90,10 +85,9 @@ pub proof fn inside_of_a_triangle_is_filled(a: Node, b: Node, c: Node, spot: Spo
 
   (p, q, r) = (offset_of(a, spot), offset_of(b, spot), offset_of(c, spot))
   prove cross(p, q) * r.y + cross(q, r) * p.y + cross(r, p) * q.y == 0
-  prove crossing(a, b, spot) == ray_crossing(p, q) by { unfold crossing(a, b, spot) }
-  prove crossing(b, c, spot) == ray_crossing(q, r) by { unfold crossing(b, c, spot) }
-  prove crossing(c, a, spot) == ray_crossing(r, p) by { unfold crossing(c, a, spot) }
-  prove triangle_winding(a, b, c, spot) == 1
+  prove crossing(a, b, spot) == ray_crossing(p, q)
+  prove crossing(b, c, spot) == ray_crossing(q, r)
+  prove crossing(c, a, spot) == ray_crossing(r, p)
 }
 
 pub spec fn is_left_of(from: Node, to: Node, spot: Spot) -> Bool {
