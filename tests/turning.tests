@@ -123,3 +123,35 @@ test "going back over a stroke and then along it again cuts no hole" (seed: u64)
     expect winding_at(retraced, spot) >= winding_at(once, spot) >= 0
   }
 }
+
+test "a stroke of any size, in any place, gives finite contours or a refusal" (seed: u64) {
+  var rng = random.new(seed)
+  stroke = random_stroke(edit rng)
+  sizes = [1e-322, 1e-310, 1e-160, 1e-15, 1.0, 1e15, 1e160, 1e305, 1e307]
+  size = sizes[rng.below(sizes.size)]
+  nib_size = [size, sizes[rng.below(sizes.size)]][rng.below(2)]
+  shift = size * [0.0, 1e10, 1e15, -1e17][rng.below(4)]
+
+  // At the smallest sizes, rounding spoils some nibs.
+  nib = Nib(stroke.nib.corners.map(corner => corner * nib_size)) catch _ { return }
+  poses = stroke.poses.map(pose => Pose {
+    x: pose.x * size + shift,
+    y: pose.y * size,
+    angle: pose.angle,
+    scale: pose.scale * [1.0, size / nib_size][rng.below(2)],
+  })
+
+  tolerance = max(max(size, nib_size) * stroke.tolerance, shift.abs() * 1e-12)
+  contours = outline(nib, poses, tolerance, max_steps: 2000) catch _ { return }
+  expect contours.all(contour => contour.size >= 3 and contour.all(corner => corner.is_finite()))
+}
+
+test "a change of units changes nothing else" (seed: u64) {
+  var rng = random.new(seed)
+  stroke = random_stroke(edit rng)
+  factor = 1.0.ldexp(rng.between(-900, 900))
+  nib = Nib(stroke.nib.corners.map(corner => corner * factor))
+  poses = stroke.poses.map(pose => Pose { ..pose, x: pose.x * factor, y: pose.y * factor })
+  expect outline(nib, poses, stroke.tolerance * factor)
+    == stroke.contours().map(contour => contour.map(corner => corner * factor))
+}
