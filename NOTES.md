@@ -11,4 +11,11 @@
 3. With integer positions and a fixed nib, the outline is exact.
 4. A stroke that never moves or changes returns the nib itself.
 5. When the nib turns, the ink is within my tolerance of the true mark: none is farther out, and no part of the mark is farther from ink.
-6. Input that can't be drawn is refused with a reason, and never crashes my program.
+6. A nib, a pose or a tolerance that makes no sense is refused with a reason, and never causes a panic.
+
+## Other rules
+- A nib's corners are kept counterclockwise (with y up), starting from the first that was given. So a still stroke of a clockwise nib returns its corners in the opposite order.
+- A nib's repeated corners are dropped. One on a straight side is kept, even if rounding dents it slightly.
+- An angle that's a multiple of the float nearest to π/2 counts as exactly that many quarter turns.
+- No poses give no contours. Nor does a nib that moves at a scale of 0, but a still one at that scale gives its corners, all at one point.
+- A stroke that reaches beyond about 2e307 from the origin is refused as too large.

@@ -5,9 +5,15 @@ pub module
 import ./nib as nibs
 import ./stroke
 
+// A point has an x and a y. It's std's `Vec2<F64>`.
 pub type Point = nibs.Point
+
+// A position, with an angle in radians and a scale, as in `Pose { x: 1.0, y: 2.0, angle: 0.5 }`.
 pub type Pose = nibs.Pose
+
+// A convex pen tip. `Nib(corners)` makes one, and `nib.at(pose)` returns its corners in a pose.
 pub type Nib = nibs.Nib
+
 pub type NibError = nibs.NibError
 pub type StrokeError = stroke.StrokeError
 
