@@ -24,15 +24,12 @@ pub type StrokeError = stroke.StrokeError
 // going from 0 to 2π is a full turn. Where the nib turns, the outline is within `tolerance` of the
 // true mark, in the same units as the positions.
 //
-// Each turn is cut into steps, and a large enough angle needs more of them than memory can hold.
-// For poses that you don't trust, set `max_steps` to the most steps that may be added between them.
-pub fn outline(
-  nib: Nib,
-  poses: [Pose],
-  tolerance: F64,
-  max_steps: Int = Int.max_value(),
-) -> List<List<Point>> fails StrokeError {
-  require max_steps >= 0
+// Each turn is cut into steps, and a large enough angle needs more of them than memory can hold. So
+// a stroke is refused if it needs more than `max_steps` between its poses. By default, that's two
+// million divided by the number of the nib's corners.
+pub fn outline(nib: Nib, poses: [Pose], tolerance: F64, max_steps: Int? = none) -> List<List<Point>>
+    fails StrokeError {
+  require (max_steps else 0) >= 0
 
-  stroke.outline(nib, poses, tolerance, max_steps)
+  stroke.outline(nib, poses, tolerance, max_steps else stroke.default_max_steps(nib))
 }

@@ -127,6 +127,19 @@ test "max_steps limits the steps that turns add, over the whole stroke" {
   expect outline(nib, [at(0, 0), Pose { ..at(0, 0), angle: 1e300 }], 1.0) fails :too_many_steps
 }
 
+test "a turn that would use up memory is refused by default" {
+  spin = [at(0, 0), Pose { ..at(0, 0), angle: 1e9 }]
+  expect outline(nib_of(chisel), spin, 0.1) fails :too_many_steps
+}
+
+test "by default, a nib with more corners gets fewer steps" {
+  angles = List.filled_by(1000, index => F64(index) * pi / 500.0)
+  round = Nib(angles.map(angle => vec2(angle.cos(), angle.sin())))
+  spin = [at(0, 0), Pose { ..at(0, 0), angle: 1000.0 }]  // This is 2,237 steps.
+  expect outline(round, spin, 0.1) fails :too_many_steps
+  expect outline(nib_of([(1, 0), (0, 1), (-1, 0)]), spin, 0.1) succeeds
+}
+
 test "a full turn on the spot fills a disk" {
   contours = outline(nib_of(chisel), [at(0, 0), Pose { ..at(0, 0), angle: 2.0 * pi }], 0.01)
   for degrees in 0..360 {

@@ -31,6 +31,9 @@ StrokeError is Shown {
 // In grid spacings. It leaves rounding and a pivot's overshoot as a small part of the tolerance.
 const finest_tolerance = 1024.0
 
+// In each step, every corner may add to the outline, so a nib with more corners gets fewer steps.
+pub fn default_max_steps(nib: Nib) -> Int { 2_000_000 / nib.corners.size }
+
 pub fn outline(nib: Nib, poses: [Pose], tolerance: F64, max_steps: Int) -> List<List<Point>>
     fails StrokeError {
   claim if succeeds and not poses.is_empty() and poses.all(pose => pose == poses[0]) {

@@ -63,4 +63,8 @@ fn main() {
     List.filled_by(500_000, index => { Pose { ..origin, x: F64(index % 2) * 50.0 } }),
   )
   run("1,000 turns on the spot", ellipse(4), [origin, Pose { ..origin, angle: 1000.0 * tau }])
+
+  // At ten steps a radian, these are the longest turns that the default limit allows.
+  run("500,000 steps of 4 corners", ellipse(4), [origin, Pose { ..origin, angle: 50_000.0 }])
+  run("2,000 steps of 1,000 corners", ellipse(1000), [origin, Pose { ..origin, angle: 200.0 }])
 }
