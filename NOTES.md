@@ -18,4 +18,5 @@
 - A nib's repeated corners are dropped. One on a straight side is kept, even if rounding dents it slightly.
 - An angle that's a multiple of the float nearest to π/2 counts as exactly that many quarter turns.
 - No poses give no contours. Nor does a nib that moves at a scale of 0, but a still one at that scale gives its corners, all at one point.
+- A moving stroke is refused if rounding leaves the nib with no area at some pose whose scale isn't 0. The tip of a taper is let off: that's a pose below the stroke's largest scale, where the whole nib is within the tolerance (or 1,024 grid spacings) of its position.
 - A stroke that reaches beyond about 2e307 from the origin is refused as too large.

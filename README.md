@@ -39,7 +39,7 @@ demo/main.stet draws a sheet of strokes as SVG. Build it with `stet build demo/m
 - **Fill a stroke's contours together, by the nonzero rule.** They may cross themselves and each other, so the even-odd rule would leave holes, and they aren't a path for a cutter to follow. Ink always counts as positive, so several strokes can share one fill.
 - **Between poses,** the position, angle and scale change at steady rates. Angles aren't wrapped, so going from 0 to 2π is a full turn. If yours come from `atan2`, add whole turns to keep each near the last.
 - **The tolerance** is how far the ink may be from the true mark where the nib turns, in the units of your positions. One that's 100 times finer takes 10 times the steps. A move that doesn't turn is always one step.
-- **Rounding.** Points are rounded to a grid, whose spacing is a power of two and at most 2^-51 of the stroke's reach from the origin. So integers are exact while the stroke stays within 2^52 of it. A stroke that turns needs a tolerance of at least 1,024 spacings.
+- **Rounding.** Points are rounded to a grid, whose spacing is a power of two and at most 2^-51 of the stroke's reach from the origin. So integers are exact while the stroke stays within 2^52 of it. A stroke that turns needs a tolerance of at least 1,024 spacings. A stroke is refused if rounding would flatten its nib, except at the tip of a taper.
 - **Size.** A million steps of a four-cornered nib take about a second. A huge angle needs more steps than memory can hold, so a stroke is refused if its turns add more than `max_steps` between the poses. By default that's 2,000,000 divided by the number of the nib's corners, which takes up to about 600 MB. Pass `max_steps` to allow more or fewer.
 
 ## What's proved

@@ -23,6 +23,16 @@ pub fn signed_area(a: Node, b: Node, c: Node) -> i128 {
   i128(b.x - a.x) * (c.y - a.y) - i128(b.y - a.y) * (c.x - a.x)
 }
 
+// Whether a polygon that should run counterclockwise has anything inside it.
+pub fn has_area(corners: [Node]) -> Bool {
+  var area = 0.0
+  for index in 2..corners.size {
+    area += F64(signed_area(corners[0], corners[index - 1], corners[index]))
+  }
+
+  area > 0.0
+}
+
 const whole_way = 1 << 52
 
 // Returns a node that's a fraction of the way along a line. It's rounded to the line's right, so

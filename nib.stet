@@ -100,6 +100,15 @@ pub fn Nib.radius(self) -> F64 {
   @corners.map(corner => corner.x.hypot(corner.y)).max() else panic("a nib has corners")
 }
 
+// The nib is at least this wide in every direction, since it's no longer than twice its radius.
+pub fn Nib.thickness(self) -> F64 {
+  radius = @radius()
+  spokes = @corners.map(corner => corner / radius - @corners[0] / radius)
+  var area = 0.0
+  for index in 1..spokes.size { area += spokes[index - 1].cross(spokes[index]) / 2.0 }
+  area / 2.0 * radius
+}
+
 // Returns the nib's corners in a pose.
 pub fn Nib.at(self, pose: Pose) -> List<Point> {
   heading = direction(pose.angle)

@@ -92,6 +92,39 @@ test "a nib of no size leaves no mark" {
   expect outline(nib_of(chisel), poses, 0.1) == []
 }
 
+fn bar(length: F64, thickness: F64) -> Nib {
+  Nib([vec2(0.0, 0.0), vec2(length, 0.0), vec2(length, thickness), vec2(0.0, thickness)])
+}
+
+test "a nib that rounding would flatten is refused" {
+  (hair, long) = (bar(1.0, 1e-12), [at(0, 0), at(10_000, 0)])
+  expect outline(hair, long, each(1e-9, 0.1, 50.0)) fails :nib_too_thin(0)
+  expect outline(bar(1e-13, 1e-13), long, 0.1) fails :nib_too_thin(0)
+  expect outline(hair, [Pose { ..long[0], scale: 100.0 }, long[1]], 0.1) fails :nib_too_thin(1)
+  expect winding_at(outline(hair, [at(0, 0), at(10, 0)], 0.1), vec2(5.0, 5e-13)) == 1
+}
+
+test "a taper may end a rounding error away from a point" {
+  tip = Pose { ..at(20, 0), scale: pi.sin() }
+  contours = outline(nib_of(chisel), [at(0, 0), tip], each(0.1, 1e-30))
+  expect has_corners(contours, [(-3, -1), (3, -1), (20, 0), (3, 1), (-3, 1)])
+}
+
+test "however thin the nib and long the stroke, it leaves ink or is refused" {
+  (thickness, length) = (0.1.powi(each(0..=14)), 10.0.powi(each(0..=17)))
+  nib = bar(1.0, thickness)
+  for angle in [0.0, 0.3, pi / 4.0] {
+    start = Pose { x: 0.0, y: 0.0, angle }
+    edgewise = [start, Pose { x: length * angle.cos(), y: length * angle.sin(), angle }]
+    contours = outline(nib, edgewise, 0.1) catch refusal {
+      expect refusal == :nib_too_thin(0) and thickness < 1e-15 * length
+      continue
+    }
+
+    expect not contours.is_empty()
+  }
+}
+
 test "a pose that can't be drawn is refused" {
   nib = nib_of(chisel)
   bad = each(F64.nan(), F64.infinity(), -F64.infinity())

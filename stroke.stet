@@ -1,6 +1,6 @@
 // Takes a nib through a series of poses.
 
-import ./grid { Grid, Node }
+import ./grid { Grid, Node, has_area }
 import ./motion { Placement, placement_between, placement_of, steps_between }
 import ./nib { Nib, Point, Pose }
 import ./sweep { Sweep }
@@ -10,6 +10,7 @@ import ./winding { Spot, total_winding, winding }
 pub type StrokeError =
   | pose_not_finite(Int)
   | negative_scale(Int)
+  | nib_too_thin(Int)
   | too_large
   | invalid_tolerance
   | tolerance_too_fine(F64)  // This holds the finest tolerance that the stroke allows.
@@ -20,6 +21,8 @@ StrokeError is Shown {
     match self {
       :pose_not_finite(index) => "pose {index} has a number that isn't finite"
       :negative_scale(index) => "pose {index} has a negative scale"
+      :nib_too_thin(index) =>
+        "at pose {index}, the nib is too thin for a stroke that reaches so far"
       :too_large => "the stroke reaches too far from the origin for floats to measure"
       :invalid_tolerance => "the tolerance has to be a finite number above zero"
       :tolerance_too_fine(finest) => "floats can't follow this stroke more closely than {finest}"
@@ -53,6 +56,7 @@ pub fn outline(nib: Nib, poses: [Pose], tolerance: F64, max_steps: Int) -> List<
     fail :tolerance_too_fine(finest)
   }
 
+  check_thickness(nib, poses, tolerance, grid)
   steps = plan_steps(poses, nib.radius(), tolerance, max_steps)
   outline_on_grid(nib, poses, steps, grid).map(contour => contour.map(node => grid.point_at(node)))
 }
@@ -76,6 +80,21 @@ fn grid_for(nib: Nib, poses: [Pose]) -> Grid fails StrokeError {
   }
 
   Grid.covering(reach) else fail :too_large
+}
+
+// A nib that rounding flattens would leave no ink. That's only allowed at the tip of a taper, where
+// a scale that's meant to be 0 is often a little more, and all that's lost is within the tolerance.
+fn check_thickness(nib: Nib, poses: [Pose], tolerance: F64, grid: Grid) fails StrokeError {
+  (radius, thickness, finest) = (nib.radius(), nib.thickness(), finest_tolerance * grid.spacing)
+  var largest_scale = 0.0
+  for pose in poses { largest_scale = max(largest_scale, pose.scale) }
+  for index, pose in poses {
+    if pose.scale == 0.0 or pose.scale * thickness >= finest { continue }
+    is_tip = pose.scale < largest_scale and pose.scale * radius <= max(tolerance, finest)
+    if not is_tip and not has_area(corners_at(nib, placement_of(pose), grid)) {
+      fail :nib_too_thin(index)
+    }
+  }
 }
 
 // Returns the number of steps from each pose to the next. `max_steps` limits the extra ones that
