@@ -69,9 +69,8 @@ fn part_of(length: Int, share: Int, rounds_up: Bool) -> Int {
 pub type Grid { pub readonly spacing: F64 }
 
 // Returns the finest grid that holds coordinates up to `reach`, with as much again to spare for
-// rounding. Returns none if the distances across it would be too large for floats.
-pub fn Grid.covering(reach: F64) -> Grid? {
-  if not (8.0 * reach).is_finite() { return none }
+// rounding.
+pub fn Grid.covering(reach: F64) -> Grid {
   (_, exponent) = reach.frexp()
   Grid { spacing: max(1.0.ldexp(exponent - 52), smallest_float) }
 }

@@ -1,5 +1,5 @@
 fn round_trip(point: Point, reach: F64) -> Point {
-  grid = Grid.covering(reach) else panic("the test's reach is in range")
+  grid = Grid.covering(reach)
   grid.point_at(grid.nearest(point))
 }
 
@@ -15,8 +15,6 @@ test "any other point moves by at most one part in 2^52 of the reach" {
 }
 
 expect round_trip(vec2(0.0, 0.0), 0.0) == vec2(0.0, 0.0)
-expect Grid.covering(F64.max_value()) is none
-expect Grid.covering(F64.infinity()) is none
 
 test "the smallest area is exact at the edge of the grid" {
   far = coordinate_limit

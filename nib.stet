@@ -1,7 +1,9 @@
 // The pen's tip, and the poses that it can take.
 
-import math { pi, tau }
+import math { pi }
 import vectors { Vec2, vec2 }
+import ./convex { distinct_indexes, is_convex, is_flat }
+import ./grid { Grid }
 
 pub type Point = Vec2<F64>
 
@@ -27,10 +29,6 @@ NibError is Shown {
   }
 }
 
-// How far rounding may have moved a corner of a nib whose coordinates are all below 1. Without this
-// allowance, a corner that's meant to be on a straight side could be refused as a dent.
-const rounding_error = 4.0 * F64.epsilon()
-
 // Makes a nib from the corners of a convex polygon, listed in either direction. A corner that
 // repeats the one before it is dropped, as is a last corner that repeats the first.
 pub fn Nib.new(corners: [Point]) -> Nib fails NibError {
@@ -38,61 +36,28 @@ pub fn Nib.new(corners: [Point]) -> Nib fails NibError {
     fail :corner_not_finite(index)
   }
 
-  // The shape is judged at a standard size, where products neither overflow nor vanish.
-  largest = corners.map(corner => corner.max_abs_component()).max() else fail :no_area
-  (_, exponent) = largest.frexp()
-  shrunk = corners.map(corner => corner.map(value => value.ldexp(-exponent)))
-  distinct = distinct_indexes(shrunk)
-  var kept = distinct.map(index => corners[index]), shape = distinct.map(index => shrunk[index])
-  bends = bends_of(shape)
-  if bends.all(bend => bend.is_straight()) { fail :no_area }
+  grid = grid_for(corners)
+  slack = slack_for(corners, grid)
+  nodes = corners.map(corner => grid.nearest(corner))
+  distinct = distinct_indexes(nodes, slack)
+  var kept = distinct.map(index => corners[index]), shape = distinct.map(index => nodes[index])
+  if kept.size < 3 or is_flat(shape, slack) { fail :no_area }
+  if is_convex(shape, slack) { return Nib { corners: kept } }
 
-  if bends.sum(bend => bend.angle()) < 0.0 {
-    kept[1..].reverse()
-    shape[1..].reverse()
-  }
-
-  if not is_convex(bends_of(shape)) { fail :not_convex }
+  shape.reverse()
+  if not is_convex(shape, slack) { fail :not_convex }
+  kept[1..].reverse()
   Nib { corners: kept }
 }
 
-fn distinct_indexes(points: [Point]) -> List<Int> {
-  var indexes = List<Int>()
-  for index, point in points {
-    if indexes.last() is some(last) and is_same_place(points[last], point) { continue }
-    indexes.push(index)
-  }
-
-  while indexes.size > 1 and is_same_place(points[indexes[indexes.size - 1]], points[0]) {
-    _ = indexes.pop()
-  }
-
-  indexes
+fn grid_for(corners: [Point]) -> Grid {
+  Grid.covering(corners.map(corner => corner.max_abs_component()).max() else 0.0)
 }
 
-fn is_same_place(a: Point, b: Point) -> Bool { (a - b).max_abs_component() <= rounding_error }
-
-// The two sides that meet at a corner.
-data Bend { arriving: Point, leaving: Point }
-
-fn bends_of(shape: [Point]) -> List<Bend> {
-  List.filled_by(shape.size, index => Bend {
-    arriving: shape[index] - shape[(index + shape.size - 1) % shape.size],
-    leaving: shape[(index + 1) % shape.size] - shape[index],
-  })
-}
-
-fn Bend.angle(self) -> F64 { @arriving.cross(@leaving).atan2(@arriving.dot(@leaving)) }
-
-// Whether the two sides lie on one line, even if the second doubles back.
-fn Bend.is_straight(self) -> Bool {
-  @arriving.cross(@leaving).abs() <= rounding_error * (@arriving.length() + @leaving.length())
-}
-
-// A star turns left at every corner too, but goes around more than once.
-fn is_convex(bends: [Bend]) -> Bool {
-  bends.all(bend => bend.angle() > 0.0 or (bend.is_straight() and bend.angle() > -pi / 2.0))
-    and (bends.sum(bend => bend.angle()) / tau).round() == 1.0
+// How far rounding may have moved a corner, in grid spacings. Without this allowance, a corner
+// that's meant to be on a straight side could be refused as a dent. Integers need none.
+fn slack_for(corners: [Point], grid: Grid) -> u8 {
+  if grid.spacing <= 1.0 and corners.all(corner => corner.map(F64.round) == corner) { 0 } else { 4 }
 }
 
 // The distance from the nib's origin to its farthest corner.

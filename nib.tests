@@ -1,3 +1,4 @@
+import math { tau }
 import ./helpers { nib_of, points }
 
 const square: List<(Int, Int)> = [(0, 0), (2, 0), (2, 2), (0, 2)]
@@ -56,6 +57,42 @@ test "no corner of an accepted nib is outside any of its sides" (pairs: FewCorne
     to = nib.corners[(index + 1) % nib.corners.size]
     expect nib.corners.all(corner => (to - from).cross(corner - from) >= 0.0)
   }
+}
+
+// With the corners all different, it can't go around twice.
+fn is_plainly_convex(corners: [Point]) -> Bool {
+  var ring = copy corners, sides = List<F64>()
+  ring.dedup()
+  if ring.size > 1 and ring.last() == ring.first() { _ = ring.pop() }
+  for index, from in ring {
+    for corner in ring {
+      sides.push((ring[(index + 1) % ring.size] - from).cross(corner - from))
+    }
+  }
+
+  sides.any(side => side > 0.0) != sides.any(side => side < 0.0)
+    and ring.all(corner => ring.count(other => other == corner) == 1)
+}
+
+test "five corners on a board of 3 by 3 are accepted just when they're convex" {
+  for number in 0..9.pow(5) {
+    cells = List.filled_by(5, place => number / 9.pow(place) % 9)
+    corners = points(cells.map(cell => (cell % 3, cell / 3)))
+
+    // Tenths are rounded, and get the allowance that integers don't.
+    for unit in [1.0, 0.1] {
+      scaled = corners.map(corner => (corner + vec2(1.0, 5.0)) * unit)
+      expect (Nib(scaled) succeeds) == is_plainly_convex(corners)
+    }
+  }
+}
+
+test "integer corners are taken exactly, however large the nib" {
+  far = 1 << 51
+  needle = points([(0, 0), (far - 1, far - 2), (far, far - 1)])
+  chipped = points([(0, 0), (far, 0), (far, 1), (0, far)])
+  expect Nib(needle).corners == needle and Nib(chipped).corners == chipped
+  expect nib_of([(0, 0), (far / 2, 1), (far, 0), (0, far)]) fails :not_convex
 }
 
 test "a pose scales and turns the nib about its origin, and then moves it" {

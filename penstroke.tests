@@ -135,6 +135,7 @@ test "a pose that can't be drawn is refused" {
   expect outline(nib, [good, Pose { ..good, scale: bad }], 0.1) fails :pose_not_finite(1)
   expect outline(nib, [good, Pose { ..good, scale: -1.0 }], 0.1) fails :negative_scale(1)
   expect outline(nib, [good, Pose { ..good, scale: 1e308 }], 0.1) fails :too_large
+  expect outline(nib, [good, Pose { ..good, x: F64.max_value() }], 0.1) fails :too_large
 }
 
 test "a tolerance has to be above zero, and finite" {

@@ -79,7 +79,9 @@ fn grid_for(nib: Nib, poses: [Pose]) -> Grid fails StrokeError {
     reach = max(reach, max(pose.x.abs(), pose.y.abs()) + pose.scale * radius)
   }
 
-  Grid.covering(reach) else fail :too_large
+  // Distances across the grid have to fit in floats too.
+  if not (8.0 * reach).is_finite() { fail :too_large }
+  Grid.covering(reach)
 }
 
 // A nib that rounding flattens would leave no ink. That's only allowed at the tip of a taper, where
