@@ -5,6 +5,28 @@ import ./nib { Point, Pose }
 
 pub type Pair = (Int, Int)
 
+// Whether a spot is to the left of a line. A spot on the line counts as being a hair to the right
+// of where it is, and far less than that above it.
+fn is_left(start: Pair, direction: Pair, spot: Pair) -> Bool {
+  (dx, dy) = direction
+  side = i128(dx) * (spot.1 - start.1) - i128(dy) * (spot.0 - start.0)
+  if side != 0 { side > 0 } else if dy != 0 { dy < 0 } else { dx > 0 }
+}
+
+pub fn exact_winding(contours: [List<Pair>], spot: Pair) -> Int {
+  var count = 0
+  for contour in contours {
+    for index, from in contour {
+      to = contour[(index + 1) % contour.size]
+      is_on_left = is_left(from, (to.0 - from.0, to.1 - from.1), spot)
+      if from.1 <= spot.1 < to.1 and is_on_left { count += 1 }
+      if to.1 <= spot.1 < from.1 and not is_on_left { count -= 1 }
+    }
+  }
+
+  count
+}
+
 // Whether a convex polygon that's dragged from (0, 0) to `move` ever has the spot strictly inside.
 // The polygon runs counterclockwise. The spot is missed exactly if some line parts them, and one
 // that's parallel to a side or to the move will do.
@@ -16,9 +38,9 @@ pub fn drag_covers(polygon: [Pair], move: Pair, spot: Pair) -> Bool {
   })
 
   if move != (0, 0) { directions.push(move) }
-  directions.all(((dx, dy)) => {
-    sides = both_ends.map(((x, y)) => dx * (y - spot.1) - dy * (x - spot.0))
-    sides.any(side => side < 0) and sides.any(side => side > 0)
+  directions.all(direction => {
+    sides = both_ends.map(corner => is_left(corner, direction, spot))
+    sides.has(true) and sides.has(false)
   })
 }
 
