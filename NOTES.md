@@ -10,7 +10,7 @@
 2. Retracing a stroke, or crossing it, never cuts a hole in it.
 3. With integer positions and a fixed nib, the outline is exact.
 4. A stroke that never moves or changes returns the nib itself.
-5. When the nib turns, the ink is within my tolerance of the true mark: none is farther out, and no part of the mark is farther from ink.
+5. When the nib turns, the ink is within my tolerance of the true mark: none is farther out, no part of the mark is farther from ink, and nothing deeper than that inside the mark is blank.
 6. A nib, a pose or a tolerance that makes no sense is refused with a reason, and never causes a panic.
 
 ## Other rules

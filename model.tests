@@ -76,20 +76,52 @@ fn is_inside(convex: [Point], spot: Point) -> Bool {
   true
 }
 
+// No point of the nib is faster than this, if the move takes a time of 1.
+fn top_speed(corners: [Point], from: Pose, to: Pose) -> F64 {
+  radius = corners.map(corner => corner.length()).max() else panic("a nib has corners")
+  vec2(to.x - from.x, to.y - from.y).length()
+    + radius * (to.scale - from.scale).abs()
+    + radius * max(from.scale, to.scale) * (to.angle - from.angle).abs()
+}
+
 // Whether the nib is seen within `distance` of the spot on its way. It skips the times when the nib
 // couldn't have come that near yet, and may miss a pass that's within 5% of `distance`.
 pub fn passes_within(corners: [Point], from: Pose, to: Pose, spot: Point, distance: F64) -> Bool {
-  radius = corners.map(corner => corner.length()).max() else panic("a nib has corners")
-  top_speed = vec2(to.x - from.x, to.y - from.y).length()
-    + radius * (to.scale - from.scale).abs()
-    + radius * max(from.scale, to.scale) * (to.angle - from.angle).abs()
-
+  speed = top_speed(corners, from, to)
   var time = 0.0
   loop {
     polygon = corners_between(corners, from, to, time)
     gap = distance_to_border(polygon, spot)
     if gap <= distance or is_inside(polygon, spot) { return true }
     if time == 1.0 { return false }
-    time = min(time + (gap - 0.95 * distance) / top_speed, 1.0)
+    time = min(time + (gap - 0.95 * distance) / speed, 1.0)
+  }
+}
+
+// Whether the nib is seen to cover all that's within `depth` of the spot. It may do that at one
+// moment, or a side may pass right over that disk, as a thin nib's has to.
+pub fn buries(corners: [Point], from: Pose, to: Pose, spot: Point, depth: F64) -> Bool {
+  speed = top_speed(corners, from, to)
+
+  // For each side, whether the disk has been wholly to its left, and wholly to its right, since
+  // the disk was last near one of its ends.
+  var seen = List.filled(corners.size, (false, false)), time = 0.0
+  loop {
+    polygon = corners_between(corners, from, to, time)
+    gap = distance_to_border(polygon, spot)
+    if gap > depth and is_inside(polygon, spot) { return true }
+    for index, start in polygon {
+      side = polygon[(index + 1) % polygon.size] - start
+      length = side.length()
+      (along, left) = (side.dot(spot - start) / length, side.cross(spot - start) / length)
+      is_abreast = gap < 4.0 * depth and 1.5 * depth < along < length - 1.5 * depth
+      (was_left, was_right) = seen[index]
+      seen[index] =
+        (is_abreast and (was_left or left > depth), is_abreast and (was_right or left < -depth))
+    }
+
+    if seen.has((true, true)) { return true }
+    if time == 1.0 { return false }
+    time = min(time + max(gap - 3.9 * depth, 0.1 * depth) / speed, 1.0)
   }
 }

@@ -4,7 +4,7 @@ import math { tau }
 import random { Rng }
 import vectors { vec2 }
 import ../helpers { winding_at }
-import ../model { corners_between, distance_to_border, passes_within }
+import ../model { buries, corners_between, distance_to_border, passes_within }
 import ../penstroke { Nib, Point, Pose, outline }
 
 fn between(edit rng: Rng, low: F64, high: F64) -> F64 { low + (high - low) * rng.float() }
@@ -84,6 +84,60 @@ test "no part of the true mark is farther than the tolerance from ink" (seed: u6
     expect winding_at(contours, spot) > 0
       or contours.any(contour => distance_to_border(contour, spot) <= stroke.tolerance)
   }
+}
+
+// Returns spots in each blank stretch of a line. It cuts the line wherever the outline crosses it,
+// so it finds cracks that are far too thin for a random spot to land in.
+fn blanks_along(contours: [List<Point>], start: Point, end: Point) -> List<Point> {
+  var cuts: List<F64> = [0.0, 1.0], blanks = List<Point>()
+  for contour in contours {
+    for index, from in contour {
+      edge = contour[(index + 1) % contour.size] - from
+      on_line = (from - start).cross(edge) / (end - start).cross(edge)
+      on_edge = (from - start).cross(end - start) / (end - start).cross(edge)
+      if 0.0 < on_line < 1.0 and 0.0 <= on_edge <= 1.0 { cuts.push(on_line) }
+    }
+  }
+
+  cuts.sort()
+  for index in 1..cuts.size {
+    (near, far) = (start.mix(end, cuts[index - 1]), start.mix(end, cuts[index]))
+
+    // In less room than this, floats can't tell which side of an edge a spot is on.
+    if (far - near).length() < 1e-11 { continue }
+    spots = [0.05, 0.5, 0.95].map(share => near.mix(far, share))
+    if winding_at(contours, spots[1]) == 0 { blanks.append(spots) }
+  }
+
+  blanks
+}
+
+fn Stroke.is_cracked_along(self, contours: [List<Point>], start: Point, end: Point) -> Bool {
+  blanks_along(contours, start, end).any(spot => {
+    any index in 1..@poses.size {
+      buries(@nib.corners, @poses[index - 1], @poses[index], spot, @tolerance)
+    }
+  })
+}
+
+test "nothing is blank that's deeper than the tolerance inside the true mark" (seed: u64) {
+  var rng = random.new(seed)
+  stroke = random_stroke(edit rng)
+  contours = stroke.contours()
+  for _ in 0..20 {
+    (start, end) = (stroke.nearby_spot(edit rng), stroke.nearby_spot(edit rng))
+    expect not stroke.is_cracked_along(contours, start, end)
+  }
+}
+
+test "a hairline crack is noticed, even if the nib is thinner than the tolerance" {
+  half = 1e-9
+  nib = Nib([vec2(-half, -5.0), vec2(half, -5.0), vec2(half, 5.0), vec2(-half, 5.0)])
+  poses = [0.0, 0.4, 0.4 + 1e-9, 1.0].map(time => Pose { x: 40.0 * time, y: 0.0, angle: time })
+  stroke = Stroke { nib, poses: [poses[0], poses[3]], tolerance: 0.2 }
+  cracked = outline(nib, poses[..2], 0.2) + outline(nib, poses[2..], 0.2)
+  expect stroke.is_cracked_along(cracked, vec2(-1.0, 0.3), vec2(41.0, 0.1))
+  expect not stroke.is_cracked_along(stroke.contours(), vec2(-1.0, 0.3), vec2(41.0, 0.1))
 }
 
 test "no ink is farther than the tolerance from the true mark" (seed: u64) {
