@@ -49,7 +49,7 @@ The first three are about the outline on the grid, and hold at every point, incl
 - No move of the nib lowers the winding count anywhere, so going back over a stroke cuts no hole in it. That a retraced stroke begins with the same moves as the original is only tested.
 - If a stroke that never moves or changes is accepted, the result is just `nib.at(pose)`.
 
-That each contour closes is checked on every call.
+Every contour closes.
 
 ## What's only tested
 - With integer positions and a fixed nib, the outline is exact. It's compared with a model in integer arithmetic.

@@ -15,7 +15,7 @@
 // The choice of pivots and diagonals decides how close and how tidy the outline is. Whatever they
 // are, each triangle is inked by its exact area, so no choice can cut a hole.
 
-import ./contours { Edge, edge_crossings, join_edges }
+import ./contours { Edge, edge_crossings, edge_outflow, join_edges, outflow }
 import ./grid { Node, node_along, signed_area }
 import ./winding {
   Spot, crossing, path_crossings, total_winding, triangle_follows_its_area, winding,
@@ -33,6 +33,8 @@ data Strip<Front: Plain> { start_track: Face, front: Front, end_track: Face }
 
 pub type Sweep { sides: List<Side>, borders: List<Edge> }
   claim is_ring(@sides)
+  // The outline has no loose ends.
+  claim every node: Node { outflow_of(@borders, @sides, node) == 0 }
   // There's never less ink than none, nor less than the polygon would have where it is now.
   claim every spot: Spot {
     ink_of(@borders, @sides, spot) >= max(0, @sides.sum(side => side.crossings(spot)))
@@ -93,6 +95,14 @@ pub fn Sweep.move_to(edit self, corners: [Node]) {
       )
     }
 
+    invariant every node: Node {
+      outflow_of(@borders, @sides, node)
+          + track.outflow(node)
+          + closing.start_track.outflow(node)
+          + closing.front.outflow(node)
+        == @sides[last].outflow(node)
+    }
+
     strip = sweep_side(edit @borders, @sides[index], corners[index], corners[index + 1])
     meet(edit @borders, track, strip.start_track)
     @sides[index] = strip.front
@@ -112,6 +122,10 @@ pub fn Sweep.finish(take self) -> List<List<Node>> {
   for index, side in @sides {
     invariant every spot: Spot {
       edge_crossings(borders, spot) == ink_of(earlier, sides[..index], spot)
+    }
+
+    invariant every node: Node {
+      edge_outflow(borders, node) == outflow_of(earlier, sides[..index], node)
     }
 
     match side {
@@ -146,6 +160,14 @@ fn sweep_side(edit borders: List<Edge>, side: Side, from: Node, to: Node) -> Str
         + result.end_track.crossings(spot)
         - side.crossings(spot),
     )
+  }
+
+  claim every node: Node {
+    edge_outflow(borders, node)
+        + result.start_track.outflow(node)
+        + result.front.outflow(node)
+        + result.end_track.outflow(node)
+      == edge_outflow(old borders, node) + side.outflow(node)
   }
 
   (first, second) = halves_of(side, from)
@@ -227,6 +249,14 @@ fn sweep_face(edit borders: List<Edge>, face: Face, from: Node, to: Node) -> Str
     )
   }
 
+  claim every node: Node {
+    edge_outflow(borders, node)
+        + result.start_track.outflow(node)
+        + result.front.outflow(node)
+        + result.end_track.outflow(node)
+      == edge_outflow(old borders, node) + face.outflow(node)
+  }
+
   // The near triangle lies against the old face, and the far one against the new.
   apex = apex_of(face.from, face.to, from, to)
   near_area = signed_area(face.from, apex, face.to)
@@ -283,6 +313,11 @@ fn meet(edit borders: List<Edge>, one: Face, other: Face) {
       == edge_crossings(old borders, spot) + one.ink(spot) + other.ink(spot)
   }
 
+  claim every node: Node {
+    edge_outflow(borders, node)
+      == edge_outflow(old borders, node) + one.outflow(node) + other.outflow(node)
+  }
+
   if one.is_inked != other.is_inked {
     record(edit borders, if one.is_inked { one } else { other })
   }
@@ -291,6 +326,10 @@ fn meet(edit borders: List<Edge>, one: Face, other: Face) {
 fn record(edit borders: List<Edge>, face: Face) {
   claim every spot: Spot {
     edge_crossings(borders, spot) == edge_crossings(old borders, spot) + face.ink(spot)
+  }
+
+  claim every node: Node {
+    edge_outflow(borders, node) == edge_outflow(old borders, node) + face.outflow(node)
   }
 
   if face.is_inked and face.from != face.to { borders.push(Edge { from: face.from, to: face.to }) }
@@ -308,6 +347,10 @@ spec fn ink_of(borders: [Edge], sides: [Side], spot: Spot) -> Int {
   edge_crossings(borders, spot) + sides.sum(side => side.ink(spot))
 }
 
+spec fn outflow_of(borders: [Edge], sides: [Side], node: Node) -> Int {
+  edge_outflow(borders, node) + sides.sum(side => side.outflow(node))
+}
+
 spec fn is_ring(sides: [Side]) -> Bool {
   sides.size > 0
     and sides[sides.size - 1].to() == sides[0].from()
@@ -320,6 +363,10 @@ spec fn Face.crossings(self, spot: Spot) -> Int { crossing(@from, @to, spot) }
 
 spec fn Face.ink(self, spot: Spot) -> Int {
   if @is_inked { @crossings(spot) } else { 0 }
+}
+
+spec fn Face.outflow(self, node: Node) -> Int {
+  if @is_inked { outflow(@from, @to, node) } else { 0 }
 }
 
 spec fn Side.from(self) -> Node {
@@ -356,5 +403,12 @@ spec fn Side.ink(self, spot: Spot) -> Int {
   match self {
     :whole(face) => face.ink(spot)
     :split(first, second) => first.ink(spot) + second.ink(spot)
+  }
+}
+
+spec fn Side.outflow(self, node: Node) -> Int {
+  match self {
+    :whole(face) => face.outflow(node)
+    :split(first, second) => first.outflow(node) + second.outflow(node)
   }
 }
