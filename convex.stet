@@ -4,6 +4,8 @@ import ./grid { Node, signed_area }
 
 // Leaves out each corner that repeats the one before it, and any at the end that repeat the first.
 pub fn distinct_indexes(corners: [Node], slack: u8) -> List<Int> {
+  claim every index in result { 0 <= index < corners.size }
+
   var indexes = List<Int>()
   for index, corner in corners {
     if indexes.last() is some(last) and is_same_place(corners[last], corner, slack) { continue }

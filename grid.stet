@@ -11,7 +11,16 @@ const smallest_float = 5e-324
 pub type Coordinate = Int where -coordinate_limit <= it <= coordinate_limit
 pub data Node { x: Coordinate, y: Coordinate }
 
-pub fn Node.plus(self, offset: Node) -> Node { Node { x: @x + offset.x, y: @y + offset.y } }
+// This is the one panic that the proofs don't rule out, since the prover can't bound a sine or a
+// float above 1e60. A grid has room for twice what's put on it.
+pub fn off_the_grid() -> never { panic("the grid covers the whole stroke") }
+
+pub fn Node.plus(self, offset: Node) -> Node {
+  Node {
+    x: Coordinate.of(@x + offset.x) else off_the_grid(),
+    y: Coordinate.of(@y + offset.y) else off_the_grid(),
+  }
+}
 
 pub fn Node.distance_to(self, other: Node) -> F64 {
   vec2(F64(other.x - @x), F64(other.y - @y)).length()
@@ -56,6 +65,9 @@ pub fn node_along(from: Node, to: Node, fraction: F64) -> Node {
 }
 
 fn part_of(length: Int, share: Int, rounds_up: Bool) -> Int {
+  proved require 0 <= share <= whole_way
+
+  claim min(length, 0) <= result <= max(length, 0)
   claim if rounds_up {
     result * whole_way >= length * share
   } else {
@@ -80,8 +92,7 @@ pub fn Grid.nearest(self, point: Point) -> Node {
 }
 
 fn Grid.coordinate_of(self, value: F64) -> Coordinate {
-  (value / @spacing).round().to_int(-coordinate_limit, coordinate_limit)
-    else panic("the grid covers the whole stroke")
+  (value / @spacing).round().to_int(-coordinate_limit, coordinate_limit) else off_the_grid()
 }
 
 pub fn Grid.point_at(self, node: Node) -> Point { vec2(F64(node.x), F64(node.y)) * @spacing }

@@ -3,7 +3,7 @@
 import math { pi }
 import vectors { Vec2, vec2 }
 import ./convex { distinct_indexes, is_convex, is_flat }
-import ./grid { Grid }
+import ./grid { Grid, off_the_grid }
 
 pub type Point = Vec2<F64>
 
@@ -32,6 +32,9 @@ NibError is Shown {
 // Makes a nib from the corners of a convex polygon, listed in either direction. A corner that
 // repeats the one before it is dropped, as is a last corner that repeats the first.
 pub fn Nib.new(corners: [Point]) -> Nib fails NibError {
+  claim never panics except [off_the_grid]
+  claim terminates
+
   if corners.find_where(corner => not corner.is_finite()) is some(index) {
     fail :corner_not_finite(index)
   }
@@ -76,6 +79,8 @@ pub fn Nib.thickness(self) -> F64 {
 
 // Returns the nib's corners in a pose.
 pub fn Nib.at(self, pose: Pose) -> List<Point> {
+  claim never panics
+
   heading = direction(pose.angle)
   @corners.map(corner => (corner * pose.scale).rotate(heading) + vec2(pose.x, pose.y))
 }

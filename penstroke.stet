@@ -2,6 +2,7 @@
 
 pub module
 
+import ./grid
 import ./nib as nibs
 import ./stroke
 
@@ -30,6 +31,9 @@ pub type StrokeError = stroke.StrokeError
 pub fn outline(nib: Nib, poses: [Pose], tolerance: F64, max_steps: Int? = none) -> List<List<Point>>
     fails StrokeError {
   require (max_steps else 0) >= 0
+
+  claim never panics except [grid.off_the_grid]
+  claim terminates
 
   stroke.outline(nib, poses, tolerance, max_steps else stroke.default_max_steps(nib))
 }

@@ -103,6 +103,8 @@ fn check_thickness(nib: Nib, poses: [Pose], tolerance: F64, grid: Grid) fails St
 // turns need, since the caller can already see how many poses there are.
 fn plan_steps(poses: [Pose], radius: F64, tolerance: F64, max_steps: Int) -> List<Int>
     fails StrokeError {
+  claim if succeeds { result.size == max(poses.size - 1, 0) }
+
   var steps = List<Int>(), steps_left = max_steps
   for index in 1..poses.size {
     count =
@@ -116,6 +118,8 @@ fn plan_steps(poses: [Pose], radius: F64, tolerance: F64, max_steps: Int) -> Lis
 }
 
 fn outline_on_grid(nib: Nib, poses: [Pose], steps: [Int], grid: Grid) -> List<List<Node>> {
+  require steps.size == poses.size - 1
+
   // No contour cancels another, and wherever a pose's nib is filled, so is the outline.
   claim every spot: Spot { total_winding(result, spot) >= 0 }
   claim every pose in poses {
@@ -126,6 +130,7 @@ fn outline_on_grid(nib: Nib, poses: [Pose], steps: [Int], grid: Grid) -> List<Li
 
   var sweep = Sweep(corners_at(nib, placement_of(poses[0]), grid))
   for index in 1..poses.size {
+    invariant sweep.corners().size == nib.corners.size
     invariant every pose in poses[..index] {
       every spot: Spot {
         sweep.ink(spot) >= winding(corners_at(nib, placement_of(pose), grid), spot)
@@ -135,6 +140,7 @@ fn outline_on_grid(nib: Nib, poses: [Pose], steps: [Int], grid: Grid) -> List<Li
     (from, to, count) = (poses[index - 1], poses[index], steps[index - 1])
     spec before = sweep
     for step in 1..count {
+      invariant sweep.corners().size == nib.corners.size
       invariant every spot: Spot { sweep.ink(spot) >= before.ink(spot) }
 
       sweep.move_to(corners_at(nib, placement_between(from, to, F64(step) / F64(count)), grid))

@@ -43,10 +43,13 @@ pub type Sweep { sides: List<Side>, borders: List<Edge> }
 // The winding count that the outline would have at a spot, if the sweep were finished now.
 pub spec fn Sweep.ink(self, spot: Spot) -> Int { ink_of(@borders, @sides, spot) }
 
+pub spec fn Sweep.corners(self) -> [Node] { @sides.map(side => side.from()) }
+
 // The polygon grows from its first corner, which inks it as any other move would.
 pub fn Sweep.new(corners: [Node]) -> Sweep {
   require not corners.is_empty()
 
+  claim result.corners() == corners
   claim every spot: Spot { result.ink(spot) >= winding(corners, spot) }
 
   seed = Side.whole(empty_face(corners[0]))
@@ -60,6 +63,8 @@ fn empty_face(at: Node) -> Face { Face { from: at, to: at, is_inked: true } }
 // Moves each corner in a straight line to its new place.
 pub fn Sweep.move_to(edit self, corners: [Node]) {
   require not corners.is_empty(), corners.size == @sides.size
+
+  claim @corners() == corners
 
   // No move takes ink away, and each one inks the polygon where it lands.
   claim every spot: Spot { @ink(spot) >= (old self).ink(spot) }
