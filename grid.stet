@@ -2,6 +2,7 @@
 // side of a line a point is on.
 
 import vectors { vec2 }
+import ./hull { is_nearly_between, rounding_stays_near }
 import ./nib { Point }
 
 // Every integer in this range is also a float, so leaving the grid loses nothing.
@@ -49,7 +50,7 @@ const whole_way = 1 << 52
 pub fn node_along(from: Node, to: Node, fraction: F64) -> Node {
   require 0.0 <= fraction <= 1.0
 
-  claim signed_area(from, result, to) >= 0
+  claim signed_area(from, result, to) >= 0 and is_nearly_between(result, from, to)
 
   share = (fraction * F64(whole_way)).to_int(0, whole_way) else panic("a fraction is from 0 to 1")
   (width, height) = (to.x - from.x, to.y - from.y)
@@ -61,13 +62,16 @@ pub fn node_along(from: Node, to: Node, fraction: F64) -> Node {
 
   // Nor does rounding y.
   prove (y * whole_way - height * share) * width <= 0
-  Node { x: from.x + x, y: from.y + y }
+  node = Node { x: from.x + x, y: from.y + y }
+  proof rounding_stays_near(node, from, to, share, whole_way)
+  node
 }
 
 fn part_of(length: Int, share: Int, rounds_up: Bool) -> Int {
   proved require 0 <= share <= whole_way
 
   claim min(length, 0) <= result <= max(length, 0)
+  claim -whole_way < result * whole_way - length * share < whole_way
   claim if rounds_up {
     result * whole_way >= length * share
   } else {

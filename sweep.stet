@@ -15,10 +15,16 @@
 // The choice of pivots and diagonals decides how close and how tidy the outline is. Whatever they
 // are, each triangle is inked by its exact area, so no choice can cut a hole.
 
+part proofs/ceiling
+
 import ./contours { Edge, edge_crossings, edge_outflow, join_edges, outflow }
 import ./grid { Node, node_along, signed_area }
+import ./hull {
+  HalfPlane, is_nearly_between, is_well_outside, triangle_stays_within, widening_keeps_nodes,
+}
 import ./winding {
-  Spot, crossing, path_crossings, total_winding, triangle_follows_its_area, winding,
+  Spot, crossing, path_crossings, total_winding, triangle_follows_its_area, triangle_winding,
+  winding,
 }
 
 // One edge of a triangle, taken in the triangle's own direction.
@@ -32,7 +38,7 @@ type Side = whole(Face) | split(Face, Face)
 data Strip<Front: Plain> { start_track: Face, front: Front, end_track: Face }
 
 pub type Sweep { sides: List<Side>, borders: List<Edge> }
-  claim is_ring(@sides)
+  claim is_ring(@sides) and every side in @sides { side.is_nearly_straight() }
   // The outline has no loose ends.
   claim every node: Node { outflow_of(@borders, @sides, node) == 0 }
   // There's never less ink than none, nor less than the polygon would have where it is now.
@@ -43,7 +49,7 @@ pub type Sweep { sides: List<Side>, borders: List<Edge> }
 // The winding count that the outline would have at a spot, if the sweep were finished now.
 pub spec fn Sweep.ink(self, spot: Spot) -> Int { ink_of(@borders, @sides, spot) }
 
-pub spec fn Sweep.corners(self) -> [Node] { @sides.map(side => side.from()) }
+pub spec fn Sweep.corners(self) -> [Node] { corners_of(@sides) }
 
 // The polygon grows from its first corner, which inks it as any other move would.
 pub fn Sweep.new(corners: [Node]) -> Sweep {
@@ -51,6 +57,9 @@ pub fn Sweep.new(corners: [Node]) -> Sweep {
 
   claim result.corners() == corners
   claim every spot: Spot { result.ink(spot) >= winding(corners, spot) }
+  claim every spot: Spot {
+    if is_well_outside(corners, corners, spot) { result.ink(spot) == 0 }
+  }
 
   seed = Side.whole(empty_face(corners[0]))
   var sweep = Sweep { sides: List.filled(corners.size, seed), borders: [] }
@@ -70,6 +79,17 @@ pub fn Sweep.move_to(edit self, corners: [Node]) {
   claim every spot: Spot { @ink(spot) >= (old self).ink(spot) }
   claim every spot: Spot { @ink(spot) >= winding(corners, spot) }
 
+  // It adds ink just where a side passes outward, and so none beyond the polygon's two places.
+  claim every spot: Spot {
+    @ink(spot) == (old self).ink(spot) + move_ink(old @sides, corners, corners.size, spot)
+  }
+
+  claim every spot: Spot {
+    if is_well_outside((old self).corners(), corners, spot) { @ink(spot) == (old self).ink(spot) }
+  } by {
+    move_stays_near(old @sides, corners, spot)
+  }
+
   last = corners.size - 1
   closing = sweep_side(edit @borders, @sides[last], corners[last], corners[0])
   var track = closing.end_track
@@ -77,6 +97,7 @@ pub fn Sweep.move_to(edit self, corners: [Node]) {
     invariant @sides.size == corners.size
     invariant every at in index..=last { @sides[at] == (old @sides)[at] }
     invariant every at in 0..index { @sides[at].runs(corners[at], corners[at + 1]) }
+    invariant every at in 0..index { @sides[at].is_nearly_straight() }
     invariant track.from == corners[index] and track.to == (old @sides)[index].from()
     invariant every spot: Spot {
       @sides[..index].sum(side => side.crossings(spot))
@@ -84,13 +105,20 @@ pub fn Sweep.move_to(edit self, corners: [Node]) {
     }
 
     invariant every spot: Spot {
-      is_gain(
-        ink_of(@borders, @sides, spot)
+      move_ink(old @sides, corners, index, spot)
+          + side_ink((old @sides)[last], corners[last], corners[0], spot)
+        == ink_of(@borders, @sides, spot)
           - ink_of(old @borders, old @sides, spot)
           + track.ink(spot)
           + closing.start_track.ink(spot)
           + closing.front.ink(spot)
-          - @sides[last].ink(spot),
+          - @sides[last].ink(spot)
+    }
+
+    invariant every spot: Spot {
+      is_gain(
+        move_ink(old @sides, corners, index, spot)
+          + side_ink((old @sides)[last], corners[last], corners[0], spot),
         @sides.sum(side => side.crossings(spot))
           - (old @sides).sum(side => side.crossings(spot))
           + track.crossings(spot)
@@ -150,16 +178,21 @@ fn sweep_side(edit borders: List<Edge>, side: Side, from: Node, to: Node) -> Str
   proved require side.is_joined()
 
   claim result.front.runs(from, to) and result.start_track.runs(side.from(), from)
-  claim result.end_track.runs(to, side.to())
+  claim result.end_track.runs(to, side.to()) and result.front.is_nearly_straight()
   claim every spot: Spot { result.front.crossings(spot) >= crossing(from, to, spot) }
   claim every spot: Spot {
-    is_gain(
-      edge_crossings(borders, spot)
+    side_ink(side, from, to, spot)
+      == edge_crossings(borders, spot)
         - edge_crossings(old borders, spot)
         - side.ink(spot)
         + result.start_track.ink(spot)
         + result.front.ink(spot)
-        + result.end_track.ink(spot),
+        + result.end_track.ink(spot)
+  }
+
+  claim every spot: Spot {
+    is_gain(
+      side_ink(side, from, to, spot),
       result.start_track.crossings(spot)
         + result.front.crossings(spot)
         + result.end_track.crossings(spot)
@@ -175,9 +208,8 @@ fn sweep_side(edit borders: List<Edge>, side: Side, from: Node, to: Node) -> Str
       == edge_outflow(old borders, node) + side.outflow(node)
   }
 
-  (first, second) = halves_of(side, from)
-  pivot = pivot_of(first.from, first.to, second.to, from, to)
-  if pivot is none and side is :whole(face) {
+  split_at = middle_of(side, from, to)
+  if split_at is none and side is :whole(face) {
     strip = sweep_face(edit borders, face, from, to)
     return Strip {
       start_track: strip.start_track,
@@ -186,7 +218,8 @@ fn sweep_side(edit borders: List<Edge>, side: Side, from: Node, to: Node) -> Str
     }
   }
 
-  middle = pivot else apex_of(first.from, second.to, from, to)
+  middle = split_at else panic("a side that's split has a middle")
+  (first, second) = halves_of(side, from)
   proof triangle_follows_its_area(from, middle, to)
   start = sweep_face(edit borders, first, from, middle)
   end = sweep_face(edit borders, second, middle, to)
@@ -200,6 +233,20 @@ fn sweep_side(edit borders: List<Edge>, side: Side, from: Node, to: Node) -> Str
   }
 
   Strip { start_track: start.start_track, front, end_track: end.end_track }
+}
+
+// Returns where a side's two halves will meet after a move, or none if it can move in one piece.
+fn middle_of(side: Side, from: Node, to: Node) -> Node? {
+  claim never panics
+  claim if result is some(middle) {
+    signed_area(from, middle, to) >= 0 and is_nearly_between(middle, from, to)
+  } else {
+    side is :whole(_)
+  }
+
+  (first, second) = halves_of(side, from)
+  pivot = pivot_of(first.from, first.to, second.to, from, to)
+  if side is :whole(_) { pivot } else { pivot else apex_of(first.from, second.to, from, to) }
 }
 
 // Splits a side at its last pivot, as its start is about to move to `from`. If it had none, a pivot
@@ -220,7 +267,9 @@ const pivot_overshoot = 8.0
 
 // Returns where the new side crosses the old one, if it does.
 fn pivot_of(old_from: Node, old_pivot: Node, old_to: Node, from: Node, to: Node) -> Node? {
-  claim if result is some(pivot) { signed_area(from, pivot, to) >= 0 }
+  claim if result is some(pivot) {
+    signed_area(from, pivot, to) >= 0 and is_nearly_between(pivot, from, to)
+  }
 
   start_lead = signed_area(old_from, from, old_to)
   end_lead = signed_area(old_from, to, old_to)
@@ -240,13 +289,18 @@ fn sweep_face(edit borders: List<Edge>, face: Face, from: Node, to: Node) -> Str
   claim result.front.runs(from, to) and result.start_track.runs(face.from, from)
   claim result.end_track.runs(to, face.to)
   claim every spot: Spot {
-    is_gain(
-      edge_crossings(borders, spot)
+    face_ink(face.from, face.to, from, to, spot)
+      == edge_crossings(borders, spot)
         - edge_crossings(old borders, spot)
         - face.ink(spot)
         + result.start_track.ink(spot)
         + result.front.ink(spot)
-        + result.end_track.ink(spot),
+        + result.end_track.ink(spot)
+  }
+
+  claim every spot: Spot {
+    is_gain(
+      face_ink(face.from, face.to, from, to, spot),
       result.start_track.crossings(spot)
         + result.front.crossings(spot)
         + result.end_track.crossings(spot)
@@ -348,6 +402,36 @@ spec fn is_gain(ink_change: Int, polygon_change: Int) -> Bool {
   ink_change >= 0 and ink_change >= polygon_change
 }
 
+// The ink that a face adds as it moves, which is that of its counterclockwise triangles.
+spec fn face_ink(old_from: Node, old_to: Node, from: Node, to: Node, spot: Spot) -> Int {
+  opaque
+  apex = apex_of(old_from, old_to, from, to)
+  max(0, triangle_winding(old_from, apex, old_to, spot))
+    + max(0, triangle_winding(from, to, if apex == from { old_to } else { old_from }, spot))
+}
+
+spec fn side_ink(side: Side, from: Node, to: Node, spot: Spot) -> Int {
+  opaque
+  middle = middle_of(side, from, to) else return face_ink(side.from(), side.to(), from, to, spot)
+  (first, second) = halves_of(side, from)
+  face_ink(first.from, first.to, from, middle, spot)
+    + face_ink(second.from, second.to, middle, to, spot)
+}
+
+// The ink that the first `count` sides add, as they move to new corners.
+spec fn move_ink(sides: [Side], corners: [Node], count: Int, spot: Spot) -> Int {
+  if not (0 < count <= sides.size == corners.size) { return 0 }
+  last = count - 1
+  move_ink(sides, corners, last, spot)
+    + side_ink(sides[last], corners[last], corners[index_after(last, sides.size)], spot)
+}
+
+spec fn index_after(index: Int, size: Int) -> Int {
+  if index + 1 == size { 0 } else { index + 1 }
+}
+
+spec fn corners_of(sides: [Side]) -> [Node] { sides.map(side => side.from()) }
+
 spec fn ink_of(borders: [Edge], sides: [Side], spot: Spot) -> Int {
   edge_crossings(borders, spot) + sides.sum(side => side.ink(spot))
 }
@@ -390,6 +474,13 @@ spec fn Side.is_joined(self) -> Bool {
   match self {
     :whole(_) => true
     :split(first, second) => first.to == second.from
+  }
+}
+
+spec fn Side.is_nearly_straight(self) -> Bool {
+  match self {
+    :whole(_) => true
+    :split(first, second) => is_nearly_between(first.to, first.from, second.to)
   }
 }
 

@@ -6,15 +6,15 @@ import ./grid { Node, signed_area }
 pub spec data Spot { x: Int, y: Int, per: Int }
 
 // A node as it's seen from a spot, at `per` times the size.
-spec data Offset { x: Int, y: Int }
+pub spec data Offset { x: Int, y: Int }
 
-spec fn offset_of(node: Node, spot: Spot) -> Offset {
+pub spec fn offset_of(node: Node, spot: Spot) -> Offset {
   Offset { x: node.x * spot.per - spot.x, y: node.y * spot.per - spot.y }
 }
 
-spec fn cross(a: Offset, b: Offset) -> Int { a.x * b.y - a.y * b.x }
+pub spec fn cross(a: Offset, b: Offset) -> Int { a.x * b.y - a.y * b.x }
 
-spec fn ray_crossing(a: Offset, b: Offset) -> Int {
+pub spec fn ray_crossing(a: Offset, b: Offset) -> Int {
   if a.y <= 0 < b.y and cross(a, b) > 0 { return 1 }
   if b.y <= 0 < a.y and cross(a, b) < 0 { -1 } else { 0 }
 }
