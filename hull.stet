@@ -26,7 +26,15 @@ pub spec fn HalfPlane.has_all(self, nodes: [Node]) -> Bool {
   every node in nodes { @has(node) }
 }
 
-// Some line has both polygons on one side, and the spot more than a grid spacing away on the other.
+// Some line has both polygons on one side, and the spot on the other.
+pub spec fn is_outside(one: [Node], other: [Node], spot: Spot) -> Bool {
+  opaque
+  any half: HalfPlane {
+    half.has_all(one) and half.has_all(other) and half.misses(spot)
+  }
+}
+
+// The same, with the spot more than a grid spacing from that line.
 pub spec fn is_well_outside(one: [Node], other: [Node], spot: Spot) -> Bool {
   opaque
   any half: HalfPlane {

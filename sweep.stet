@@ -15,16 +15,17 @@
 // The choice of pivots and diagonals decides how close and how tidy the outline is. Whatever they
 // are, each triangle is inked by its exact area, so no choice can cut a hole.
 
-part proofs/ceiling
+part proofs/ceiling, proofs/slide
 
 import ./contours { Edge, edge_crossings, edge_outflow, join_edges, outflow }
 import ./grid { Node, node_along, signed_area }
 import ./hull {
-  HalfPlane, is_nearly_between, is_well_outside, triangle_stays_within, widening_keeps_nodes,
+  HalfPlane, is_nearly_between, is_outside, is_well_outside, triangle_stays_within,
+  widening_keeps_nodes,
 }
 import ./winding {
-  Spot, crossing, path_crossings, total_winding, triangle_follows_its_area, triangle_winding,
-  winding,
+  Offset, Spot, Time, cross, crossing, offset_of, offsets_follow_their_area, path_crossings,
+  ray_crossing, total_winding, triangle_follows_its_area, triangle_winding, winding,
 }
 
 // One edge of a triangle, taken in the triangle's own direction.
@@ -45,17 +46,25 @@ pub type Sweep { sides: List<Side>, borders: List<Edge> }
   claim every spot: Spot {
     ink_of(@borders, @sides, spot) >= max(0, @sides.sum(side => side.crossings(spot)))
   }
+  claim every spot: Spot {
+    ink_of(@borders, @sides, spot) >= winding(corners_of(@sides), spot)
+  }
 
 // The winding count that the outline would have at a spot, if the sweep were finished now.
 pub spec fn Sweep.ink(self, spot: Spot) -> Int { ink_of(@borders, @sides, spot) }
 
 pub spec fn Sweep.corners(self) -> [Node] { corners_of(@sides) }
 
+// No side is left split by a turn.
+pub spec fn Sweep.is_whole(self) -> Bool {
+  every side in @sides { side is :whole(_) }
+}
+
 // The polygon grows from its first corner, which inks it as any other move would.
 pub fn Sweep.new(corners: [Node]) -> Sweep {
   require not corners.is_empty()
 
-  claim result.corners() == corners
+  claim result.corners() == corners and result.is_whole()
   claim every spot: Spot { result.ink(spot) >= winding(corners, spot) }
   claim every spot: Spot {
     if is_well_outside(corners, corners, spot) { result.ink(spot) == 0 }
@@ -90,6 +99,30 @@ pub fn Sweep.move_to(edit self, corners: [Node]) {
     move_stays_near(old @sides, corners, spot)
   }
 
+  // A slide inks all that the polygon passes over, and nothing else.
+  spec slides = is_slide(old @sides, corners)
+  claim if slides or is_seed(old @sides) { @is_whole() }
+  claim every spot: Spot {
+    if slides and is_outside((old self).corners(), corners, spot) {
+      @ink(spot) == (old self).ink(spot)
+    }
+  } by {
+    slide_stays_within(old @sides, corners, spot)
+  }
+
+  claim every spot: Spot {
+    every time: Time {
+      if slides and 0 <= time.ticks <= spot.per {
+        @ink(spot) >= winding(
+          (old self).corners(),
+          spot.seen_on_way((old self).corners()[0], corners[0], time),
+        )
+      }
+    }
+  } by {
+    slide_covers_the_way(old @sides, corners, spot, time)
+  }
+
   last = corners.size - 1
   closing = sweep_side(edit @borders, @sides[last], corners[last], corners[0])
   var track = closing.end_track
@@ -98,6 +131,10 @@ pub fn Sweep.move_to(edit self, corners: [Node]) {
     invariant every at in index..=last { @sides[at] == (old @sides)[at] }
     invariant every at in 0..index { @sides[at].runs(corners[at], corners[at + 1]) }
     invariant every at in 0..index { @sides[at].is_nearly_straight() }
+    invariant if slides or is_seed(old @sides) {
+      every at in 0..index { @sides[at] is :whole(_) }
+    }
+
     invariant track.from == corners[index] and track.to == (old @sides)[index].from()
     invariant every spot: Spot {
       @sides[..index].sum(side => side.crossings(spot))
@@ -179,6 +216,13 @@ fn sweep_side(edit borders: List<Edge>, side: Side, from: Node, to: Node) -> Str
 
   claim result.front.runs(from, to) and result.start_track.runs(side.from(), from)
   claim result.end_track.runs(to, side.to()) and result.front.is_nearly_straight()
+  claim if side is :whole(face)
+      and (face.from == face.to or moves_alike(face.from, face.to, from, to)) {
+    result.front is :whole(_)
+  } by {
+    sliding_side_stays_whole(side, from, to)
+  }
+
   claim every spot: Spot { result.front.crossings(spot) >= crossing(from, to, spot) }
   claim every spot: Spot {
     side_ink(side, from, to, spot)
@@ -445,6 +489,17 @@ spec fn is_ring(sides: [Side]) -> Bool {
     and sides[sides.size - 1].to() == sides[0].from()
     and (every side in sides { side.is_joined() })
     and every index in 1..sides.size { sides[index - 1].to() == sides[index].from() }
+}
+
+// Every side is whole, and every corner moves just as the first does.
+spec fn is_slide(sides: [Side], corners: [Node]) -> Bool {
+  sides.size == corners.size and every index, side in sides {
+    side is :whole(_) and moves_alike(sides[0].from(), side.from(), corners[0], corners[index])
+  }
+}
+
+spec fn is_seed(sides: [Side]) -> Bool {
+  every side in sides { side is :whole(face) and face.from == face.to }
 }
 
 spec fn Face.runs(self, from: Node, to: Node) -> Bool { @from == from and @to == to }

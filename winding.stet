@@ -5,6 +5,15 @@ import ./grid { Node, signed_area }
 // The point (x / per, y / per), so that a claim about every spot covers those between nodes too.
 pub spec data Spot { x: Int, y: Int, per: Int }
 
+// The moment when a move is `ticks / per` done, where `per` is that of the spot that goes with it.
+// Any spot and any fraction can be written over one `per`.
+pub spec data Time { ticks: Int }
+
+// Where a spot seems to be, to something that's on its way from one node to another.
+pub spec fn Spot.seen_on_way(self, from: Node, to: Node, time: Time) -> Spot {
+  Spot { ..self, x: @x - (to.x - from.x) * time.ticks, y: @y - (to.y - from.y) * time.ticks }
+}
+
 // A node as it's seen from a spot, at `per` times the size.
 pub spec data Offset { x: Int, y: Int }
 
@@ -15,6 +24,7 @@ pub spec fn offset_of(node: Node, spot: Spot) -> Offset {
 pub spec fn cross(a: Offset, b: Offset) -> Int { a.x * b.y - a.y * b.x }
 
 pub spec fn ray_crossing(a: Offset, b: Offset) -> Int {
+  opaque
   if a.y <= 0 < b.y and cross(a, b) > 0 { return 1 }
   if b.y <= 0 < a.y and cross(a, b) < 0 { -1 } else { 0 }
 }
@@ -75,6 +85,21 @@ proof fn counterclockwise_offsets_add(a: Offset, b: Offset, c: Offset) {
   }
 
   prove cross(a, b) * c.y + cross(b, c) * a.y + cross(c, a) * b.y == 0
+}
+
+pub proof fn offsets_follow_their_area(a: Offset, b: Offset, c: Offset, area: Int) {
+  require area == cross(a, b) + cross(b, c) + cross(c, a)
+
+  claim if area >= 0 {
+    ray_crossing(a, b) + ray_crossing(b, c) >= ray_crossing(a, c)
+  }
+
+  claim if area <= 0 {
+    ray_crossing(a, b) + ray_crossing(b, c) <= ray_crossing(a, c)
+  }
+
+  counterclockwise_offsets_add(a, b, c)
+  counterclockwise_offsets_add(a, c, b)
 }
 
 // This checks the definitions, since the claims would also hold of a count that was always 0.
