@@ -50,6 +50,18 @@ pub spec fn is_nearly_between(node: Node, from: Node, to: Node) -> Bool {
   }
 }
 
+pub proof fn hull_has_its_start(start: [Node], end: [Node], spot: Spot) {
+  claim if is_outside(start, end, spot) or is_well_outside(start, end, spot) {
+    is_outside(start, start, spot)
+  }
+
+  prove every half: HalfPlane {
+    if half.has_all(start) { half.widened().has_all(start) }
+  } by {
+    widening_keeps_nodes(half)
+  }
+}
+
 pub proof fn widening_keeps_nodes(half: HalfPlane) {
   claim every node: Node {
     if half.has(node) { half.widened().has(node) }

@@ -26,6 +26,10 @@ pub fn placement_between(from: Pose, to: Pose, fraction: F64) -> Placement {
 // corner strays from its chord by at most turn * travel / 4, and the curve that a side rolls along
 // strays as far again from the pivot. Both factors shrink with the step, hence the square root.
 pub fn steps_between(from: Pose, to: Pose, radius: F64, tolerance: F64) -> Int? {
+  claim if result is some(count) {
+    count >= 1 and (count == 1 or not identical(from.angle, to.angle))
+  }
+
   turn = (to.angle - from.angle).abs()
   if turn == 0.0 { return 1 }
 
@@ -35,4 +39,10 @@ pub fn steps_between(from: Pose, to: Pose, radius: F64, tolerance: F64) -> Int? 
     + radius * max(from.scale, to.scale) / tolerance * turn
 
   max(try (turn * travel / 2.0).sqrt().ceil().to_int(), 1)
+}
+
+pub spec fn are_countable(poses: [Pose], radius: F64, tolerance: F64) -> Bool {
+  every index in 1..poses.size {
+    steps_between(poses[index - 1], poses[index], radius, tolerance) is not none
+  }
 }

@@ -1,10 +1,9 @@
-// Takes a nib through a series of poses.
+// Checks a stroke, and chooses the grid that it's traced on.
 
-import ./grid { Grid, Node, has_area }
-import ./motion { Placement, placement_between, placement_of, steps_between }
+import ./grid { Grid, has_area }
+import ./motion { are_countable, placement_of, steps_between }
 import ./nib { Nib, Point, Pose }
-import ./sweep { Sweep }
-import ./winding { Spot, total_winding, winding }
+import ./tracing { corners_at, outline_on_grid }
 
 // The cases about a pose hold its index.
 pub type StrokeError =
@@ -57,11 +56,22 @@ pub fn outline(nib: Nib, poses: [Pose], tolerance: F64, max_steps: Int) -> List<
   }
 
   check_thickness(nib, poses, tolerance, grid)
-  steps = plan_steps(poses, nib.radius(), tolerance, max_steps)
-  outline_on_grid(nib, poses, steps, grid).map(contour => contour.map(node => grid.point_at(node)))
+  check_steps(poses, nib.radius(), tolerance, max_steps)
+  outline_on_grid(nib, poses, tolerance, grid)
+    .map(contour => contour.map(node => grid.point_at(node)))
+}
+
+pub spec fn is_drawable(pose: Pose) -> Bool {
+  pose.x.is_finite()
+    and pose.y.is_finite()
+    and pose.angle.is_finite()
+    and pose.scale.is_finite()
+    and pose.scale >= 0.0
 }
 
 fn check_poses(poses: [Pose]) fails StrokeError {
+  claim succeeds == every pose in poses { is_drawable(pose) }
+
   for index, pose in poses {
     if not [pose.x, pose.y, pose.angle, pose.scale].all(number => number.is_finite()) {
       fail :pose_not_finite(index)
@@ -99,63 +109,16 @@ fn check_thickness(nib: Nib, poses: [Pose], tolerance: F64, grid: Grid) fails St
   }
 }
 
-// Returns the number of steps from each pose to the next. `max_steps` limits the extra ones that
-// turns need, since the caller can already see how many poses there are.
-fn plan_steps(poses: [Pose], radius: F64, tolerance: F64, max_steps: Int) -> List<Int>
-    fails StrokeError {
-  claim if succeeds { result.size == max(poses.size - 1, 0) }
+// `max_steps` limits the extra steps that turns need, since the caller can already see how many
+// poses there are.
+fn check_steps(poses: [Pose], radius: F64, tolerance: F64, max_steps: Int) fails StrokeError {
+  claim if succeeds { are_countable(poses, radius, tolerance) }
 
-  var steps = List<Int>(), steps_left = max_steps
+  var steps_left = max_steps
   for index in 1..poses.size {
     count =
       steps_between(poses[index - 1], poses[index], radius, tolerance) else fail :too_many_steps
     if count - 1 > steps_left { fail :too_many_steps }
     steps_left -= count - 1
-    steps.push(count)
   }
-
-  steps
-}
-
-fn outline_on_grid(nib: Nib, poses: [Pose], steps: [Int], grid: Grid) -> List<List<Node>> {
-  require steps.size == poses.size - 1
-
-  // No contour cancels another, and wherever a pose's nib is filled, so is the outline.
-  claim every spot: Spot { total_winding(result, spot) >= 0 }
-  claim every pose in poses {
-    every spot: Spot {
-      total_winding(result, spot) >= winding(corners_at(nib, placement_of(pose), grid), spot)
-    }
-  }
-
-  var sweep = Sweep(corners_at(nib, placement_of(poses[0]), grid))
-  for index in 1..poses.size {
-    invariant sweep.corners().size == nib.corners.size
-    invariant every pose in poses[..index] {
-      every spot: Spot {
-        sweep.ink(spot) >= winding(corners_at(nib, placement_of(pose), grid), spot)
-      }
-    }
-
-    (from, to, count) = (poses[index - 1], poses[index], steps[index - 1])
-    spec before = sweep
-    for step in 1..count {
-      invariant sweep.corners().size == nib.corners.size
-      invariant every spot: Spot { sweep.ink(spot) >= before.ink(spot) }
-
-      sweep.move_to(corners_at(nib, placement_between(from, to, F64(step) / F64(count)), grid))
-    }
-
-    sweep.move_to(corners_at(nib, placement_of(to), grid))
-  }
-
-  sweep.finish()
-}
-
-// The position and the shape are rounded apart, so a fixed nib is the same polygon everywhere.
-fn corners_at(nib: Nib, placement: Placement, grid: Grid) -> List<Node> {
-  position = grid.nearest(placement.position)
-  nib.corners.map(corner => {
-    position.plus(grid.nearest((corner * placement.scale).rotate(placement.heading)))
-  })
 }

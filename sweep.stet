@@ -67,7 +67,7 @@ pub fn Sweep.new(corners: [Node]) -> Sweep {
   claim result.corners() == corners and result.is_whole()
   claim every spot: Spot { result.ink(spot) >= winding(corners, spot) }
   claim every spot: Spot {
-    if is_well_outside(corners, corners, spot) { result.ink(spot) == 0 }
+    if is_outside(corners, corners, spot) { result.ink(spot) == 0 }
   }
 
   seed = Side.whole(empty_face(corners[0]))
@@ -99,20 +99,21 @@ pub fn Sweep.move_to(edit self, corners: [Node]) {
     move_stays_near(old @sides, corners, spot)
   }
 
-  // A slide inks all that the polygon passes over, and nothing else.
-  spec slides = is_slide(old @sides, corners)
-  claim if slides or is_seed(old @sides) { @is_whole() }
+  // With no pivots to round, that holds right up to the hull.
+  spec is_exact = needs_no_pivots(old @sides, corners)
+  claim if is_exact { @is_whole() }
   claim every spot: Spot {
-    if slides and is_outside((old self).corners(), corners, spot) {
+    if is_exact and is_outside((old self).corners(), corners, spot) {
       @ink(spot) == (old self).ink(spot)
     }
   } by {
     slide_stays_within(old @sides, corners, spot)
   }
 
+  // A slide inks all that the polygon passes over.
   claim every spot: Spot {
     every time: Time {
-      if slides and 0 <= time.ticks <= spot.per {
+      if is_slide(old @sides, corners) and 0 <= time.ticks <= spot.per {
         @ink(spot) >= winding(
           (old self).corners(),
           spot.seen_on_way((old self).corners()[0], corners[0], time),
@@ -131,7 +132,7 @@ pub fn Sweep.move_to(edit self, corners: [Node]) {
     invariant every at in index..=last { @sides[at] == (old @sides)[at] }
     invariant every at in 0..index { @sides[at].runs(corners[at], corners[at + 1]) }
     invariant every at in 0..index { @sides[at].is_nearly_straight() }
-    invariant if slides or is_seed(old @sides) {
+    invariant if is_exact {
       every at in 0..index { @sides[at] is :whole(_) }
     }
 
@@ -491,15 +492,21 @@ spec fn is_ring(sides: [Side]) -> Bool {
     and every index in 1..sides.size { sides[index - 1].to() == sides[index].from() }
 }
 
-// Every side is whole, and every corner moves just as the first does.
 spec fn is_slide(sides: [Side], corners: [Node]) -> Bool {
-  sides.size == corners.size and every index, side in sides {
-    side is :whole(_) and moves_alike(sides[0].from(), side.from(), corners[0], corners[index])
-  }
+  is_shifted(corners_of(sides), corners) and every side in sides { side is :whole(_) }
 }
 
-spec fn is_seed(sides: [Side]) -> Bool {
-  every side in sides { side is :whole(face) and face.from == face.to }
+// Every corner has moved just as the first has.
+pub spec fn is_shifted(before: [Node], after: [Node]) -> Bool {
+  before.size == after.size
+    and every index, corner in before { moves_alike(before[0], corner, after[0], after[index]) }
+}
+
+// The polygon slides, or grows from a point.
+spec fn needs_no_pivots(sides: [Side], corners: [Node]) -> Bool {
+  is_slide(sides, corners)
+    or (sides.size == corners.size
+      and every side in sides { side is :whole(face) and face.from == face.to })
 }
 
 spec fn Face.runs(self, from: Node, to: Node) -> Bool { @from == from and @to == to }

@@ -14,22 +14,23 @@ proof fn sliding_side_stays_whole(side: Side, from: Node, to: Node) {
   }
 }
 
-proof fn side_slides(sides: [Side], corners: [Node], index: Int, spot: Spot) {
-  require is_ring(sides), is_slide(sides, corners), 0 <= index < sides.size
+proof fn side_moves_as_one_face(sides: [Side], corners: [Node], index: Int, spot: Spot) {
+  require is_ring(sides), needs_no_pivots(sides, corners), 0 <= index < sides.size
 
-  spec side = sides[index]
   spec next = index_after(index, sides.size)
-  claim side.to() == sides[next].from()
-    and moves_alike(side.from(), side.to(), corners[index], corners[next])
-  claim side_ink(side, corners[index], corners[next], spot)
-    == face_ink(side.from(), side.to(), corners[index], corners[next], spot)
+  claim side_ink(sides[index], corners[index], corners[next], spot)
+    == face_ink(sides[index].from(), sides[next].from(), corners[index], corners[next], spot)
 
-  sliding_side_stays_whole(side, corners[index], corners[next])
+  prove sides[index].to() == corners_of(sides)[next]
+    and sides[index].from() == corners_of(sides)[index]
+  sliding_side_stays_whole(sides[index], corners[index], corners[next])
 }
 
 // The ceiling: a slide adds no ink outside the hull, however close to it.
 proof fn slide_stays_within(sides: [Side], corners: [Node], spot: Spot) {
-  require is_ring(sides), is_slide(sides, corners), is_outside(corners_of(sides), corners, spot)
+  require is_ring(sides),
+    needs_no_pivots(sides, corners),
+    is_outside(corners_of(sides), corners, spot)
 
   claim move_ink(sides, corners, sides.size, spot) == 0
 
@@ -49,7 +50,7 @@ proof fn sides_stay_within(
   half: HalfPlane,
   spot: Spot,
 ) {
-  require is_ring(sides), is_slide(sides, corners), 0 <= count <= sides.size
+  require is_ring(sides), needs_no_pivots(sides, corners), 0 <= count <= sides.size
   require half.has_all(corners_of(sides)), half.has_all(corners), half.misses(spot)
 
   claim move_ink(sides, corners, count, spot) == 0
@@ -58,10 +59,10 @@ proof fn sides_stay_within(
     (last, next) = (count - 1, index_after(count - 1, sides.size))
     sides_stay_within(sides, corners, last, half, spot)
     ends_are_corners(sides, half)
-    side_slides(sides, corners, last, spot)
+    side_moves_as_one_face(sides, corners, last, spot)
     face_stays_within(
       sides[last].from(),
-      sides[last].to(),
+      sides[next].from(),
       corners[last],
       corners[next],
       half,
@@ -124,7 +125,7 @@ proof fn side_covers_the_way(sides: [Side], corners: [Node], index: Int, spot: S
       + track_crossing(to, spot, seen)
       + side_ink(sides[index], corners[index], corners[next], spot)
 
-  side_slides(sides, corners, index, spot)
+  side_moves_as_one_face(sides, corners, index, spot)
   prove seen == spot.seen_on_way(from, corners[index], time)
   face_covers_the_way(from, to, corners[index], corners[next], spot, time)
 }
