@@ -87,8 +87,13 @@ pub type Grid { pub readonly spacing: F64 }
 // Returns the finest grid that holds coordinates up to `reach`, with as much again to spare for
 // rounding.
 pub fn Grid.covering(reach: F64) -> Grid {
+  claim if 1e-14 <= reach <= 1e45 { 1e-30 <= result.spacing <= 4.5e-16 * reach }
+
   (_, exponent) = reach.frexp()
-  Grid { spacing: max(1.0.ldexp(exponent - 52), smallest_float) }
+  top_bit = 1.0.ldexp(exponent - 1)
+  prove if 1e-14 <= reach <= 1e45 { -46 <= exponent <= 160 }
+  prove if 1e-14 <= reach <= 1e45 { 5e-15 <= top_bit <= reach }
+  Grid { spacing: max(top_bit / F64(1 << 51), smallest_float) }
 }
 
 pub fn Grid.nearest(self, point: Point) -> Node {
@@ -96,6 +101,8 @@ pub fn Grid.nearest(self, point: Point) -> Node {
 }
 
 fn Grid.coordinate_of(self, value: F64) -> Coordinate {
+  claim F64(result) == (value / @spacing).round()
+
   (value / @spacing).round().to_int(-coordinate_limit, coordinate_limit) else off_the_grid()
 }
 

@@ -1,12 +1,53 @@
 // Says what the ink of a stroke has to be. Each rule takes the outline's winding count at a spot.
 // None of this is compiled.
 
-import ./grid { Grid, Node }
+part proofs/rounding
+
+import ./grid { Coordinate, Grid, Node }
 import ./hull { is_outside, is_well_outside }
 import ./motion { Placement, placement_between, placement_of, steps_between }
-import ./nib { Nib, Pose }
+import ./nib { Nib, Point, Pose }
 import ./tracing { corners_at }
-import ./winding { Spot, Time, winding }
+import ./winding { Spot, Time, total_winding, winding }
+
+// The points are the contours' nodes, at the grid's spacing.
+pub spec fn shows(points: [List<Point>], contours: [List<Node>], grid: Grid) -> Bool {
+  points.size == contours.size and every index, contour in contours {
+    points[index].size == contour.size and every at, node in contour {
+      identical(points[index][at].x, F64(node.x) * grid.spacing)
+        and identical(points[index][at].y, F64(node.y) * grid.spacing)
+    }
+  }
+}
+
+// Each node is near its point. The prover only follows the rounding of floats of moderate size.
+pub spec fn is_rounded(nodes: [Node], points: [Point], grid: Grid) -> Bool {
+  nodes.size == points.size and every index, node in nodes {
+    is_near(node.x, points[index].x, grid.spacing)
+      and is_near(node.y, points[index].y, grid.spacing)
+  }
+}
+
+pub spec fn is_near(coordinate: Coordinate, value: F64, spacing: F64) -> Bool {
+  opaque
+  if 1e-30 <= spacing <= 1e30 { (F64(coordinate) - value / spacing).abs() <= 17.0 }
+}
+
+pub spec fn is_outline_of(
+  contours: [List<Node>],
+  nib: Nib,
+  poses: [Pose],
+  tolerance: F64,
+  grid: Grid,
+) -> Bool {
+  every spot: Spot {
+    includes_nib(total_winding(contours, spot), spot, nib, poses, tolerance, grid)
+      and stays_near(total_winding(contours, spot), spot, nib, poses, tolerance, grid)
+      and if is_fixed(poses) {
+        is_exact(total_winding(contours, spot), spot, nib, poses, grid)
+      }
+  }
+}
 
 // There's no less ink than none, nor than the nib has at any pose, or at any step between two.
 pub spec fn includes_nib(

@@ -2,9 +2,11 @@
 
 pub module
 
-import ./grid
+import ./grid { off_the_grid }
+import ./mark
 import ./nib as nibs
 import ./stroke
+import ./tracing { outline_on_grid }
 
 // A point has an x and a y. It's std's `Vec2<F64>`.
 pub type Point = nibs.Point
@@ -32,8 +34,46 @@ pub fn outline(nib: Nib, poses: [Pose], tolerance: F64, max_steps: Int? = none) 
     fails StrokeError {
   require (max_steps else 0) >= 0
 
-  claim never panics except [grid.off_the_grid]
+  claim never panics except [off_the_grid]
   claim terminates
 
-  stroke.outline(nib, poses, tolerance, max_steps else stroke.default_max_steps(nib))
+  // A stroke that never moves or changes returns the nib itself.
+  claim if succeeds and stroke.is_still(poses) {
+    if poses.is_empty() {
+      result.is_empty()
+    } else {
+      result.size == 1 and identical(result[0], nib.at(poses[0]))
+    }
+  }
+
+  // Any other is traced on a grid, where it has all the ink that it should, and no more.
+  spec its_grid = stroke.grid_for(nib, poses)
+  claim if succeeds and not stroke.is_still(poses) {
+    stroke.traced(nib, poses, tolerance) is some(contours)
+      and mark.shows(result, contours, its_grid)
+      and mark.is_outline_of(contours, nib, poses, tolerance, its_grid)
+  }
+
+  // At each pose, the nib on that grid is `nib.at(pose)`, give or take rounding.
+  claim if succeeds and not stroke.is_still(poses) {
+    every pose in poses {
+      mark.is_rounded(mark.nib_at(nib, pose, its_grid), nib.at(pose), its_grid)
+    }
+  }
+
+  stroke.validate(nib, poses, tolerance, max_steps else stroke.default_max_steps(nib))
+  first = poses.first() else return []
+
+  // This keeps clear of the grid, so that the nib comes back to the last digit.
+  if stroke.is_still(poses) { return [nib.at(first)] }
+
+  grid = stroke.grid_for(nib, poses)
+  contours = outline_on_grid(nib, poses, tolerance, grid)
+  prove every pose in poses {
+    mark.is_rounded(mark.nib_at(nib, pose, grid), nib.at(pose), grid)
+  } by {
+    mark.nib_is_rounded(nib, pose, grid)
+  }
+
+  contours.map(contour => contour.map(node => grid.point_at(node)))
 }

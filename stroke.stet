@@ -1,6 +1,6 @@
 // Checks a stroke, and chooses the grid that it's traced on.
 
-import ./grid { Grid, has_area }
+import ./grid { Grid, Node, has_area }
 import ./motion { are_countable, placement_of, steps_between }
 import ./nib { Nib, Point, Pose }
 import ./tracing { corners_at, outline_on_grid }
@@ -36,29 +36,36 @@ const finest_tolerance = 1024.0
 // In each step, every corner may add to the outline, so a nib with more corners gets fewer steps.
 pub fn default_max_steps(nib: Nib) -> Int { 2_000_000 / nib.corners.size }
 
-pub fn outline(nib: Nib, poses: [Pose], tolerance: F64, max_steps: Int) -> List<List<Point>>
-    fails StrokeError {
-  claim if succeeds and not poses.is_empty() and poses.all(pose => pose == poses[0]) {
-    result.size == 1 and identical(result[0], nib.at(poses[0]))
+pub fn validate(nib: Nib, poses: [Pose], tolerance: F64, max_steps: Int) fails StrokeError {
+  claim if succeeds and not is_still(poses) {
+    poses.size >= 2 and are_countable(poses, nib.radius(), tolerance)
   }
 
   if not (tolerance > 0.0 and tolerance.is_finite()) { fail :invalid_tolerance }
   check_poses(poses)
-  first = poses.first() else return []
+  first = poses.first() else return
+
+  // Distances across the grid have to fit in floats too.
+  radius = nib.radius()
+  if not (radius.is_finite() and (8.0 * reach_of(poses, radius)).is_finite()) { fail :too_large }
+
+  if is_still(poses) { return }
+
   grid = grid_for(nib, poses)
-
-  // This keeps clear of the grid, so that the nib comes back to the last digit.
-  if poses.all(pose => pose == first) { return [nib.at(first)] }
-
   finest = finest_tolerance * grid.spacing
   if tolerance < finest and poses.any(pose => pose.angle != first.angle) {
     fail :tolerance_too_fine(finest)
   }
 
   check_thickness(nib, poses, tolerance, grid)
-  check_steps(poses, nib.radius(), tolerance, max_steps)
-  outline_on_grid(nib, poses, tolerance, grid)
-    .map(contour => contour.map(node => grid.point_at(node)))
+  check_steps(poses, radius, tolerance, max_steps)
+}
+
+pub fn is_still(poses: [Pose]) -> Bool { poses.all(pose => pose == poses[0]) }
+
+// The outline of a moving stroke, before it leaves the grid. Only claims call this.
+pub fn traced(nib: Nib, poses: [Pose], tolerance: F64) -> List<List<Node>>? {
+  outline_on_grid(nib, poses, tolerance, grid_for(nib, poses))
 }
 
 pub spec fn is_drawable(pose: Pose) -> Bool {
@@ -81,17 +88,16 @@ fn check_poses(poses: [Pose]) fails StrokeError {
   }
 }
 
-fn grid_for(nib: Nib, poses: [Pose]) -> Grid fails StrokeError {
-  radius = nib.radius()
-  if not radius.is_finite() { fail :too_large }
-  var reach = 0.0
-  for pose in poses {
-    reach = max(reach, max(pose.x.abs(), pose.y.abs()) + pose.scale * radius)
-  }
+pub fn grid_for(nib: Nib, poses: [Pose]) -> Grid { Grid.covering(reach_of(poses, nib.radius())) }
 
-  // Distances across the grid have to fit in floats too.
-  if not (8.0 * reach).is_finite() { fail :too_large }
-  Grid.covering(reach)
+fn reach_of(poses: [Pose], radius: F64) -> F64 {
+  var reach = 0.0
+  for pose in poses { reach = max(reach, reach_at(pose, radius)) }
+  reach
+}
+
+fn reach_at(pose: Pose, radius: F64) -> F64 {
+  max(pose.x.abs(), pose.y.abs()) + pose.scale * radius
 }
 
 // A nib that rounding flattens would leave no ink. That's only allowed at the tip of a taper, where

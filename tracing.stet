@@ -2,31 +2,20 @@
 
 import ./grid { Grid, Node }
 import ./mark {
-  covers_move, covers_slide, includes_nib, is_exact, is_far_from_move, is_fixed, nib_after, nib_at,
-  stays_near, step_count, is_same_hold, is_missed,
+  covers_move, covers_slide, includes_nib, is_outline_of, is_far_from_move, is_fixed, nib_after,
+  nib_at, stays_near, step_count, is_same_hold, is_missed,
 }
 import ./hull { hull_has_its_start, is_outside }
-import ./motion { Placement, are_countable, placement_between, placement_of, steps_between }
+import ./motion { Placement, placement_between, placement_of, steps_between }
 import ./nib { Nib, Pose }
 import ./sweep { Sweep, is_shifted }
-import ./winding { Spot, total_winding, winding }
+import ./winding { Spot, winding }
 
 pub fn outline_on_grid(nib: Nib, poses: [Pose], tolerance: F64, grid: Grid) -> List<List<Node>> {
-  proved require poses.size >= 2 and are_countable(poses, nib.radius(), tolerance)
+  require poses.size >= 2
 
-  claim every spot: Spot {
-    includes_nib(total_winding(result, spot), spot, nib, poses, tolerance, grid)
-  }
-
-  claim every spot: Spot {
-    stays_near(total_winding(result, spot), spot, nib, poses, tolerance, grid)
-  }
-
-  claim if is_fixed(poses) {
-    every spot: Spot {
-      is_exact(total_winding(result, spot), spot, nib, poses, grid)
-    }
-  }
+  claim is_outline_of(result, nib, poses, tolerance, grid)
+  claim every pose in poses { nib_at(nib, pose, grid).size > 0 }
 
   radius = nib.radius()
   var sweep = Sweep(corners_at(nib, placement_of(poses[0]), grid))
@@ -47,6 +36,7 @@ pub fn outline_on_grid(nib: Nib, poses: [Pose], tolerance: F64, grid: Grid) -> L
 
   for index in 1..poses.size {
     invariant sweep.corners() == nib_at(nib, poses[index - 1], grid)
+    invariant every pose in poses[..index] { nib_at(nib, pose, grid).size > 0 }
     invariant sweep.corners().size == nib.corners.size
     invariant every spot: Spot {
       includes_nib(sweep.ink(spot), spot, nib, poses[..index], tolerance, grid)
