@@ -30,8 +30,10 @@ pub fn steps_between(from: Pose, to: Pose, radius: F64, tolerance: F64) -> Int? 
     count >= 1 and (count == 1 or not identical(from.angle, to.angle))
   }
 
+  claim if from.angle == to.angle { result == 1 }
+
+  if from.angle == to.angle { return 1 }
   turn = (to.angle - from.angle).abs()
-  if turn == 0.0 { return 1 }
 
   // Lengths are measured in tolerances, so that large strokes don't overflow.
   travel = (to.x - from.x).hypot(to.y - from.y) / tolerance
@@ -45,4 +47,15 @@ pub spec fn are_countable(poses: [Pose], radius: F64, tolerance: F64) -> Bool {
   every index in 1..poses.size {
     steps_between(poses[index - 1], poses[index], radius, tolerance) is not none
   }
+}
+
+// The number of steps that a stroke's turns add between its poses.
+pub spec fn added_steps(poses: [Pose], radius: F64, tolerance: F64) -> Int {
+  claim result >= 0
+
+  last = poses.size - 1
+  if last < 1 { return 0 }
+  added_steps(poses[..last], radius, tolerance)
+    + (steps_between(poses[last - 1], poses[last], radius, tolerance) else 1)
+    - 1
 }

@@ -95,6 +95,11 @@ test "integer corners are taken exactly, however large the nib" {
   expect nib_of([(0, 0), (far / 2, 1), (far, 0), (0, far)]) fails :not_convex
 }
 
+test "a nib's radius is from its origin, and its thickness is its area over twice that" {
+  nib = nib_of([(1, 0), (3, 0), (3, 4), (1, 4)])
+  expect nib.radius() == 5.0 and nib.thickness().is_near(0.8, 1e-15)
+}
+
 test "a pose scales and turns the nib about its origin, and then moves it" {
   pose = Pose { x: 10.0, y: 20.0, angle: pi / 2.0, scale: 3.0 }
   expect nib_of(square).at(pose) == points([(10, 20), (10, 26), (4, 26), (4, 20)])

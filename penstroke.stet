@@ -37,6 +37,10 @@ pub fn outline(nib: Nib, poses: [Pose], tolerance: F64, max_steps: Int? = none) 
   claim never panics except [off_the_grid]
   claim terminates
 
+  // proved.stet shows that ordinary strokes are acceptable.
+  claim succeeds
+    == stroke.is_acceptable(nib, poses, tolerance, max_steps else stroke.default_max_steps(nib))
+
   // A stroke that never moves or changes returns the nib itself.
   claim if succeeds and stroke.is_still(poses) {
     if poses.is_empty() {

@@ -1,7 +1,7 @@
 // Checks a stroke, and chooses the grid that it's traced on.
 
 import ./grid { Grid, Node, has_area }
-import ./motion { are_countable, placement_of, steps_between }
+import ./motion { added_steps, are_countable, placement_of, steps_between }
 import ./nib { Nib, Point, Pose }
 import ./tracing { corners_at, outline_on_grid }
 
@@ -36,7 +36,29 @@ const finest_tolerance = 1024.0
 // In each step, every corner may add to the outline, so a nib with more corners gets fewer steps.
 pub fn default_max_steps(nib: Nib) -> Int { 2_000_000 / nib.corners.size }
 
+pub spec fn is_acceptable(nib: Nib, poses: [Pose], tolerance: F64, max_steps: Int) -> Bool {
+  if not (tolerance > 0.0 and tolerance.is_finite()) { return false }
+  if not every pose in poses { is_drawable(pose) } { return false }
+  if poses.is_empty() { return true }
+
+  (radius, grid) = (nib.radius(), grid_for(nib, poses))
+  if not (radius.is_finite() and (8.0 * reach_of(poses, radius)).is_finite()) { return false }
+  if is_still(poses) { return true }
+
+  (never_turns(poses) or not (tolerance < finest_tolerance * grid.spacing))
+    and flattened_pose(nib, poses, tolerance, grid) is none
+    and are_countable(poses, radius, tolerance)
+    and added_steps(poses, radius, tolerance) <= max_steps
+}
+
+pub spec fn never_turns(poses: [Pose]) -> Bool {
+  every pose in poses { pose.angle == poses[0].angle }
+}
+
 pub fn validate(nib: Nib, poses: [Pose], tolerance: F64, max_steps: Int) fails StrokeError {
+  require max_steps >= 0
+
+  claim succeeds == is_acceptable(nib, poses, tolerance, max_steps)
   claim if succeeds and not is_still(poses) {
     poses.size >= 2 and are_countable(poses, nib.radius(), tolerance)
   }
@@ -57,7 +79,7 @@ pub fn validate(nib: Nib, poses: [Pose], tolerance: F64, max_steps: Int) fails S
     fail :tolerance_too_fine(finest)
   }
 
-  check_thickness(nib, poses, tolerance, grid)
+  if flattened_pose(nib, poses, tolerance, grid) is some(index) { fail :nib_too_thin(index) }
   check_steps(poses, radius, tolerance, max_steps)
 }
 
@@ -90,38 +112,57 @@ fn check_poses(poses: [Pose]) fails StrokeError {
 
 pub fn grid_for(nib: Nib, poses: [Pose]) -> Grid { Grid.covering(reach_of(poses, nib.radius())) }
 
-fn reach_of(poses: [Pose], radius: F64) -> F64 {
+pub fn reach_of(poses: [Pose], radius: F64) -> F64 {
+  claim result >= 0.0 and every pose in poses { not (reach_at(pose, radius) > result) }
+  claim identical(result, 0.0)
+    or (result > 0.0 and any pose in poses { identical(result, reach_at(pose, radius)) })
+
   var reach = 0.0
-  for pose in poses { reach = max(reach, reach_at(pose, radius)) }
+  for pose in poses {
+    if reach_at(pose, radius) > reach { reach = reach_at(pose, radius) }
+  }
+
   reach
 }
 
-fn reach_at(pose: Pose, radius: F64) -> F64 {
+pub fn reach_at(pose: Pose, radius: F64) -> F64 {
   max(pose.x.abs(), pose.y.abs()) + pose.scale * radius
 }
 
 // A nib that rounding flattens would leave no ink. That's only allowed at the tip of a taper, where
 // a scale that's meant to be 0 is often a little more, and all that's lost is within the tolerance.
-fn check_thickness(nib: Nib, poses: [Pose], tolerance: F64, grid: Grid) fails StrokeError {
+fn flattened_pose(nib: Nib, poses: [Pose], tolerance: F64, grid: Grid) -> Int? {
+  claim if result is some(index) {
+    0 <= index < poses.size
+      and poses[index].scale != 0.0
+      and not (poses[index].scale * nib.thickness() >= finest_tolerance * grid.spacing)
+  }
+
   (radius, thickness, finest) = (nib.radius(), nib.thickness(), finest_tolerance * grid.spacing)
   var largest_scale = 0.0
   for pose in poses { largest_scale = max(largest_scale, pose.scale) }
   for index, pose in poses {
     if pose.scale == 0.0 or pose.scale * thickness >= finest { continue }
     is_tip = pose.scale < largest_scale and pose.scale * radius <= max(tolerance, finest)
-    if not is_tip and not has_area(corners_at(nib, placement_of(pose), grid)) {
-      fail :nib_too_thin(index)
-    }
+    if not is_tip and not has_area(corners_at(nib, placement_of(pose), grid)) { return index }
   }
+
+  none
 }
 
 // `max_steps` limits the extra steps that turns need, since the caller can already see how many
 // poses there are.
 fn check_steps(poses: [Pose], radius: F64, tolerance: F64, max_steps: Int) fails StrokeError {
-  claim if succeeds { are_countable(poses, radius, tolerance) }
+  require max_steps >= 0, not poses.is_empty()
+
+  claim succeeds
+    == (are_countable(poses, radius, tolerance)
+      and added_steps(poses, radius, tolerance) <= max_steps)
 
   var steps_left = max_steps
   for index in 1..poses.size {
+    invariant 0 <= steps_left == max_steps - added_steps(poses[..index], radius, tolerance)
+
     count =
       steps_between(poses[index - 1], poses[index], radius, tolerance) else fail :too_many_steps
     if count - 1 > steps_left { fail :too_many_steps }

@@ -1,0 +1,65 @@
+// Rules about whole kinds of stroke, and about how two strokes compare.
+
+import ./motion { added_steps, are_countable }
+import ./penstroke { Nib, Pose, outline }
+import ./stroke {
+  default_max_steps, grid_for, is_acceptable, is_still, never_turns, reach_at, reach_of,
+}
+
+// The pose makes sense, and its position and scale are at most `limit`.
+spec fn is_within(pose: Pose, limit: F64) -> Bool {
+  pose.x.abs() <= limit
+    and pose.y.abs() <= limit
+    and pose.angle.is_finite()
+    and 0.0 <= pose.scale <= limit
+}
+
+pub proof fn a_still_stroke_returns_the_nib(nib: Nib, poses: [Pose], tolerance: F64) {
+  require tolerance > 0.0, tolerance.is_finite(), nib.radius().abs() <= 1e25
+  require poses.size > 0, every pose in poses { pose == poses[0] and is_within(pose, 1e25) }
+
+  claim outline(nib, poses, tolerance) is [contour] and identical(contour, nib.at(poses[0]))
+
+  prove every pose in poses { reach_at(pose, nib.radius()) <= 1e51 }
+  prove 0.0 <= reach_of(poses, nib.radius()) <= 1e51
+}
+
+// The nib is within a million units of the origin. It's at most that large, and unless its scale is
+// 0, it's at least a millionth of a unit thick.
+spec fn is_ordinary(nib: Nib, pose: Pose) -> Bool {
+  is_within(pose, 1e6)
+    and 0.0 <= nib.radius() <= 1e25
+    and 0.0 <= pose.scale * nib.radius() <= 1e6
+    and (pose.scale == 0.0 or pose.scale * nib.thickness() >= 1e-6)
+}
+
+// `outline` claims that it refuses no stroke that's acceptable.
+pub proof fn an_ordinary_stroke_is_accepted(nib: Nib, poses: [Pose], tolerance: F64) {
+  require tolerance > 0.0, tolerance.is_finite(), every pose in poses { is_ordinary(nib, pose) }
+  require any pose in poses { pose.scale * nib.radius() >= 1e-6 }
+
+  claim if never_turns(poses) { is_acceptable(nib, poses, tolerance, default_max_steps(nib)) }
+  claim if tolerance >= 1e-6
+      and are_countable(poses, nib.radius(), tolerance)
+      and added_steps(poses, nib.radius(), tolerance) <= 2_000_000 / nib.corners.size {
+    is_acceptable(nib, poses, tolerance, default_max_steps(nib))
+  }
+
+  prove every pose in poses { reach_at(pose, nib.radius()) <= 2.01e6 }
+  prove any pose in poses { reach_at(pose, nib.radius()) >= 1e-7 }
+  prove 1e-7 <= reach_of(poses, nib.radius()) <= 2.01e6
+  prove 0.0 <= grid_for(nib, poses).spacing <= 9.5e-10
+
+  if never_turns(poses) { no_turn_adds_no_steps(poses, nib.radius(), tolerance) }
+  prove 1024.0 * grid_for(nib, poses).spacing <= 1e-6
+}
+
+proof fn no_turn_adds_no_steps(poses: [Pose], radius: F64, tolerance: F64) {
+  require never_turns(poses), every pose in poses { pose.angle.is_finite() }
+
+  claim are_countable(poses, radius, tolerance) and added_steps(poses, radius, tolerance) == 0
+
+  if poses.size > 1 {
+    no_turn_adds_no_steps(poses[..poses.size - 1], radius, tolerance)
+  }
+}
