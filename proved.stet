@@ -3,8 +3,10 @@
 import ./motion { added_steps, are_countable }
 import ./penstroke { Nib, Pose, outline }
 import ./stroke {
-  default_max_steps, grid_for, is_acceptable, is_still, never_turns, reach_at, reach_of,
+  default_max_steps, grid_for, is_acceptable, is_still, never_turns, reach_at, reach_of, traced,
 }
+import ./tracing { going_on_keeps_ink }
+import ./winding { Spot, total_winding }
 
 // The pose makes sense, and its position and scale are at most `limit`.
 spec fn is_within(pose: Pose, limit: F64) -> Bool {
@@ -62,4 +64,25 @@ proof fn no_turn_adds_no_steps(poses: [Pose], radius: F64, tolerance: F64) {
   if poses.size > 1 {
     no_turn_adds_no_steps(poses[..poses.size - 1], radius, tolerance)
   }
+}
+
+// A stroke that goes on to visit its own poses again, in any order, has all the ink that it had.
+pub proof fn retracing_cuts_no_hole(nib: Nib, once: [Pose], retraced: [Pose], tolerance: F64) {
+  require is_acceptable(nib, once, tolerance, Int.max_value())
+  require 2 <= once.size <= retraced.size, identical(retraced[..once.size], once)
+  require every pose in retraced {
+    any earlier in once { identical(pose, earlier) }
+  }
+
+  claim identical(grid_for(nib, retraced), grid_for(nib, once))
+  claim if traced(nib, once, tolerance) is some(before)
+      and traced(nib, retraced, tolerance) is some(after) {
+    every spot: Spot {
+      total_winding(after, spot) >= total_winding(before, spot) >= 0
+    }
+  }
+
+  prove identical(reach_of(retraced, nib.radius()), reach_of(once, nib.radius()))
+
+  going_on_keeps_ink(nib, once, retraced, tolerance, grid_for(nib, once))
 }

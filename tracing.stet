@@ -1,5 +1,7 @@
 // Takes a nib through a series of poses, on a grid.
 
+part proofs/tracing
+
 import ./grid { Grid, Node }
 import ./mark {
   covers_move, covers_slide, includes_nib, is_outline_of, is_far_from_move, is_fixed, nib_after,
@@ -9,12 +11,22 @@ import ./hull { hull_has_its_start, is_outside }
 import ./motion { Placement, placement_between, placement_of, steps_between }
 import ./nib { Nib, Pose }
 import ./sweep { Sweep, is_shifted }
-import ./winding { Spot, winding }
+import ./winding { Spot, total_winding, winding }
 
 pub fn outline_on_grid(nib: Nib, poses: [Pose], tolerance: F64, grid: Grid) -> List<List<Node>> {
   require poses.size >= 2
 
   claim is_outline_of(result, nib, poses, tolerance, grid)
+  claim every spot: Spot {
+    total_winding(result, spot) == ink_after(nib, poses, tolerance, grid, spot)
+  }
+
+  claim every spot: Spot {
+    every count in 1..=poses.size {
+      total_winding(result, spot) >= ink_after(nib, poses[..count], tolerance, grid, spot)
+    }
+  }
+
   claim every pose in poses { nib_at(nib, pose, grid).size > 0 }
 
   radius = nib.radius()
@@ -35,6 +47,13 @@ pub fn outline_on_grid(nib: Nib, poses: [Pose], tolerance: F64, grid: Grid) -> L
   }
 
   for index in 1..poses.size {
+    invariant identical(sweep_after(nib, poses[..index], tolerance, grid), some(sweep))
+    invariant every spot: Spot {
+      every count in 1..=index {
+        sweep.ink(spot) >= ink_after(nib, poses[..count], tolerance, grid, spot)
+      }
+    }
+
     invariant sweep.corners() == nib_at(nib, poses[index - 1], grid)
     invariant every pose in poses[..index] { nib_at(nib, pose, grid).size > 0 }
     invariant sweep.corners().size == nib.corners.size
@@ -141,31 +160,4 @@ pub fn corners_at(nib: Nib, placement: Placement, grid: Grid) -> List<Node> {
   nib.corners.map(corner => {
     position.plus(grid.nearest((corner * placement.scale).rotate(placement.heading)))
   })
-}
-
-proof fn same_hold_same_shape(nib: Nib, from: Pose, to: Pose, grid: Grid) {
-  require is_same_hold(from, to), nib_at(nib, from, grid).size > 0, nib_at(nib, to, grid).size > 0
-
-  claim is_shifted(nib_at(nib, from, grid), nib_at(nib, to, grid))
-}
-
-proof fn start_is_in_first_step(
-  nib: Nib,
-  from: Pose,
-  to: Pose,
-  count: Int,
-  grid: Grid,
-  spot: Spot,
-) {
-  require count >= 1
-
-  spec start = nib_at(nib, from, grid)
-  claim if is_far_from_move(spot, nib, from, to, count, grid)
-      or is_outside(start, nib_at(nib, to, grid), spot) {
-    is_outside(start, start, spot)
-  }
-
-  prove nib_after(nib, from, to, 0, count, grid) == start
-  hull_has_its_start(start, nib_after(nib, from, to, 1, count, grid), spot)
-  hull_has_its_start(start, nib_at(nib, to, grid), spot)
 }

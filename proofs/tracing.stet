@@ -1,0 +1,80 @@
+part of tracing
+
+proof fn same_hold_same_shape(nib: Nib, from: Pose, to: Pose, grid: Grid) {
+  require is_same_hold(from, to), nib_at(nib, from, grid).size > 0, nib_at(nib, to, grid).size > 0
+
+  claim is_shifted(nib_at(nib, from, grid), nib_at(nib, to, grid))
+}
+
+proof fn start_is_in_first_step(
+  nib: Nib,
+  from: Pose,
+  to: Pose,
+  count: Int,
+  grid: Grid,
+  spot: Spot,
+) {
+  require count >= 1
+
+  spec start = nib_at(nib, from, grid)
+  claim if is_far_from_move(spot, nib, from, to, count, grid)
+      or is_outside(start, nib_at(nib, to, grid), spot) {
+    is_outside(start, start, spot)
+  }
+
+  prove nib_after(nib, from, to, 0, count, grid) == start
+  hull_has_its_start(start, nib_after(nib, from, to, 1, count, grid), spot)
+  hull_has_its_start(start, nib_at(nib, to, grid), spot)
+}
+
+pub proof fn going_on_keeps_ink(
+  nib: Nib,
+  start: [Pose],
+  whole: [Pose],
+  tolerance: F64,
+  grid: Grid,
+) {
+  require 2 <= start.size <= whole.size, identical(whole[..start.size], start)
+
+  claim if outline_on_grid(nib, start, tolerance, grid) returns before {
+    if outline_on_grid(nib, whole, tolerance, grid) returns after {
+      every spot: Spot {
+        total_winding(after, spot) >= total_winding(before, spot) >= 0
+      }
+    }
+  }
+}
+
+spec fn ink_after(nib: Nib, poses: [Pose], tolerance: F64, grid: Grid, spot: Spot) -> Int {
+  if sweep_after(nib, poses, tolerance, grid) is some(sweep) { sweep.ink(spot) } else { 0 }
+}
+
+// The sweep so far depends on the poses so far, and not on those to come.
+spec fn sweep_after(nib: Nib, poses: [Pose], tolerance: F64, grid: Grid) -> Sweep? {
+  to = try poses.last()
+  last = poses.size - 1
+  if last == 0 { return started(nib, to, grid) }
+  before = try sweep_after(nib, poses[..last], tolerance, grid)
+  from = poses[last - 1]
+  if not (before.corners() == nib_at(nib, from, grid)
+      and before.corners().size == nib.corners.size) {
+    return none
+  }
+
+  followed(before, nib, from, to, step_count(nib, from, to, tolerance), grid)
+}
+
+// Only proofs call these two. To them, the result is none if the call doesn't return.
+fn started(nib: Nib, pose: Pose, grid: Grid) -> Sweep? {
+  Sweep(corners_at(nib, placement_of(pose), grid))
+}
+
+fn followed(before: Sweep, nib: Nib, from: Pose, to: Pose, count: Int, grid: Grid) -> Sweep? {
+  proved require count >= 1,
+    before.corners() == nib_at(nib, from, grid),
+    before.corners().size == nib.corners.size
+
+  var sweep = copy before
+  follow(edit sweep, nib, from, to, count, grid)
+  sweep
+}
