@@ -1,18 +1,50 @@
 // Judges a polygon's shape. `slack` is how far rounding may have moved each of its corners.
 
+part proofs/convex
+
 import ./grid { Node, signed_area }
+
+// Each corner turns left by more than rounding explains, and has all the others between its sides.
+pub spec fn is_clearly_convex(corners: [Node], slack: u8) -> Bool {
+  3 <= corners.size <= 1 << 48 and every index in 0..corners.size {
+    bend_at(corners, index).area() > 0
+      and not bend_at(corners, index).is_straight(slack)
+      and every other in 0..corners.size {
+        other == index or is_inside_bend(bend_at(corners, index), corners[other])
+      }
+  }
+}
+
+spec fn is_inside_bend(bend: Bend, node: Node) -> Bool {
+  node != bend.corner
+    and signed_area(bend.before, bend.corner, node) >= 0
+    and signed_area(bend.corner, bend.after, node) >= 0
+}
+
+spec fn are_apart(corners: [Node], slack: u8) -> Bool {
+  corners.size > 0
+    and not is_same_place(corners[corners.size - 1], corners[0], slack)
+    and every index in 1..corners.size {
+      not is_same_place(corners[index - 1], corners[index], slack)
+    }
+}
 
 // Leaves out each corner that repeats the one before it, and any at the end that repeat the first.
 pub fn distinct_indexes(corners: [Node], slack: u8) -> List<Int> {
   claim every index in result { 0 <= index < corners.size }
+  claim if are_apart(corners, slack) { result == range_list(0, corners.size) }
 
   var indexes = List<Int>()
   for index, corner in corners {
+    invariant if are_apart(corners, slack) { indexes == range_list(0, index) }
+
     if indexes.last() is some(last) and is_same_place(corners[last], corner, slack) { continue }
     indexes.push(index)
   }
 
   while indexes is [_, .., last] and is_same_place(corners[last], corners[0], slack) {
+    invariant if are_apart(corners, slack) { indexes == range_list(0, corners.size) }
+
     _ = indexes.pop()
   }
 
@@ -30,8 +62,13 @@ pub fn is_flat(corners: [Node], slack: u8) -> Bool {
 // Whether the polygon is convex and runs counterclockwise. A star turns left at every corner too,
 // but goes around more than once.
 pub fn is_convex(corners: [Node], slack: u8) -> Bool {
+  claim if is_clearly_convex(corners, slack) { result } by { goes_around_once(corners, slack) }
+
   var laps = 0
   for index in 0..corners.size {
+    invariant -index <= laps <= index
+    invariant if is_clearly_convex(corners, slack) { laps == trough_count(corners, index) }
+
     bend = bend_at(corners, index)
     if bend.area() >= 0 {
       if bend.is_trough() { laps += 1 }

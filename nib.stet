@@ -2,8 +2,8 @@
 
 import math { pi }
 import vectors { Vec2, vec2 }
-import ./convex { distinct_indexes, is_convex, is_flat }
-import ./grid { Grid, off_the_grid }
+import ./convex { distinct_indexes, is_clearly_convex, is_convex, is_flat, keeps_every_corner }
+import ./grid { Grid, Node, off_the_grid }
 
 pub type Point = Vec2<F64>
 
@@ -35,15 +35,31 @@ pub fn Nib.new(corners: [Point]) -> Nib fails NibError {
   claim never panics except [off_the_grid]
   claim terminates
 
+  // A convex polygon is accepted in either direction, with all of its corners.
+  spec is_finite = corners.all(corner => corner.is_finite())
+  claim if not is_finite { fails }
+  claim if is_finite and is_clearly_convex(nodes_of(corners), slack_for(corners)) {
+    succeeds and identical(result.corners, corners)
+  }
+
+  claim if is_finite and is_clearly_convex(nodes_of(corners).reversed(), slack_for(corners)) {
+    succeeds and result.corners.size == corners.size
+  }
+
   if corners.find_where(corner => not corner.is_finite()) is some(index) {
     fail :corner_not_finite(index)
   }
 
-  grid = grid_for(corners)
-  slack = slack_for(corners, grid)
-  nodes = corners.map(corner => grid.nearest(corner))
+  (nodes, slack) = (nodes_of(corners), slack_for(corners))
+  spec is_good = is_clearly_convex(nodes, slack) or is_clearly_convex(nodes.reversed(), slack)
   distinct = distinct_indexes(nodes, slack)
   var kept = distinct.map(index => corners[index]), shape = distinct.map(index => nodes[index])
+  prove if is_good {
+    shape == nodes and identical(kept, corners) and not is_flat(nodes, slack)
+  } by {
+    keeps_every_corner(nodes, slack)
+  }
+
   if kept.size < 3 or is_flat(shape, slack) { fail :no_area }
   if is_convex(shape, slack) { return Nib { corners: kept } }
 
@@ -53,14 +69,20 @@ pub fn Nib.new(corners: [Point]) -> Nib fails NibError {
   Nib { corners: kept }
 }
 
+fn nodes_of(corners: [Point]) -> List<Node> {
+  grid = grid_for(corners)
+  corners.map(corner => grid.nearest(corner))
+}
+
 fn grid_for(corners: [Point]) -> Grid {
   Grid.covering(corners.map(corner => corner.max_abs_component()).max() else 0.0)
 }
 
 // How far rounding may have moved a corner, in grid spacings. Without this allowance, a corner
 // that's meant to be on a straight side could be refused as a dent. Integers need none.
-fn slack_for(corners: [Point], grid: Grid) -> u8 {
-  if grid.spacing <= 1.0 and corners.all(corner => corner.map(F64.round) == corner) { 0 } else { 4 }
+fn slack_for(corners: [Point]) -> u8 {
+  are_integers = corners.all(corner => corner.map(F64.round) == corner)
+  if are_integers and grid_for(corners).spacing <= 1.0 { 0 } else { 4 }
 }
 
 // The distance from the nib's origin to its farthest corner.
