@@ -118,3 +118,49 @@ pub proof fn inside_of_a_triangle_is_filled(a: Node, b: Node, c: Node, spot: Spo
 pub spec fn is_left_of(from: Node, to: Node, spot: Spot) -> Bool {
   cross(offset_of(from, spot), offset_of(to, spot)) > 0
 }
+
+// So wherever the ink is at least a nib's own winding count, all that's inside the nib is filled.
+pub proof fn inside_of_a_polygon_is_filled(corners: [Node], spot: Spot) {
+  require corners.size >= 3, is_left_of(corners[corners.size - 1], corners[0], spot)
+  require every index in 1..corners.size { is_left_of(corners[index - 1], corners[index], spot) }
+
+  claim winding(corners, spot) >= 1
+
+  (first, last) = (corners[0], corners[corners.size - 1])
+  path_keeps_turning(corners, spot)
+  edge_keeps_turning(offset_of(first, spot), offset_of(last, spot), offset_of(first, spot))
+  prove crossing(last, first, spot) == ray_crossing(offset_of(last, spot), offset_of(first, spot))
+}
+
+// Going counterclockwise from just above the ray, `a` comes before `b`.
+spec fn comes_before(a: Offset, b: Offset) -> Bool {
+  if (a.y > 0) != (b.y > 0) { return a.y > 0 }
+  cross(a, b) > 0 or (a.y == 0 and b.y == 0 and a.x < 0 < b.x)
+}
+
+proof fn path_keeps_turning(path: [Node], spot: Spot) {
+  require path.size >= 2
+  require every index in 1..path.size { is_left_of(path[index - 1], path[index], spot) }
+
+  claim path_crossings(path, spot) >= 0
+  claim if path_crossings(path, spot) == 0 {
+    comes_before(offset_of(path[0], spot), offset_of(path[path.size - 1], spot))
+  }
+
+  last = path.size - 1
+  (from, to) = (offset_of(path[last - 1], spot), offset_of(path[last], spot))
+  if last > 1 { path_keeps_turning(path[..last], spot) }
+  edge_keeps_turning(offset_of(path[0], spot), from, to)
+  prove crossing(path[last - 1], path[last], spot) == ray_crossing(from, to)
+}
+
+proof fn edge_keeps_turning(start: Offset, from: Offset, to: Offset) {
+  require cross(from, to) > 0
+
+  claim ray_crossing(from, to) >= 0
+  claim if ray_crossing(from, to) == 0 {
+    comes_before(from, to) and if comes_before(start, from) { comes_before(start, to) }
+  }
+
+  prove cross(start, from) * to.y + cross(from, to) * start.y == cross(start, to) * from.y
+}
