@@ -79,7 +79,6 @@ fn successors_of(edges: [Edge]) -> List<Int> {
   proof sorted_alike(ends, arriving, starts, leaving)
   var successors = List.filled(edges.size, 0)
   for rank, index in arriving {
-    invariant successors.size == edges.size
     invariant every done in 0..rank { successors[arriving[done]] == leaving[done] }
 
     successors[index] = leaving[rank]
@@ -117,7 +116,6 @@ fn take_cycle(edit unused: [Edge?], edges: [Edge], successors: [Int], first: Int
   var cycle: List<Node> = [edges[first].from], last = first
   while unused[successors[last]].take() is some(edge) {
     invariant 0 <= last < edges.size and unused[last] is none and unused[first] is none
-    invariant cycle.size > 0 and cycle[0] == edges[first].from
     invariant every index in 0..edges.size {
       unused[index] is none or unused[index] == edges[index]
     }
@@ -255,10 +253,11 @@ proof fn sorted_alike(a: [Node], a_order: [Int], b: [Node], b_order: [Int]) {
 
   sorted_a = a_order.map(index => node_at(a, index))
   sorted_b = b_order.map(index => node_at(b, index))
+
+  // The two sorted lists have the same nodes, and there's only one order to put those in.
   sorting_permutes(a, a_order)
   sorting_permutes(b, b_order)
   permutation_sorted(sorted_a, sorted_b, (p, q) => is_before(p, q))
-  prove every rank in 0..a.size { sorted_a[rank] == sorted_b[rank] }
 }
 
 proof fn sorting_permutes(nodes: [Node], order: [Int]) {
@@ -267,5 +266,4 @@ proof fn sorting_permutes(nodes: [Node], order: [Int]) {
   claim is_permutation(order.map(index => node_at(nodes, index)), nodes)
 
   permutation_map(order, range_list(0, nodes.size), index => node_at(nodes, index))
-  prove range_list(0, nodes.size).map(index => node_at(nodes, index)) == nodes
 }

@@ -36,15 +36,11 @@ pub fn distinct_indexes(corners: [Node], slack: u8) -> List<Int> {
 
   var indexes = List<Int>()
   for index, corner in corners {
-    invariant if are_apart(corners, slack) { indexes == range_list(0, index) }
-
     if indexes.last() is some(last) and is_same_place(corners[last], corner, slack) { continue }
     indexes.push(index)
   }
 
   while indexes is [_, .., last] and is_same_place(corners[last], corners[0], slack) {
-    invariant if are_apart(corners, slack) { indexes == range_list(0, corners.size) }
-
     _ = indexes.pop()
   }
 
@@ -66,7 +62,7 @@ pub fn is_convex(corners: [Node], slack: u8) -> Bool {
 
   var laps = 0
   for index in 0..corners.size {
-    invariant -index <= laps <= index
+    // With no dents, the laps are just the troughs.
     invariant if is_clearly_convex(corners, slack) { laps == trough_count(corners, index) }
 
     bend = bend_at(corners, index)

@@ -91,7 +91,6 @@ pub fn Grid.covering(reach: F64) -> Grid {
 
   (_, exponent) = reach.frexp()
   top_bit = 1.0.ldexp(exponent - 1)
-  prove if 1e-14 <= reach <= 1e45 { -46 <= exponent <= 160 }
   prove if 1e-14 <= reach <= 1e45 { 5e-15 <= top_bit <= reach }
   Grid { spacing: max(top_bit / F64(1 << 51), smallest_float) }
 }

@@ -54,12 +54,6 @@ pub proof fn hull_has_its_start(start: [Node], end: [Node], spot: Spot) {
   claim if is_outside(start, end, spot) or is_well_outside(start, end, spot) {
     is_outside(start, start, spot)
   }
-
-  prove every half: HalfPlane {
-    if half.has_all(start) { half.widened().has_all(start) }
-  } by {
-    widening_keeps_nodes(half)
-  }
 }
 
 pub proof fn widening_keeps_nodes(half: HalfPlane) {
@@ -83,6 +77,8 @@ pub proof fn rounding_stays_near(node: Node, from: Node, to: Node, share: Int, w
   } by {
     prove half.x * x_error >= -max(half.x, -half.x) * whole
     prove half.y * y_error >= -max(half.y, -half.y) * whole
+
+    // Before rounding, the node is a blend of the two ends.
     prove (half.x * from.x + half.y * from.y - half.least) * (whole - share) >= 0
     prove (half.x * to.x + half.y * to.y - half.least) * share >= 0
     prove (half.x * node.x + half.y * node.y - half.widened().least) * whole >= 0
@@ -95,24 +91,10 @@ pub proof fn triangle_stays_within(a: Node, b: Node, c: Node, half: HalfPlane, s
   claim triangle_winding(a, b, c, spot) == 0
 
   (p, q, r) = (offset_of(a, spot), offset_of(b, spot), offset_of(c, spot))
-  is_ahead(a, half, spot)
-  is_ahead(b, half, spot)
-  is_ahead(c, half, spot)
   offsets_ahead_cancel(p, q, r, half.x, half.y)
-  prove crossing(a, b, spot) == ray_crossing(p, q)
-  prove crossing(b, c, spot) == ray_crossing(q, r)
-  prove crossing(c, a, spot) == ray_crossing(r, p)
 }
 
 spec fn dot(offset: Offset, x: Int, y: Int) -> Int { offset.x * x + offset.y * y }
-
-proof fn is_ahead(node: Node, half: HalfPlane, spot: Spot) {
-  require half.has(node), half.misses(spot)
-
-  claim dot(offset_of(node, spot), half.x, half.y) > 0
-
-  prove (half.x * node.x + half.y * node.y - half.least) * spot.per >= 0
-}
 
 proof fn offsets_ahead_cancel(a: Offset, b: Offset, c: Offset, x: Int, y: Int) {
   require dot(a, x, y) > 0, dot(b, x, y) > 0, dot(c, x, y) > 0

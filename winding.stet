@@ -126,10 +126,8 @@ pub proof fn inside_of_a_polygon_is_filled(corners: [Node], spot: Spot) {
 
   claim winding(corners, spot) >= 1
 
-  (first, last) = (corners[0], corners[corners.size - 1])
+  // If no edge crossed the ray, the first corner would come before itself.
   path_keeps_turning(corners, spot)
-  edge_keeps_turning(offset_of(first, spot), offset_of(last, spot), offset_of(first, spot))
-  prove crossing(last, first, spot) == ray_crossing(offset_of(last, spot), offset_of(first, spot))
 }
 
 // Going counterclockwise from just above the ray, `a` comes before `b`.
@@ -151,7 +149,6 @@ proof fn path_keeps_turning(path: [Node], spot: Spot) {
   (from, to) = (offset_of(path[last - 1], spot), offset_of(path[last], spot))
   if last > 1 { path_keeps_turning(path[..last], spot) }
   edge_keeps_turning(offset_of(path[0], spot), from, to)
-  prove crossing(path[last - 1], path[last], spot) == ray_crossing(from, to)
 }
 
 proof fn edge_keeps_turning(start: Offset, from: Offset, to: Offset) {

@@ -16,19 +16,7 @@ proof fn move_stays_near(sides: [Side], corners: [Node], spot: Spot) {
       move_ink(sides, corners, sides.size, spot) == 0
     }
   } by {
-    ends_are_corners(sides, half)
     sides_stay_near(sides, corners, sides.size, half, spot)
-  }
-}
-
-proof fn ends_are_corners(sides: [Side], half: HalfPlane) {
-  require is_ring(sides), half.has_all(corners_of(sides))
-
-  claim every index in 0..sides.size {
-    half.has(sides[index].from()) and half.has(sides[index].to())
-  } by {
-    prove half.has(corners_of(sides)[index])
-    prove half.has(corners_of(sides)[index_after(index, sides.size)])
   }
 }
 
@@ -54,10 +42,10 @@ proof fn side_stays_near(side: Side, from: Node, to: Node, half: HalfPlane, spot
 
   claim side_ink(side, from, to, spot) == 0
 
-  widening_keeps_nodes(half)
   (first, second) = halves_of(side, from)
   face_stays_within(side.from(), side.to(), from, to, half.widened(), spot)
   if middle_of(side, from, to) is some(middle) {
+    // Both the old pivot and the new one are in the wider half plane.
     face_stays_within(first.from, first.to, from, middle, half.widened(), spot)
     face_stays_within(second.from, second.to, middle, to, half.widened(), spot)
   }
@@ -75,6 +63,7 @@ proof fn face_stays_within(
 
   claim face_ink(old_from, old_to, from, to, spot) == 0
 
+  // These are the triangles of either diagonal.
   triangle_stays_within(old_from, from, old_to, half, spot)
   triangle_stays_within(old_from, to, old_to, half, spot)
   triangle_stays_within(from, to, old_to, half, spot)

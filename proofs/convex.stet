@@ -7,14 +7,13 @@ proof fn goes_around_once(corners: [Node], slack: u8) {
   claim trough_count(corners, corners.size) == 1
 
   lowest = lowest_of(corners, corners.size)
-  prove bend_at(corners, lowest).area() != 0
-  prove bend_at(corners, lowest).is_trough()
   prove every index in 0..corners.size {
     if index != lowest { not bend_at(corners, index).is_trough() }
   } by {
     bend = bend_at(corners, index)
+
+    // A node inside a bend is its corner plus some of each arm, and a trough's arms both go up.
     prove is_inside_bend(bend, corners[lowest])
-    trough_is_lowest(bend, corners[lowest])
   }
 
   count_of_one(corners, corners.size, lowest)
@@ -45,20 +44,6 @@ spec fn lowest_of(corners: [Node], count: Int) -> Int {
   if is_below(corners[count - 1], corners[lowest]) { count - 1 } else { lowest }
 }
 
-// A node inside a bend is its corner plus some of each arm.
-proof fn trough_is_lowest(bend: Bend, node: Node) {
-  require bend.area() > 0, is_inside_bend(bend, node)
-
-  claim if bend.is_trough() { is_below(bend.corner, node) }
-
-  (before, corner, after) = (bend.before, bend.corner, bend.after)
-  (forward, back) = (signed_area(before, corner, node), signed_area(corner, after, node))
-  prove bend.area() * (node.y - corner.y)
-    == forward * (after.y - corner.y) + back * (before.y - corner.y)
-  prove bend.area() * (node.x - corner.x)
-    == forward * (after.x - corner.x) + back * (before.x - corner.x)
-}
-
 // In either direction, a clearly convex polygon has an area, and no corner to drop.
 pub proof fn keeps_every_corner(corners: [Node], slack: u8) {
   require is_clearly_convex(corners, slack) or is_clearly_convex(corners.reversed(), slack)
@@ -69,7 +54,6 @@ pub proof fn keeps_every_corner(corners: [Node], slack: u8) {
     bend = bend_at(corners, index)
     mirrored = Bend { before: bend.after, corner: bend.corner, after: bend.before }
     prove bend_at(corners.reversed(), corners.size - 1 - index) == mirrored
-    prove mirrored.area() == -bend.area()
     prove mirrored.is_straight(slack) == bend.is_straight(slack)
   }
 
@@ -78,16 +62,12 @@ pub proof fn keeps_every_corner(corners: [Node], slack: u8) {
   } by {
     short_side_is_straight(bend_at(corners, index), slack)
   }
-
-  short_side_is_straight(bend_at(corners, 0), slack)
 }
 
 proof fn short_side_is_straight(bend: Bend, slack: u8) {
   claim if is_same_place(bend.before, bend.corner, slack) { bend.is_straight(slack) } by {
     (x, y) = (bend.corner.x - bend.before.x, bend.corner.y - bend.before.y)
     (next_x, next_y) = (bend.after.x - bend.corner.x, bend.after.y - bend.corner.y)
-    prove bend.area() == x * next_y - y * next_x
     prove -slack * next_y.abs() <= x * next_y <= slack * next_y.abs()
-    prove -slack * next_x.abs() <= y * next_x <= slack * next_x.abs()
   }
 }

@@ -9,8 +9,6 @@ spec fn moves_alike(old_from: Node, old_to: Node, from: Node, to: Node) -> Bool 
 proof fn sliding_side_stays_whole(side: Side, from: Node, to: Node) {
   claim if side is :whole(_) and moves_alike(side.from(), side.to(), from, to) {
     middle_of(side, from, to) is none
-  } by {
-    prove signed_area(side.from(), from, side.to()) == signed_area(side.from(), to, side.to())
   }
 }
 
@@ -58,7 +56,6 @@ proof fn sides_stay_within(
   if count > 0 {
     (last, next) = (count - 1, index_after(count - 1, sides.size))
     sides_stay_within(sides, corners, last, half, spot)
-    ends_are_corners(sides, half)
     side_moves_as_one_face(sides, corners, last, spot)
     face_stays_within(
       sides[last].from(),
@@ -81,7 +78,6 @@ proof fn slide_covers_the_way(sides: [Side], corners: [Node], spot: Spot, time: 
   last = sides.size - 1
   path_covers_the_way(sides, corners, last, spot, time)
   side_covers_the_way(sides, corners, last, spot, time)
-  prove corners_of(sides)[..last + 1] == corners_of(sides)
 }
 
 // The crossing of the track that a node seems to make, as it's seen from one spot and then another.
@@ -106,7 +102,6 @@ proof fn path_covers_the_way(sides: [Side], corners: [Node], count: Int, spot: S
   if count > 0 {
     path_covers_the_way(sides, corners, count - 1, spot, time)
     side_covers_the_way(sides, corners, count - 1, spot, time)
-    prove path[..count] == corners_of(sides)[..count]
   }
 }
 
@@ -150,17 +145,8 @@ proof fn face_covers_the_way(
 
   (a, b) = (offset_of(old_from, spot), offset_of(old_to, spot))
   step = Offset { x: from.x - old_from.x, y: from.y - old_from.y }
-  prove offset_of(old_from, seen) == moved(a, step, time.ticks)
-  prove offset_of(old_to, seen) == moved(b, step, time.ticks)
-  prove offset_of(from, spot) == moved(a, step, spot.per)
-  prove offset_of(to, spot) == moved(b, step, spot.per)
   part_is_within_whole(a, b, step, time.ticks, spot.per)
   face_inks_its_strip(old_from, old_to, from, to, spot)
-  prove crossing(old_from, old_to, spot) == ray_crossing(a, b)
-  prove crossing(old_from, old_to, seen)
-    == ray_crossing(offset_of(old_from, seen), offset_of(old_to, seen))
-  prove track_crossing(old_from, spot, seen) == ray_crossing(a, offset_of(old_from, seen))
-  prove track_crossing(old_to, spot, seen) == ray_crossing(b, offset_of(old_to, seen))
 }
 
 proof fn face_inks_its_strip(old_from: Node, old_to: Node, from: Node, to: Node, spot: Spot) {
@@ -172,14 +158,6 @@ proof fn face_inks_its_strip(old_from: Node, old_to: Node, from: Node, to: Node,
       offset_of(from, spot),
       offset_of(to, spot),
     ),
-  )
-
-  prove face_ink(old_from, old_to, from, to, spot) >= max(
-    0,
-    crossing(old_from, from, spot)
-      + crossing(from, to, spot)
-      - crossing(old_to, to, spot)
-      - crossing(old_from, old_to, spot),
   )
 }
 
@@ -208,10 +186,8 @@ proof fn part_is_within_whole(a: Offset, b: Offset, step: Offset, done: Int, who
   if lead <= 0 {
     offsets_follow_their_area(a, a_now, b_now, lead * done)
     offsets_follow_their_area(a, b, b_now, -lead * done)
-    prove lead * done <= 0
   } else {
     offsets_follow_their_area(a_now, a_end, b_end, lead * (whole - done))
     offsets_follow_their_area(a_now, b_now, b_end, -lead * (whole - done))
-    prove lead * (whole - done) >= 0
   }
 }
