@@ -56,12 +56,6 @@ pub proof fn hull_has_its_start(start: [Node], end: [Node], spot: Spot) {
   }
 }
 
-pub proof fn widening_keeps_nodes(half: HalfPlane) {
-  claim every node: Node {
-    if half.has(node) { half.widened().has(node) }
-  }
-}
-
 // The node is `share / whole` of the way along the line, to within a spacing.
 pub proof fn rounding_stays_near(node: Node, from: Node, to: Node, share: Int, whole: Int) {
   require 0 <= share <= whole, whole > 0

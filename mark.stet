@@ -33,95 +33,40 @@ pub spec fn is_near(coordinate: Coordinate, value: F64, spacing: F64) -> Bool {
   if 1e-30 <= spacing <= 1e30 { (F64(coordinate) - value / spacing).abs() <= 17.0 }
 }
 
-pub spec fn is_outline_of(
-  contours: [List<Node>],
-  nib: Nib,
-  poses: [Pose],
-  tolerance: F64,
-  grid: Grid,
-) -> Bool {
+pub spec data Stroke { nib: Nib, poses: List<Pose>, tolerance: F64, grid: Grid }
+
+// The part of a stroke from one pose to the next, which takes `count` steps.
+pub spec data Move { nib: Nib, from: Pose, to: Pose, count: Int, grid: Grid }
+
+pub spec fn Stroke.has_outline(self, contours: [List<Node>]) -> Bool {
   every spot: Spot {
-    includes_nib(total_winding(contours, spot), spot, nib, poses, tolerance, grid)
-      and stays_near(total_winding(contours, spot), spot, nib, poses, tolerance, grid)
-      and if is_fixed(poses) {
-        is_exact(total_winding(contours, spot), spot, nib, poses, grid)
-      }
+    @includes_nib(@poses.size, total_winding(contours, spot), spot)
+      and @stays_near(total_winding(contours, spot), spot)
+      and if is_fixed(@poses) { @is_exact(total_winding(contours, spot), spot) }
   }
 }
 
-// There's no less ink than none, nor than the nib has at any pose, or at any step between two.
-pub spec fn includes_nib(
-  ink: Int,
-  spot: Spot,
-  nib: Nib,
-  poses: [Pose],
-  tolerance: F64,
-  grid: Grid,
-) -> Bool {
+// There's no less ink than none, nor than the nib has at any of the first `count` poses, or at any
+// step between two of them.
+pub spec fn Stroke.includes_nib(self, count: Int, ink: Int, spot: Spot) -> Bool {
   ink >= 0
-    and (every pose in poses { ink >= winding(nib_at(nib, pose, grid), spot) })
-    and every index in 1..poses.size {
-      covers_move(
-        ink,
-        spot,
-        nib,
-        poses[index - 1],
-        poses[index],
-        step_count(nib, poses[index - 1], poses[index], tolerance),
-        grid,
-      )
-    }
+    and 0 <= count <= @poses.size
+    and (every pose in @poses[..count] { ink >= winding(nib_at(@nib, pose, @grid), spot) })
+    and every index in 1..count { @move_to(index).includes_steps(ink, spot) }
 }
 
-pub spec fn covers_move(
-  ink: Int,
-  spot: Spot,
-  nib: Nib,
-  from: Pose,
-  to: Pose,
-  count: Int,
-  grid: Grid,
-) -> Bool {
-  every step in 1..count {
-    ink >= winding(nib_after(nib, from, to, step, count, grid), spot)
-  }
+pub spec fn Move.includes_steps(self, ink: Int, spot: Spot) -> Bool {
+  every step in 1..@count { ink >= winding(@nib_after(step), spot) }
 }
 
 // All the ink is within a grid spacing of the hull of the nib's places before and after some step.
-pub spec fn stays_near(
-  ink: Int,
-  spot: Spot,
-  nib: Nib,
-  poses: [Pose],
-  tolerance: F64,
-  grid: Grid,
-) -> Bool {
-  ink == 0 or any index in 1..poses.size {
-    not is_far_from_move(
-      spot,
-      nib,
-      poses[index - 1],
-      poses[index],
-      step_count(nib, poses[index - 1], poses[index], tolerance),
-      grid,
-    )
-  }
+pub spec fn Stroke.stays_near(self, ink: Int, spot: Spot) -> Bool {
+  ink == 0 or any index in 1..@poses.size { not @move_to(index).is_far_from(spot) }
 }
 
-pub spec fn is_far_from_move(
-  spot: Spot,
-  nib: Nib,
-  from: Pose,
-  to: Pose,
-  count: Int,
-  grid: Grid,
-) -> Bool {
-  every step in 1..=count {
-    is_well_outside(
-      nib_after(nib, from, to, step - 1, count, grid),
-      nib_after(nib, from, to, step, count, grid),
-      spot,
-    )
+pub spec fn Move.is_far_from(self, spot: Spot) -> Bool {
+  every step in 1..=@count {
+    is_well_outside(@nib_after(step - 1), @nib_after(step), spot)
   }
 }
 
@@ -134,19 +79,19 @@ pub spec fn is_same_hold(one: Pose, other: Pose) -> Bool {
 }
 
 // The spot is inked if the nib is over it at any moment, and blank if the nib always misses it.
-pub spec fn is_exact(ink: Int, spot: Spot, nib: Nib, poses: [Pose], grid: Grid) -> Bool {
-  (if is_missed(spot, nib, poses, grid) { ink == 0 }) and every index in 1..poses.size {
-    covers_slide(ink, spot, nib_at(nib, poses[index - 1], grid), nib_at(nib, poses[index], grid))
-  }
+spec fn Stroke.is_exact(self, ink: Int, spot: Spot) -> Bool {
+  (if @misses(spot) { ink == 0 })
+    and every index in 1..@poses.size { @move_to(index).includes_slide(ink, spot) }
 }
 
-pub spec fn is_missed(spot: Spot, nib: Nib, poses: [Pose], grid: Grid) -> Bool {
-  every index in 1..poses.size {
-    is_outside(nib_at(nib, poses[index - 1], grid), nib_at(nib, poses[index], grid), spot)
-  }
+pub spec fn Stroke.misses(self, spot: Spot) -> Bool {
+  every index in 1..@poses.size { @move_to(index).misses(spot) }
 }
 
-pub spec fn covers_slide(ink: Int, spot: Spot, start: [Node], end: [Node]) -> Bool {
+pub spec fn Move.misses(self, spot: Spot) -> Bool { is_outside(@start(), @end(), spot) }
+
+pub spec fn Move.includes_slide(self, ink: Int, spot: Spot) -> Bool {
+  (start, end) = (@start(), @end())
   start.size > 0 and end.size > 0 and every time: Time {
     if 0 <= time.ticks <= spot.per {
       ink >= winding(start, spot.seen_on_way(start[0], end[0], time))
@@ -154,19 +99,29 @@ pub spec fn covers_slide(ink: Int, spot: Spot, start: [Node], end: [Node]) -> Bo
   }
 }
 
+pub spec fn Stroke.move_to(self, index: Int) -> Move {
+  require 1 <= index < @poses.size
+
+  (from, to) = (@poses[index - 1], @poses[index])
+  Move { nib: @nib, from, to, count: step_count(@nib, from, to, @tolerance), grid: @grid }
+}
+
 pub spec fn step_count(nib: Nib, from: Pose, to: Pose, tolerance: F64) -> Int {
   steps_between(from, to, nib.radius(), tolerance) else 1
+}
+
+pub spec fn Move.start(self) -> [Node] { nib_at(@nib, @from, @grid) }
+pub spec fn Move.end(self) -> [Node] { nib_at(@nib, @to, @grid) }
+
+pub spec fn Move.nib_after(self, step: Int) -> [Node] {
+  if step <= 0 { return @start() }
+  if not (step < @count <= Int.max_value()) { return @end() }
+  nib_in(@nib, placement_between(@from, @to, F64(step) / F64(@count)), @grid)
 }
 
 pub spec fn nib_at(nib: Nib, pose: Pose, grid: Grid) -> [Node] {
   opaque
   nib_in(nib, placement_of(pose), grid)
-}
-
-pub spec fn nib_after(nib: Nib, from: Pose, to: Pose, step: Int, count: Int, grid: Grid) -> [Node] {
-  if step <= 0 { return nib_at(nib, from, grid) }
-  if not (step < count <= Int.max_value()) { return nib_at(nib, to, grid) }
-  nib_in(nib, placement_between(from, to, F64(step) / F64(count)), grid)
 }
 
 spec fn nib_in(nib: Nib, placement: Placement, grid: Grid) -> [Node] {

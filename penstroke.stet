@@ -55,7 +55,7 @@ pub fn outline(nib: Nib, poses: [Pose], tolerance: F64, max_steps: Int? = none) 
   claim if succeeds and not stroke.is_still(poses) {
     stroke.traced(nib, poses, tolerance) is some(contours)
       and mark.shows(result, contours, its_grid)
-      and mark.is_outline_of(contours, nib, poses, tolerance, its_grid)
+      and mark.Stroke { nib, poses, tolerance, grid: its_grid }.has_outline(contours)
   }
 
   // At each pose, the nib on that grid is `nib.at(pose)`, give or take rounding.

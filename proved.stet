@@ -3,7 +3,7 @@
 import ./motion { added_steps, are_countable }
 import ./penstroke { Nib, Pose, outline }
 import ./stroke {
-  default_max_steps, grid_for, is_acceptable, is_still, never_turns, reach_at, reach_of, traced,
+  default_max_steps, grid_for, is_acceptable, never_turns, reach_at, reach_of, traced,
 }
 import ./tracing { going_on_keeps_ink }
 import ./winding { Spot, total_winding }

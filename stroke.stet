@@ -2,7 +2,7 @@
 
 import ./grid { Grid, Node, has_area }
 import ./motion { added_steps, are_countable, placement_of, steps_between }
-import ./nib { Nib, Point, Pose }
+import ./nib { Nib, Pose }
 import ./tracing { corners_at, outline_on_grid }
 
 // The cases about a pose hold its index.

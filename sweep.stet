@@ -19,10 +19,7 @@ part proofs/ceiling, proofs/slide
 
 import ./contours { Edge, edge_crossings, edge_outflow, join_edges, outflow }
 import ./grid { Node, node_along, signed_area }
-import ./hull {
-  HalfPlane, is_nearly_between, is_outside, is_well_outside, triangle_stays_within,
-  widening_keeps_nodes,
-}
+import ./hull { HalfPlane, is_nearly_between, is_outside, is_well_outside, triangle_stays_within }
 import ./winding {
   Offset, Spot, Time, cross, crossing, offset_of, offsets_follow_their_area, path_crossings,
   ray_crossing, total_winding, triangle_follows_its_area, triangle_winding, winding,

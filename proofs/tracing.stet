@@ -6,25 +6,17 @@ proof fn same_hold_same_shape(nib: Nib, from: Pose, to: Pose, grid: Grid) {
   claim is_shifted(nib_at(nib, from, grid), nib_at(nib, to, grid))
 }
 
-proof fn start_is_in_first_step(
-  nib: Nib,
-  from: Pose,
-  to: Pose,
-  count: Int,
-  grid: Grid,
-  spot: Spot,
-) {
-  require count >= 1
+proof fn start_is_in_first_step(move: Move, spot: Spot) {
+  require move.count >= 1
 
-  spec start = nib_at(nib, from, grid)
-  claim if is_far_from_move(spot, nib, from, to, count, grid)
-      or is_outside(start, nib_at(nib, to, grid), spot) {
-    is_outside(start, start, spot)
+  claim if move.is_far_from(spot) or move.misses(spot) {
+    is_outside(move.start(), move.start(), spot)
   }
 
-  prove nib_after(nib, from, to, 0, count, grid) == start
-  hull_has_its_start(start, nib_after(nib, from, to, 1, count, grid), spot)
-  hull_has_its_start(start, nib_at(nib, to, grid), spot)
+  prove move.nib_after(0) == move.start()
+
+  hull_has_its_start(move.start(), move.nib_after(1), spot)
+  hull_has_its_start(move.start(), move.end(), spot)
 }
 
 pub proof fn going_on_keeps_ink(
