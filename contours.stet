@@ -73,10 +73,10 @@ fn successors_of(edges: [Edge]) -> List<Int> {
 
   claim links_up(edges, result)
 
-  (ends, starts) = (edges.map(edge => edge.to), edges.map(edge => edge.from))
-  (arriving, leaving) = (indexes_by(ends), indexes_by(starts))
+  arriving = indexes_by(edges.map(edge => edge.to))
+  leaving = indexes_by(edges.map(edge => edge.from))
   proof ends_match_starts(edges)
-  proof sorted_alike(ends, arriving, starts, leaving)
+  proof sorted_alike(edges.map(edge => edge.to), arriving, edges.map(edge => edge.from), leaving)
   var successors = List.filled(edges.size, 0)
   for rank, index in arriving {
     invariant every done in 0..rank { successors[arriving[done]] == leaving[done] }
