@@ -110,6 +110,20 @@ test "a taper may end a rounding error away from a point" {
   expect has_corners(contours, [(-3, -1), (3, -1), (20, 0), (3, 1), (-3, 1)])
 }
 
+test "a taper's tip may be flattened only if it's within the tolerance" {
+  (hair, taper) = (bar(1.0, 1e-12), [Pose { ..at(0, 0), scale: 100.0 }, at(10_000, 0)])
+  expect outline(hair, taper, 1.01) succeeds
+  expect outline(hair, taper, 0.99) fails :nib_too_thin(1)
+}
+
+test "a stroke stays on its grid even if its reach is just under a power of two" {
+  half = (1.0 - F64.epsilon() / 2.0).ldexp(each(-1050, -500, 0, 52, 500, 1019))
+  poses = [Pose { x: -half, y: half, angle: pi }, Pose { x: half, y: half, angle: 4.0 * pi }]
+  nib = Nib([vec2(half, 0.0), vec2(0.0, half), vec2(-half, 0.0)])
+  corners = outline(nib, poses, half / 100.0).flat_map(contour => contour)
+  expect corners.map(corner => corner.x / half).max() is some(right) and right.is_near(2.0, 1e-15)
+}
+
 test "however thin the nib and long the stroke, it leaves ink or is refused" {
   (thickness, length) = (0.1.powi(each(0..=14)), 10.0.powi(each(0..=17)))
   nib = bar(1.0, thickness)
