@@ -3,6 +3,7 @@
 ## Open questions about the spec
 - **How does the nib get from one pose to the next?** The spec doesn't say. Here its position, angle and scale each change at a steady rate. Angles aren't wrapped, so going from 0 to 2π is a full turn, and going from 350° to 10° turns back by 340°.
 - **What is "exact" for a nib whose corners aren't integers?** Floats can't hold such a sum exactly. Here the nib is rounded once, to about 15 digits of the stroke's reach, and the outline is exactly that nib's.
+- **What if the nib is too thin for floats to show at the stroke's reach?** The result couldn't include it. Here the stroke is refused, and the nib isn't thickened.
 - **Is a line a nib?** Here it isn't, since it has no inside for the filled result to include. A very thin rectangle will do.
 
 ## Rules that must always hold
@@ -16,7 +17,7 @@
 ## Other rules
 - A nib's corners are kept counterclockwise (with y up), starting from the first that was given. So a still stroke of a clockwise nib returns its corners in the opposite order.
 - A nib's repeated corners are dropped. One on a straight side is kept, even if rounding dents it slightly, and a nib that's a line to within rounding has no area. A nib whose corners are all integers below 2^52 is judged exactly.
-- An angle that's a multiple of the float nearest to π/2 counts as exactly that many quarter turns.
+- An angle that's a multiple of the float nearest to π/2 counts as exactly that many quarter turns. So an angle is only good to about 15 digits, whatever the tolerance.
 - No poses give no contours. Nor does a nib that moves at a scale of 0, but a still one at that scale gives its corners, all at one point.
 - A moving stroke is refused if rounding leaves the nib with no area at some pose whose scale isn't 0. The tip of a taper is let off: that's a pose below the stroke's largest scale, where the whole nib is within the tolerance (or 1,024 grid spacings) of its position.
 - A stroke that reaches beyond about 2e307 from the origin is refused as too large.

@@ -43,15 +43,31 @@ demo/main.stet draws a sheet of strokes as SVG. Build it with `stet build demo/m
 - **Size.** A million steps of a four-cornered nib take about a second. A huge angle needs more steps than memory can hold, so a stroke is refused if its turns add more than `max_steps` between the poses. By default that's 2,000,000 divided by the number of the nib's corners, which takes up to about 600 MB. Pass `max_steps` to allow more or fewer.
 
 ## What's proved
-The first three are about the outline on the grid, and hold at every point, including those between its nodes.
-- The filled outline includes the nib at every pose. Working out the nib's corners in a pose, and converting to and from the grid, are only tested.
-- The winding count is never negative, so one part of a stroke can't cancel another.
-- No move of the nib lowers the winding count anywhere, so going back over a stroke cuts no hole in it. That a retraced stroke begins with the same moves as the original is only tested.
-- If a stroke that never moves or changes is accepted, the result is just `nib.at(pose)`.
+The claims are on `outline` in penstroke.stet, on `Nib.new` in nib.stet, and in proved.stet.
 
-Every contour closes.
+**The ink of a moving stroke.** The points that `outline` returns are nodes of the grid, times its spacing. These rules are about those nodes and the nib as it's rounded to the grid, and hold at every point, including those between nodes.
+- The filled outline includes the nib at every pose, and at every step between poses.
+- The winding count is never negative, so one part of a stroke can't cancel another.
+- All the ink is within one grid spacing of the convex hull of the nib before and after some step.
+- If every pose has the same angle and scale, the outline is exact. It inks all that the nib passes over, and nothing outside the hull of the nib at the two ends of a move.
+- If a stroke goes on to visit its own poses again, in any order, it keeps the same grid and all the ink that it had.
+- Every contour closes.
+
+**Rounding.** For a stroke whose reach is between 1e-14 and 1e45, the spacing is at most 4.5e-16 of that reach, and each corner of the rounded nib is within 17 spacings of where `nib.at(pose)` puts it, in x and in y.
+
+**What's accepted.**
+- `Nib` accepts a convex polygon in either direction and drops no corner, if each corner turns by more than rounding could explain. That's judged once the corners are on a grid.
+- A stroke that never moves or changes is accepted, if its tolerance and pose make sense and its position, scale and nib's radius are at most 1e25. Any such stroke that's accepted returns just `nib.at(pose)`.
+- A stroke that doesn't turn is accepted if its positions, its scales and the scaled nib's radius are at most a million, and the nib is at least a millionth thick, apart from some poses whose scale is 0. Here its thickness is its area over twice its radius. One that turns is accepted too, if its tolerance is at least a millionth and its steps are within the default limit.
+- A pose that isn't finite, a negative scale, a tolerance that isn't a finite number above zero, and turns that need more than `max_steps` are always refused. `is_acceptable` in stroke.stet has the whole rule.
+
+**Panics.** `Nib` and `outline` always end, and have only one panic that isn't ruled out, for a point that's off its grid. That's checked on every call. `nib.at` never panics. A negative `max_steps` is the caller's mistake and does panic, and running out of memory isn't covered.
+
+The proofs take the claims of Stet's standard library as given.
 
 ## What's only tested
-- With integer positions and a fixed nib, the outline is exact. It's compared with a model in integer arithmetic.
-- When the nib turns, no ink is farther than the tolerance from the true mark, and no part of the mark is farther from ink. That's compared with a model on random strokes.
-- Which nibs and strokes are refused, and that none causes a panic, at sizes from the smallest floats to the largest.
+- That `nib.at` and the steps between poses put the nib in the right place, and that its radius and thickness are measured rightly.
+- That integers land exactly on the grid, which makes the exact outline above that of your own integer nib. The result is compared with a model in integer arithmetic, for random nibs and routes of up to 15 digits.
+- That a turn takes enough steps. No ink is farther than the tolerance from the true mark, no part of the mark is farther from ink, and nothing deeper than that inside it is blank, even a hairline crack. These are compared with a model on random strokes.
+- That no point is ever off its grid, at sizes from the smallest floats to the largest.
+- That a nib which isn't convex is refused, that so is a stroke whose nib rounding would flatten, and which reason each refusal gives.
