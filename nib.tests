@@ -26,6 +26,13 @@ test "a corner on a straight side is allowed, even if rounding dents it" {
   expect Nib(corners).corners == corners
 }
 
+test "a slight dent in a level side doesn't count as another lap" {
+  dent = 4.0 * F64.epsilon()
+  var corners = points([(0, 0), (1, 0), (2, 0), (2, 1), (1, 1), (0, 1)])
+  if each(true, false) { corners[1].y += dent } else { corners[4].y -= dent }
+  expect Nib(corners).corners == corners
+}
+
 test "a nib may be very large, very small or very thin" {
   (width, height) = each((1e300, 1e300), (1e-300, 1e-300), (1.0, 1e-12))
   corners = [vec2(0.0, 0.0), vec2(width, 0.0), vec2(width, height), vec2(0.0, height)]
