@@ -49,7 +49,7 @@ The claims are on `outline` in penstroke.stet, on `Nib.new` in nib.stet, and in 
 - The filled outline includes the nib at every pose, and at every step between poses.
 - The winding count is never negative, so one part of a stroke can't cancel another.
 - All the ink is within one grid spacing of the convex hull of the nib before and after some step.
-- If every pose has the same angle and scale, the outline is exact. It inks all that the nib passes over, and nothing outside the hull of the nib at the two ends of a move.
+- If every pose has the same angle and scale, to the bit, the outline is exact. It inks all that the nib passes over, and nothing outside the hull of the nib at the two ends of a move.
 - If a stroke goes on to visit its own poses again, in any order, it keeps the same grid and all the ink that it had.
 - Every contour closes.
 
@@ -58,7 +58,7 @@ The claims are on `outline` in penstroke.stet, on `Nib.new` in nib.stet, and in 
 **What's accepted.**
 - `Nib` accepts a convex polygon in either direction and drops no corner, if each corner turns by more than rounding could explain. That's judged once the corners are on a grid.
 - A stroke that never moves or changes is accepted, if its tolerance and pose make sense and its position, scale and nib's radius are at most 1e25. Any such stroke that's accepted returns just `nib.at(pose)`.
-- A stroke that doesn't turn is accepted if its positions, its scales and the scaled nib's radius are at most a million, and the nib is at least a millionth thick, apart from some poses whose scale is 0. Here its thickness is its area over twice its radius. One that turns is accepted too, if its tolerance is at least a millionth and its steps are within the default limit.
+- A stroke that doesn't turn is accepted if its positions, its scales and the scaled nib's radius are at most a million, the unscaled radius is at most 1e25, and the scaled nib is at least a millionth thick, apart from some poses whose scale is 0. Here its thickness is its area over twice its radius. One that turns is accepted too, if its tolerance is at least a millionth and its steps are within the default limit.
 - A pose that isn't finite, a negative scale, a tolerance that isn't a finite number above zero, and turns that need more than `max_steps` are always refused. `is_acceptable` in stroke.stet has the whole rule.
 
 **Panics.** `Nib` and `outline` always end, and have only one panic that isn't ruled out, for a point that's off its grid. That's checked on every call. `nib.at` never panics. A negative `max_steps` is the caller's mistake and does panic, and running out of memory isn't covered.
