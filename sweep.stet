@@ -250,8 +250,9 @@ fn sweep_side(edit borders: List<Edge>, side: Side, from: Node, to: Node) -> Str
       == edge_outflow(old borders, node) + side.outflow(node)
   }
 
-  split_at = middle_of(side, from, to)
-  if split_at is none and side is :whole(face) {
+  (first, second) = halves_of(side, from)
+  pivot = pivot_of(first.from, first.to, second.to, from, to)
+  if pivot is none and side is :whole(face) {
     strip = sweep_face(edit borders, face, from, to)
     return Strip {
       start_track: strip.start_track,
@@ -260,8 +261,7 @@ fn sweep_side(edit borders: List<Edge>, side: Side, from: Node, to: Node) -> Str
     }
   }
 
-  middle = split_at else panic("a side that's split has a middle")
-  (first, second) = halves_of(side, from)
+  middle = pivot else apex_of(first.from, second.to, from, to)
   proof triangle_follows_its_area(from, middle, to)
   start = sweep_face(edit borders, first, from, middle)
   end = sweep_face(edit borders, second, middle, to)
@@ -275,20 +275,6 @@ fn sweep_side(edit borders: List<Edge>, side: Side, from: Node, to: Node) -> Str
   }
 
   Strip { start_track: start.start_track, front, end_track: end.end_track }
-}
-
-// Returns where a side's two halves will meet after a move, or none if it can move in one piece.
-fn middle_of(side: Side, from: Node, to: Node) -> Node? {
-  claim never panics
-  claim if result is some(middle) {
-    signed_area(from, middle, to) >= 0 and is_nearly_between(middle, from, to)
-  } else {
-    side is :whole(_)
-  }
-
-  (first, second) = halves_of(side, from)
-  pivot = pivot_of(first.from, first.to, second.to, from, to)
-  if side is :whole(_) { pivot } else { pivot else apex_of(first.from, second.to, from, to) }
 }
 
 // Splits a side at its last pivot, as its start is about to move to `from`. If it had none, a pivot
@@ -450,6 +436,13 @@ spec fn face_ink(old_from: Node, old_to: Node, from: Node, to: Node, spot: Spot)
   apex = apex_of(old_from, old_to, from, to)
   max(0, triangle_winding(old_from, apex, old_to, spot))
     + max(0, triangle_winding(from, to, if apex == from { old_to } else { old_from }, spot))
+}
+
+// Where a side's two halves meet after a move, or none if it moves in one piece.
+spec fn middle_of(side: Side, from: Node, to: Node) -> Node? {
+  (first, second) = halves_of(side, from)
+  pivot = pivot_of(first.from, first.to, second.to, from, to)
+  if side is :whole(_) { pivot } else { pivot else apex_of(first.from, second.to, from, to) }
 }
 
 spec fn side_ink(side: Side, from: Node, to: Node, spot: Spot) -> Int {
