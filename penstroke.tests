@@ -220,3 +220,15 @@ test "a nib that pivots leaves one contour, with no hairs along its sides" {
   // the pivot between them. A hair would add 200.
   expect contours.size == 1 and perimeter(contours[0]) < 1100.0
 }
+
+test "a nib that slides along one of its sides as it turns stays within the tolerance" {
+  blade = nib_of([(0, 0), (100, 0), (100, 10), (0, 10)])
+  start = Pose { ..at(0, 0), angle: F64(each(0..60)) / 10.0 }
+  heading = vec2(start.angle.cos(), start.angle.sin())
+  end = Pose { x: 9.0 * heading.x, y: 9.0 * heading.y, angle: start.angle - 0.002 }
+
+  // Where the heel lands, the mark only bulges by 0.0045 from the line that the side began on.
+  spot = vec2(9.0, -0.015).rotate(heading)
+  approach = Pose { ..start, angle: start.angle - 0.0001 }
+  expect winding_at(outline(blade, [approach, start, end], 0.01), spot) == 0
+}
