@@ -75,14 +75,17 @@ fn Stroke.nearby_spot(self, edit rng: Rng) -> Point {
   @touched_spot(edit rng) + vec2(rng.normal(), rng.normal()) * (2.0 * @tolerance)
 }
 
+fn Stroke.has_ink_near(self, contours: [List<Point>], spot: Point) -> Bool {
+  winding_at(contours, spot) > 0
+    or contours.any(contour => distance_to_border(contour, spot) <= @tolerance)
+}
+
 test "no part of the true mark is farther than the tolerance from ink" (seed: u64) {
   var rng = random.new(seed)
   stroke = random_stroke(edit rng)
   contours = stroke.contours()
   for _ in 0..200 {
-    spot = stroke.touched_spot(edit rng)
-    expect winding_at(contours, spot) > 0
-      or contours.any(contour => distance_to_border(contour, spot) <= stroke.tolerance)
+    expect stroke.has_ink_near(contours, stroke.touched_spot(edit rng))
   }
 }
 
@@ -149,6 +152,43 @@ test "no ink is farther than the tolerance from the true mark" (seed: u64) {
     expect stroke.is_near(spot_on_border(edit rng, contour))
     spot = stroke.nearby_spot(edit rng)
     expect winding_at(contours, spot) == 0 or stroke.is_near(spot)
+  }
+}
+
+// In each move, one side turns about a point on it, and slides along its old line or its new
+// one. So its two places often just touch, which a random move would never bring about.
+fn skating_stroke(edit rng: Rng) -> Stroke {
+  nib = random_nib(edit rng)
+  (turn_size, stride) = ([0.001, 0.003, 0.1][rng.below(3)], [0.5, 1.0, 2.0, 20.0][rng.below(4)])
+  var poses: List<Pose> = [Pose { x: 0.0, y: 0.0, angle: between(edit rng, 0.0, tau) }]
+  side = rng.below(nib.corners.size)
+  for index in 0..rng.between(2, 4) {
+    pose = poses[index]
+    corners = corners_between(nib.corners, pose, pose, 0.0)
+    (from, to) = (corners[side], corners[(side + 1) % corners.size])
+    turn = turn_size * [-1.0, -0.01, 0.01, 1.0][rng.below(4)]
+    rotation = vec2(turn.cos(), turn.sin())
+    center = from.mix(to, [0.0, 1.0, rng.float()][rng.below(3)])
+    slide = (to - from) * ([-1.0, 1.0][rng.below(2)] * stride / (to - from).length())
+    position = center
+      + (vec2(pose.x, pose.y) - center).rotate(rotation)
+      + [slide, slide.rotate(rotation)][rng.below(2)]
+    poses.push(Pose { x: position.x, y: position.y, angle: pose.angle + turn })
+  }
+
+  // Errors are largest where a move only just fits in one step.
+  Stroke { nib, poses, tolerance: turn_size * stride * between(edit rng, 0.5, 0.6) }
+}
+
+test "the tolerance holds even where a side just touches its last place" (seed: u64) {
+  var rng = random.new(seed)
+  for _ in 0..20 {
+    stroke = skating_stroke(edit rng)
+    contours = stroke.contours()
+    for _ in 0..100 {
+      expect stroke.is_near(spot_on_border(edit rng, contours[rng.below(contours.size)]))
+      expect stroke.has_ink_near(contours, stroke.touched_spot(edit rng))
+    }
   }
 }
 
