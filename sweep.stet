@@ -373,20 +373,15 @@ fn is_positive(area: i128) -> Bool? {
 }
 
 // Chooses the diagonal that cuts a strip in two, and returns its end on the new side. That's one
-// which stays inside the strip. If neither does, the side slid along itself as it turned, and the
-// lead passed from its rear corner to its front corner, which is along the longer diagonal.
+// which stays inside the strip. Neither does if the strip crosses itself, even by a rounding error.
+// The triangles then overlap outside it and add ink there, so the smaller pair is taken.
 fn apex_of(old_from: Node, old_to: Node, from: Node, to: Node) -> Node {
   claim result == from or result == to
 
-  if not are_opposite(signed_area(old_from, from, old_to), signed_area(from, to, old_to)) {
-    from
-  } else if not are_opposite(signed_area(old_from, to, old_to), signed_area(from, to, old_from)) {
-    to
-  } else if from.distance_to(old_to) >= to.distance_to(old_from) {
-    from
-  } else {
-    to
-  }
+  (near, far) = (signed_area(old_from, from, old_to), signed_area(from, to, old_to))
+  if not are_opposite(near, far) { return from }
+  (other_near, other_far) = (signed_area(old_from, to, old_to), signed_area(from, to, old_from))
+  if near.abs() + far.abs() <= other_near.abs() + other_far.abs() { from } else { to }
 }
 
 fn are_opposite(a: i128, b: i128) -> Bool { a < 0 < b or b < 0 < a }
