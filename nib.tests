@@ -33,6 +33,21 @@ test "a slight dent in a level side doesn't count as another lap" {
   expect Nib(corners).corners == corners
 }
 
+test "a thin nib has an area, however many corners it has" {
+  angles = List.filled_by(10_000, index => F64(index) * tau / 10_000.0)
+  expect Nib(angles.map(angle => vec2(angle.cos(), 1e-12 * angle.sin()))) succeeds
+}
+
+test "a corner on a straight side may be next to a sharp tip" {
+  (tip, heel) = (vec2(0.3, 0.7), vec2(0.0, 1e-6))
+  expect Nib([vec2(0.0, 0.0), tip, tip.mix(heel, F64(each(1..10)) * 1e-11), heel]) succeeds
+}
+
+test "a deep notch isn't convex, even if its point is two corners that nearly coincide" {
+  notch = [vec2(0.5 + 2e-15, 0.5), vec2(0.5, 0.5)]
+  expect Nib(points([(0, 1), (0, 0), (1, 0), (1, 1)]) + notch) fails :not_convex
+}
+
 test "a nib may be very large, very small or very thin" {
   (width, height) = each((1e300, 1e300), (1e-300, 1e-300), (1.0, 1e-12))
   corners = [vec2(0.0, 0.0), vec2(width, 0.0), vec2(width, height), vec2(0.0, height)]
