@@ -16,7 +16,7 @@
 
 ## Other rules
 - A nib's corners are kept counterclockwise (with y up), starting from the first that was given. So a still stroke of a clockwise nib returns its corners in the opposite order.
-- A nib's repeated corners are dropped. One on a straight side is kept, even if rounding dents it slightly, and a nib that's a line to within rounding has no area. A nib whose corners are all integers below 2^52 is judged exactly.
+- A nib's repeated corners are dropped. One on a straight side is kept, even if rounding dents it by up to about 1e-14 of the nib's largest coordinate, and a nib that's a line to within rounding has no area. A nib whose corners are all integers below 2^52 is judged exactly.
 - An angle that's a multiple of the float nearest to π/2 counts as exactly that many quarter turns. So an angle is only good to about 15 digits, whatever the tolerance.
 - No poses give no contours. Nor does a nib that moves at a scale of 0, but a still one at that scale gives its corners, all at one point.
 - A moving stroke is refused if rounding leaves the nib with no area at some pose whose scale isn't 0. The tip of a taper is let off: that's a pose below the stroke's largest scale, where the whole nib is within the tolerance (or 1,024 grid spacings) of its position.

@@ -2,7 +2,7 @@
 
 part proofs/convex
 
-import ./grid { Node, signed_area }
+import ./grid { Node, has_area, signed_area }
 
 // Each corner turns left by more than rounding explains, and has all the others between its sides.
 pub spec fn is_clearly_convex(corners: [Node], slack: u8) -> Bool {
@@ -51,30 +51,108 @@ fn is_same_place(a: Node, b: Node, slack: u8) -> Bool {
   (b.x - a.x).abs() <= slack and (b.y - a.y).abs() <= slack
 }
 
+// Slight bends can add up to any shape, so the corners also have to be on one line.
 pub fn is_flat(corners: [Node], slack: u8) -> Bool {
-  every index in 0..corners.size { bend_at(corners, index).is_straight(slack) }
+  require not corners.is_empty()
+
+  start = corners[farthest_from(corners[0], corners)]
+  end = corners[farthest_from(start, corners)]
+  every index, corner in corners {
+    bend_at(corners, index).is_straight(slack) and is_on_line(corner, start, end, slack)
+  }
 }
 
-// Whether the polygon is convex and runs counterclockwise. A star turns left at every corner too,
-// but goes around more than once.
+// Whether the polygon is convex and runs counterclockwise.
 pub fn is_convex(corners: [Node], slack: u8) -> Bool {
+  require not corners.is_empty()
+
   claim if is_clearly_convex(corners, slack) { result } by { goes_around_once(corners, slack) }
+
+  is_exactly_convex(corners) or is_nearly_convex(corners, slack)
+}
+
+// A star turns left at every corner too, but goes around more than once.
+fn is_exactly_convex(corners: [Node]) -> Bool {
+  claim if corners.size <= 1 << 48 {
+    result
+      == (trough_count(corners, corners.size) == 1
+        and every index in 0..corners.size { bend_at(corners, index).area() >= 0 })
+  }
 
   var laps = 0
   for index in 0..corners.size {
-    // With no dents, the laps are just the troughs.
-    invariant if is_clearly_convex(corners, slack) { laps == trough_count(corners, index) }
+    invariant if corners.size <= 1 << 48 { laps == trough_count(corners, index) }
 
     bend = bend_at(corners, index)
-    if bend.area() >= 0 {
-      if bend.is_trough() { laps += 1 }
-    } else {
-      if not bend.is_straight(slack) or bend.doubles_back() { return false }
-      if bend.is_peak() { laps -= 1 }
-    }
+    if bend.area() < 0 { return false }
+    if bend.is_trough() { laps += 1 }
   }
 
   laps == 1
+}
+
+// Whether the polygon is convex once its dents are bridged, and they're all very shallow.
+fn is_nearly_convex(corners: [Node], slack: u8) -> Bool {
+  require not corners.is_empty()
+
+  // The corner that's farthest from another can't be in a dent.
+  first = farthest_from(corners[0], corners)
+  lap = corners[first..] + corners[..first + 1]
+  outer = outer_indexes(lap)
+  has_area(corners)
+    and outer.last() == lap.size - 1
+    and is_exactly_convex(outer[1..].map(index => lap[index]))
+    and every at in 1..outer.size { runs_straight(lap[outer[at - 1]..outer[at] + 1], slack) }
+}
+
+// Leaves out the nodes that are in a dent of a counterclockwise path.
+fn outer_indexes(path: [Node]) -> List<Int> {
+  claim every index in result { 0 <= index < path.size }
+  claim every at in 1..result.size { result[at - 1] < result[at] }
+
+  var outer = List<Int>()
+  for index in 0..path.size {
+    invariant every earlier in outer { 0 <= earlier < index }
+    invariant every at in 1..outer.size { outer[at - 1] < outer[at] }
+
+    outer.push(index)
+    while outer is [.., before, corner, after] {
+      bend = Bend { before: path[before], corner: path[corner], after: path[after] }
+      if bend.area() >= 0 { break }
+
+      // Just past a sharp tip, a dent may cross the far side, so that the tip seems to turn right.
+      _ = outer.remove(outer.size - if bend.doubles_back() { 1 } else { 2 })
+    }
+  }
+
+  outer
+}
+
+// How many times the slack a dent may be deep, since errors add up along a side of many corners.
+const deepest_dent = 8
+
+// Whether a path keeps to the line between its ends, and never goes back along it.
+fn runs_straight(path: [Node], slack: u8) -> Bool {
+  require not path.is_empty()
+
+  (start, end) = (path[0], path[path.size - 1])
+  every index in 1..path.size {
+    is_on_line(path[index], start, end, deepest_dent * u16(slack))
+      and dot(path[index - 1], path[index], start, end) > 0
+  }
+}
+
+fn is_on_line(node: Node, start: Node, end: Node, slack: u16) -> Bool {
+  signed_area(start, node, end).abs()
+    <= i128(slack) * (block_distance(start, node) + block_distance(node, end))
+}
+
+fn farthest_from(node: Node, corners: [Node]) -> Int {
+  require not corners.is_empty()
+
+  claim 0 <= result < corners.size
+
+  corners.find_max_by(corner => dot(node, corner, node, corner)) else panic("there are corners")
 }
 
 // A corner and its neighbors.
@@ -93,18 +171,15 @@ fn bend_at(corners: [Node], index: Int) -> Bend {
 
 fn Bend.area(self) -> i128 { signed_area(@before, @corner, @after) }
 fn Bend.is_trough(self) -> Bool { is_below(@corner, @before) and is_below(@corner, @after) }
-fn Bend.is_peak(self) -> Bool { is_below(@before, @corner) and is_below(@after, @corner) }
 
 // Whether the two sides lie on one line, even if the second doubles back.
-fn Bend.is_straight(self, slack: u8) -> Bool {
-  @area().abs()
-    <= i128(slack) * (block_distance(@before, @corner) + block_distance(@corner, @after))
-}
+fn Bend.is_straight(self, slack: u8) -> Bool { is_on_line(@corner, @before, @after, slack) }
 
-fn Bend.doubles_back(self) -> Bool {
-  i128(@corner.x - @before.x) * (@after.x - @corner.x)
-      + i128(@corner.y - @before.y) * (@after.y - @corner.y)
-    <= 0
+fn Bend.doubles_back(self) -> Bool { dot(@before, @corner, @corner, @after) <= 0 }
+
+// The dot product of the way from `a` to `b` and the way from `c` to `d`.
+fn dot(a: Node, b: Node, c: Node, d: Node) -> i128 {
+  i128(b.x - a.x) * (d.x - c.x) + i128(b.y - a.y) * (d.y - c.y)
 }
 
 // Ties go by x, so that a level side has a lower end too.

@@ -33,6 +33,17 @@ test "a slight dent in a level side doesn't count as another lap" {
   expect Nib(corners).corners == corners
 }
 
+test "a side may have many corners that lost a few bits when the nib was centered" {
+  var corners = List<Point>()
+  (shape, heading, center) = (points(square), direction(F64(each(1..20))), vec2(30.0, 30.0))
+  for index, from in shape {
+    to = shape[(index + 1) % shape.size]
+    corners.append(List.filled_by(100, step => from.mix(to, F64(step) / 100.0)))
+  }
+
+  expect Nib(corners.map(corner => corner.rotate(heading) + center - center)).corners.size == 400
+}
+
 test "a thin nib has an area, however many corners it has" {
   angles = List.filled_by(10_000, index => F64(index) * tau / 10_000.0)
   expect Nib(angles.map(angle => vec2(angle.cos(), 1e-12 * angle.sin()))) succeeds
