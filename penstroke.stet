@@ -42,7 +42,8 @@ pub fn outline(nib: Nib, poses: [Pose], tolerance: F64, max_steps: Int? = none) 
     == stroke.is_acceptable(nib, poses, tolerance, max_steps else stroke.default_max_steps(nib))
 
   // A stroke that never moves or changes returns the nib itself.
-  claim if succeeds and stroke.is_still(poses) {
+  spec is_still = every pose in poses { pose == poses[0] }
+  claim if succeeds and is_still {
     if poses.is_empty() {
       result.is_empty()
     } else {
@@ -52,14 +53,14 @@ pub fn outline(nib: Nib, poses: [Pose], tolerance: F64, max_steps: Int? = none) 
 
   // Any other is traced on a grid, where it has all the ink that it should, and no more.
   spec its_grid = stroke.grid_for(nib, poses)
-  claim if succeeds and not stroke.is_still(poses) {
+  claim if succeeds and not is_still {
     stroke.traced(nib, poses, tolerance) is some(contours)
       and mark.shows(result, contours, its_grid)
       and mark.Stroke { nib, poses, tolerance, grid: its_grid }.has_outline(contours)
   }
 
   // At each pose, the nib on that grid is `nib.at(pose)`, give or take rounding.
-  claim if succeeds and not stroke.is_still(poses) {
+  claim if succeeds and not is_still {
     every pose in poses {
       mark.is_rounded(mark.nib_at(nib, pose, its_grid), nib.at(pose), its_grid)
     }
