@@ -67,6 +67,9 @@ pub fn is_convex(corners: [Node], slack: u8) -> Bool {
   require not corners.is_empty()
 
   claim if is_clearly_convex(corners, slack) { result } by { goes_around_once(corners, slack) }
+  claim if is_clearly_convex(corners.reversed(), slack) { not result } by {
+    turns_right(corners, slack)
+  }
 
   is_exactly_convex(corners) or is_nearly_convex(corners, slack)
 }
@@ -94,6 +97,8 @@ fn is_exactly_convex(corners: [Node]) -> Bool {
 // Whether the polygon is convex once its dents are bridged, and they're all very shallow.
 fn is_nearly_convex(corners: [Node], slack: u8) -> Bool {
   require not corners.is_empty()
+
+  claim if result { has_area(corners) }
 
   // The corner that's farthest from another can't be in a dent.
   first = farthest_from(corners[0], corners)

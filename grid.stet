@@ -35,12 +35,24 @@ pub fn signed_area(a: Node, b: Node, c: Node) -> i128 {
 
 // Whether a polygon that should run counterclockwise has anything inside it.
 pub fn has_area(corners: [Node]) -> Bool {
-  var area = 0.0
-  for index in 2..corners.size {
-    area += F64(signed_area(corners[0], corners[index - 1], corners[index]))
+  claim if result {
+    any index in 2..corners.size {
+      signed_area(corners[0], corners[index - 1], corners[index]) > 0
+    }
   }
 
-  area > 0.0
+  var area = i128(0)
+  for index in 2..corners.size {
+    invariant area <= 0 or any earlier in 2..index {
+      signed_area(corners[0], corners[earlier - 1], corners[earlier]) > 0
+    }
+
+    // To overflow, it would have to wind around over 100,000 times, so it would be no nib.
+    triangle = signed_area(corners[0], corners[index - 1], corners[index])
+    area = area.checked_add(triangle) else return false
+  }
+
+  area > 0
 }
 
 const whole_way = 1 << 52

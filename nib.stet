@@ -35,7 +35,7 @@ pub fn Nib.new(corners: [Point]) -> Nib fails NibError {
   claim never panics except [off_the_grid]
   claim terminates
 
-  // A convex polygon is accepted in either direction, with all of its corners.
+  // A convex polygon is accepted in either direction, and all of it is kept, counterclockwise.
   spec is_finite = corners.all(corner => corner.is_finite())
   claim if not is_finite { fails }
   claim if is_finite and is_clearly_convex(nodes_of(corners), slack_for(corners)) {
@@ -43,7 +43,7 @@ pub fn Nib.new(corners: [Point]) -> Nib fails NibError {
   }
 
   claim if is_finite and is_clearly_convex(nodes_of(corners).reversed(), slack_for(corners)) {
-    succeeds and result.corners.size == corners.size
+    succeeds and identical(result.corners, corners[..1] + corners[1..].reversed())
   }
 
   if corners.find_where(corner => not corner.is_finite()) is some(index) {

@@ -44,6 +44,22 @@ spec fn lowest_of(corners: [Node], count: Int) -> Int {
   if is_below(corners[count - 1], corners[lowest]) { count - 1 } else { lowest }
 }
 
+proof fn turns_right(corners: [Node], slack: u8) {
+  require is_clearly_convex(corners.reversed(), slack)
+
+  claim bend_at(corners, 0).area() < 0
+  claim every index in 2..corners.size {
+    signed_area(corners[0], corners[index - 1], corners[index]) <= 0
+  } by {
+    prove is_inside_bend(
+      bend_at(corners.reversed(), corners.size - 1 - index),
+      corners.reversed()[corners.size - 1],
+    )
+  }
+
+  prove bend_at(corners.reversed(), corners.size - 1).area() > 0
+}
+
 // In either direction, a clearly convex polygon has an area, and no corner to drop.
 pub proof fn keeps_every_corner(corners: [Node], slack: u8) {
   require is_clearly_convex(corners, slack) or is_clearly_convex(corners.reversed(), slack)
