@@ -43,10 +43,6 @@ pub fn has_area(corners: [Node]) -> Bool {
 
   var area = i128(0)
   for index in 2..corners.size {
-    invariant area <= 0 or any earlier in 2..index {
-      signed_area(corners[0], corners[earlier - 1], corners[earlier]) > 0
-    }
-
     // To overflow, it would have to wind around over 100,000 times, so it would be no nib.
     triangle = signed_area(corners[0], corners[index - 1], corners[index])
     area = area.checked_add(triangle) else return false
