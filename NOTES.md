@@ -4,6 +4,7 @@
 - **How does the nib get from one pose to the next?** The spec doesn't say. Here its position, angle and scale each change at a steady rate. Angles aren't wrapped, so going from 0 to 2π is a full turn, and going from 350° to 10° turns back by 340°.
 - **What is "exact" for a nib whose corners aren't integers?** Floats can't hold such a sum exactly. Here the nib is rounded once, to about 15 digits of the stroke's reach, and the outline is exactly that nib's.
 - **What if the nib is too thin for floats to show at the stroke's reach?** The result couldn't include it. Here the stroke is refused, and the nib isn't thickened.
+- **May a turn's ink fall short of the true mark?** Here it may, by the tolerance, so two passes that barely overlap can leave blank slivers between them. The alternative is to err outward, which would ink more than the nib touched.
 - **Is a line a nib?** Here it isn't, since it has no inside for the filled result to include. A very thin rectangle will do.
 
 ## Rules that must always hold
@@ -11,7 +12,7 @@
 2. Retracing a stroke, or crossing it, never cuts a hole in it.
 3. With integer positions and a fixed nib, the outline is exact.
 4. A stroke that never moves or changes returns the nib itself.
-5. When the nib turns, the ink is within my tolerance of the true mark: none is farther out, no part of the mark is farther from ink, and nothing deeper than that inside the mark is blank.
+5. When the nib turns, the ink is within my tolerance of the true mark: none is farther out, no part of the mark is farther from ink, and nothing is blank that's deeper than that inside one pass of the nib.
 6. A nib, a pose or a tolerance that makes no sense is refused with a reason, and never causes a panic.
 
 ## Other rules

@@ -38,7 +38,7 @@ demo/main.stet draws a sheet of strokes as SVG. Build it with `stet build demo/m
 
 - **Fill a stroke's contours together, by the nonzero rule.** They may cross themselves and each other, so the even-odd rule would leave holes, and they aren't a path for a cutter to follow. Ink always counts as positive, so several strokes can share one fill.
 - **Between poses,** the position, angle and scale change at steady rates. Angles aren't wrapped, so going from 0 to 2π is a full turn. If yours come from `atan2`, add whole turns to keep each near the last.
-- **The tolerance** is how far the ink may be from the true mark where the nib turns, in the units of your positions. One that's 100 times finer takes 10 times the steps. A move that doesn't turn is always one step.
+- **The tolerance** is how far the ink may be from the true mark where the nib turns, in the units of your positions. One that's 100 times finer takes 10 times the steps. A move that doesn't turn is always one step. Two turning passes have to overlap by twice the tolerance, or they may leave blank slivers between them.
 - **Rounding.** Points are rounded to a grid, whose spacing is a power of two and at most 2^-51 of the stroke's reach from the origin. So integers are exact while the stroke stays within 2^52 of it. A stroke that turns needs a tolerance of at least 1,024 spacings. A stroke is refused if rounding would flatten its nib, except at the tip of a taper.
 - **Size.** A million steps of a four-cornered nib take about a second. A huge angle needs more steps than memory can hold, so a stroke is refused if its turns add more than `max_steps` between the poses. By default that's 2,000,000 divided by the number of the nib's corners, which takes up to about 600 MB. Pass `max_steps` to allow more or fewer.
 
@@ -68,6 +68,6 @@ The proofs take the claims of Stet's standard library as given.
 ## What's only tested
 - That `nib.at` and the steps between poses put the nib in the right place, and that its radius and thickness are measured rightly.
 - That integers land exactly on the grid, which makes the exact outline above that of your own integer nib. The result is compared with a model in integer arithmetic, for random nibs and routes of up to 15 digits.
-- That a turn takes enough steps. No ink is farther than the tolerance from the true mark, no part of the mark is farther from ink, and nothing deeper than that inside it is blank, even a hairline crack. These are compared with a model on random strokes.
+- That a turn keeps to the tolerance. No ink is farther than the tolerance from the true mark, no part of the mark is farther from ink, and nothing deeper than that inside one pass of the nib is blank, even a hairline crack. These are compared with a model on random strokes, and the first two also on strokes that slide along a side of the nib.
 - That no point is ever off its grid, at sizes from the smallest floats to the largest.
 - That a nib which isn't convex is refused, that so is a stroke whose nib rounding would flatten, and which reason each refusal gives.

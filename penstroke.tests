@@ -197,6 +197,17 @@ test "a full turn on the spot fills a disk" {
   }
 }
 
+test "two laps leave no sliver between them if they overlap by twice the tolerance" {
+  // The first lap reaches out to 20, and the second reaches in to 19.8.
+  nib = nib_of([(10, 0), (15, -1), (20, 0), (15, 1)])
+  laps = [(0.0, 1.0), (2.0 * pi, 1.0), (2.0 * pi, 1.98), (4.0 * pi, 1.98)]
+  contours = outline(nib, laps.map(((angle, scale)) => Pose { x: 0.0, y: 0.0, angle, scale }), 0.1)
+  for degrees in 0..360 {
+    ray = vec2(F64(degrees).to_radians().cos(), F64(degrees).to_radians().sin())
+    expect [19.8, 19.9, 19.99].all(radius => winding_at(contours, ray * radius) > 0)
+  }
+}
+
 test "any numbers give finite contours or a refusal" (shape: Shape, poses: List<Pose>, size: F64) {
   factor = each(1.0, size)
   nib = Nib(points(shapes[shape]).map(corner => corner * factor)) catch _ { return }
