@@ -130,7 +130,7 @@ pub fn reach_at(pose: Pose, radius: F64) -> F64 {
 }
 
 // A nib that rounding flattens would leave no ink. That's only allowed at the tip of a taper, where
-// a scale that's meant to be 0 is often a little more, and all that's lost is within the tolerance.
+// a scale that's meant to be 0 is often a little more. As at 0, a run of such poses may be blank.
 fn flattened_pose(nib: Nib, poses: [Pose], tolerance: F64, grid: Grid) -> Int? {
   claim if result is some(index) {
     0 <= index < poses.size
