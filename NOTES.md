@@ -1,14 +1,8 @@
 # Notes
 
 ## Open questions about the spec
-- **How does the nib get from one pose to the next?** The spec doesn't say. Here its position, angle and scale each change at a steady rate. Angles aren't wrapped, so going from 0 to 2π is a full turn, and going from 350° to 10° turns back by 340°.
-- **What is "exact" for a nib whose corners aren't integers?** Floats can't hold such a sum exactly. Here the nib is rounded once, to about 15 digits of the stroke's reach, and the outline is exactly that nib's.
 - **What about integers of 16 digits or more?** Floats can't hold them all. Here a stroke whose reach is 2^52 or more is rounded with no warning, so a 6 by 2 nib that goes to x = 5e15 is drawn as 8 by 4. The alternative is to refuse it, which would refuse any fixed nib in very large units, since all such floats are integers.
 - **What if the nib is too thin for floats to show at the stroke's reach?** The result couldn't include it. Here a moving stroke is refused, and the nib isn't thickened. A still one returns `nib.at(pose)`, even if rounding has flattened that or turned it inside out.
-- **May the end of a taper vanish?** Here it may, if the nib is too thin for floats to show, however long that part of the stroke is. Refusing it would also refuse a pen that's lifted by a scale of sin(π), or one that fades away over many poses.
-- **Should a huge angle be refused?** Here one that's a multiple of the float nearest to π/2 counts as exactly that many quarter turns, which keeps an integer nib exact. So an angle is only good to about 15 digits, whatever the tolerance, and most beyond 1e16 count as right angles.
-- **May a turn's ink fall short of the true mark?** Here it may, by the tolerance, so two passes that barely overlap can leave blank slivers between them. The alternative is to err outward, which would ink more than the nib touched.
-- **Is a line a nib?** Here it isn't, since it has no inside for the filled result to include. A very thin rectangle will do.
 
 ## Rules that must always hold
 1. The filled outline includes the nib at every pose that I gave, apart from the end of a taper that's too thin for floats to show.
@@ -19,6 +13,12 @@
 6. A nib, a pose or a tolerance that makes no sense is refused with a reason, and never causes a panic.
 
 ## Other rules
+- Between poses, the position, angle and scale each change at a steady rate. Angles aren't wrapped, so going from 0 to 2π is a full turn, and going from 350° to 10° turns back by 340°.
+- A nib whose corners aren't integers, once it's scaled and turned, is rounded once, to about 15 digits of the stroke's reach. The outline is exactly that nib's.
+- A line isn't a nib, and a nib is never thickened.
+- The end of a taper that's too thin for floats counts as a lifted pen, and may leave no ink, however long it is.
+- An angle is good to about 15 digits, and isn't refused just for its size. One that's a multiple of the float nearest to π/2 counts as exactly that many quarter turns, so most beyond 1e16 count as right angles.
+- A turn's ink may fall short by the tolerance, and doesn't err outward. So passes that overlap by less than twice the tolerance may leave slivers.
 - A nib's corners are kept counterclockwise (with y up), starting from the first that was given. So a still stroke of a clockwise nib returns its corners in the opposite order.
 - A nib's repeated corners are dropped. One on a straight side is kept, even if rounding dents it by up to about 1e-14 of the nib's largest coordinate, and a nib that's a line to within rounding has no area. A nib whose corners are all integers below 2^52 is judged exactly.
 - No poses give no contours. Nor does a nib that moves at a scale of 0, but a still one at that scale gives its corners, all at one point.
