@@ -64,6 +64,41 @@ test "the outline is still exact at 15 digits" {
   expect has_corners(outline(nib_of(chisel), [at(0, 0), at(far, 7)], 0.1), corners)
 }
 
+test "a stroke that floats can't hold exactly is refused as too large" {
+  (nib, origin) = (nib_of(chisel), at(0, 0))
+  expect outline(nib, [origin, Pose { x: 5e15, y: 0.0 }], 0.1) fails :too_large
+  expect outline(nib, [origin, Pose { x: 0.0, y: -5e15 }], 0.1) fails :too_large
+  expect outline(nib, [origin, Pose { x: 5e15, y: 0.0, angle: 1.0 }], 10_000.0) fails :too_large
+  expect outline(nib, [Pose { x: 1e16, y: 0.0 }], 0.1) fails :too_large
+  expect outline(nib, [Pose { ..origin, scale: 2e15 }], 0.1) fails :too_large
+}
+
+test "a stroke is exact up to a reach of 2^52, and is refused from there" {
+  (nib, far) = (nib_of([(0, 0), (4, 0), (0, 3)]), 4_503_599_627_370_491)
+  corners = [(0, 3), (0, 0), (far + 4, 0), (far, 3)]
+  expect has_corners(outline(nib, [at(0, 0), at(far, 0)], 0.1), corners)
+  expect outline(nib, [at(0, 0), at(far + 1, 0)], 0.1) fails :too_large
+}
+
+test "a reach that rounds up to 2^52 is too large" {
+  // The radius is 2.83, and floats of this size are half a unit apart.
+  nib = nib_of([(0, 0), (2, 1), (2, 2)])
+  expect outline(nib, [at(0, 0), at((1 << 52) - 3, 0)], 0.1) fails :too_large
+}
+
+test "a bad tolerance or pose is reported before a stroke's size" {
+  (nib, far) = (nib_of(chisel), Pose { x: 5e15, y: 0.0 })
+  expect outline(nib, [far, Pose { ..at(0, 0), scale: -1.0 }], 0.1) fails :negative_scale(1)
+  expect outline(nib, [far, Pose { ..far, y: F64.nan() }], 0.1) fails :pose_not_finite(1)
+  expect outline(nib, [far], 0.0) fails :invalid_tolerance
+}
+
+test "a huge nib may be scaled down, or have no poses" {
+  nib = Nib(points(chisel).map(corner => corner * 1.0.ldexp(60)))
+  expect outline(nib, [Pose { ..at(0, 0), scale: 1.0.ldexp(-60) }], 0.1) == [points(chisel)]
+  expect outline(nib, [], 0.1) == []
+}
+
 test "a nib that's fixed at a right angle and a whole scale is exact too" {
   start = Pose { x: 0.0, y: 0.0, angle: pi / 2.0, scale: 2.0 }
   contours = outline(nib_of(chisel), [start, Pose { ..start, x: 10.0 }], 0.1)
