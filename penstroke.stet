@@ -59,6 +59,9 @@ pub fn outline(nib: Nib, poses: [Pose], tolerance: F64, max_steps: Int? = none) 
       and mark.Stroke { nib, poses, tolerance, grid: its_grid }.has_outline(contours)
   }
 
+  // No outline comes from a grid that's too coarse for integers. Its spacing is a power of two.
+  claim if succeeds and stroke.reach_of(poses, nib.radius()) >= 1.0 { its_grid.spacing <= 1.0 }
+
   // At each pose, the nib on that grid is `nib.at(pose)`, give or take rounding.
   claim if succeeds and not is_still {
     every pose in poses {

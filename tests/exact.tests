@@ -1,10 +1,10 @@
-// Compares strokes of any fixed integer nib with the true mark, at sizes up to 15 digits.
+// Compares strokes of any fixed integer nib with the true mark, at any size.
 
 import math { pi }
 import random { Rng }
 import ../helpers { nib_of }
 import ../model { Pair, drag_covers, exact_winding }
-import ../penstroke { Pose, outline }
+import ../penstroke { Point, Pose, outline }
 
 fn plus(a: Pair, b: Pair) -> Pair { (a.0 + b.0, a.1 + b.1) }
 fn minus(a: Pair, b: Pair) -> Pair { (a.0 - b.0, a.1 - b.1) }
@@ -66,15 +66,7 @@ fn spot_near(edit rng: Rng, from: Pair, to: Pair) -> Pair {
 
 fn eighths(value: F64) -> Int { (8.0 * value).to_int() else panic("the stroke is in range") }
 
-test "any integer nib on any integer route has an exact outline" (seed: u64) {
-  var rng = random.new(seed)
-  corners = random_polygon(edit rng)
-  (quarters, scale) = (rng.below(4), rng.between(1, 3))
-  held = corners.map(corner => times(turned(corner, quarters), scale))
-  route = random_route(edit rng, held)
-  angle = F64(quarters) * pi / 2.0
-  poses = route.map(((x, y)) => Pose { x: F64(x), y: F64(y), angle, scale: F64(scale) })
-  result = outline(nib_of(corners), poses, 0.1)
+fn expect_exact(edit rng: Rng, result: [List<Point>], held: [Pair], route: [Pair]) {
   expect result.all(contour => contour.all(corner => corner.map(F64.round) == corner))
 
   // The model counts in eighths, and looks along the outline and wherever the true one could run.
@@ -95,4 +87,52 @@ test "any integer nib on any integer route has an exact outline" (seed: u64) {
     is_covered = moves.any(((from, to)) => drag_covers(polygon, minus(to, from), minus(spot, from)))
     expect exact_winding(contours, spot).sign() == if is_covered { 1 } else { 0 }
   }
+}
+
+test "any integer nib on any integer route has an exact outline" (seed: u64) {
+  var rng = random.new(seed)
+  corners = random_polygon(edit rng)
+  (quarters, scale) = (rng.below(4), rng.between(1, 3))
+  held = corners.map(corner => times(turned(corner, quarters), scale))
+  route = random_route(edit rng, held)
+  angle = F64(quarters) * pi / 2.0
+  poses = route.map(((x, y)) => Pose { x: F64(x), y: F64(y), angle, scale: F64(scale) })
+  expect_exact(edit rng, outline(nib_of(corners), poses, 0.1), held, route)
+}
+
+fn reaches(limit: Int, held: [Pair], route: [Pair]) -> Bool {
+  route.any(place => {
+    room = i128(max(limit - max(place.0.abs(), place.1.abs()), 0))
+    held.any(((x, y)) => i128(x) * x + i128(y) * y >= room * room)
+  })
+}
+
+// Floats can't hold every integer, so the model has to follow what the caller could really pass.
+fn as_float(value: Int) -> Int { F64(value).to_int() else panic("the value is in range") }
+
+test "however large the integers, an outline is exact or is refused for its reach" (seed: u64) {
+  var rng = random.new(seed)
+  (limit, corners) = (1 << 52, random_polygon(edit rng))
+  extent = corners.map(((x, y)) => max(x.abs(), y.abs())).max() else panic("a nib has corners")
+
+  // The size comes from the position, the scale or both, and is often very near the limit.
+  size = [limit, limit / 2, 2 * limit, 32 * limit][rng.below(4)] + rng.between(-40, 40)
+  scale = as_float([1, 1, size / extent / 2, size / extent][rng.below(4)])
+  held = corners.map(corner => times(corner, scale))
+  start = turned((size - scale * extent, 0), rng.below(4))
+  route = List.filled_by(rng.between(2, 4), _ => {
+    (x, y) = plus(times(start, min(rng.below(4), 1)), random_pair(edit rng, 9 * rng.below(2)))
+    (as_float(x), as_float(y))
+  })
+
+  poses = route.map(((x, y)) => Pose { x: F64(x), y: F64(y), scale: F64(scale) })
+  nib = nib_of(corners)
+  result = outline(nib, poses, 0.1) catch refusal {
+    // The reach is a float, so one that's just short of the limit may round up to it.
+    expect refusal == :too_large and reaches(limit - 1, held, route)
+    return
+  }
+
+  expect_exact(edit rng, result, held, route)
+  expect not reaches(limit, held, route)
 }
