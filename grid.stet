@@ -9,6 +9,9 @@ import ./nib { Point }
 const coordinate_limit = 1 << 53
 const smallest_float = 5e-324
 
+// This is 2^52. A grid that reaches so far has no node for an odd integer.
+pub const reach_limit = 4_503_599_627_370_496.0
+
 pub type Coordinate = Int where -coordinate_limit <= it <= coordinate_limit
 pub data Node { x: Coordinate, y: Coordinate }
 
@@ -96,10 +99,13 @@ pub type Grid { pub readonly spacing: F64 }
 // rounding.
 pub fn Grid.covering(reach: F64) -> Grid {
   claim if 1e-14 <= reach <= 1e45 { 1e-30 <= result.spacing <= 4.5e-16 * reach }
+  claim if 1.0 <= reach < reach_limit { result.spacing <= 1.0 }
 
   (_, exponent) = reach.frexp()
   top_bit = 1.0.ldexp(exponent - 1)
   prove if 1e-14 <= reach <= 1e45 { 5e-15 <= top_bit <= reach }
+  prove if 1.0 <= reach < reach_limit { 1 <= exponent <= 52 }
+  prove if 1 <= exponent <= 52 { top_bit <= reach_limit / 2.0 }
   Grid { spacing: max(top_bit / F64(1 << 51), smallest_float) }
 }
 

@@ -152,9 +152,14 @@ test "a taper's tip may be flattened only if it's within the tolerance" {
 }
 
 test "a stroke stays on its grid even if its reach is just under a power of two" {
-  half = (1.0 - F64.epsilon() / 2.0).ldexp(each(-1050, -500, 0, 52, 500, 1019))
+  half = (1.0 - F64.epsilon() / 2.0).ldexp(each(-1050, -500, 0, 50, 51, 52, 500, 1019))
   poses = [Pose { x: -half, y: half, angle: pi }, Pose { x: half, y: half, angle: 4.0 * pi }]
   nib = Nib([vec2(half, 0.0), vec2(0.0, half), vec2(-half, 0.0)])
+  if 2.0 * half >= 1.0.ldexp(52) {
+    expect outline(nib, poses, half / 100.0) fails :too_large
+    return
+  }
+
   corners = outline(nib, poses, half / 100.0).flat_map(contour => contour)
   expect corners.map(corner => corner.x / half).max() is some(right) and right.is_near(2.0, 1e-15)
 }
@@ -165,6 +170,11 @@ test "however thin the nib and long the stroke, it leaves ink or is refused" {
   for angle in [0.0, 0.3, pi / 4.0] {
     start = Pose { x: 0.0, y: 0.0, angle }
     edgewise = [start, Pose { x: length * angle.cos(), y: length * angle.sin(), angle }]
+    if length >= 1e16 {
+      expect outline(nib, edgewise, 0.1) fails :too_large
+      continue
+    }
+
     contours = outline(nib, edgewise, 0.1) catch refusal {
       expect refusal == :nib_too_thin(0) and thickness < 1e-15 * length
       continue

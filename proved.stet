@@ -1,5 +1,6 @@
 // Rules about whole kinds of stroke, and about how two strokes compare.
 
+import ./grid { reach_limit }
 import ./motion { added_steps, are_countable }
 import ./penstroke { Nib, Pose, outline }
 import ./stroke {
@@ -19,11 +20,9 @@ spec fn is_within(pose: Pose, limit: F64) -> Bool {
 pub proof fn a_still_stroke_returns_the_nib(nib: Nib, poses: [Pose], tolerance: F64) {
   require tolerance > 0.0, tolerance.is_finite(), nib.radius().abs() <= 1e25
   require poses.size > 0, every pose in poses { pose == poses[0] and is_within(pose, 1e25) }
+  require every pose in poses { reach_at(pose, nib.radius()) < reach_limit }
 
   claim outline(nib, poses, tolerance) is [contour] and identical(contour, nib.at(poses[0]))
-
-  prove every pose in poses { reach_at(pose, nib.radius()) <= 1e51 }
-  prove 0.0 <= reach_of(poses, nib.radius()) <= 1e51
 }
 
 // The nib is within a million units of the origin. It's at most that large, and unless its scale is

@@ -1,6 +1,6 @@
 // Checks a stroke, and chooses the grid that it's traced on.
 
-import ./grid { Grid, Node, has_area }
+import ./grid { Grid, Node, has_area, reach_limit }
 import ./motion { added_steps, are_countable, placement_of, steps_between }
 import ./nib { Nib, Pose }
 import ./tracing { corners_at, outline_on_grid }
@@ -42,7 +42,7 @@ pub spec fn is_acceptable(nib: Nib, poses: [Pose], tolerance: F64, max_steps: In
   if poses.is_empty() { return true }
 
   (radius, grid) = (nib.radius(), grid_for(nib, poses))
-  if not (radius.is_finite() and (8.0 * reach_of(poses, radius)).is_finite()) { return false }
+  if not (radius.is_finite() and reach_of(poses, radius) < reach_limit) { return false }
   if is_still(poses) { return true }
 
   (never_turns(poses) or not (tolerance < finest_tolerance * grid.spacing))
@@ -67,9 +67,8 @@ pub fn validate(nib: Nib, poses: [Pose], tolerance: F64, max_steps: Int) fails S
   check_poses(poses)
   first = poses.first() else return
 
-  // Distances across the grid have to fit in floats too.
   radius = nib.radius()
-  if not (radius.is_finite() and (8.0 * reach_of(poses, radius)).is_finite()) { fail :too_large }
+  if not (radius.is_finite() and reach_of(poses, radius) < reach_limit) { fail :too_large }
 
   if is_still(poses) { return }
 

@@ -221,7 +221,7 @@ test "going back over a stroke and then along it again cuts no hole" (seed: u64)
 test "a stroke of any size, in any place, gives finite contours or a refusal" (seed: u64) {
   var rng = random.new(seed)
   stroke = random_stroke(edit rng)
-  sizes = [1e-322, 1e-310, 1e-160, 1e-15, 1.0, 1e15, 1e160, 1e305, 1e307]
+  sizes = [1e-322, 1e-310, 1e-160, 1e-15, 1.0, 1e13, 1e15, 1e160, 1e305, 1e307]
   size = sizes[rng.below(sizes.size)]
   nib_size = [size, sizes[rng.below(sizes.size)]][rng.below(2)]
   shift = size * [0.0, 1e10, 1e15, -1e17][rng.below(4)]
@@ -240,12 +240,29 @@ test "a stroke of any size, in any place, gives finite contours or a refusal" (s
   expect contours.all(contour => contour.size >= 3 and contour.all(corner => corner.is_finite()))
 }
 
-test "a change of units changes nothing else" (seed: u64) {
+fn Stroke.reach(self) -> F64 {
+  var reach = 0.0
+  for pose in @poses {
+    for corner in @nib.corners {
+      reach = max(reach, max(pose.x.abs(), pose.y.abs()) + pose.scale * corner.length())
+    }
+  }
+
+  reach
+}
+
+test "a change of units changes nothing else, until the stroke is too large" (seed: u64) {
   var rng = random.new(seed)
   stroke = random_stroke(edit rng)
-  factor = 1.0.ldexp(rng.between(-900, 900))
-  nib = Nib(stroke.nib.corners.map(corner => corner * factor))
-  poses = stroke.poses.map(pose => Pose { ..pose, x: pose.x * factor, y: pose.y * factor })
-  expect outline(nib, poses, stroke.tolerance * factor)
-    == stroke.contours().map(contour => contour.map(corner => corner * factor))
+  for exponent in [rng.between(-900, 0), rng.between(0, 60), rng.between(0, 900)] {
+    factor = 1.0.ldexp(exponent)
+    nib = Nib(stroke.nib.corners.map(corner => corner * factor))
+    poses = stroke.poses.map(pose => Pose { ..pose, x: pose.x * factor, y: pose.y * factor })
+    if stroke.reach() * factor >= 1.0.ldexp(52) {
+      expect outline(nib, poses, stroke.tolerance * factor) fails :too_large
+    } else {
+      expect outline(nib, poses, stroke.tolerance * factor)
+        == stroke.contours().map(contour => contour.map(corner => corner * factor))
+    }
+  }
 }
