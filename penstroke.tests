@@ -86,6 +86,13 @@ test "a reach that rounds up to 2^52 is too large" {
   expect outline(nib, [at(0, 0), at((1 << 52) - 3, 0)], 0.1) fails :too_large
 }
 
+test "a corner at 2^52 makes a stroke too large, even if the nib drops it as a repeat" {
+  (limit, short, past) = (1 << 52, each(2..12), each(0..12))
+  corners = [(0, 0), (limit - short, 0), (limit + past, 1), (0, limit / 4)]
+  nib = nib_of(each(corners, corners.reversed()))
+  expect outline(nib, [at(0, 0), at(0, each(0, 1))], 0.1) fails :too_large
+}
+
 test "a bad tolerance or pose is reported before a stroke's size" {
   (nib, far) = (nib_of(chisel), Pose { x: 5e15, y: 0.0 })
   expect outline(nib, [far, Pose { ..at(0, 0), scale: -1.0 }], 0.1) fails :negative_scale(1)
