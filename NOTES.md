@@ -22,4 +22,4 @@
 - A nib's repeated corners are dropped. One on a straight side is kept, even if rounding dents it by up to about 1e-14 of the nib's largest coordinate, and a nib that's a line to within rounding has no area. A nib whose corners are all integers below 2^52 is judged exactly.
 - No poses give no contours. Nor does a nib that moves at a scale of 0, but a still one at that scale gives its corners, all at one point.
 - A moving stroke is refused if rounding leaves the nib with no area at some pose whose scale isn't 0. The tip of a taper is let off: that's a pose below the stroke's largest scale, where the whole nib is within the tolerance (or 1,024 grid spacings) of its position.
-- Any stroke whose reach is 2^52 or more is refused as too large, after a bad tolerance or pose and before any other reason. The reach is worked out in floats, so one that rounds up to 2^52 counts. A nib whose own radius overflows a float is too large at any scale.
+- Any stroke whose reach is 2^52 or more is refused as too large, after a bad tolerance or pose and before any other reason. The reach is worked out in floats, so one that rounds up to 2^52 counts. So does a corner with a coordinate that large, even if it was dropped as a repeat. A nib whose own radius overflows a float is too large at any scale.

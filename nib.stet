@@ -3,7 +3,7 @@
 import math { pi }
 import vectors { Vec2, vec2 }
 import ./convex { distinct_indexes, is_clearly_convex, is_convex, is_flat, keeps_every_corner }
-import ./grid { Grid, Node, off_the_grid }
+import ./grid { Grid, Node, off_the_grid, reach_limit }
 
 pub type Point = Vec2<F64>
 
@@ -12,7 +12,12 @@ pub type Point = Vec2<F64>
 pub data Pose { x: F64, y: F64, angle: F64 = 0.0, scale: F64 = 1.0 }
 
 // A convex polygon. Its corners run counterclockwise when y points up.
-pub type Nib { pub readonly corners: List<Point> } where corners.size >= 3
+pub type Nib {
+  pub readonly corners: List<Point>,
+  is_huge: Bool,  // Whether it was given a coordinate of `reach_limit` or more.
+} where corners.size >= 3
+
+Nib is Equal
 
 pub type NibError =
   | corner_not_finite(Int)  // This holds the corner's index.
@@ -61,12 +66,13 @@ pub fn Nib.new(corners: [Point]) -> Nib fails NibError {
   }
 
   if kept.size < 3 or is_flat(shape, slack) { fail :no_area }
-  if is_convex(shape, slack) { return Nib { corners: kept } }
+  is_huge = corners.any(corner => corner.max_abs_component() >= reach_limit)
+  if is_convex(shape, slack) { return Nib { corners: kept, is_huge } }
 
   shape.reverse()
   if not is_convex(shape, slack) { fail :not_convex }
   kept[1..].reverse()
-  Nib { corners: kept }
+  Nib { corners: kept, is_huge }
 }
 
 fn nodes_of(corners: [Point]) -> List<Node> {
@@ -87,7 +93,11 @@ fn slack_for(corners: [Point]) -> u8 {
 
 // The distance from the nib's origin to its farthest corner.
 pub fn Nib.radius(self) -> F64 {
-  @corners.map(corner => corner.x.hypot(corner.y)).max() else panic("a nib has corners")
+  radius = @corners.map(corner => corner.x.hypot(corner.y)).max() else panic("a nib has corners")
+
+  // A huge corner may have been dropped as a repeat of one that's just within the limit. A stroke
+  // still has to be refused for it, since the outline would lack that corner.
+  if @is_huge { max(radius, reach_limit) } else { radius }
 }
 
 // The nib is at least this wide in every direction, since it's no longer than twice its radius.
