@@ -146,6 +146,44 @@ test "a nib that rounding would flatten is refused" {
   expect winding_at(outline(hair, [at(0, 0), at(10, 0)], 0.1), vec2(5.0, 5e-13)) == 1
 }
 
+test "a still nib that rounding flattens is refused" {
+  (hair, count) = (bar(1.0, 1e-12), each(1, 3))
+  expect outline(hair, List.filled(count, at(100_000, 100_000)), 0.1) fails :nib_too_thin(0)
+  expect outline(hair, List.filled(count, at(0, 0)), 0.1) == [hair.corners]
+
+  // With no larger pose, this isn't the end of a taper.
+  expect outline(hair, [Pose { ..at(5, 7), scale: 1e-30 }], 0.1) fails :nib_too_thin(0)
+}
+
+test "a still nib that rounding turns inside out is refused" {
+  sliver = Nib([vec2(0.0, 0.0), vec2(1.0, 0.0), vec2(0.5, 1e-12)])
+  expect outline(sliver, [Pose { ..at(100_000, 100_000), angle: 0.5 }], 0.1) fails :nib_too_thin(0)
+}
+
+test "a still nib that rounding twists into a figure of eight is refused" {
+  // Floats are half a unit apart here. The loop that runs clockwise is slightly the smaller.
+  kite = Nib([vec2(0.0, 0.0), vec2(16.0, 0.79), vec2(20.0, 1.0), vec2(5.0, 0.26)])
+  expect outline(kite, [Pose { x: 3e15, y: 3e15 }], 0.1) fails :nib_too_thin(0)
+}
+
+test "a still nib is returned if floats can show it, however thin it is or far away" {
+  far = 4_000_000_000_000_000
+  expect outline(nib_of(chisel), [at(far, 0)], 0.1)
+    == [points([(far - 3, -1), (far + 3, -1), (far + 3, 1), (far - 3, 1)])]
+
+  needle = nib_of([(0, 0), (far / 2 - 1, far / 2 - 2), (far / 2, far / 2 - 1)])
+  expect outline(needle, [at(0, 0)], 0.1) == [needle.corners]
+
+  // Near the x axis, floats have far more room in y than the grid does.
+  (hair, pose) = (bar(1.0, 1e-12), Pose { ..at(100_000, 0), scale: each(1.0, 1e-6) })
+  expect outline(hair, [pose], 0.1) == [hair.at(pose)]
+}
+
+test "a still nib at a scale of 0 returns its corners, all at one point" {
+  pose = Pose { ..at(5, 7), scale: each(0.0, -0.0) }
+  expect outline(nib_of(chisel), [pose], 0.1) == [points([(5, 7), (5, 7), (5, 7), (5, 7)])]
+}
+
 test "a taper may end a rounding error away from a point" {
   tip = Pose { ..at(20, 0), scale: pi.sin() }
   contours = outline(nib_of(chisel), [at(0, 0), tip], each(0.1, 1e-30))
