@@ -1,15 +1,13 @@
 # Notes
 
-## Open questions about the spec
-- **What if the nib is too thin for floats to show at the stroke's reach?** The result couldn't include it. Here a moving stroke is refused, and the nib isn't thickened. A still one returns `nib.at(pose)`, even if rounding has flattened that or turned it inside out.
-
 ## Rules that must always hold
 1. The filled outline includes the nib at every pose that I gave, apart from the end of a taper that's too thin for floats to show.
 2. Retracing a stroke, or crossing it, never cuts a hole in it.
 3. With integer positions and a fixed integer nib, any outline that I get is exact, however large the numbers.
-4. A stroke that never moves or changes returns the nib itself.
+4. A still stroke that's accepted returns the nib itself, and unless its scale is 0, that has an inside and runs counterclockwise.
 5. When the nib turns, the ink is within my tolerance of the true mark: none is farther out, no part of the mark is farther from ink, and nothing is blank that's deeper than that inside one pass of the nib.
 6. A nib, a pose or a tolerance that makes no sense is refused with a reason, and never causes a panic.
+7. No stroke of an ordinary size is refused because of rounding. README.md gives those sizes.
 
 ## Other rules
 - Between poses, the position, angle and scale each change at a steady rate. Angles aren't wrapped, so going from 0 to 2π is a full turn, and going from 350° to 10° turns back by 340°.
@@ -21,5 +19,6 @@
 - A nib's corners are kept counterclockwise (with y up), starting from the first that was given. So a still stroke of a clockwise nib returns its corners in the opposite order.
 - A nib's repeated corners are dropped. One on a straight side is kept, even if rounding dents it by up to about 1e-14 of the nib's largest coordinate, and a nib that's a line to within rounding has no area. A nib whose corners are all integers below 2^52 is judged exactly.
 - No poses give no contours. Nor does a nib that moves at a scale of 0, but a still one at that scale gives its corners, all at one point.
+- A still stroke whose scale isn't 0 is refused as too thin at pose 0 if its corners would enclose no area or run clockwise, judged by their exact signed area. It may also be refused if they're a line to within rounding and aren't convex, since they may then form a figure of eight.
 - A moving stroke is refused if rounding leaves the nib with no area at some pose whose scale isn't 0. The tip of a taper is let off: that's a pose below the stroke's largest scale, where the whole nib is within the tolerance (or 1,024 grid spacings) of its position.
 - Any stroke whose reach is 2^52 or more is refused as too large, after a bad tolerance or pose and before any other reason. The reach is worked out in floats, so one that rounds up to 2^52 counts. So does a corner with a coordinate that large, even if it was dropped as a repeat. A nib whose own radius overflows a float is too large at any scale.

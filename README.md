@@ -36,10 +36,11 @@ demo/main.stet draws a sheet of strokes as SVG. Build it with `stet build demo/m
 | `outline(nib, poses, tolerance)` | Returns the contours of the stroke, each a list of points whose last joins its first. It fails with a `StrokeError` if a pose or the tolerance can't be used. |
 | `nib.at(pose)` | Returns the nib's corners in one pose. |
 
-- **Fill a stroke's contours together, by the nonzero rule.** They may cross themselves and each other, so the even-odd rule would leave holes, and they aren't a path for a cutter to follow. Ink always counts as positive, so several strokes can share one fill. The one exception is a still stroke of a nib so thin that rounding turns it inside out.
+- **Fill a stroke's contours together, by the nonzero rule.** They may cross themselves and each other, so the even-odd rule would leave holes, and they aren't a path for a cutter to follow. Ink always counts as positive, so several strokes can share one fill. The one exception is a sliver no wider than rounding, where a still stroke's sides are so close that they cross, as they may by a sharp tip.
 - **Between poses,** the position, angle and scale change at steady rates. Angles aren't wrapped, so going from 0 to 2π is a full turn. If yours come from `atan2`, add whole turns to keep each near the last.
 - **The tolerance** is how far the ink may be from the true mark where the nib turns, in the units of your positions. One that's 100 times finer takes 10 times the steps. A move that doesn't turn is always one step. Two turning passes have to overlap by twice the tolerance, or they may leave blank slivers between them.
-- **Rounding.** Points are rounded to a grid, whose spacing is a power of two and at most 2^-51 of the stroke's reach. That's the most that a pose's x or y, without its sign, and the scaled nib's radius about its (0, 0) add up to. A stroke whose reach is 2^52 (about 4.5e15) or more is refused as `too_large`, so integers are always exact. Scale such a drawing down first. A stroke that turns needs a tolerance of at least 1,024 spacings. A stroke is refused if rounding would flatten its nib, except at the end of a taper, which may then leave no ink.
+- **Rounding.** Points are rounded to a grid, whose spacing is a power of two and at most 2^-51 of the stroke's reach. That's the most that a pose's x or y, without its sign, and the scaled nib's radius about its (0, 0) add up to. A stroke whose reach is 2^52 (about 4.5e15) or more is refused as `too_large`, so integers are always exact. Scale such a drawing down first. A stroke that turns needs a tolerance of at least 1,024 spacings. A moving stroke is refused if rounding would flatten its nib, except at the end of a taper, which may then leave no ink.
+- **A still stroke** returns `nib.at(pose)`, which isn't put on the grid. Unless its scale is 0, it's refused as `nib_too_thin(0)` if those corners enclose no area or run clockwise. It may also be refused if rounding has dented them and they're all within about 12 spacings of one line, which is about 5e-15 of the reach. Corners that are convex and counterclockwise are never too thin.
 - **Size.** A million steps of a four-cornered nib take about a second. A huge angle needs more steps than memory can hold, so a stroke is refused if its turns add more than `max_steps` between the poses. By default that's 2,000,000 divided by the number of the nib's corners, which takes up to about 650 MB. Pass `max_steps` to allow more or fewer.
 
 ## What's proved
@@ -53,12 +54,13 @@ The claims are on `outline` in penstroke.stet, on `Nib.new` in nib.stet, and in 
 - If a stroke goes on to visit its own poses again, in any order, it keeps the same grid and all the ink that it had.
 - Every contour closes.
 
-**Rounding.** For a stroke whose reach is at least 1e-14, the spacing is at most 4.5e-16 of that reach, and each corner of the rounded nib is within 17 spacings of where `nib.at(pose)` puts it, in x and in y. If its reach is at least 1, the spacing is never more than 1.
+**Rounding.** For an accepted stroke whose reach is at least 1e-14, the spacing is at most 4.5e-16 of that reach, and each corner of the rounded nib is within 17 spacings of where `nib.at(pose)` puts it, in x and in y. If its reach is at least 1, the spacing is never more than 1.
 
 **What's accepted.**
 - `Nib` accepts a convex polygon in either direction, and keeps all its corners in counterclockwise order, if each corner turns by more than rounding could explain. That's judged once the corners are on a grid.
-- A stroke that never moves or changes is accepted, if its tolerance and pose make sense, its reach is below 2^52, and its scale and nib's radius are at most 1e25. Any such stroke that's accepted returns just `nib.at(pose)`.
-- A stroke that doesn't turn is accepted if its positions, its scales and the scaled nib's radius are at most a million, the unscaled radius is at most 1e25, and the scaled nib is at least a millionth thick, apart from some poses whose scale is 0. Here its thickness is its area over twice its radius. One that turns is accepted too, if its tolerance is at least a millionth and its steps are within the default limit.
+- A stroke that never moves or changes is accepted, if its tolerance and pose make sense, its reach is below 2^52, its scale and nib's radius are at most 1e25, and its scale is 0, or the scaled nib is at least 1,024 spacings thick, or its corners pass the check for a still stroke. Here a nib's thickness is its area over twice its radius.
+- A still stroke that's accepted returns just `nib.at(pose)`. If that's thinner than 1,024 spacings, and its scale isn't 0, its area is checked on every call.
+- A stroke that doesn't turn is accepted if its positions, its scales and the scaled nib's radius are at most a million, the unscaled radius is at most 1e25, and the scaled nib is at least a millionth thick, apart from some poses whose scale is 0. One that turns is accepted too, if its tolerance is at least a millionth and its steps are within the default limit.
 - A pose that isn't finite, a negative scale, a tolerance that isn't a finite number above zero, a reach of 2^52 or more, and turns that need more than `max_steps` are always refused. `is_acceptable` in stroke.stet has the whole rule.
 
 **Panics.** `Nib` and `outline` always end, and have only one panic that isn't ruled out, for a point that's off its grid. That's checked on every call. `nib.at` never panics. A negative `max_steps` is the caller's mistake and does panic, and running out of memory isn't covered.
@@ -67,8 +69,9 @@ The proofs take the claims of Stet's standard library as given.
 
 ## What's only tested
 - That `nib.at` and the steps between poses put the nib in the right place, and that its radius and thickness are measured rightly.
+- That the check of a still stroke's area is right, that a thicker nib doesn't need it, and that only a nib about as thin as rounding fails it. These are compared with exact arithmetic, for random nibs and poses.
 - That integers land exactly on the grid, which makes the exact outline above that of your own integer nib. The result is compared with a model in integer arithmetic, for random nibs and routes of any size that's accepted.
 - That a turn keeps to the tolerance. No ink is farther than the tolerance from the true mark, no part of the mark is farther from ink, and nothing deeper than that inside one pass of the nib is blank, even a hairline crack. These are compared with a model on random strokes, and the first two also on strokes that slide along a side of the nib.
 - That no point is ever off its grid, at sizes from the smallest floats up to the limit on the reach.
 - That a convex nib is accepted, and kept counterclockwise, even if some corners are too slight or too close together for the proof.
-- That a nib which isn't convex is refused, that so is a stroke whose nib rounding would flatten, and which reason each refusal gives.
+- That a nib which isn't convex is refused, that so is a moving stroke whose nib rounding would flatten, and which reason each refusal gives.

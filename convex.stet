@@ -4,6 +4,9 @@ part proofs/convex
 
 import ./grid { Node, has_area, signed_area }
 
+// The slack for corners that were worked out in floats, in grid spacings.
+pub const rounding_slack: u8 = 4
+
 // Each corner turns left by more than rounding explains, and has all the others between its sides.
 pub spec fn is_clearly_convex(corners: [Node], slack: u8) -> Bool {
   3 <= corners.size <= 1 << 48 and every index in 0..corners.size {

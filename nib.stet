@@ -2,7 +2,9 @@
 
 import math { pi }
 import vectors { Vec2, vec2 }
-import ./convex { distinct_indexes, is_clearly_convex, is_convex, is_flat, keeps_every_corner }
+import ./convex {
+  distinct_indexes, is_clearly_convex, is_convex, is_flat, keeps_every_corner, rounding_slack,
+}
 import ./grid { Grid, Node, off_the_grid, reach_limit }
 
 pub type Point = Vec2<F64>
@@ -88,7 +90,7 @@ fn grid_for(corners: [Point]) -> Grid {
 // that's meant to be on a straight side could be refused as a dent. Integers need none.
 fn slack_for(corners: [Point]) -> u8 {
   are_integers = corners.all(corner => corner.map(F64.round) == corner)
-  if are_integers and grid_for(corners).spacing <= 1.0 { 0 } else { 4 }
+  if are_integers and grid_for(corners).spacing <= 1.0 { 0 } else { rounding_slack }
 }
 
 // The distance from the nib's origin to its farthest corner.

@@ -2,6 +2,7 @@
 
 pub module
 
+import ./fillable { is_fillable }
 import ./grid { off_the_grid }
 import ./mark
 import ./nib as nibs
@@ -51,8 +52,13 @@ pub fn outline(nib: Nib, poses: [Pose], tolerance: F64, max_steps: Int? = none) 
     }
   }
 
-  // Any other is traced on a grid, where it has all the ink that it should, and no more.
+  // Unless its scale is 0, that's far thicker than rounding, or has been found to have an inside.
   spec its_grid = stroke.grid_for(nib, poses)
+  claim if succeeds and is_still and not poses.is_empty() and poses[0].scale != 0.0 {
+    stroke.is_thick(nib, poses[0], its_grid) or is_fillable(result[0], its_grid)
+  }
+
+  // Any other is traced on a grid, where it has all the ink that it should, and no more.
   claim if succeeds and not is_still {
     stroke.traced(nib, poses, tolerance) is some(contours)
       and mark.shows(result, contours, its_grid)

@@ -1,10 +1,11 @@
 // Rules about whole kinds of stroke, and about how two strokes compare.
 
+import ./fillable { is_fillable }
 import ./grid { reach_limit }
 import ./motion { added_steps, are_countable }
 import ./penstroke { Nib, Pose, outline }
 import ./stroke {
-  default_max_steps, grid_for, is_acceptable, never_turns, reach_at, reach_of, traced,
+  default_max_steps, grid_for, is_acceptable, is_thick, never_turns, reach_at, reach_of, traced,
 }
 import ./tracing { going_on_keeps_ink }
 import ./winding { Spot, total_winding }
@@ -21,6 +22,9 @@ pub proof fn a_still_stroke_returns_the_nib(nib: Nib, poses: [Pose], tolerance: 
   require tolerance > 0.0, tolerance.is_finite(), nib.radius().abs() <= 1e25
   require poses.size > 0, every pose in poses { pose == poses[0] and is_within(pose, 1e25) }
   require every pose in poses { reach_at(pose, nib.radius()) < reach_limit }
+  require poses[0].scale == 0.0
+    or is_thick(nib, poses[0], grid_for(nib, poses))
+    or is_fillable(nib.at(poses[0]), grid_for(nib, poses))
 
   claim outline(nib, poses, tolerance) is [contour] and identical(contour, nib.at(poses[0]))
 }

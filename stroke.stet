@@ -1,5 +1,6 @@
 // Checks a stroke, and chooses the grid that it's traced on.
 
+import ./fillable { is_fillable }
 import ./grid { Grid, Node, has_area, reach_limit }
 import ./motion { added_steps, are_countable, placement_of, steps_between }
 import ./nib { Nib, Pose }
@@ -43,7 +44,7 @@ pub spec fn is_acceptable(nib: Nib, poses: [Pose], tolerance: F64, max_steps: In
 
   (radius, grid) = (nib.radius(), grid_for(nib, poses))
   if not (radius.is_finite() and reach_of(poses, radius) < reach_limit) { return false }
-  if is_still(poses) { return true }
+  if is_still(poses) { return survives_rounding(nib, poses[0], grid) }
 
   (never_turns(poses) or not (tolerance < finest_tolerance * grid.spacing))
     and flattened_pose(nib, poses, tolerance, grid) is none
@@ -70,9 +71,12 @@ pub fn validate(nib: Nib, poses: [Pose], tolerance: F64, max_steps: Int) fails S
   radius = nib.radius()
   if not (radius.is_finite() and reach_of(poses, radius) < reach_limit) { fail :too_large }
 
-  if is_still(poses) { return }
-
   grid = grid_for(nib, poses)
+  if is_still(poses) {
+    if not survives_rounding(nib, first, grid) { fail :nib_too_thin(0) }
+    return
+  }
+
   finest = finest_tolerance * grid.spacing
   if tolerance < finest and poses.any(pose => pose.angle != first.angle) {
     fail :tolerance_too_fine(finest)
@@ -126,6 +130,17 @@ pub fn reach_of(poses: [Pose], radius: F64) -> F64 {
 
 pub fn reach_at(pose: Pose, radius: F64) -> F64 {
   max(pose.x.abs(), pose.y.abs()) + pose.scale * radius
+}
+
+// Whether a still stroke may return `nib.at(pose)`. If that were flat it would leave no ink, and if
+// it were inside out it would erase other strokes.
+fn survives_rounding(nib: Nib, pose: Pose, grid: Grid) -> Bool {
+  pose.scale == 0.0 or is_thick(nib, pose, grid) or is_fillable(nib.at(pose), grid)
+}
+
+// Rounding moves a corner by a few spacings, which can't spoil a nib that's this thick.
+pub fn is_thick(nib: Nib, pose: Pose, grid: Grid) -> Bool {
+  pose.scale * nib.thickness() >= finest_tolerance * grid.spacing
 }
 
 // A nib that rounding flattens would leave no ink. That's only allowed at the tip of a taper, where

@@ -4,10 +4,10 @@ import math { tau }
 import penstroke { Nib, Point, Pose, outline }
 import vectors { vec2 }
 
-fn ellipse(corner_count: Size) -> Nib {
+fn ellipse(corner_count: Size, half_width: F64 = 2.0) -> Nib {
   Nib(List.filled_by(corner_count, index => {
     angle = F64(index) * tau / F64(corner_count)
-    vec2(10.0 * angle.cos(), 2.0 * angle.sin())
+    vec2(10.0 * angle.cos(), half_width * angle.sin())
   }))
 }
 
@@ -63,6 +63,8 @@ fn main() {
     List.filled_by(500_000, index => { Pose { ..origin, x: F64(index % 2) * 50.0 } }),
   )
   run("1,000 turns on the spot", ellipse(4), [origin, Pose { ..origin, angle: 1000.0 * tau }])
+  run("a still nib of 2,000,000 corners", ellipse(2_000_000), [origin])
+  run("the same, so thin that its area is checked", ellipse(2_000_000, 1e-12), [origin])
 
   // At ten steps a radian, these are the longest turns that the default limit allows.
   run("500,000 steps of 4 corners", ellipse(4), [origin, Pose { ..origin, angle: 50_000.0 }])
