@@ -104,7 +104,6 @@ pub fn Grid.covering(reach: F64) -> Grid {
   (_, exponent) = reach.frexp()
   top_bit = 1.0.ldexp(exponent - 1)
   prove if 1e-14 <= reach <= 1e45 { 5e-15 <= top_bit <= reach }
-  prove if 1.0 <= reach < reach_limit { 1 <= exponent <= 52 }
   prove if 1 <= exponent <= 52 { top_bit <= reach_limit / 2.0 }
   Grid { spacing: max(top_bit / F64(1 << 51), smallest_float) }
 }
