@@ -39,7 +39,7 @@ demo/main.stet draws a sheet of strokes as SVG. Build it with `stet build demo/m
 - **Fill a stroke's contours together, by the nonzero rule.** They may cross themselves and each other, so the even-odd rule would leave holes, and they aren't a path for a cutter to follow. Ink always counts as positive, so several strokes can share one fill. The one exception is a sliver no wider than rounding, where a still stroke's sides are so close that they cross, as they may by a sharp tip.
 - **Between poses,** the position, angle and scale change at steady rates. Angles aren't wrapped, so going from 0 to 2π is a full turn. If yours come from `atan2`, add whole turns to keep each near the last.
 - **The tolerance** is how far the ink may be from the true mark where the nib turns, in the units of your positions. One that's 100 times finer takes 10 times the steps. A move that doesn't turn is always one step. Two turning passes have to overlap by twice the tolerance, or they may leave blank slivers between them.
-- **Rounding.** Points are rounded to a grid, whose spacing is a power of two and at most 2^-51 of the stroke's reach. That's the most that a pose's x or y, without its sign, and the scaled nib's radius about its (0, 0) add up to. A stroke whose reach is 2^52 (about 4.5e15) or more is refused as `too_large`, so integers are always exact. Scale such a drawing down first. A stroke that turns needs a tolerance of at least 1,024 spacings. A moving stroke is refused if rounding would flatten its nib, except at the end of a taper, which may then leave no ink.
+- **Rounding.** Points are rounded to a grid, whose spacing is a power of two and at most 2^-51 of the stroke's reach. That's the most that a pose's x or y, without its sign, and the scaled nib's radius about its (0, 0) add up to. A stroke whose reach is 2^52 (about 4.5e15) or more is refused as `too_large`, so a fixed integer nib on integer positions is always exact. Scale such a drawing down first. A stroke that turns needs a tolerance of at least 1,024 spacings. A moving stroke is refused if rounding would flatten its nib, except at the end of a taper, which may then leave no ink.
 - **A still stroke** returns `nib.at(pose)`, which isn't put on the grid. Unless its scale is 0, it's refused as `nib_too_thin(0)` if those corners enclose no area or run clockwise. It may also be refused if rounding has dented them and they're all within about 12 spacings of one line, which is about 5e-15 of the reach. Corners that are convex and counterclockwise are never too thin.
 - **Size.** A million steps of a four-cornered nib take about a second. A huge angle needs more steps than memory can hold, so a stroke is refused if its turns add more than `max_steps` between the poses. By default that's 2,000,000 divided by the number of the nib's corners, which takes up to about 650 MB. Pass `max_steps` to allow more or fewer.
 
