@@ -8,6 +8,11 @@
 5. When the nib turns, the ink is within my tolerance of the true mark: none is farther out, no part of the mark is farther from ink, and nothing is blank that's deeper than that inside one pass of the nib.
 6. A nib, a pose or a tolerance that makes no sense is refused with a reason, and never causes a panic.
 7. No stroke of an ordinary size is refused because of rounding. README.md gives those sizes.
+8. In the very numbers that I get back, no contour of a border crosses or touches itself, and two contours meet only at single points, without crossing. The even-odd and nonzero rules fill a border alike.
+9. Apart from rounding and filled pinholes, a border encloses all of its strokes' ink, and nothing else.
+10. With fixed integer nibs on integer positions, any border that I get is exact if its true corners are all integers.
+11. Reordering the strokes, or listing one twice, changes no border. Nor does adding one with no poses, or whose scale is always 0.
+12. No drawing causes a panic, and none of an ordinary size is refused because of rounding. A stroke that's too thin for a border is refused, and never just left out.
 
 ## Other rules
 - Between poses, the position, angle and scale each change at a steady rate. Angles aren't wrapped, so going from 0 to 2π is a full turn, and going from 350° to 10° turns back by 340°.
@@ -22,3 +27,9 @@
 - A still stroke whose scale isn't 0 is refused as too thin at pose 0 if its corners would enclose no area or run clockwise, judged by their exact signed area. It may also be refused if they're a line to within rounding and aren't convex, since they may then form a figure of eight.
 - A moving stroke is refused if rounding leaves the nib with no area at some pose whose scale isn't 0. The tip of a taper is let off: that's a pose below the stroke's largest scale, where the whole nib is within the tolerance (or 1,024 grid spacings) of its position.
 - Any stroke whose reach is 2^52 or more is refused as too large, after a bad tolerance or pose and before any other reason. The reach is worked out in floats, so one that rounds up to 2^52 counts. So does a corner with a coordinate that large, even if it was dropped as a repeat. A nib whose own radius overflows a float is too large at any scale.
+- A stroke with no ink doesn't count toward a border's grid, but it still refuses the drawing if its outline would be refused.
+- A border's corners round to the nearest node, with halves going up. Rounding never opens a crack inside a stroke's ink, even where a thinner stroke lies on it.
+- Blank that's closed in by several shapes, which meet only at points, isn't a hole, so a least area never fills it.
+- A hole's area is that of the contour that I'd get back, taken exactly, with nothing off for its islands.
+- In a drawing, the tip of a taper is judged by the coarsest grid's spacing. A turn's tolerance is still judged by the stroke's own.
+- A page of 1,000 turning strokes of 100 poses each is accepted by default, and takes seconds.
