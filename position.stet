@@ -1,0 +1,87 @@
+// Edges cross between the grid's nodes. This holds such points exactly, so that there's never any
+// doubt about which comes first, or which side of an edge one is on.
+
+import ./contours { Edge }
+import ./grid { Node, signed_area }
+
+// No two edges on the grid have a larger cross product.
+type Denominator = i128 where 1 <= it <= 1 << 109
+
+// A point that's past a node by x_part / per and y_part / per, which are both less than 1.
+pub data Position { node: Node, x_part: i128 = 0, y_part: i128 = 0, per: Denominator = 1 }
+  where 0 <= x_part < per and 0 <= y_part < per
+
+pub fn Position.is_node(self) -> Bool { @x_part == 0 and @y_part == 0 }
+
+// Orders positions by x, and then by y. It's negative if this one comes first, and 0 for a tie.
+pub fn Position.compare(self, other: Position) -> Int {
+  if @node.x != other.node.x { return @node.x - other.node.x }
+  by_x = compare_fractions(@x_part, @per, other.x_part, other.per)
+  if by_x != 0 { return by_x }
+  if @node.y != other.node.y { return @node.y - other.node.y }
+  compare_fractions(@y_part, @per, other.y_part, other.per)
+}
+
+fn compare_fractions(
+  part: i128,
+  per: Denominator,
+  other_part: i128,
+  other_per: Denominator,
+) -> Int {
+  require 0 <= part < per, 0 <= other_part < other_per
+
+  if per == other_per or part == 0 or other_part == 0 { return Int((part - other_part).sign()) }
+  (whole, rest) = share_of(other_per, part, per)
+  Int(if whole == other_part { rest.sign() } else { (whole - other_part).sign() })
+}
+
+// Returns the quotient and the remainder of `length * part / per`, whose product may not fit.
+fn share_of(length: i128, part: i128, per: Denominator) -> (i128, i128) {
+  require 0 <= part <= per
+
+  whole = length.mul_div(part, per, :floor) else panic("a share is no larger than its length")
+  (whole, length *% part -% whole *% per)
+}
+
+// Splitting a part at this unit keeps its product with a length within an i128.
+const limb = 1 << 55
+
+// Returns 1 if the position is to the left of the edge's line, -1 if it's to the right, and 0 if
+// it's on the line.
+pub fn Position.side_of(self, edge: Edge) -> Int {
+  (width, height) = (edge.to.x - edge.from.x, edge.to.y - edge.from.y)
+  area = signed_area(edge.from, edge.to, @node)
+  if @is_node() or area.abs() > width.abs() + height.abs() { return Int(area.sign()) }
+
+  // The answer is the sign of area * per + width * y_part - height * x_part.
+  low = area * (@per % limb) + width * (@y_part % limb) - height * (@x_part % limb)
+  high = area * (@per / limb) + width * (@y_part / limb) - height * (@x_part / limb) + low / limb
+  Int(if high != 0 { high.sign() } else { (low % limb).sign() })
+}
+
+// Returns the point where two edges cross, if each has its ends on opposite sides of the other.
+pub fn crossing_of(one: Edge, other: Edge) -> Position? {
+  start = signed_area(other.from, other.to, one.from)
+  end = signed_area(other.from, other.to, one.to)
+  if start.sign() * end.sign() >= 0 { return none }
+  other_start = signed_area(one.from, one.to, other.from)
+  if other_start.sign() * signed_area(one.from, one.to, other.to).sign() >= 0 { return none }
+
+  per = (start - end).abs()
+  (x, x_part) = share_of(one.to.x - one.from.x, start.abs(), per)
+  (y, y_part) = share_of(one.to.y - one.from.y, start.abs(), per)
+  Position { node: Node { x: one.from.x + Int(x), y: one.from.y + Int(y) }, x_part, y_part, per }
+}
+
+// Returns the nearest node of a grid whose spacing is `coarseness` times this one's. Halves round
+// up, so each node takes a square cell that includes its left and lower sides.
+pub fn Position.rounded(self, coarseness: Int) -> Node {
+  require coarseness >= 1
+
+  x_halves = 2 * @node.x + if 2 * @x_part >= @per { 1 } else { 0 }
+  y_halves = 2 * @node.y + if 2 * @y_part >= @per { 1 } else { 0 }
+  Node {
+    x: (x_halves + coarseness).floor_div(2 * coarseness),
+    y: (y_halves + coarseness).floor_div(2 * coarseness),
+  }
+}
