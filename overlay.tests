@@ -1,0 +1,60 @@
+import ./helpers { nodes }
+import ./model { Pair, exact_winding }
+
+fn box(left: Int, bottom: Int, right: Int, top: Int) -> List<Node> {
+  nodes([(left, bottom), (right, bottom), (right, top), (left, top)])
+}
+
+fn rings_of(contours: [List<Node>], crossings: Int = 1_000_000) -> List<List<Node>> {
+  var allowance = Allowance { crossings }
+  overlay = overlay_of(contours, 1, edit allowance)
+  overlay.cycles().map(cycle => cycle.map(index => overlay.sides[index].start))
+}
+
+expect rings_of([]) == []
+
+test "boxes that overlap or share a side have one border, with no corner where it runs straight" {
+  other = each(box(1, 0, 4, 2), box(2, 0, 4, 2), box(0, 0, 4, 2))
+  expect rings_of([box(0, 0, 2, 2), other]) == [box(0, 0, 4, 2)]
+}
+
+test "boxes that meet at a corner have a border each" {
+  expect rings_of([box(2, 2, 4, 4), box(0, 0, 2, 2)]) == [box(0, 0, 2, 2), box(2, 2, 4, 4)]
+}
+
+test "only a positive winding count is ink" {
+  expect rings_of([box(0, 0, 2, 2).reversed()]) == []
+  expect rings_of([nodes([(0, 0), (4, 4), (4, 0), (0, 4)])]) == [nodes([(0, 0), (2, 2), (0, 4)])]
+}
+
+test "a crossing between nodes only makes the border inexact if it's one of its corners" {
+  spike = nodes([(0, 0), (3, 0), (1, 7)])
+  var allowance = Allowance { crossings: 100 }
+  expect not overlay_of([spike, box(-2, 2, 5, 3)], 1, edit allowance).is_exact
+  expect overlay_of([spike, box(-2, 2, 5, 3), box(-1, 0, 4, 9)], 1, edit allowance).is_exact
+}
+
+test "each crossing counts once, however often its edges are repeated" {
+  cross: List<List<Node>> = [box(-3, -1, 3, 1), box(-1, -3, 1, 3)]
+  contours = each(cross, cross + cross + cross)
+  expect rings_of(contours, crossings: 4).size == 1
+  expect rings_of(contours, crossings: 3) fails TooManyCrossings {}
+}
+
+type Place = Int where 0 <= it <= 4
+type Scrawl = List<(Place, Place)> where it.size <= 9
+
+fn pairs(contours: [List<Node>]) -> List<List<Pair>> {
+  contours.map(contour => contour.map(node => (node.x, node.y)))
+}
+
+test "the border winds once around the ink of any contours" (one: Scrawl, other: Scrawl) {
+  // Every crossing's denominator is at most 32, so at this size they're all on nodes.
+  unit = 144_403_552_893_600
+  contours = [one, other].map(scrawl => nodes(scrawl.map(((x, y)) => (x * unit, y * unit))))
+  (given, border) = (pairs(contours), pairs(rings_of(contours)))
+  for cell in 0..25 * 25 {
+    spot = (cell % 25 * (unit / 6), cell / 25 * (unit / 6))
+    expect exact_winding(border, spot) == if exact_winding(given, spot) > 0 { 1 } else { 0 }
+  }
+}
