@@ -16,7 +16,7 @@ pub data Side {
   line: Edge,   // The side runs along this, in the same direction.
   start: Node,  // This is rounded.
   next: Int,    // Where the border touches itself, this is the side that bounds the same ink.
-  below: Int?,  // The side that's just below this one's left end, unless another edge is nearer.
+  below: Int?,  // An earlier side of the ink or blank that's just below this one's left end.
 }
 
 // The sides are in order of their left ends, and then from the bottom up. It's exact if no side's
@@ -39,7 +39,7 @@ data Strand {
   edge: Edge,         // The one that goes on farthest, from its left end to its right.
   weight: Int,        // How much greater the winding count is above the strand than below it.
   winding: Int = 0,   // The count just above.
-  side: Int? = none,  // The side that it's drawing, if it's on the border.
+  side: Int? = none,  // The side that it's drawing, or else the one that the strand below had.
 }
 
 // The sides' starts are rounded to a grid whose spacing is `coarseness` times the contours'.
@@ -63,7 +63,7 @@ pub fn overlay_of(contours: [List<Node>], coarseness: Int, edit allowance: Allow
       corners.pop()
     }
 
-    fan_out(edit leaving, below?.winding else 0)
+    fan_out(edit leaving, stop, below?.winding else 0)
     overlay.connect(stop, coarseness, arriving, edit leaving, below?.side)
 
     // Two strands are next to each other at some time before they cross.
@@ -127,8 +127,9 @@ fn Strand.turn_to(self, other: Strand) -> i128 {
     - i128(one.to.y - one.from.y) * (two.to.x - two.from.x)
 }
 
-// Puts the strands that leave a point in order, with one for each line that has any weight.
-fn fan_out(edit strands: List<Strand>, winding_below: Int) {
+// Puts the strands that leave a stop in order, with one for each line. One whose edges cancel out
+// is kept too, since it knows how far the longer of them goes on.
+fn fan_out(edit strands: List<Strand>, stop: Position, winding_below: Int) {
   strands.sort_with((one, other) => one.turn_to(other) > 0)
   var count = 0
   for index in 0..strands.size {
@@ -144,7 +145,7 @@ fn fan_out(edit strands: List<Strand>, winding_below: Int) {
   }
 
   strands.truncate(count)
-  strands.retain(strand => strand.weight != 0)
+  strands.retain(strand => not is_at(stop, strand.edge.to))
   var winding = winding_below
   for edit strand in strands {
     winding += strand.weight
@@ -170,12 +171,16 @@ fn Overlay.connect(
   edit leaving: [Strand],
   side_below: Int?,
 ) {
-  if runs_straight_on(arriving, edit leaving) { return }
+  passing_side = side_running_straight(arriving, leaving)
 
   // These go counterclockwise around the stop, each with whether it starts there.
   var spokes = List<(Int, Bool)>(), below = side_below
   for edit strand in leaving {
-    if strand.is_border() {
+    if not strand.is_border() {
+      strand.side = below
+    } else if passing_side is not none {
+      strand.side = passing_side
+    } else {
       (index, is_rightward) = (@sides.size, strand.has_ink_above())
       line = if is_rightward { strand.edge } else { reversed(strand.edge) }
       @sides.push(Side { line, start: line.from, next: index, below })
@@ -186,8 +191,11 @@ fn Overlay.connect(
     below = strand.side
   }
 
+  if passing_side is not none { return }
   for _, strand in reverse arriving {
-    if strand.side is some(index) { spokes.push((index, not strand.has_ink_above())) }
+    if strand.is_border() and strand.side is some(index) {
+      spokes.push((index, not strand.has_ink_above()))
+    }
   }
 
   // Each wedge of ink lies between a side that starts here and the next spoke, which ends here.
@@ -199,18 +207,15 @@ fn Overlay.connect(
   }
 }
 
-// Hands a side on, if it's the only one at a stop and doesn't turn there. Rounding would bend it if
-// it had a corner at each edge that meets it from inside the ink.
-fn runs_straight_on(arriving: [Strand], edit leaving: [Strand]) -> Bool {
-  from = only_border(arriving) else return false
-  to = only_border(leaving) else return false
-  if arriving[from].turn_to(leaving[to]) != 0 { return false }
-  leaving[to].side = arriving[from].side
-  true
+// Returns the side that goes on past a stop, if it's the only one there and doesn't turn. Rounding
+// would bend it if it had a corner at each edge that meets it from inside the ink.
+fn side_running_straight(arriving: [Strand], leaving: [Strand]) -> Int? {
+  (from, to) = (try only_border(arriving), try only_border(leaving))
+  if from.turn_to(to) == 0 { from.side } else { none }
 }
 
-fn only_border(strands: [Strand]) -> Int? {
-  if strands.count(Strand.is_border) == 1 { strands.find_where(Strand.is_border) } else { none }
+fn only_border(strands: [Strand]) -> Strand? {
+  if strands.count(Strand.is_border) == 1 { strands.first_where(Strand.is_border) } else { none }
 }
 
 // Follows each side to the next until they close, and returns their indexes.
