@@ -125,3 +125,32 @@ pub fn buries(corners: [Point], from: Pose, to: Pose, spot: Point, depth: F64) -
     time = min(time + max(gap - 3.9 * depth, 0.1 * depth) / speed, 1.0)
   }
 }
+
+// This is 1 if the way from `a` to `b` to `c` turns left, and -1 if it turns right.
+pub fn turn(a: Pair, b: Pair, c: Pair) -> i128 {
+  (i128(b.0 - a.0) * (c.1 - a.1) - i128(b.1 - a.1) * (c.0 - a.0)).sign()
+}
+
+pub type Segment = (Pair, Pair)
+
+pub fn segments_of(contour: [Pair]) -> List<Segment> {
+  List.filled_by(contour.size, index => (contour[index], contour[(index + 1) % contour.size]))
+}
+
+// Whether each segment has its ends on opposite sides of the other.
+pub fn do_cross(one: Segment, other: Segment) -> Bool {
+  ((a, b), (c, d)) = (one, other)
+  turn(a, b, c) * turn(a, b, d) < 0 and turn(c, d, a) * turn(c, d, b) < 0
+}
+
+// Whether some point of a segment is within `distance` of the spot, in both x and y.
+pub fn comes_within(segment: Segment, spot: Pair, distance: Int) -> Bool {
+  (a, b) = segment
+  turns = [(-1, -1), (1, -1), (1, 1), (-1, 1)].map(
+    ((x, y)) => turn(a, b, (spot.0 + x * distance, spot.1 + y * distance))
+  )
+
+  min(a.0, b.0) - distance <= spot.0 <= max(a.0, b.0) + distance
+    and min(a.1, b.1) - distance <= spot.1 <= max(a.1, b.1) + distance
+    and turns.sum().abs() < 4
+}
