@@ -8,6 +8,10 @@ pub fn nib_of(pairs: [(Int, Int)]) -> Nib { Nib(points(pairs)) }
 
 pub fn nodes(pairs: [(Int, Int)]) -> List<Node> { pairs.map(((x, y)) => Node { x, y }) }
 
+pub fn box(left: Int, bottom: Int, right: Int, top: Int) -> List<Node> {
+  nodes([(left, bottom), (right, bottom), (right, top), (left, top)])
+}
+
 // Counts the edges that cross the line going right from the spot.
 pub fn winding_at(contours: [List<Point>], spot: Point) -> Int {
   var count = 0

@@ -1,9 +1,5 @@
-import ./helpers { nodes }
+import ./helpers { box, nodes }
 import ./model { Pair, exact_winding }
-
-fn box(left: Int, bottom: Int, right: Int, top: Int) -> List<Node> {
-  nodes([(left, bottom), (right, bottom), (right, top), (left, top)])
-}
 
 fn rings_of(contours: [List<Node>], crossings: Int = 1_000_000) -> List<List<Node>> {
   var allowance = Allowance { crossings }

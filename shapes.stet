@@ -1,0 +1,116 @@
+// Sorts a border into shapes, each with its holes.
+
+import big { Integer }
+import ./grid { Grid, Node, signed_area }
+import ./nib { Point }
+import ./overlay { Allowance, Overlay, comes_before, overlay_of }
+
+// One connected piece of ink. The outer contour runs counterclockwise, and the holes clockwise.
+pub data Shape { outer: List<Point>, holes: List<List<Point>> }
+
+// A shape on the grid.
+data Piece { outer: List<Node>, holes: List<List<Node>> = [] }
+
+// The contours have to be merged already. A hole that encloses less than `min_hole_area` is filled.
+pub fn shapes_of(contours: [List<Node>], grid: Grid, min_hole_area: F64) -> List<Shape> {
+  var no_crossings = Allowance { crossings: 0 }
+  overlay = overlay_of(contours, 1, edit no_crossings) catch _ {
+    panic("merged contours never cross")
+  }
+
+  pieces = pieces_of(overlay, hole => encloses_less(hole, grid, min_hole_area))
+  pieces.sorted_by(piece => sort_key(piece.outer)).map(piece => Shape {
+    outer: points_of(piece.outer, grid),
+    holes: piece.holes.sorted_by(hole => sort_key(hole)).map(hole => points_of(hole, grid)),
+  })
+}
+
+// What a side bounds: the piece with some index, a pinhole in it, or an island in a pinhole.
+type Role = piece(Int) | pinhole(Int) | island
+
+fn pieces_of(overlay: Overlay, is_pinhole: fn([Node]) -> Bool) -> List<Piece> {
+  // Each ring is placed by what's below its first side, which belongs to an earlier ring.
+  var rings = overlay.cycles().flat_map(cycle => rings_of(cycle, overlay))
+  rings.sort_by_int(ring => ring.first_side)
+
+  var roles = List<Role?>.filled(overlay.sides.size, none), pieces = List<Piece>()
+  for ring in rings {
+    first = overlay.sides[ring.first_side]
+    below = first.below.map(side => roles[side] else panic("the ring below has been placed"))
+    contour = contour_of(ring.sides.map(side => overlay.sides[side].start))
+    is_outer = comes_before(first.line.from, first.line.to)
+    role: Role = match below {
+      some(:island) => :island
+      some(:pinhole(_)) if is_outer => :island
+      _ if is_outer => {
+        pieces.push(Piece { outer: contour })
+        :piece(pieces.size - 1)
+      }
+      some(:piece(owner)) | some(:pinhole(owner)) if is_pinhole(contour) => :pinhole(owner)
+      some(:piece(owner)) | some(:pinhole(owner)) => {
+        pieces[owner].holes.push(contour)
+        :piece(owner)
+      }
+      none => panic("there's ink below a hole")
+    }
+
+    for side in ring.sides { roles[side] = role }
+  }
+
+  pieces
+}
+
+// The indexes of a contour's sides. The least is that of its lower side from its first corner.
+data Ring { sides: List<Int>, first_side: Int }
+
+// A cycle comes back to a node wherever a hole touches another contour of its shape. This cuts it
+// there, so that no ring touches itself.
+fn rings_of(cycle: [Int], overlay: Overlay) -> List<Ring> {
+  var rings = List<Ring>(), path = List<Int>(), places = Map<Node, Int>()
+  for index in cycle {
+    side = overlay.sides[index]
+    places[side.start] = path.size
+    path.push(index)
+
+    // A cycle never crosses itself, so it doesn't come back to a ring that's been cut off.
+    place = places.get(overlay.sides[side.next].start) else continue
+    sides = path.split_off(place)
+    rings.push(Ring { first_side: sides.min() else panic("a ring has sides"), sides })
+  }
+
+  rings
+}
+
+// Leaves out the nodes where a ring runs straight on, and starts at the first of the rest.
+fn contour_of(ring: [Node]) -> List<Node> {
+  first = ring.find_min_by(node => (node.x, node.y)) else panic("a ring has nodes")
+  var corners = List<Node>()
+  for at in first..first + ring.size {
+    node = ring[at % ring.size]
+    (before, after) = (ring[(at + ring.size - 1) % ring.size], ring[(at + 1) % ring.size])
+    if signed_area(before, node, after) != 0 { corners.push(node) }
+  }
+
+  corners
+}
+
+// No two contours share a side, so two corners are enough to put them in order.
+fn sort_key(contour: [Node]) -> (Int, Int, Int, Int) {
+  (contour[0].x, contour[0].y, contour[1].x, contour[1].y)
+}
+
+fn encloses_less(hole: [Node], grid: Grid, area: F64) -> Bool {
+  // The whole area fits, but the sum may wrap on its way around a long spiral.
+  var doubled = i128(0)
+  for index in 2..hole.size {
+    doubled = doubled +% signed_area(hole[0], hole[index], hole[index - 1])
+  }
+
+  // The spacing is a power of two that's at most 1, so this is exact unless it overflows.
+  limit = Integer.from_float((2.0 * area / grid.spacing / grid.spacing).ceil()) else return true
+  Integer.from_i128(doubled).compare(limit) < 0
+}
+
+fn points_of(contour: [Node], grid: Grid) -> List<Point> {
+  contour.map(node => grid.point_at(node))
+}
