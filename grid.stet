@@ -118,4 +118,12 @@ fn Grid.coordinate_of(self, value: F64) -> Coordinate {
   (value / @spacing).round().to_int(-coordinate_limit, coordinate_limit) else off_the_grid()
 }
 
+// Like `nearest`, but halves round up, as they do for all of a border's corners. If they didn't all
+// round alike, two strokes that share a side could come apart.
+pub fn Grid.cell_of(self, point: Point) -> Node {
+  node = @nearest(point)
+  excess = point / @spacing - vec2(F64(node.x), F64(node.y))
+  node.plus(Node { x: if excess.x == 0.5 { 1 } else { 0 }, y: if excess.y == 0.5 { 1 } else { 0 } })
+}
+
 pub fn Grid.point_at(self, node: Node) -> Point { vec2(F64(node.x), F64(node.y)) * @spacing }

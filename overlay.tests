@@ -19,13 +19,22 @@ test "boxes that meet at a corner have a border each" {
 }
 
 test "an edge is still crossed after a shorter one has canceled part of it" {
-  expect rings_of([box(0, 0, 9, 2), box(1, 2, 3, 4), box(5, 1, 7, 4)])
-    == [
-      nodes([
-        (0, 0), (9, 0), (9, 2), (7, 2), (7, 4), (5, 4), (5, 2), (3, 2), (3, 4), (1, 4), (1, 2),
-        (0, 2),
-      ]),
-    ]
+  expect rings_of([box(0, 0, 9, 2), box(1, 2, 3, 4), box(5, 1, 7, 4)]) == [
+    nodes([
+      (0, 0),
+      (9, 0),
+      (9, 2),
+      (7, 2),
+      (7, 4),
+      (5, 4),
+      (5, 2),
+      (3, 2),
+      (3, 4),
+      (1, 4),
+      (1, 2),
+      (0, 2),
+    ]),
+  ]
 }
 
 test "only a positive winding count is ink" {

@@ -2,10 +2,12 @@
 
 pub module
 
+import ./drawing
 import ./fillable { is_fillable }
 import ./grid { off_the_grid }
 import ./mark
 import ./nib as nibs
+import ./shaping
 import ./stroke
 import ./tracing { outline_on_grid }
 
@@ -18,8 +20,15 @@ pub type Pose = nibs.Pose
 // A convex pen tip. `Nib(corners)` makes one, and `nib.at(pose)` returns its corners in a pose.
 pub type Nib = nibs.Nib
 
+// A nib and the poses that it goes through, as in `Stroke { nib, poses }`.
+pub type Stroke = drawing.Stroke
+
+// One connected piece of ink. Its `outer` contour runs counterclockwise, and its `holes` clockwise.
+pub type Shape = shaping.Shape
+
 pub type NibError = nibs.NibError
 pub type StrokeError = stroke.StrokeError
+pub type BorderError = drawing.BorderError
 
 // Returns the outline of the mark that the nib leaves as it goes through the poses in order. Fill
 // the contours together, wherever their winding count is nonzero.
@@ -90,4 +99,29 @@ pub fn outline(nib: Nib, poses: [Pose], tolerance: F64, max_steps: Int? = none) 
   }
 
   contours.map(contour => contour.map(node => grid.point_at(node)))
+}
+
+// Returns the border of all that the strokes' outlines fill, as a cutter or a font needs it. No
+// contour crosses another or touches itself, so any fill rule will do. The order of the strokes
+// makes no difference.
+//
+// A hole that encloses less than `min_hole_area` is filled, along with any shapes inside it. The
+// tolerance and `max_steps` apply to each stroke, as they do in `outline`. A tangle can have more
+// crossings than memory can hold, so a drawing is refused if it has more than `max_crossings`.
+pub fn border(
+  strokes: [Stroke],
+  tolerance: F64,
+  min_hole_area: F64 = 0.0,
+  max_steps: Int? = none,
+  max_crossings: Size = 10_000_000,
+) -> List<Shape> fails BorderError {
+  require (max_steps else 0) >= 0
+
+  drawing.check_drawing(strokes, tolerance, min_hole_area, max_steps)
+  grid = drawing.coarsest_grid(strokes) else return []
+  contours = drawing.merged_ink(strokes, tolerance, grid, max_crossings) catch _ {
+    fail :too_many_crossings
+  }
+
+  shaping.shapes_of(contours, grid, min_hole_area)
 }

@@ -14,7 +14,7 @@ const shapes: List<List<Pair>> = [
   [(0, -2), (2, 0), (0, 2), (-2, 0)],
 ]
 
-type Shape = Int where 0 <= it <= 4
+type ShapeIndex = Int where 0 <= it <= 4
 type Place = Int where -4 <= it <= 4
 type Route = List<(Place, Place)> where 1 <= it.size <= 7
 
@@ -37,7 +37,10 @@ test "a stroke that never moves or changes returns the nib itself" {
   expect outline(nib, List.filled(count, held), 0.1) == [nib.at(held)]
 }
 
-test "with integer positions and a fixed nib, the outline is exact" (shape: Shape, route: Route) {
+test "with integer positions and a fixed nib, the outline is exact" (
+  shape: ShapeIndex,
+  route: Route,
+) {
   contours = outline(nib_of(shapes[shape]), route.map(((x, y)) => at(x, y)), 0.1)
   expect contours.all(contour => contour.all(corner => corner.map(F64.round) == corner))
 
@@ -298,7 +301,11 @@ test "two laps leave no sliver between them if they overlap by twice the toleran
   }
 }
 
-test "any numbers give finite contours or a refusal" (shape: Shape, poses: List<Pose>, size: F64) {
+test "any numbers give finite contours or a refusal" (
+  shape: ShapeIndex,
+  poses: List<Pose>,
+  size: F64,
+) {
   factor = each(1.0, size)
   nib = Nib(points(shapes[shape]).map(corner => corner * factor)) catch _ { return }
   contours = outline(nib, poses, each(0.1, 1e300), max_steps: 200) catch _ { return }

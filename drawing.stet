@@ -1,0 +1,107 @@
+// Checks a list of strokes, and merges their outlines on one grid.
+
+import ./grid { Grid, Node }
+import ./nib { Nib, Pose }
+import ./overlay { Allowance, TooManyCrossings }
+import ./snapping { merged }
+import ./stroke { StrokeError, default_max_steps, grid_for, is_still, validate }
+import ./tracing { outline_on_grid }
+
+pub data Stroke { nib: Nib, poses: List<Pose> }
+
+// The cases about a stroke hold its index.
+pub type BorderError =
+  | invalid_tolerance
+  | invalid_hole_area
+  | stroke_refused(Int, StrokeError)  // This also holds why its outline would be refused.
+  | too_many_crossings
+
+BorderError is Shown {
+  fn text(self) -> Text {
+    match self {
+      :invalid_tolerance => StrokeError.invalid_tolerance.text()
+      :invalid_hole_area => "the least area for a hole has to be finite, and can't be negative"
+      :stroke_refused(index, reason) => "stroke {index}: {reason}"
+      :too_many_crossings => "the strokes' outlines cross more than max_crossings times"
+    }
+  }
+}
+
+pub fn check_drawing(strokes: [Stroke], tolerance: F64, min_hole_area: F64, max_steps: Int?)
+    fails BorderError {
+  require (max_steps else 0) >= 0
+
+  if not (tolerance > 0.0 and tolerance.is_finite()) { fail :invalid_tolerance }
+  if not (min_hole_area >= 0.0 and min_hole_area.is_finite()) { fail :invalid_hole_area }
+  for index, stroke in strokes {
+    limit = max_steps else default_max_steps(stroke.nib)
+    validate(stroke.nib, stroke.poses, tolerance, limit) catch reason {
+      fail :stroke_refused(index, reason)
+    }
+  }
+}
+
+fn Stroke.has_ink(self) -> Bool { @poses.any(pose => pose.scale != 0.0) }
+fn Stroke.grid(self) -> Grid { grid_for(@nib, @poses) }
+
+// This is none if no stroke has any ink.
+pub fn coarsest_grid(strokes: [Stroke]) -> Grid? {
+  var coarsest: Grid? = none
+  for stroke in strokes {
+    if not stroke.has_ink() { continue }
+    grid = stroke.grid()
+    if grid.spacing > (coarsest?.spacing else 0.0) { coarsest = grid }
+  }
+
+  coarsest
+}
+
+// Returns merged contours around the ink of all the strokes, on their coarsest grid.
+//
+// Plain rounding can turn a sliver of an outline inside out, and that would cut a crack in the ink
+// around it. So what has to be rounded is merged by itself first, which leaves no negative ink.
+pub fn merged_ink(
+  strokes: [Stroke],
+  tolerance: F64,
+  grid: Grid,
+  max_crossings: Int,
+) -> List<List<Node>> fails TooManyCrossings {
+  var allowance = Allowance { crossings: max_crossings }
+  var contours = List<List<Node>>(), by_coarseness = Map<Int, List<List<Node>>>()
+  for stroke in strokes {
+    if not stroke.has_ink() { continue }
+    if is_still(stroke.poses) {
+      corners = stroke.nib.at(stroke.poses[0]).map(corner => grid.cell_of(corner))
+      contours.append(merged([corners], 1, edit allowance))
+      continue
+    }
+
+    own_grid = stroke.grid()
+    outline = outline_on_grid(stroke.nib, stroke.poses, tolerance, own_grid)
+    coarseness = (grid.spacing / own_grid.spacing).to_int() else panic("the nib spans a spacing")
+    if coarsened(outline, coarseness) is some(exact) {
+      contours.append(exact)
+    } else {
+      by_coarseness.get_or_insert(coarseness, []).append(outline)
+    }
+  }
+
+  for coarseness, outlines in by_coarseness {
+    contours.append(merged(outlines, coarseness, edit allowance))
+  }
+
+  merged(contours, 1, edit allowance)
+}
+
+// Moves contours to a coarser grid, unless one of their nodes isn't on it.
+fn coarsened(contours: [List<Node>], coarseness: Int) -> List<List<Node>>? {
+  require coarseness >= 1
+
+  for contour in contours {
+    if contour.any(node => node.x % coarseness != 0 or node.y % coarseness != 0) { return none }
+  }
+
+  contours.map(contour => {
+    contour.map(node => Node { x: node.x / coarseness, y: node.y / coarseness })
+  })
+}

@@ -1,0 +1,152 @@
+// Borders of drawings that were worked out by hand.
+
+import math { tau }
+import vectors { vec2 }
+import ../helpers { nib_of, points }
+import ../model { Pair }
+import ../penstroke { BorderError, Nib, Point, Pose, Shape, Stroke, border }
+
+fn square() -> Nib { nib_of([(-1, -1), (1, -1), (1, 1), (-1, 1)]) }
+
+fn through(route: [Pair], nib: Nib = square()) -> Stroke {
+  Stroke { nib, poses: route.map(((x, y)) => Pose { x: F64(x), y: F64(y) }) }
+}
+
+fn shape(outer: [Pair], holes: [List<Pair>] = []) -> Shape {
+  Shape { outer: points(outer), holes: holes.map(hole => points(hole)) }
+}
+
+const origin = Pose { x: 0.0, y: 0.0 }
+const frame: List<Pair> = [(-1, -1), (11, -1), (11, 11), (-1, 11)]
+const window: List<Pair> = [(1, 1), (1, 9), (9, 9), (9, 1)]
+
+test "two strokes that cross are one shape, in either order or listed twice" {
+  (across, up) = (through([(-5, 0), (5, 0)]), through([(0, -5), (0, 5)]))
+  plus = shape([
+    (-6, -1),
+    (-1, -1),
+    (-1, -6),
+    (1, -6),
+    (1, -1),
+    (6, -1),
+    (6, 1),
+    (1, 1),
+    (1, 6),
+    (-1, 6),
+    (-1, 1),
+    (-6, 1),
+  ])
+
+  expect border([across, up], 0.01) == [plus]
+  expect border([up, across], 0.01) == [plus]
+  expect border([across, across, up, up], 0.01) == [plus]
+}
+
+test "an island is a shape of its own, until the hole around it is filled" {
+  strokes = [through([(0, 0), (10, 0), (10, 10), (0, 10), (0, 0)]), through([(5, 5)])]
+  both = [shape(frame, [window]), shape([(4, 4), (6, 4), (6, 6), (4, 6)])]
+  expect border(strokes, 0.01) == both
+  expect border(strokes, 0.01, min_hole_area: 64.0) == both
+  expect border(strokes, 0.01, min_hole_area: 65.0) == [shape(frame)]
+}
+
+test "pieces that share a side merge, and those that meet at a point don't" {
+  expect border([through([(0, 0)]), through([(2, 0)])], 0.01)
+    == [shape([(-1, -1), (3, -1), (3, 1), (-1, 1)])]
+  expect border([through([(2, 2)]), through([(0, 0)])], 0.01)
+    == [shape([(-1, -1), (1, -1), (1, 1), (-1, 1)]), shape([(1, 1), (3, 1), (3, 3), (1, 3)])]
+}
+
+test "a hole that touches the outer contour is still a separate hole" {
+  expect border([through([(2, 0), (10, 0), (10, 10), (0, 10), (0, 2)])], 0.01)
+    == [shape([(-1, 1), (1, 1), (1, -1), (11, -1), (11, 11), (-1, 11)], [window])]
+}
+
+test "a corner between integers is rounded, and the others stay exact" {
+  [only] = border([through([(10, 0), (0, 0), (3, 9)])], 0.01) else panic("there's one shape")
+  expect only.holes == []
+  expect only.outer[..3] == points([(-1, -1), (11, -1), (11, 1)])
+  expect (only.outer[3] - vec2(5.0 / 3.0, 1.0)).length() <= 1e-12
+  expect only.outer[4..] == points([(4, 8), (4, 10), (2, 10), (-1, 1)])
+}
+
+test "a nib that goes around its origin leaves a ring" {
+  nib = nib_of([(4, -1), (6, -1), (6, 1), (4, 1)])
+  shapes = border([Stroke { nib, poses: [origin, Pose { ..origin, angle: tau }] }], 0.01)
+  expect shapes.size == 1 and shapes[0].holes.size == 1
+  expect shapes[0].outer.all(corner => (corner.length() - 37.0.sqrt()).abs() <= 0.01)
+  expect shapes[0].holes[0].all(corner => (corner.length() - 4.0).abs() <= 0.01)
+}
+
+test "no ink gives no shapes, but a negative least area is still refused" {
+  lifted = Stroke { nib: square(), poses: [Pose { ..origin, scale: 0.0 }] }
+  strokes: List<Stroke> = each([], [through([]), lifted])
+  expect border(strokes, 0.01) == []
+  expect border(strokes, 0.01, min_hole_area: -1.0) fails :invalid_hole_area
+}
+
+test "a stroke with no ink doesn't coarsen the grid, however far away it is" {
+  bent = through([(10, 0), (0, 0), (3, 9)])
+  far = Pose { x: 1e15, y: 0.0, scale: 0.0 }
+  lifted = Stroke { nib: square(), poses: each([far], [far, Pose { ..far, y: 9.0 }]) }
+  expect border([lifted, bent], 0.01) == border([bent], 0.01)
+}
+
+test "a corner that's hidden by another stroke leaves the border exact" {
+  // By itself, the first stroke has a corner at (5/3, 1).
+  strokes = [through([(10, 0), (0, 0), (3, 9)]), through([(2, 1)]), through([(900, 0)])]
+  expect border(strokes, 0.01)[0] == shape([
+    (-1, -1),
+    (11, -1),
+    (11, 1),
+    (3, 1),
+    (3, 2),
+    (2, 2),
+    (4, 8),
+    (4, 10),
+    (2, 10),
+    (-1, 1),
+  ])
+}
+
+test "a still stroke and a moving one round alike, so a side that they share stays shared" {
+  // The far stroke makes the spacing 2^-31, and the shared side is halfway between two nodes.
+  x = each(-4.0, 4.0) + 1.0.ldexp(-32)
+  still = Stroke { nib: square(), poses: [Pose { x: x - 1.0, y: 0.0 }] }
+  moving = Stroke { nib: square(), poses: [Pose { x: x + 1.0, y: 0.0 }, Pose { x: 9.0, y: 0.0 }] }
+  expect border([still, moving, through([(2_000_000, 0)])], 0.01).map(one => one.outer.size)
+    == [4, 4]
+}
+
+test "the tolerance is checked first, then the least area, and then each stroke" {
+  bad = Stroke { nib: square(), poses: [origin, Pose { ..origin, scale: -1.0 }] }
+  strokes = [through([(0, 0)]), bad, through([(1 << 52, 0)])]
+  wrong = each(-1.0, F64.infinity(), F64.nan())
+  expect border(strokes, each(wrong, 0.0), wrong) fails :invalid_tolerance
+  expect border([], wrong) fails :invalid_tolerance
+  expect border(strokes, 0.01, wrong) fails :invalid_hole_area
+  expect border(strokes, 0.01, max_crossings: 0) fails :stroke_refused(1, :negative_scale(1))
+  expect border(strokes[2..], 0.01) fails :stroke_refused(0, :too_large)
+}
+
+test "the limit on steps applies to each stroke" {
+  // This turn takes nine steps, so it adds eight.
+  turn = Stroke { nib: square(), poses: [origin, Pose { ..origin, angle: 1.0 }] }
+  strokes = [through([(0, 0)]), turn, turn]
+  expect border(strokes, 0.01, max_steps: 8).size == 1
+  expect border(strokes, 0.01, max_steps: 7) fails :stroke_refused(1, :too_many_steps)
+}
+
+test "a tangle is refused, unless the limit on crossings is raised" {
+  rows = List.filled_by(10, index => through([(-9, 4 * index), (50, 4 * index)]))
+  columns = List.filled_by(10, index => through([(4 * index, -9), (4 * index, 50)]))
+  strokes = each(rows + columns, rows + columns + rows)
+  expect border(strokes, 0.01, max_crossings: 399) fails :too_many_crossings
+  expect border(strokes, 0.01, max_crossings: 400).map(one => one.holes.size) == [81]
+}
+
+test "a refusal says which stroke it's about, and which limit was passed" {
+  expect "{BorderError.stroke_refused(2, :negative_scale(1))}"
+    == "stroke 2: pose 1 has a negative scale"
+  expect "{BorderError.too_many_crossings}".contains("max_crossings")
+}
