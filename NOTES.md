@@ -31,5 +31,6 @@
 - A border's corners round to the nearest node, with halves going up. Rounding never opens a crack inside a stroke's ink, even where a thinner stroke lies on it.
 - Blank that's closed in by several shapes, which meet only at points, isn't a hole, so a least area never fills it.
 - A hole's area is that of the contour that I'd get back, taken exactly, with nothing off for its islands.
+- A nib is too thin for a border if rounding could wipe it out, even if the grid leaves it some area. That can apply to a drawing of one stroke whose outline is accepted.
 - In a drawing, the tip of a taper is judged by the coarsest grid's spacing. A turn's tolerance is still judged by the stroke's own.
 - A page of 1,000 turning strokes of 100 poses each is accepted by default, and takes seconds.

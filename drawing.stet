@@ -1,10 +1,10 @@
 // Checks a list of strokes, and merges their outlines on one grid.
 
-import ./grid { Grid, Node }
+import ./grid { Grid, Node, has_depth }
 import ./nib { Nib, Pose }
 import ./overlay { Allowance, TooManyCrossings }
 import ./snapping { merged }
-import ./stroke { StrokeError, default_max_steps, grid_for, is_still, validate }
+import ./stroke { StrokeError, default_max_steps, grid_for, is_still, thin_pose, validate }
 import ./tracing { outline_on_grid }
 
 pub data Stroke { nib: Nib, poses: List<Pose> }
@@ -14,6 +14,7 @@ pub type BorderError =
   | invalid_tolerance
   | invalid_hole_area
   | stroke_refused(Int, StrokeError)  // This also holds why its outline would be refused.
+  | nib_too_thin(Int)
   | too_many_crossings
 
 BorderError is Shown {
@@ -22,6 +23,7 @@ BorderError is Shown {
       :invalid_tolerance => StrokeError.invalid_tolerance.text()
       :invalid_hole_area => "the least area for a hole has to be finite, and can't be negative"
       :stroke_refused(index, reason) => "stroke {index}: {reason}"
+      :nib_too_thin(index) => "stroke {index} has too thin a nib for a drawing that reaches so far"
       :too_many_crossings => "the strokes' outlines cross more than max_crossings times"
     }
   }
@@ -39,6 +41,30 @@ pub fn check_drawing(strokes: [Stroke], tolerance: F64, min_hole_area: F64, max_
       fail :stroke_refused(index, reason)
     }
   }
+
+  grid = coarsest_grid(strokes) else return
+  for index, stroke in strokes {
+    if stroke.is_too_thin(tolerance, grid) { fail :nib_too_thin(index) }
+  }
+}
+
+// How far rounding may move a side of the nib, in halves of a spacing, in x or in y. Integers are
+// on every grid, so they only move as the whole border is rounded. Others may be rounded before
+// that, and may be up to two spacings from where the nib is judged.
+const integer_drift: u8 = 1
+const other_drift: u8 = 6
+
+// Whether rounding could leave none of the nib's ink at some pose, apart from a taper's tip.
+fn Stroke.is_too_thin(self, tolerance: F64, grid: Grid) -> Bool {
+  drift = if @is_on_integers() { integer_drift } else { other_drift }
+  thin_pose(@nib, @poses, tolerance, grid, corners => has_depth(corners, drift)) is not none
+}
+
+// Whether it's a fixed integer nib on integer positions.
+fn Stroke.is_on_integers(self) -> Bool {
+  first = @poses.first() else return true
+  @nib.at(Pose { ..first, x: 0.0, y: 0.0 }).all(corner => corner.map(F64.round) == corner)
+    and @poses.all(pose => pose == Pose { ..first, x: pose.x.round(), y: pose.y.round() })
 }
 
 fn Stroke.has_ink(self) -> Bool { @poses.any(pose => pose.scale != 0.0) }

@@ -26,6 +26,14 @@ pub fn Node.plus(self, offset: Node) -> Node {
   }
 }
 
+pub fn Node.lower_left(self, other: Node) -> Node {
+  Node { x: min(@x, other.x), y: min(@y, other.y) }
+}
+
+pub fn Node.upper_right(self, other: Node) -> Node {
+  Node { x: max(@x, other.x), y: max(@y, other.y) }
+}
+
 pub fn Node.distance_to(self, other: Node) -> F64 {
   vec2(F64(other.x - @x), F64(other.y - @y)).length()
 }
@@ -52,6 +60,20 @@ pub fn has_area(corners: [Node]) -> Bool {
   }
 
   area > 0
+}
+
+// Whether a convex, counterclockwise polygon is sure to have a point that's more than `halves` half
+// spacings inside it, in both x and y. That's so if its area is more than a rim that wide can hold.
+pub fn has_depth(corners: [Node], halves: u8) -> Bool {
+  first = corners.first() else return false
+  var low = first, high = first, area = i128(0)
+  for index in 1..corners.size {
+    (low, high) = (low.lower_left(corners[index]), high.upper_right(corners[index]))
+    triangle = signed_area(first, corners[index - 1], corners[index])
+    area = area.checked_add(triangle) else return false
+  }
+
+  area > 0 and area >= i128(halves) * 2 * (high.x - low.x + high.y - low.y)
 }
 
 const whole_way = 1 << 52

@@ -42,15 +42,10 @@ fn cells_around(nodes: [Node]) -> Cells {
   require not nodes.is_empty()
 
   var low = nodes[0], high = nodes[0]
-  for node in nodes {
-    (low, high) = (lower_left(low, node), upper_right(high, node))
-  }
+  for node in nodes { (low, high) = (low.lower_left(node), high.upper_right(node)) }
 
   Cells { low, high }
 }
-
-fn lower_left(a: Node, b: Node) -> Node { Node { x: min(a.x, b.x), y: min(a.y, b.y) } }
-fn upper_right(a: Node, b: Node) -> Node { Node { x: max(a.x, b.x), y: max(a.y, b.y) } }
 
 // Some corners' nodes, and the indexes of the sides that may pass through their cells.
 data Patch { nodes: List<Node>, sides: List<Int> }
@@ -113,8 +108,8 @@ fn halves_of(nodes: [Node]) -> [List<Node>; 2] {
 
 // Whether a side passes through any of the cells, on its way to the cell of `end`.
 fn Cells.meet(self, side: Side, end: Node, coarseness: Int) -> Bool {
-  low = upper_right(@low, lower_left(side.start, end))
-  high = lower_left(@high, upper_right(side.start, end))
+  low = @low.upper_right(side.start.lower_left(end))
+  high = @high.lower_left(side.start.upper_right(end))
   low.x <= high.x and low.y <= high.y and Cells { low, high }.are_cut_by(side.line, coarseness)
 }
 

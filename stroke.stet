@@ -146,6 +146,17 @@ pub fn is_thick(nib: Nib, pose: Pose, grid: Grid) -> Bool {
 // A nib that rounding flattens would leave no ink. That's only allowed at the tip of a taper, where
 // a scale that's meant to be 0 is often a little more. As at 0, a run of such poses may be blank.
 fn flattened_pose(nib: Nib, poses: [Pose], tolerance: F64, grid: Grid) -> Int? {
+  thin_pose(nib, poses, tolerance, grid, corners => has_area(corners))
+}
+
+// Returns the first pose, apart from a taper's tip, where the rounded nib isn't thick enough.
+pub fn thin_pose(
+  nib: Nib,
+  poses: [Pose],
+  tolerance: F64,
+  grid: Grid,
+  is_enough: pure fn([Node]) -> Bool,
+) -> Int? {
   claim if result is some(index) {
     0 <= index < poses.size
       and poses[index].scale != 0.0
@@ -158,7 +169,7 @@ fn flattened_pose(nib: Nib, poses: [Pose], tolerance: F64, grid: Grid) -> Int? {
   for index, pose in poses {
     if pose.scale == 0.0 or pose.scale * thickness >= finest { continue }
     is_tip = pose.scale < largest_scale and pose.scale * radius <= max(tolerance, finest)
-    if not is_tip and not has_area(corners_at(nib, placement_of(pose), grid)) { return index }
+    if not is_tip and not is_enough(corners_at(nib, placement_of(pose), grid)) { return index }
   }
 
   none

@@ -129,6 +129,36 @@ test "the tolerance is checked first, then the least area, and then each stroke"
   expect border(strokes[2..], 0.01) fails :stroke_refused(0, :too_large)
 }
 
+fn hairline() -> Nib {
+  Nib([vec2(0.0, 0.0), vec2(1.0, 0.0), vec2(1.0, 1e-12), vec2(0.0, 1e-12)])
+}
+
+test "a nib that the coarsest grid would flatten is refused, after any other stroke's refusal" {
+  (thin, far) =
+    (through(each([(0, 0)][..], [(0, 0), (0, 5)]), hairline()), through([(1_000_000, 0)]))
+  expect border([thin], 0.01).size == 1
+  expect border([thin, far], 0.01) fails :nib_too_thin(0)
+  expect border([far, thin, thin], 0.01, max_crossings: 0) fails :nib_too_thin(1)
+
+  bad = Stroke { nib: square(), poses: [origin, Pose { x: 5.0, y: 0.0, scale: -1.0 }] }
+  expect border([thin, far, bad], 0.01) fails :stroke_refused(2, :negative_scale(1))
+}
+
+test "the end of a taper is let off, but a stroke that's all that small isn't" {
+  tip = Pose { x: 9.0, y: 0.0, scale: each(1e-13, 1e-10) }
+  far = through([(1_000_000, 0)])
+  expect border([Stroke { nib: square(), poses: [origin, tip] }, far], 0.01).size == 2
+
+  speck = Stroke { nib: square(), poses: [Pose { ..tip, x: 0.0 }, Pose { ..tip, x: 1e-9 }] }
+  expect border([speck, far], 0.01) fails :nib_too_thin(0)
+}
+
+test "a small integer nib is still exact on the coarsest grid of all" {
+  far = 4_000_000_000_000_001
+  expect border([through([(0, 0)]), through([(2, 0), (far, 0)])], 0.01)
+    == [shape([(-1, -1), (far + 1, -1), (far + 1, 1), (-1, 1)])]
+}
+
 test "the limit on steps applies to each stroke" {
   // This turn takes nine steps, so it adds eight.
   turn = Stroke { nib: square(), poses: [origin, Pose { ..origin, angle: 1.0 }] }
