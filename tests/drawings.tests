@@ -1,0 +1,265 @@
+// Compares the borders of random drawings with the rules, and with their strokes' outlines.
+
+import math { tau }
+import random { Rng }
+import vectors { vec2 }
+import ../helpers { nib_of, winding_at }
+import ../model { Pair, corners_between, distance_to_border, drag_covers }
+import ../penstroke { Nib, Point, Pose, Shape, Stroke, border, outline }
+import ./tidiness { doubled_area, expect_tidy, in_halves, is_inside }
+
+// README.md gives these limits, in grid spacings.
+const rounding_limit = 3.0
+const safe_width = 32.0
+
+fn spacing_of(strokes: [Stroke]) -> F64 {
+  var reach = 0.0
+  for stroke in strokes.filter(one => one.poses.any(pose => pose.scale > 0.0)) {
+    for pose in stroke.poses {
+      for corner in stroke.nib.corners {
+        reach = max(reach, max(pose.x.abs(), pose.y.abs()) + pose.scale * corner.x.hypot(corner.y))
+      }
+    }
+  }
+
+  max(1.0.ldexp(reach.frexp().1 - 52), 5e-324)
+}
+
+fn contours_of(shapes: [Shape]) -> List<List<Point>> {
+  shapes.flat_map(shape => shape.holes + [shape.outer])
+}
+
+// Adding this to a drawing makes the spacing 1, so that rounding is large enough to see.
+fn far_dot() -> Stroke {
+  Stroke { nib: nib_of([(0, 0), (64, 0), (0, 64)]), poses: [Pose { x: 3e15, y: 0.0 }] }
+}
+
+const integer_nibs: List<List<Pair>> = [
+  [(-1, -1), (1, -1), (1, 1), (-1, 1)],
+  [(0, 0), (3, 0), (3, 2), (0, 2)],
+  [(0, -2), (2, 0), (0, 2), (-2, 0)],
+  [(0, 0), (4, 0), (0, 4)],
+  [(0, 0), (5, 1), (1, 5)],
+]
+
+// There are so few places that sides often overlap, and corners often touch.
+fn integer_drawing(edit rng: Rng) -> List<(List<Pair>, List<Pair>)> {
+  (kinds, unit, size) = (rng.between(1, 5), rng.between(1, 4), rng.between(2, 4))
+  List.filled_by(rng.between(1, 12), _ => {
+    var place = (rng.between(-size, size) * unit, rng.between(-size, size) * unit)
+    route = List.filled_by([1, 1, 2, 5][rng.below(4)], _ => {
+      (x, y) = [(1, 0), (0, 1), (1, 0), (0, 1), (1, 1), (-2, 1)][rng.below(6)]
+      stride = rng.between(-2, 2) * unit
+      place = (place.0 + x * stride, place.1 + y * stride)
+      place
+    })
+
+    (copy integer_nibs[rng.below(kinds)], route)
+  })
+}
+
+fn strokes_of(drawing: [(List<Pair>, List<Pair>)]) -> List<Stroke> {
+  drawing.map(((corners, route)) => Stroke {
+    nib: nib_of(corners),
+    poses: route.map(((x, y)) => Pose { x: F64(x), y: F64(y) }),
+  })
+}
+
+test "a border whose true corners are integers is exact, even on the coarsest grid" (seed: u64) {
+  var rng = random.new(seed)
+  drawing = integer_drawing(edit rng)
+  strokes = strokes_of(drawing)
+  (fine, coarse) = (border(strokes, 0.1), border(strokes + [far_dot()], 0.1))
+  expect_tidy(fine, spacing_of(strokes))
+  expect_tidy(coarse, 1.0)
+
+  // The model counts in 1024ths. These spots are on no line through two nearby integer points.
+  contours = contours_of(fine)
+  for _ in 0..300 {
+    spot = (512 * rng.between(-40, 40) + 1, 512 * rng.between(-40, 40) + 37)
+    is_covered = drawing.any(((corners, route)) => {
+      polygon = corners.map(((x, y)) => (1024 * x, 1024 * y))
+      any index, to in route {
+        from = route[max(index - 1, 0)]
+        move = (1024 * (to.0 - from.0), 1024 * (to.1 - from.1))
+        drag_covers(polygon, move, (spot.0 - 1024 * from.0, spot.1 - 1024 * from.1))
+      }
+    })
+
+    expect winding_at(contours, vec2(F64(spot.0), F64(spot.1)) / 1024.0)
+      == if is_covered { 1 } else { 0 }
+  }
+
+  // In so small a drawing, a true corner that's this near an integer is one.
+  corners = contours.join([])
+  if corners.all(corner => (corner.map(F64.round) - corner).length() < 1e-9) {
+    expect corners.all(corner => corner.map(F64.round) == corner)
+    expect coarse[..coarse.size - 1] == fine
+  }
+}
+
+// The nib is at least 40 units wide. Some strokes are still, and some turn or taper to nothing.
+fn random_stroke(edit rng: Rng) -> Stroke {
+  (count, length) = (rng.between(4, 6), [50.0, 200.0][rng.below(2)])
+  nib = Nib(List.filled_by(count, index => {
+    angle = (F64(index) + 0.3 * rng.float()) * tau / F64(count)
+    vec2(length * angle.cos(), 40.0 * angle.sin())
+  }))
+
+  var pose = Pose { x: 300.0 * rng.normal(), y: 300.0 * rng.normal(), angle: tau * rng.float() }
+  var poses: List<Pose> = [pose]
+  for _ in 0..rng.below(5) {
+    stride = [0.0, 1.0, 400.0, 400.0][rng.below(4)]
+    pose.x += stride * rng.normal()
+    pose.y += stride * rng.normal()
+    pose.angle += [0.0, 0.001, 1.0][rng.below(3)] * rng.normal()
+    pose.scale = [1.0, 1.0, 1.0 + rng.float(), 0.0, 0.002 * rng.float()][rng.below(5)]
+    poses.push(pose)
+  }
+
+  Stroke { nib, poses }
+}
+
+// Some strokes are all but copies of others, so that many sides run within rounding of each other.
+fn random_drawing(edit rng: Rng) -> List<Stroke> {
+  var strokes = List.filled_by(rng.between(1, 4), _ => random_stroke(edit rng))
+  for _ in 0..rng.below(3) {
+    (original, blur) = (copy strokes[rng.below(strokes.size)], [1e-13, 1.0][rng.below(2)])
+    poses = original.poses.map(pose => Pose { ..pose, x: pose.x + blur * rng.normal() })
+    strokes.push(Stroke { ..original, poses })
+  }
+
+  if rng.chance(0.7) { strokes.push(far_dot()) }
+  strokes
+}
+
+const tolerance = 4.0
+
+test "any drawing has tidy shapes and contours" (seed: u64) {
+  var rng = random.new(seed)
+  strokes = random_drawing(edit rng)
+  expect_tidy(border(strokes, tolerance), spacing_of(strokes))
+}
+
+fn spot_near(edit rng: Rng, contours: [List<Point>], distance: F64) -> Point {
+  contour = contours[rng.below(contours.size)]
+  index = rng.below(contour.size)
+  along = [0.0, rng.float()][rng.below(2)]
+  contour[index].mix(contour[(index + 1) % contour.size], along)
+    + vec2(rng.normal(), rng.normal()) * distance
+}
+
+test "a border encloses what the outlines fill, apart from rounding" (seed: u64) {
+  var rng = random.new(seed)
+  strokes = random_drawing(edit rng)
+  contours = contours_of(border(strokes, tolerance))
+  outlines = strokes.flat_map(stroke => outline(stroke.nib, stroke.poses, tolerance))
+
+  // On a fine grid, this test's own floats are no better than the border's.
+  limit = max(rounding_limit * spacing_of(strokes), 1e-10)
+  for _ in 0..300 {
+    near = if rng.chance(0.5) { contours } else { outlines }
+    spot = spot_near(edit rng, near, limit * [1.0, 30.0][rng.below(2)])
+    expect winding_at(contours, spot) == winding_at(outlines, spot).sign()
+      or outlines.any(contour => distance_to_border(contour, spot) <= limit)
+  }
+
+  // Nor is there a crack, however thin, inside the nib at any pose.
+  corners = contours.join([])
+  for stroke in strokes {
+    for pose in stroke.poses {
+      nib = corners_between(stroke.nib.corners, pose, pose, 0.0)
+      expect corners.all(
+        corner => winding_at([nib], corner) == 0 or distance_to_border(nib, corner) <= limit
+      )
+    }
+  }
+}
+
+test "strokes that lie on a broad one leave no trace, however they're rounded" (seed: u64) {
+  var rng = random.new(seed)
+  nib = nib_of([(-20_000, -20_000), (20_000, -20_000), (20_000, 20_000), (-20_000, 20_000)])
+  broad: List<Stroke> = [Stroke { nib, poses: [Pose { x: 0.0, y: 0.0 }] }, far_dot()]
+  expect border(random_drawing(edit rng) + broad, tolerance) == border(broad, tolerance)
+}
+
+test "the strokes' order, repeats and strokes with no ink change nothing" (seed: u64) {
+  var rng = random.new(seed)
+  strokes = if rng.chance(0.5) {
+    random_drawing(edit rng)
+  } else {
+    strokes_of(integer_drawing(edit rng))
+  }
+
+  lifted = far_dot().poses.map(pose => Pose { ..pose, scale: 0.0 })
+  var others = strokes + strokes.filter(_ => rng.chance(0.5))
+  others.extend([Stroke { ..far_dot(), poses: lifted }, Stroke { ..far_dot(), poses: [] }])
+  rng.shuffle(edit others)
+  expect border(others, tolerance) == border(strokes, tolerance)
+}
+
+test "a least area takes away the smaller holes and what's in them, and no more" (seed: u64) {
+  var rng = random.new(seed)
+  strokes = strokes_of(integer_drawing(edit rng) + integer_drawing(edit rng)) + [far_dot()]
+  (shapes, least) = (border(strokes, 0.1), rng.between(0, 40))
+  var expected = List<Shape>()
+  pinholes = shapes
+    .flat_map(shape => copy shape.holes)
+    .filter(hole => -doubled_area(in_halves(hole, 1.0)) < 8 * least)
+
+  for shape in shapes {
+    outer = in_halves(shape.outer, 1.0)
+    if pinholes.any(hole => is_inside(outer, in_halves(hole, 1.0))) { continue }
+    expected.push(Shape { ..shape, holes: shape.holes.filter(hole => not pinholes.has(hole)) })
+  }
+
+  expect border(strokes, 0.1, F64(least)) == expected
+}
+
+test "a thin stroke has ink or is refused, and only if it's about as thin as rounding" (seed: u64) {
+  var rng = random.new(seed)
+  for _ in 0..30 {
+    // It's a triangle, whose least width is its height.
+    width = [2.0, 40.0][rng.below(2)] * (0.01 + rng.float())
+    length = width * [1.2, 50.0][rng.below(2)]
+    center = vec2(rng.normal(), rng.normal()) * [0.0, 1e6][rng.below(2)]
+    corners = [vec2(0.0, 0.0), vec2(length, 0.0), vec2(length / 2.0, width)]
+    nib = Nib(corners.map(corner => corner + center))
+    start = Pose { x: rng.normal(), y: rng.normal(), angle: tau * rng.float() }
+    poses: List<Pose> = [start, Pose { ..start, x: start.x + F64(rng.below(2)) * rng.normal() }]
+    strokes = [far_dot(), Stroke { nib, poses }]
+    shapes = border(strokes, 0.1) catch refusal {
+      expect refusal == :nib_too_thin(1) and width < safe_width
+      continue
+    }
+
+    expect shapes.size >= 2
+  }
+}
+
+test "a drawing of any size, in any place, gives a tidy border or a refusal" (seed: u64) {
+  var rng = random.new(seed)
+  sizes = [5e-324, 1e-320, 1e-310, 1e-160, 1e-12, 1.0, 1e11, 2e12, 1e160]
+  (size, shift) = (sizes[rng.below(sizes.size)], [0.0, 0.0, 1e12, -1e16][rng.below(4)])
+  strokes = List.filled_by(rng.between(1, 3), _ => {
+    (stroke, unit) = (random_stroke(edit rng), size * [1.0, 1.0, 1e-5, 1e-15][rng.below(4)])
+    poses = stroke.poses.map(pose => Pose {
+      ..pose,
+      x: pose.x * unit + shift * size,
+      y: pose.y * unit,
+      scale: pose.scale * unit,
+    })
+
+    Stroke { ..stroke, poses }
+  })
+
+  least = [0.0, 5e-324, 1.0, F64.max_value()][rng.below(4)]
+  shapes = border(strokes, size * [tolerance, 1e4][rng.below(2)], least) catch _ { return }
+  expect_tidy(shapes, spacing_of(strokes))
+}
+
+test "any numbers give a border or a refusal" (routes: List<List<Pose>>, size: F64, least: F64) {
+  strokes = routes.map(poses => Stroke { nib: nib_of(integer_nibs[4]), poses })
+  shapes = border(strokes, size, least, max_steps: 200) catch _ { return }
+  expect contours_of(shapes).all(contour => contour.all(corner => corner.is_finite()))
+}
