@@ -47,8 +47,12 @@ fn cells_around(nodes: [Node]) -> Cells {
   Cells { low, high }
 }
 
-// Some corners' nodes, and the indexes of the sides that may pass through their cells.
-data Patch { nodes: List<Node>, sides: List<Int> }
+// The nodes that a side's ends round to. They're kept with its index, since looking them up at
+// every turn would take most of a border's time.
+data Span { start: Node, end: Node, index: Int }
+
+// Some corners' nodes, and the sides that may pass through their cells.
+data Patch { nodes: List<Node>, spans: List<Span> }
 
 // A patch with no more nodes than this isn't worth dividing.
 const few_nodes = 8
@@ -57,29 +61,24 @@ const few_nodes = 8
 // far more of them than it has corners, so each one counts as a crossing.
 fn bends_of(sides: [Side], coarseness: Int, edit allowance: Allowance) -> Map<Int, List<Node>>
     fails TooManyCrossings {
-  var corners = sides.map(side => side.start), bends = Map<Int, List<Node>>()
-  corners.sort_with(comes_before)
-  corners.dedup()
-
-  ends = sides.map(side => sides[side.next].start)
-  var patches: List<Patch> = [Patch { nodes: corners, sides: List.filled_by(sides.size, at => at) }]
+  var patches: List<Patch> = [whole_patch(sides)], bends = Map<Int, List<Node>>()
   while patches.pop() is some(patch) {
     if patch.nodes.size > few_nodes {
       for nodes in halves_of(patch.nodes) {
         cells = cells_around(nodes)
-        near = patch.sides.filter(index => cells.meet(sides[index], ends[index], coarseness))
-        patches.push(Patch { nodes, sides: near })
+        spans = patch.spans.filter(span => cells.meet(span, sides, coarseness))
+        patches.push(Patch { nodes, spans })
       }
 
       continue
     }
 
-    for index in patch.sides {
+    for span in patch.spans {
       for node in patch.nodes {
-        if node == sides[index].start or node == ends[index] { continue }
-        if (Cells { low: node, high: node }).meet(sides[index], ends[index], coarseness) {
+        cell = Cells { low: node, high: node }
+        if node != span.start and node != span.end and cell.meet(span, sides, coarseness) {
           allowance.spend(1)
-          bends.get_or_insert(index, []).push(node)
+          bends.get_or_insert(span.index, []).push(node)
         }
       }
     }
@@ -91,6 +90,17 @@ fn bends_of(sides: [Side], coarseness: Int, edit allowance: Allowance) -> Map<In
   }
 
   bends
+}
+
+fn whole_patch(sides: [Side]) -> Patch {
+  var nodes = sides.map(side => side.start)
+  spans = List.filled_by(sides.size, index => {
+    Span { start: nodes[index], end: nodes[sides[index].next], index }
+  })
+
+  nodes.sort_with(comes_before)
+  nodes.dedup()
+  Patch { nodes, spans }
 }
 
 // Cuts across the longer way, so that nodes which differ are never all on one side.
@@ -106,11 +116,16 @@ fn halves_of(nodes: [Node]) -> [List<Node>; 2] {
   [first, second]
 }
 
-// Whether a side passes through any of the cells, on its way to the cell of `end`.
-fn Cells.meet(self, side: Side, end: Node, coarseness: Int) -> Bool {
-  low = @low.upper_right(side.start.lower_left(end))
-  high = @high.lower_left(side.start.upper_right(end))
-  low.x <= high.x and low.y <= high.y and Cells { low, high }.are_cut_by(side.line, coarseness)
+fn Cells.have(self, node: Node) -> Bool {
+  @low.x <= node.x <= @high.x and @low.y <= node.y <= @high.y
+}
+
+// Whether a side passes through any of the cells.
+inline fn Cells.meet(self, span: Span, sides: [Side], coarseness: Int) -> Bool {
+  low = @low.upper_right(span.start.lower_left(span.end))
+  high = @high.lower_left(span.start.upper_right(span.end))
+  if low.x > high.x or low.y > high.y { return false }
+  @have(span.start) or Cells { low, high }.are_cut_by(sides[span.index].line, coarseness)
 }
 
 // The line is on the finer grid. Since halves round up, it counts as being a hair to the right of
