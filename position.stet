@@ -31,16 +31,29 @@ fn compare_fractions(
   require 0 <= part < per, 0 <= other_part < other_per
 
   if per == other_per or part == 0 or other_part == 0 { return Int((part - other_part).sign()) }
-  (whole, rest) = share_of(other_per, part, per)
-  Int(if whole == other_part { rest.sign() } else { (whole - other_part).sign() })
+  down = other_per.mul_div(part, per, :floor) else panic("the fraction is less than 1")
+  up = other_per.mul_div(part, per, :ceiling) else panic("the fraction is less than 1")
+  if down < other_part { -1 } else if up > other_part { 1 } else { 0 }
 }
 
-// Returns the quotient and the remainder of `length * part / per`, whose product may not fit.
-fn share_of(length: i128, part: i128, per: Denominator) -> (i128, i128) {
+// The most that two nodes can differ by, in x or in y.
+type Length = Int where -(1 << 54) <= it <= 1 << 54
+
+const base = 1 << 16
+
+// Returns the quotient and the remainder of `length * part / per`, whose product may not fit. It's
+// a long division, since `mul_div` would take more time than all else that a crossing needs.
+fn share_of(length: Length, part: i128, per: Denominator) -> (Int, i128) {
   require 0 <= part <= per
 
-  whole = length.mul_div(part, per, :floor) else panic("a share is no larger than its length")
-  (whole, length *% part -% whole *% per)
+  var whole = 0, rest = i128(0)
+  for digit in [length >> 48, (length >> 32) & 0xffff, (length >> 16) & 0xffff, length & 0xffff] {
+    rest = rest * base + digit * part
+    quotient = rest.floor_div(per)
+    (whole, rest) = (whole * base + Int(quotient), rest - quotient * per)
+  }
+
+  (whole, rest)
 }
 
 // Splitting a part at this unit keeps its product with a length within an i128.
@@ -70,7 +83,7 @@ pub fn crossing_of(one: Edge, other: Edge) -> Position? {
   per = (start - end).abs()
   (x, x_part) = share_of(one.to.x - one.from.x, start.abs(), per)
   (y, y_part) = share_of(one.to.y - one.from.y, start.abs(), per)
-  Position { node: Node { x: one.from.x + Int(x), y: one.from.y + Int(y) }, x_part, y_part, per }
+  Position { node: Node { x: one.from.x + x, y: one.from.y + y }, x_part, y_part, per }
 }
 
 // Returns the nearest node of a grid whose spacing is `coarseness` times this one's. Halves round
