@@ -1,0 +1,70 @@
+// Runs drawings far larger than the other tests do, and prints how long each took.
+
+import math { tau }
+import penstroke { Nib, Pose, Stroke, border }
+import vectors { vec2 }
+
+fn ellipse(corner_count: Size) -> Nib {
+  Nib(List.filled_by(corner_count, index => {
+    angle = (F64(index) + 0.5) * tau / F64(corner_count)
+    vec2(2.0 * angle.cos(), 0.4 * angle.sin())
+  }))
+}
+
+// It has 1,000 words, each a row of loops that runs into the next, with a nib that keeps turning.
+fn page(nib: Nib) -> List<Stroke> {
+  List.filled_by(1000, word => Stroke {
+    nib,
+    poses: List.filled_by(100, index => {
+      phase = F64(index) * (0.25 + 0.01 * F64(word % 7)) + F64(word)
+      Pose {
+        x: 50.0 * F64(word % 25) + 0.55 * F64(index) - 6.0 * phase.sin(),
+        y: 30.0 * F64(word / 25) + (9.0 + 3.0 * (0.37 * phase).sin()) * phase.cos(),
+        angle: 0.6 + 0.8 * (0.7 * phase).sin(),
+        scale: 1.0 + 0.3 * (1.3 * phase).cos(),
+      }
+    }),
+  })
+}
+
+// Long parallel lines, which start `gap` apart along the x axis.
+fn hatching(count: Size, gap: F64, width: F64, height: F64) -> List<Stroke> {
+  nib = ellipse(4)
+  List.filled_by(count, index => {
+    x = gap * F64(index) - width / 2.0
+    Stroke { nib, poses: [Pose { x, y: 0.0 }, Pose { x: x + width, y: height }] }
+  })
+}
+
+// Each of its lines crosses all those that lean the other way.
+pub fn lattice(count: Size) -> List<Stroke> {
+  size = 30.0 * F64(count)
+  hatching(count, 10.0, size, size) + hatching(count, 10.0, -size, size)
+}
+
+pub data WrongBorder { drawing: Text }
+
+// Returns how many shapes and holes the border has.
+pub fn run(name: Str, strokes: [Stroke]) -> (Int, Int) {
+  started = Clock.monotonic()
+  shapes = border(strokes, tolerance: 0.01)
+  corners = shapes.sum(shape => shape.outer.size + shape.holes.sum(hole => hole.size))
+  Console.print("{name}: {corners} corners in {(Clock.monotonic() - started).ms()} ms")
+  (shapes.size, shapes.sum(shape => shape.holes.size))
+}
+
+fn main() {
+  // Each of the 40 lines is at least one shape, and each word has several loops.
+  for corner_count in [4, 32] {
+    (shapes, holes) = run("a page, with {corner_count} corners", page(ellipse(corner_count)))
+    if not (40 <= shapes <= 1000 and holes >= 3000) { fail WrongBorder { drawing: "page" } }
+  }
+
+  if run("200,000 long lines", hatching(200_000, 10.0, 3e6, 3e6)) != (200_000, 0) {
+    fail WrongBorder { drawing: "lines" }
+  }
+
+  if run("360,000 crossings", lattice(300)) != (1, 299 * 299) {
+    fail WrongBorder { drawing: "lattice" }
+  }
+}
