@@ -1,8 +1,8 @@
-// Prints a sheet of strokes as an SVG picture.
+// Prints a sheet of strokes as an SVG picture, with borders drawn as lines below them.
 
 import markup
 import math { pi, tau }
-import penstroke { Nib, Point, Pose, outline }
+import penstroke { Nib, Point, Pose, Stroke, border, outline }
 import vectors { vec2 }
 
 // A twentieth of a pixel is too little to see.
@@ -60,6 +60,20 @@ fn twist() -> List<Pose> {
   [Pose { x: 650.0, y: 450.0, angle: -0.6 }, Pose { x: 690.0, y: 450.0, angle: 1.5 }]
 }
 
+fn raised(poses: [Pose]) -> List<Pose> { poses.map(pose => Pose { ..pose, y: pose.y - 145.0 }) }
+
+// A letter A, whose three strokes leave a hole between them.
+fn letter() -> List<Stroke> {
+  lines = [((60, 390), (150, 220)), ((150, 220), (250, 390)), ((50, 340), (270, 325))]
+  lines.map(((from, to)) => Stroke {
+    nib: chisel(34.0, 5.0),
+    poses: [
+      Pose { x: F64(from.0), y: F64(from.1), angle: -0.7 },
+      Pose { x: F64(to.0), y: F64(to.1), angle: -0.4 },
+    ],
+  })
+}
+
 // SVG fills by the nonzero rule unless it's told otherwise. A stroke's contours go in one path.
 fn path_of(contours: [List<Point>]) -> Html {
   commands = contours.map(contour => {
@@ -68,6 +82,11 @@ fn path_of(contours: [List<Point>]) -> Html {
   })
 
   "<path d='{commands.join(" ")}'/>"
+}
+
+fn border_of(strokes: [Stroke]) -> Html {
+  shapes = border(strokes, tolerance, min_hole_area: 1.0)
+  path_of(shapes.flat_map(shape => shape.holes + [shape.outer]))
 }
 
 fn main() {
@@ -79,9 +98,17 @@ fn main() {
     path_of(outline(chisel(170.0, 3.0), twist(), tolerance)),
   ]
 
+  borders: List<Html> = [
+    border_of([Stroke { nib: chisel(26.0, 2.0), poses: loops() }]),
+    border_of(letter()),
+    border_of([Stroke { nib: chisel(30.0, 4.0), poses: raised(zigzag()) }]),
+    border_of([Stroke { nib: chisel(170.0, 3.0), poses: raised(twist()) }]),
+  ]
+
   sheet: Html = """
-    <svg xmlns="http://www.w3.org/2000/svg" viewBox="0 0 800 580" fill="#1d2440">
-    <rect width="800" height="580" fill="#faf5e8"/>{paths}</svg>
+    <svg xmlns="http://www.w3.org/2000/svg" viewBox="0 0 800 1020" fill="#1d2440">
+    <rect width="800" height="1020" fill="#faf5e8"/>{paths}
+    <g transform="translate(0 590)" fill="none" stroke="#b3261e">{borders}</g></svg>
     """
 
   Console.print(sheet.xml())
