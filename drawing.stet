@@ -4,7 +4,9 @@ import ./grid { Grid, Node, has_depth }
 import ./nib { Nib, Pose }
 import ./overlay { Allowance, TooManyCrossings }
 import ./snapping { merged }
-import ./stroke { StrokeError, default_max_steps, grid_for, is_still, thin_pose, validate }
+import ./stroke {
+  StrokeError, default_max_steps, grid_for, is_acceptable, is_still, is_thick, thin_pose, validate,
+}
 import ./tracing { outline_on_grid }
 
 pub data Stroke { nib: Nib, poses: List<Pose> }
@@ -29,9 +31,33 @@ BorderError is Shown {
   }
 }
 
+pub spec fn are_settings_valid(tolerance: F64, min_hole_area: F64) -> Bool {
+  tolerance > 0.0 and tolerance.is_finite() and min_hole_area >= 0.0 and min_hole_area.is_finite()
+}
+
+pub spec fn has_outline(stroke: Stroke, tolerance: F64, max_steps: Int?) -> Bool {
+  is_acceptable(stroke.nib, stroke.poses, tolerance, max_steps else default_max_steps(stroke.nib))
+}
+
+// Whether only its crossings could get a drawing refused.
+pub spec fn is_acceptable_drawing(
+  strokes: [Stroke],
+  tolerance: F64,
+  min_hole_area: F64,
+  max_steps: Int?,
+) -> Bool {
+  are_settings_valid(tolerance, min_hole_area)
+    and (every stroke in strokes { has_outline(stroke, tolerance, max_steps) })
+    and if coarsest_grid(strokes) is some(grid) {
+      every stroke in strokes { not is_too_thin(stroke, tolerance, grid) }
+    }
+}
+
 pub fn check_drawing(strokes: [Stroke], tolerance: F64, min_hole_area: F64, max_steps: Int?)
     fails BorderError {
   require (max_steps else 0) >= 0
+
+  claim succeeds == is_acceptable_drawing(strokes, tolerance, min_hole_area, max_steps)
 
   if not (tolerance > 0.0 and tolerance.is_finite()) { fail :invalid_tolerance }
   if not (min_hole_area >= 0.0 and min_hole_area.is_finite()) { fail :invalid_hole_area }
@@ -44,7 +70,7 @@ pub fn check_drawing(strokes: [Stroke], tolerance: F64, min_hole_area: F64, max_
 
   grid = coarsest_grid(strokes) else return
   for index, stroke in strokes {
-    if stroke.is_too_thin(tolerance, grid) { fail :nib_too_thin(index) }
+    if is_too_thin(stroke, tolerance, grid) { fail :nib_too_thin(index) }
   }
 }
 
@@ -55,27 +81,36 @@ const integer_drift: u8 = 1
 const other_drift: u8 = 6
 
 // Whether rounding could leave none of the nib's ink at some pose, apart from a taper's tip.
-fn Stroke.is_too_thin(self, tolerance: F64, grid: Grid) -> Bool {
-  drift = if @is_on_integers() { integer_drift } else { other_drift }
-  thin_pose(@nib, @poses, tolerance, grid, corners => has_depth(corners, drift)) is not none
+pub fn is_too_thin(stroke: Stroke, tolerance: F64, grid: Grid) -> Bool {
+  claim if result {
+    any pose in stroke.poses { pose.scale != 0.0 and not is_thick(stroke.nib, pose, grid) }
+  }
+
+  drift = if is_on_integers(stroke) { integer_drift } else { other_drift }
+  thin_pose(stroke.nib, stroke.poses, tolerance, grid, corners => has_depth(corners, drift))
+    is not none
 }
 
 // Whether it's a fixed integer nib on integer positions.
-fn Stroke.is_on_integers(self) -> Bool {
-  first = @poses.first() else return true
-  @nib.at(Pose { ..first, x: 0.0, y: 0.0 }).all(corner => corner.map(F64.round) == corner)
-    and @poses.all(pose => pose == Pose { ..first, x: pose.x.round(), y: pose.y.round() })
+fn is_on_integers(stroke: Stroke) -> Bool {
+  first = stroke.poses.first() else return true
+  stroke.nib.at(Pose { ..first, x: 0.0, y: 0.0 }).all(corner => corner.map(F64.round) == corner)
+    and stroke.poses.all(pose => pose == Pose { ..first, x: pose.x.round(), y: pose.y.round() })
 }
 
-fn Stroke.has_ink(self) -> Bool { @poses.any(pose => pose.scale != 0.0) }
-fn Stroke.grid(self) -> Grid { grid_for(@nib, @poses) }
+pub fn has_ink(stroke: Stroke) -> Bool { stroke.poses.any(pose => pose.scale != 0.0) }
+fn grid_of(stroke: Stroke) -> Grid { grid_for(stroke.nib, stroke.poses) }
 
 // This is none if no stroke has any ink.
 pub fn coarsest_grid(strokes: [Stroke]) -> Grid? {
+  claim if result is some(grid) {
+    any stroke in strokes { has_ink(stroke) and identical(grid, grid_of(stroke)) }
+  }
+
   var coarsest: Grid? = none
   for stroke in strokes {
-    if not stroke.has_ink() { continue }
-    grid = stroke.grid()
+    if not has_ink(stroke) { continue }
+    grid = grid_of(stroke)
     if grid.spacing > (coarsest?.spacing else 0.0) { coarsest = grid }
   }
 
@@ -95,14 +130,14 @@ pub fn merged_ink(
   var allowance = Allowance { crossings: max_crossings }
   var contours = List<List<Node>>(), by_coarseness = Map<Int, List<List<Node>>>()
   for stroke in strokes {
-    if not stroke.has_ink() { continue }
+    if not has_ink(stroke) { continue }
     if is_still(stroke.poses) {
       corners = stroke.nib.at(stroke.poses[0]).map(corner => grid.cell_of(corner))
       contours.append(merged([corners], 1, edit allowance))
       continue
     }
 
-    own_grid = stroke.grid()
+    own_grid = grid_of(stroke)
     outline = outline_on_grid(stroke.nib, stroke.poses, tolerance, own_grid)
     coarseness = (grid.spacing / own_grid.spacing).to_int() else panic("the nib spans a spacing")
     if coarsened(outline, coarseness) is some(exact) {

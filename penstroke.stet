@@ -117,6 +117,13 @@ pub fn border(
 ) -> List<Shape> fails BorderError {
   require (max_steps else 0) >= 0
 
+  // proved.stet shows that ordinary drawings are acceptable.
+  claim if drawing.is_acceptable_drawing(strokes, tolerance, min_hole_area, max_steps) {
+    succeeds or fails :too_many_crossings
+  } else {
+    fails
+  }
+
   drawing.check_drawing(strokes, tolerance, min_hole_area, max_steps)
   grid = drawing.coarsest_grid(strokes) else return []
   contours = drawing.merged_ink(strokes, tolerance, grid, max_crossings) catch _ {

@@ -11,10 +11,28 @@ type Denominator = i128 where 1 <= it <= 1 << 109
 pub data Position { node: Node, x_part: i128 = 0, y_part: i128 = 0, per: Denominator = 1 }
   where 0 <= x_part < per and 0 <= y_part < per
 
+// The coordinates, times `per`.
+spec fn Position.x(self) -> Int { @node.x * @per + @x_part }
+spec fn Position.y(self) -> Int { @node.y * @per + @y_part }
+
+// Twice the area of the triangle that it makes with an edge, times `per`.
+spec fn Position.area_with(self, edge: Edge) -> Int {
+  (edge.to.x - edge.from.x) * (@y() - edge.from.y * @per)
+    - (edge.to.y - edge.from.y) * (@x() - edge.from.x * @per)
+}
+
+spec fn sign_of(value: Int) -> Int {
+  if value > 0 { 1 } else if value < 0 { -1 } else { 0 }
+}
+
 pub fn Position.is_node(self) -> Bool { @x_part == 0 and @y_part == 0 }
 
 // Orders positions by x, and then by y. It's negative if this one comes first, and 0 for a tie.
 pub fn Position.compare(self, other: Position) -> Int {
+  spec x_gap = @x() * other.per - other.x() * @per
+  spec y_gap = @y() * other.per - other.y() * @per
+  claim sign_of(result) == sign_of(if x_gap != 0 { x_gap } else { y_gap })
+
   if @node.x != other.node.x { return @node.x - other.node.x }
   by_x = compare_fractions(@x_part, @per, other.x_part, other.per)
   if by_x != 0 { return by_x }
@@ -29,6 +47,8 @@ fn compare_fractions(
   other_per: Denominator,
 ) -> Int {
   require 0 <= part < per, 0 <= other_part < other_per
+
+  claim result == sign_of(part * other_per - other_part * per)
 
   if per == other_per or part == 0 or other_part == 0 { return Int((part - other_part).sign()) }
   down = other_per.mul_div(part, per, :floor) else panic("the fraction is less than 1")
@@ -46,6 +66,8 @@ const base = 1 << 16
 fn share_of(length: Length, part: i128, per: Denominator) -> (Int, i128) {
   require 0 <= part <= per
 
+  claim result.0 * per + result.1 == length * part and 0 <= result.1 < per
+
   var whole = 0, rest = i128(0)
   for digit in [length >> 48, (length >> 32) & 0xffff, (length >> 16) & 0xffff, length & 0xffff] {
     rest = rest * base + digit * part
@@ -62,18 +84,39 @@ const limb = 1 << 55
 // Returns 1 if the position is to the left of the edge's line, -1 if it's to the right, and 0 if
 // it's on the line.
 pub fn Position.side_of(self, edge: Edge) -> Int {
+  claim result == sign_of(@area_with(edge))
+
   (width, height) = (edge.to.x - edge.from.x, edge.to.y - edge.from.y)
   area = signed_area(edge.from, edge.to, @node)
+  prove @area_with(edge) == area * @per + width * @y_part - height * @x_part
+
+  // The parts add less than the edge's width and height.
+  prove -width.abs() * @per <= width * @y_part <= width.abs() * @per
+  prove -height.abs() * @per <= height * @x_part <= height.abs() * @per
+  spec most = width.abs() + height.abs()
+  prove if area > most { area * @per > most * @per }
+  prove if area < -most { area * @per < -most * @per }
   if @is_node() or area.abs() > width.abs() + height.abs() { return Int(area.sign()) }
 
-  // The answer is the sign of area * per + width * y_part - height * x_part.
   low = area * (@per % limb) + width * (@y_part % limb) - height * (@x_part % limb)
   high = area * (@per / limb) + width * (@y_part / limb) - height * (@x_part / limb) + low / limb
+  prove @area_with(edge) == high * limb + low % limb
   Int(if high != 0 { high.sign() } else { (low % limb).sign() })
+}
+
+spec fn straddles(edge: Edge, line: Edge) -> Bool {
+  (start, end) =
+    (signed_area(line.from, line.to, edge.from), signed_area(line.from, line.to, edge.to))
+  start < 0 < end or end < 0 < start
 }
 
 // Returns the point where two edges cross, if each has its ends on opposite sides of the other.
 pub fn crossing_of(one: Edge, other: Edge) -> Position? {
+  claim (result is not none) == (straddles(one, other) and straddles(other, one))
+  claim if result is some(crossing) {
+    crossing.area_with(one) == 0 and crossing.area_with(other) == 0
+  }
+
   start = signed_area(other.from, other.to, one.from)
   end = signed_area(other.from, other.to, one.to)
   if start.sign() * end.sign() >= 0 { return none }
@@ -91,10 +134,24 @@ pub fn crossing_of(one: Edge, other: Edge) -> Position? {
 pub fn Position.rounded(self, coarseness: Int) -> Node {
   require coarseness >= 1
 
-  x_halves = 2 * @node.x + if 2 * @x_part >= @per { 1 } else { 0 }
-  y_halves = 2 * @node.y + if 2 * @y_part >= @per { 1 } else { 0 }
+  spec cell = coarseness * @per
+  claim -cell <= 2 * (@x() - result.x * cell) < cell
+  claim -cell <= 2 * (@y() - result.y * cell) < cell
+
   Node {
-    x: (x_halves + coarseness).floor_div(2 * coarseness),
-    y: (y_halves + coarseness).floor_div(2 * coarseness),
+    x: nearest_multiple(@node.x, @x_part, @per, coarseness),
+    y: nearest_multiple(@node.y, @y_part, @per, coarseness),
   }
+}
+
+// Returns how many times `unit` comes nearest to `whole + part / per`.
+fn nearest_multiple(whole: Int, part: i128, per: Denominator, unit: Int) -> Int {
+  require 0 <= part < per, unit >= 1
+
+  claim -unit * per <= 2 * (whole * per + part - result * unit * per) < unit * per
+
+  halves = 2 * whole + if 2 * part >= per { 1 } else { 0 }
+  count = (halves + unit).floor_div(2 * unit)
+  prove -unit * per <= (halves - 2 * count * unit) * per <= (unit - 1) * per
+  count
 }

@@ -1,9 +1,12 @@
 // Rules about whole kinds of stroke, and about how two strokes compare.
 
+import ./drawing {
+  are_settings_valid, coarsest_grid, has_ink, has_outline, is_acceptable_drawing, is_too_thin,
+}
 import ./fillable { is_fillable }
-import ./grid { reach_limit }
+import ./grid { Grid, reach_limit }
 import ./motion { added_steps, are_countable }
-import ./penstroke { Nib, Pose, outline }
+import ./penstroke { Nib, Pose, Stroke, outline }
 import ./stroke {
   default_max_steps, grid_for, is_acceptable, is_thick, never_turns, reach_at, reach_of, traced,
 }
@@ -57,6 +60,57 @@ pub proof fn an_ordinary_stroke_is_accepted(nib: Nib, poses: [Pose], tolerance: 
 
   if never_turns(poses) { no_turn_adds_no_steps(poses, nib.radius(), tolerance) }
   prove 1024.0 * grid_for(nib, poses).spacing <= 1e-6
+}
+
+// If ordinary strokes each have an outline, putting them together makes none of them too thin.
+pub proof fn an_ordinary_drawing_is_accepted(
+  strokes: [Stroke],
+  tolerance: F64,
+  min_hole_area: F64,
+  max_steps: Int?,
+) {
+  require are_settings_valid(tolerance, min_hole_area)
+  require every stroke in strokes { has_outline(stroke, tolerance, max_steps) }
+  require every stroke in strokes { is_ordinary_stroke(stroke) }
+
+  claim is_acceptable_drawing(strokes, tolerance, min_hole_area, max_steps)
+
+  grid = coarsest_grid(strokes) else return
+  prove every stroke in strokes {
+    if has_ink(stroke) { 1024.0 * grid_for(stroke.nib, stroke.poses).spacing <= 1e-6 }
+  } by {
+    an_ordinary_grid_is_fine(stroke)
+  }
+
+  prove 1024.0 * grid.spacing <= 1e-6
+  prove every stroke in strokes { not is_too_thin(stroke, tolerance, grid) } by {
+    an_ordinary_nib_is_thick(stroke, tolerance, grid)
+  }
+}
+
+spec fn is_ordinary_stroke(stroke: Stroke) -> Bool {
+  every pose in stroke.poses {
+    is_ordinary(stroke.nib, pose)
+      and (pose.scale == 0.0 or pose.scale * stroke.nib.radius() >= 1e-6)
+  }
+}
+
+proof fn an_ordinary_grid_is_fine(stroke: Stroke) {
+  require is_ordinary_stroke(stroke), has_ink(stroke)
+
+  claim 1024.0 * grid_for(stroke.nib, stroke.poses).spacing <= 1e-6
+
+  (nib, poses) = (stroke.nib, stroke.poses)
+  prove every pose in poses { reach_at(pose, nib.radius()) <= 2.01e6 }
+  prove any pose in poses { reach_at(pose, nib.radius()) >= 1e-7 }
+  prove 1e-7 <= reach_of(poses, nib.radius()) <= 2.01e6
+  prove 0.0 <= grid_for(nib, poses).spacing <= 9.5e-10
+}
+
+proof fn an_ordinary_nib_is_thick(stroke: Stroke, tolerance: F64, grid: Grid) {
+  require is_ordinary_stroke(stroke), 1024.0 * grid.spacing <= 1e-6
+
+  claim not is_too_thin(stroke, tolerance, grid)
 }
 
 proof fn no_turn_adds_no_steps(poses: [Pose], radius: F64, tolerance: F64) {
