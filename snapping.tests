@@ -20,6 +20,13 @@ test "a side bends to meet a corner that would round to its far side, which coun
   expect merged(contours, 8, edit allowance) fails TooManyCrossings {}
 }
 
+test "a line along the rim of a cell cuts it just if its points round to that cell" {
+  (origin, offset) = (Node { x: 0, y: 0 }, each(-2..=2))
+  ends = each(nodes([(offset, -9), (offset, 9)]), nodes([(-9, offset), (9, offset)]))
+  line = each(Edge { from: ends[0], to: ends[1] }, Edge { from: ends[1], to: ends[0] })
+  expect Cells { low: origin, high: origin }.are_cut_by(line, 2) == (-1 <= offset < 1)
+}
+
 fn scaled(contours: [List<Node>], factor: Int) -> List<List<Pair>> {
   contours.map(contour => contour.map(node => (node.x * factor, node.y * factor)))
 }
