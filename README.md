@@ -1,10 +1,10 @@
 # penstroke
-Computes the outline swept by a convex pen tip that moves, turns and changes size, as closed contours ready for filling.
+Computes the outline swept by a convex pen tip that moves, turns and changes size, as closed contours ready for filling. It also merges strokes into their true border, for a cutter or a font.
 
 Add it with `stet add DIR local/penstroke`, where DIR is this folder.
 
 ```stet
-import local/penstroke { Nib, Point, Pose, outline }
+import local/penstroke { Nib, Point, Pose, Stroke, border, outline }
 
 fn main() {
   chisel = Nib([
@@ -24,27 +24,51 @@ fn main() {
   flourish = [Pose { x: 0.0, y: 0.0 }, Pose { x: 40.0, y: 0.0, angle: 1.5, scale: 2.0 }]
   contours = outline(chisel, flourish, tolerance: 0.01)
   Console.print("{contours.sum(contour => contour.size)} corners")
+
+  // This is the border of both strokes together, with any hole smaller than 0.1 filled in.
+  strokes = [Stroke { nib: chisel, poses: slant }, Stroke { nib: chisel, poses: flourish }]
+  for shape in border(strokes, tolerance: 0.01, min_hole_area: 0.1) {
+    Console.print("{shape.outer.size} corners and {shape.holes.size} holes")
+  }
 }
 ```
 
-demo/main.stet draws a sheet of strokes as SVG. Build it with `stet build demo/main.stet -o tmp/demo`, and run `tmp/demo > tmp/sheet.svg`.
+demo/main.stet draws a sheet of strokes and borders as SVG. Build it with `stet build demo/main.stet -o tmp/demo`, and run `tmp/demo > tmp/sheet.svg`.
 
 | Call | What it does |
 |-|-|
 | `Nib(corners)` | Makes a nib from a convex polygon, listed in either direction. It fails with a `NibError` if the polygon isn't convex, has no area or isn't finite. |
 | `Pose { x, y, angle, scale }` | Scales and turns the nib about its own (0, 0), and puts that at (x, y). The angle is in radians, from the x axis toward the y axis, and is 0 by default. The scale is 1 by default, and may be 0 but not negative. |
 | `outline(nib, poses, tolerance)` | Returns the contours of the stroke, each a list of points whose last joins its first. It fails with a `StrokeError` if a pose or the tolerance can't be used. |
+| `border(strokes, tolerance)` | Returns the border of all that the strokes' outlines fill, as a list of `Shape { outer, holes }`. Each stroke is a `Stroke { nib, poses }`. It fails with a `BorderError`. |
 | `nib.at(pose)` | Returns the nib's corners in one pose. |
 
-- **Fill a stroke's contours together, by the nonzero rule.** They may cross themselves and each other, so the even-odd rule would leave holes, and they aren't a path for a cutter to follow. Ink always counts as positive, so several strokes can share one fill. The one exception is a sliver no wider than rounding, where a still stroke's sides are so close that they cross, as they may by a sharp tip.
+- **Fill a stroke's contours together, by the nonzero rule.** They may cross themselves and each other, so the even-odd rule would leave holes, and they aren't a path for a cutter to follow. Use `border` for that. Ink always counts as positive, so several strokes can share one fill. The one exception is a sliver no wider than rounding, where a still stroke's sides are so close that they cross, as they may by a sharp tip.
 - **Between poses,** the position, angle and scale change at steady rates. Angles aren't wrapped, so going from 0 to 2π is a full turn. If yours come from `atan2`, add whole turns to keep each near the last.
 - **The tolerance** is how far the ink may be from the true mark where the nib turns, in the units of your positions. One that's 100 times finer takes 10 times the steps. A move that doesn't turn is always one step. Two turning passes have to overlap by twice the tolerance, or they may leave blank slivers between them.
 - **Rounding.** Points are rounded to a grid, whose spacing is a power of two and at most 2^-51 of the stroke's reach. That's the most that a pose's x or y, without its sign, and the scaled nib's radius about its (0, 0) add up to. A stroke whose reach is 2^52 (about 4.5e15) or more is refused as `too_large`, so a fixed integer nib on integer positions is always exact. Scale such a drawing down first. A stroke that turns needs a tolerance of at least 1,024 spacings. A moving stroke is refused if rounding would flatten its nib, except at the end of a taper, which may then leave no ink.
 - **A still stroke** returns `nib.at(pose)`, which isn't put on the grid. Unless its scale is 0, it's refused as `nib_too_thin(0)` if those corners enclose no area or run clockwise. It may also be refused if rounding has dented them and they're all within about 12 spacings of one line, which is about 5e-15 of the reach. Corners that are convex and counterclockwise are never too thin.
 - **Size.** A million steps of a four-cornered nib take about a second. A huge angle needs more steps than memory can hold, so a stroke is refused if its turns add more than `max_steps` between the poses. By default that's 2,000,000 divided by the number of the nib's corners, which takes up to about 650 MB. Pass `max_steps` to allow more or fewer.
 
+## Borders
+- **Shapes.** Each is one connected piece of ink. Its outer contour runs counterclockwise, and its holes clockwise. An island in a hole is a shape of its own. Pieces that share a stretch of side merge, and those that meet only at points don't. A hole that touches another contour at a point is still a separate hole.
+- **Contours** never cross, or touch themselves, and two meet only at single points, so any fill rule will do. None has a corner that repeats or runs straight on. Each starts at its corner with the least x, and then the least y. Shapes are sorted by their outer contours, corner by corner, and so are each shape's holes. Reordering the strokes, repeating one or adding one with no ink changes no border.
+- **Rounding.** Corners are put on the coarsest grid of any stroke with ink, and the border moves by at most 3 of its spacings. Ink or blank that's within 3 spacings of both its sides may vanish, or be pinched in two. Strokes that just touch along a slanted side may come apart by that much, if their corners aren't on the grid. With fixed integer nibs on integer positions, a border is exact if its true corners are all integers.
+- **Pinholes.** A hole that encloses less than `min_hole_area`, which is 0 by default, is filled, along with any shapes inside it.
+- **Size.** A page of 1,000 turning strokes of 100 poses each takes about 4 seconds and 170 MB, if its border has 650,000 corners. A finer tolerance makes more corners, and takes longer in proportion. All the outlines are in memory at once.
+
+A drawing is refused for the first of these reasons that applies.
+
+| `BorderError` | When |
+|-|-|
+| `invalid_tolerance` | The tolerance isn't a finite number above zero. |
+| `invalid_hole_area` | `min_hole_area` is negative or isn't finite. |
+| `stroke_refused(index, reason)` | `outline` would refuse that stroke. You can pass `max_steps`, which applies to each stroke. |
+| `nib_too_thin(index)` | The coarsest grid would flatten that stroke's nib, or nearly so, other than at the end of a taper. A nib that's 32 spacings wide, which is about 1.4e-14 of the drawing's reach, is never too thin. |
+| `too_many_crossings` | The outlines cross themselves and each other more than `max_crossings` times, which is 10,000,000 by default. That many take about 25 seconds, and about 1.4 GB if they're all on the border. Crossings inside the ink count too, and so does each place where rounding has to bend a side to meet a corner. |
+
 ## What's proved
-The claims are on `outline` in penstroke.stet, on `Nib.new` in nib.stet, and in proved.stet.
+The claims are on `outline` and `border` in penstroke.stet, on `Nib.new` in nib.stet, and in position.stet and proved.stet.
 
 **The ink of a moving stroke.** The points that `outline` returns are nodes of the grid, times its spacing. These rules are about those nodes and the nib as it's rounded to the grid, and hold at every point, including those between nodes.
 - The filled outline includes the nib at every pose, and at every step between poses.
@@ -63,6 +87,11 @@ The claims are on `outline` in penstroke.stet, on `Nib.new` in nib.stet, and in 
 - A stroke that doesn't turn is accepted if its positions, its scales and the scaled nib's radius are at most a million, the unscaled radius is at most 1e25, and the scaled nib is at least a millionth thick, apart from some poses whose scale is 0. One that turns is accepted too, if its tolerance is at least a millionth and its steps are within the default limit.
 - A pose that isn't finite, a negative scale, a tolerance that isn't a finite number above zero, a reach of 2^52 or more, and turns that need more than `max_steps` are always refused. `is_acceptable` in stroke.stet has the whole rule.
 
+**Borders.** Most of their rules are only tested, as the next section says. These are proved.
+- A drawing is always refused if its tolerance or least area makes no sense, or if one of its strokes' outlines would be. `is_acceptable_drawing` in drawing.stet has the whole rule, and a drawing that meets it can only be refused for its crossings.
+- No drawing is refused as too thin if all its strokes have the ordinary sizes above: positions, scales and scaled radii of at most a million, and nibs at least a millionth thick, apart from poses whose scale is 0.
+- The arithmetic of crossings is exact. That covers whether two edges cross and where, which of two such points comes first, which side of an edge one is on, and which node is nearest to it.
+
 **Panics.** `Nib` and `outline` always end, and have only one panic that isn't ruled out, for a point that's off its grid. That's checked on every call. `nib.at` never panics. A negative `max_steps` is the caller's mistake and does panic, and running out of memory isn't covered.
 
 The proofs take the claims of Stet's standard library as given.
@@ -75,3 +104,7 @@ The proofs take the claims of Stet's standard library as given.
 - That no point is ever off its grid, at sizes from the smallest floats up to the limit on the reach.
 - That a convex nib is accepted, and kept counterclockwise, even if some corners are too slight or too close together for the proof.
 - That a nib which isn't convex is refused, that so is a moving stroke whose nib rounding would flatten, and which reason each refusal gives.
+- That a border's shapes and contours keep the rules above, including their order and their pinholes. These are compared with a model in integer arithmetic, for random drawings. That no two sides cross is also checked on every call.
+- That a border encloses its strokes' ink to within 3 spacings, is exact for integers, and doesn't depend on the strokes' order or repeats.
+- That a stroke is never left out of a border for being thin, that a nib 32 spacings wide is never refused for it, how crossings are counted, and which reason each refusal gives.
+- That `border` ends, and that no drawing makes it panic. A negative `max_steps` or `max_crossings` is the caller's mistake.
