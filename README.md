@@ -53,7 +53,7 @@ demo/main.stet draws a sheet of strokes and borders as SVG. Build it with `stet 
 ## Borders
 - **Shapes.** Each is one connected piece of ink. Its outer contour runs counterclockwise, and its holes clockwise. An island in a hole is a shape of its own. Pieces that share a stretch of side merge, and those that meet only at points don't. A hole that touches another contour at a point is still a separate hole.
 - **Contours** never cross, or touch themselves, and two meet only at single points, so any fill rule will do. None has a corner that repeats or runs straight on. Each starts at its corner with the least x, and then the least y. Shapes are sorted by their outer contours, corner by corner, and so are each shape's holes. Reordering the strokes, repeating one or adding one with no ink changes no border.
-- **Rounding.** Corners are put on the coarsest grid of any stroke with ink, and the border moves by at most 3 of its spacings. Ink or blank that's within 3 spacings of both its sides may vanish, or be pinched in two. Strokes that just touch along a slanted side may come apart by that much, if their corners aren't on the grid. With fixed integer nibs on integer positions, a border is exact if its true corners are all integers.
+- **Rounding.** Corners are put on the coarsest grid of any stroke with ink, and the border moves by at most 3 of its spacings. Ink or blank that's thinner than 5 spacings may vanish, or be pinched in two. Strokes that just touch along a slanted side may come apart by that much, if their corners aren't on the grid. With fixed integer nibs on integer positions, a border is exact if its true corners are all integers.
 - **Pinholes.** A hole that encloses less than `min_hole_area`, which is 0 by default, is filled, along with any shapes inside it.
 - **Size.** A page of 1,000 turning strokes of 100 poses each takes about 4 seconds and 170 MB, if its border has 650,000 corners. A finer tolerance makes more corners, and takes longer in proportion. All the outlines are in memory at once.
 
@@ -64,7 +64,7 @@ A drawing is refused for the first of these reasons that applies.
 | `invalid_tolerance` | The tolerance isn't a finite number above zero. |
 | `invalid_hole_area` | `min_hole_area` is negative or isn't finite. |
 | `stroke_refused(index, reason)` | `outline` would refuse that stroke. You can pass `max_steps`, which applies to each stroke. |
-| `nib_too_thin(index)` | The coarsest grid would flatten that stroke's nib, or nearly so, other than at the end of a taper. A nib that's 32 spacings wide, which is about 1.4e-14 of the drawing's reach, is never too thin. |
+| `nib_too_thin(index)` | The coarsest grid would flatten that stroke's nib, or nearly so, other than at the end of a taper. A nib that's 32 spacings wide, which is at most about 1.4e-14 of the drawing's reach, is never too thin. |
 | `too_many_crossings` | The outlines cross themselves and each other more than `max_crossings` times, which is 10,000,000 by default. That many take about 25 seconds, and about 1.4 GB if they're all on the border. Crossings inside the ink count too, and so does each place where rounding has to bend a side to meet a corner. |
 
 ## What's proved
@@ -89,7 +89,7 @@ The claims are on `outline` and `border` in penstroke.stet, on `Nib.new` in nib.
 
 **Borders.** Most of their rules are only tested, as the next section says. These are proved.
 - A drawing is always refused if its tolerance or least area makes no sense, or if one of its strokes' outlines would be. `is_acceptable_drawing` in drawing.stet has the whole rule, and a drawing that meets it can only be refused for its crossings.
-- No drawing is refused as too thin if all its strokes have the ordinary sizes above: positions, scales and scaled radii of at most a million, and nibs at least a millionth thick, apart from poses whose scale is 0.
+- No drawing is refused as too thin if all its strokes have the ordinary sizes above: positions, scales and scaled radii of at most a million, and scaled nibs whose thickness and radius are at least a millionth, apart from poses whose scale is 0.
 - The arithmetic of crossings is exact. That covers whether two edges cross and where, which of two such points comes first, which side of an edge one is on, and which node is nearest to it.
 
 **Panics.** `Nib` and `outline` always end, and have only one panic that isn't ruled out, for a point that's off its grid. That's checked on every call. `nib.at` never panics. A negative `max_steps` is the caller's mistake and does panic, and running out of memory isn't covered.
