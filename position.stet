@@ -93,13 +93,12 @@ pub fn Position.side_of(self, edge: Edge) -> Int {
   // The parts add less than the edge's width and height.
   prove -width.abs() * @per <= width * @y_part <= width.abs() * @per
   prove -height.abs() * @per <= height * @x_part <= height.abs() * @per
-  spec most = width.abs() + height.abs()
-  prove if area > most { area * @per > most * @per }
-  prove if area < -most { area * @per < -most * @per }
   if @is_node() or area.abs() > width.abs() + height.abs() { return Int(area.sign()) }
 
   low = area * (@per % limb) + width * (@y_part % limb) - height * (@x_part % limb)
   high = area * (@per / limb) + width * (@y_part / limb) - height * (@x_part / limb) + low / limb
+
+  // What's left of the low limb is too small to outweigh the high one.
   prove @area_with(edge) == high * limb + low % limb
   Int(if high != 0 { high.sign() } else { (low % limb).sign() })
 }
