@@ -146,6 +146,12 @@ pub fn is_thick(nib: Nib, pose: Pose, grid: Grid) -> Bool {
 // A nib that rounding flattens would leave no ink. That's only allowed at the tip of a taper, where
 // a scale that's meant to be 0 is often a little more. As at 0, a run of such poses may be blank.
 fn flattened_pose(nib: Nib, poses: [Pose], tolerance: F64, grid: Grid) -> Int? {
+  claim if result is some(index) {
+    0 <= index < poses.size
+      and poses[index].scale != 0.0
+      and not (poses[index].scale * nib.thickness() >= finest_tolerance * grid.spacing)
+  }
+
   thin_pose(nib, poses, tolerance, grid, corners => has_area(corners))
 }
 
