@@ -1,5 +1,9 @@
 # Notes
 
+## Open questions
+- At a unit of 1, what if a border is all integers only because a pinhole was filled, and rounding would make that hole large enough to keep? One rule says that the border is unchanged, and another that a hole is judged by its rounded contour. For now it's unchanged.
+- Does the reach of a drawing's ink include the poses where a stroke with ink has lifted its pen? For now it does, since they count toward that stroke's grid. It only matters if they're over two million times as far out as the ink.
+
 ## Rules that must always hold
 1. The filled outline includes the nib at every pose that I gave, apart from the end of a taper that's too thin for floats to show.
 2. Retracing a stroke, or crossing it, never cuts a hole in it.
@@ -10,9 +14,12 @@
 7. No stroke of an ordinary size is refused because of rounding. README.md gives those sizes.
 8. In the very numbers that I get back, no contour of a border crosses or touches itself, and two contours meet only at single points, without crossing. The even-odd and nonzero rules fill a border alike.
 9. Apart from rounding and filled pinholes, a border encloses all of its strokes' ink, and nothing else.
-10. With fixed integer nibs on integer positions, any border that I get is exact if its true corners are all integers.
+10. With fixed integer nibs on integer positions, any border that I get is exact if its true corners are all integers, unless a unit other than 1 rounds them.
 11. Reordering the strokes, or listing one twice, changes no border. Nor does adding one with no poses, or whose scale is always 0.
-12. No drawing causes a panic, and none of an ordinary size is refused because of rounding. A stroke that's too thin for a border is refused, and never just left out.
+12. No drawing causes a panic, and none of an ordinary size is refused because of rounding. A stroke that's too thin for a border is refused, and never just left out, though a unit may lose detail that's finer than itself, even a whole dot.
+13. With a unit, every coordinate that I get back is a whole number.
+14. Apart from filled pinholes, a unit changes the ink only within one unit of the border that I'd get without it.
+15. No drawing is refused because its unit is coarse, and a billionth of the reach of its ink is never too fine.
 
 ## Other rules
 - Between poses, the position, angle and scale each change at a steady rate. Angles aren't wrapped, so going from 0 to 2π is a full turn, and going from 350° to 10° turns back by 340°.
@@ -30,7 +37,10 @@
 - A stroke with no ink doesn't count toward a border's grid, but it still refuses the drawing if its outline would be refused.
 - A border's corners round to the nearest node, with halves going up. Rounding never opens a crack inside a stroke's ink, even where a thinner stroke lies on it.
 - Blank that's closed in by several shapes, which meet only at points, isn't a hole, so a least area never fills it.
-- A hole's area is that of the contour that I'd get back, taken exactly, with nothing off for its islands.
+- A hole's area is that of the contour that I'd get back, taken exactly, with nothing off for its islands. With a unit, it's multiplied by the unit squared.
+- A unit counts as the exact value of its float. So 0.25 is a hair under 2.5 units of 0.1, and comes back as 2.
+- Blank that's closed in by rounding to a unit is a hole like any other, so a least area may fill it.
+- A drawing with no ink has no unit that's too fine.
 - A nib is too thin for a border if rounding could wipe it out, even if the grid leaves it some area. That can apply to a drawing of one stroke whose outline is accepted.
 - In a drawing, the tip of a taper is judged by the coarsest grid's spacing. A turn's tolerance is still judged by the stroke's own.
-- A page of 1,000 turning strokes of 100 poses each is accepted by default, and takes seconds.
+- A page of 1,000 turning strokes of 100 poses each is accepted by default, and takes seconds, with or without a unit.
