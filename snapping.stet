@@ -21,14 +21,16 @@ pub fn merged(
   overlay = overlay_of(contours, coarseness, edit allowance)
 
   // A border that's on the grid already stays exact, however close its corners come to its sides.
-  var bends = Map<Int, List<Node>>()
-  if not overlay.is_exact { bends = bends_of(overlay.sides, coarseness, edit allowance) }
-
+  patches = if overlay.is_exact { [] } else { patches_of(overlay.sides) }
   overlay.cycles().map(cycle => {
     var contour = List<Node>()
-    for index in cycle {
-      contour.push(overlay.sides[index].start)
-      if bends.get(index) is some(nodes) { contour.extend(nodes) }
+    for span in spans_of(cycle, overlay.sides) {
+      bends = bends_of(span, patches, coarseness)
+
+      // A bundle of hairlines can need far more bends than it has corners.
+      allowance.spend(bends.size)
+      contour.push(span.start)
+      contour.extend(bends)
     }
 
     contour
@@ -47,65 +49,74 @@ fn cells_around(nodes: [Node]) -> Cells {
   Cells { low, high }
 }
 
-// The nodes that a side's ends round to. They're kept with its index, since looking them up at
-// every turn would take most of a border's time.
-data Span { start: Node, end: Node, index: Int }
+// A side's line, on the finer grid, and the nodes that its ends round to.
+data Span { line: Edge, start: Node, end: Node }
 
-// Some corners' nodes, and the sides that may pass through their cells.
-data Patch { nodes: List<Node>, spans: List<Span> }
+// A cycle's sides are far apart in memory, so it's quicker to fetch them all before using any.
+fn spans_of(cycle: [Int], sides: [Side]) -> List<Span> {
+  cycle.map(index => {
+    side = sides[index]
+    Span { line: side.line, start: side.start, end: sides[side.next].start }
+  })
+}
+
+// The cells around some corners' nodes. A patch with many nodes is followed by its two halves,
+// which hold them instead. `next` is the index of the first patch that isn't part of it.
+data Patch { cells: Cells, nodes: List<Node>, next: Int }
 
 // A patch with no more nodes than this isn't worth dividing.
 const few_nodes = 8
 
-// Returns the nodes that each side has to bend through, in order. A bundle of hairlines can need
-// far more of them than it has corners, so each one counts as a crossing.
-fn bends_of(sides: [Side], coarseness: Int, edit allowance: Allowance) -> Map<Int, List<Node>>
-    fails TooManyCrossings {
-  var patches: List<Patch> = [whole_patch(sides)], bends = Map<Int, List<Node>>()
-  while patches.pop() is some(patch) {
-    if patch.nodes.size > few_nodes {
-      for nodes in halves_of(patch.nodes) {
-        cells = cells_around(nodes)
-        spans = patch.spans.filter(span => cells.meet(span, sides, coarseness))
-        patches.push(Patch { nodes, spans })
-      }
+fn patches_of(sides: [Side]) -> List<Patch> {
+  var corners = sides.map(side => side.start)
+  corners.sort_with(comes_before)
+  corners.dedup()
 
+  var patches = List<Patch>(), waiting = List<List<Node>>()
+  if not corners.is_empty() { waiting.push(corners) }
+  while waiting.pop() is some(nodes) {
+    (cells, next) = (cells_around(nodes), patches.size + 1)
+    is_divided = nodes.size > few_nodes
+    if is_divided { waiting.extend(halves_of(nodes, cells)) }
+    patches.push(Patch { cells, nodes: if is_divided { [] } else { nodes }, next })
+  }
+
+  // A divided patch ends where its second half does.
+  for index in reverse 0..patches.size {
+    if patches[index].nodes.is_empty() {
+      patches[index].next = patches[patches[index + 1].next].next
+    }
+  }
+
+  patches
+}
+
+// Returns the nodes that a side has to bend through, in order.
+fn bends_of(span: Span, patches: [Patch], coarseness: Int) -> List<Node> {
+  var bends = List<Node>(), index = 0
+  while patches.get(index) is some(patch) {
+    if not patch.cells.meet(span, coarseness) {
+      index = patch.next
       continue
     }
 
-    for span in patch.spans {
-      for node in patch.nodes {
-        cell = Cells { low: node, high: node }
-        if node != span.start and node != span.end and cell.meet(span, sides, coarseness) {
-          allowance.spend(1)
-          bends.get_or_insert(span.index, []).push(node)
-        }
+    for node in patch.nodes {
+      cell = Cells { low: node, high: node }
+      if node != span.start and node != span.end and cell.meet(span, coarseness) {
+        bends.push(node)
       }
     }
+
+    index += 1
   }
 
-  for index, edit nodes in bends {
-    start = sides[index].start
-    nodes.sort_by_int(node => (node.x - start.x).abs() + (node.y - start.y).abs())
-  }
-
+  bends.sort_by_int(node => (node.x - span.start.x).abs() + (node.y - span.start.y).abs())
   bends
 }
 
-fn whole_patch(sides: [Side]) -> Patch {
-  var nodes = sides.map(side => side.start)
-  spans = List.filled_by(sides.size, index => {
-    Span { start: nodes[index], end: nodes[sides[index].next], index }
-  })
-
-  nodes.sort_with(comes_before)
-  nodes.dedup()
-  Patch { nodes, spans }
-}
-
 // Cuts across the longer way, so that nodes which differ are never all on one side.
-fn halves_of(nodes: [Node]) -> [List<Node>; 2] {
-  Cells { low, high } = cells_around(nodes)
+fn halves_of(nodes: [Node], cells: Cells) -> [List<Node>; 2] {
+  Cells { low, high } = cells
   is_wide = high.x - low.x >= high.y - low.y
   var first = List<Node>(), second = List<Node>()
   for node in nodes {
@@ -121,11 +132,11 @@ fn Cells.have(self, node: Node) -> Bool {
 }
 
 // Whether a side passes through any of the cells.
-inline fn Cells.meet(self, span: Span, sides: [Side], coarseness: Int) -> Bool {
+inline fn Cells.meet(self, span: Span, coarseness: Int) -> Bool {
   low = @low.upper_right(span.start.lower_left(span.end))
   high = @high.lower_left(span.start.upper_right(span.end))
   if low.x > high.x or low.y > high.y { return false }
-  @have(span.start) or Cells { low, high }.are_cut_by(sides[span.index].line, coarseness)
+  @have(span.start) or Cells { low, high }.are_cut_by(span.line, coarseness)
 }
 
 // The line is on the finer grid. Since halves round up, it counts as being a hair to the right of
