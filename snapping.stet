@@ -5,6 +5,7 @@
 // No point moves by more than half a spacing in x or y. Sides may end up on top of each other, but
 // they never cross, so the winding count is still 0 or 1 everywhere.
 
+import ./coarseness { Coarseness }
 import ./contours { Edge }
 import ./grid { Node }
 import ./overlay { Allowance, Side, TooManyCrossings, comes_before, overlay_of }
@@ -25,7 +26,7 @@ pub fn merged(
   overlay.cycles().map(cycle => {
     var contour = List<Node>()
     for span in spans_of(cycle, overlay.sides) {
-      bends = bends_of(span, patches, coarseness)
+      bends = bends_of(span, patches, Coarseness { whole: coarseness })
 
       // A bundle of hairlines can need far more bends than it has corners.
       allowance.spend(bends.size)
@@ -92,7 +93,7 @@ fn patches_of(sides: [Side]) -> List<Patch> {
 }
 
 // Returns the nodes that a side has to bend through, in order.
-fn bends_of(span: Span, patches: [Patch], coarseness: Int) -> List<Node> {
+fn bends_of(span: Span, patches: [Patch], coarseness: Coarseness) -> List<Node> {
   var bends = List<Node>(), index = 0
   while patches.get(index) is some(patch) {
     if not patch.cells.meet(span, coarseness) {
@@ -132,7 +133,7 @@ fn Cells.have(self, node: Node) -> Bool {
 }
 
 // Whether a side passes through any of the cells.
-inline fn Cells.meet(self, span: Span, coarseness: Int) -> Bool {
+inline fn Cells.meet(self, span: Span, coarseness: Coarseness) -> Bool {
   low = @low.upper_right(span.start.lower_left(span.end))
   high = @high.lower_left(span.start.upper_right(span.end))
   if low.x > high.x or low.y > high.y { return false }
@@ -141,15 +142,18 @@ inline fn Cells.meet(self, span: Span, coarseness: Int) -> Bool {
 
 // The line is on the finer grid. Since halves round up, it counts as being a hair to the right of
 // where it is, and far less than that above it.
-fn Cells.are_cut_by(self, line: Edge, coarseness: Int) -> Bool {
-  (width, height) = (i128(line.to.x - line.from.x), i128(line.to.y - line.from.y))
-  hair = if height != 0 { height.sign() } else { -width.sign() }
+fn Cells.are_cut_by(self, line: Edge, coarseness: Coarseness) -> Bool {
+  // This points up the line, or leftward if it's level, so that the hair is always to its right.
+  is_upward = (line.to.y, line.from.x) > (line.from.y, line.to.x)
+  (from, to) = if is_upward { (line.from, line.to) } else { (line.to, line.from) }
+  (width, height) = (i128(to.x - from.x), i128(to.y - from.y))
 
-  // Both of these are measured across the line, in the same units.
-  to_middle = width * ((@low.y + @high.y) * coarseness - 2 * line.from.y)
-    - height * ((@low.x + @high.x) * coarseness - 2 * line.from.x)
-  middle_to_rim = width.abs() * ((@high.y - @low.y + 1) * coarseness)
-    + height.abs() * ((@high.x - @low.x + 1) * coarseness)
+  // These are all measured leftward across the line, and the last two are on the coarser grid.
+  to_line = 2 * (width * from.y - height * from.x)
+  to_middle = width * (@low.y + @high.y) - height * (@low.x + @high.x)
+  middle_to_rim = width.abs() * (@high.y - @low.y + 1) + height * (@high.x - @low.x + 1)
 
-  (2 * to_middle + hair).abs() < 2 * middle_to_rim
+  coarseness.times(to_middle - middle_to_rim)
+    < to_line
+    <= coarseness.times(to_middle + middle_to_rim)
 }

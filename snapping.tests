@@ -24,7 +24,17 @@ test "a line along the rim of a cell cuts it just if its points round to that ce
   (origin, offset) = (Node { x: 0, y: 0 }, each(-2..=2))
   ends = each(nodes([(offset, -9), (offset, 9)]), nodes([(-9, offset), (9, offset)]))
   line = each(Edge { from: ends[0], to: ends[1] }, Edge { from: ends[1], to: ends[0] })
-  expect Cells { low: origin, high: origin }.are_cut_by(line, 2) == (-1 <= offset < 1)
+  expect Cells { low: origin, high: origin }.are_cut_by(line, Coarseness { whole: 2 })
+    == (-1 <= offset < 1)
+}
+
+test "a line cuts just the cells that it passes through, if their rims are between nodes" {
+  // This cell runs from 1.25 to 3.75, in both x and y.
+  (node, sum) = (Node { x: 1, y: 1 }, each(0..10))
+  ends = nodes([(-9, sum + 9), (sum + 9, -9)])
+  line = each(Edge { from: ends[0], to: ends[1] }, Edge { from: ends[1], to: ends[0] })
+  expect Cells { low: node, high: node }.are_cut_by(line, Coarseness { whole: 2, parts: 1 << 51 })
+    == (3 <= sum <= 7)
 }
 
 fn scaled(contours: [List<Node>], factor: Int) -> List<List<Pair>> {
