@@ -75,6 +75,11 @@ pub fn overlay_of(contours: [List<Node>], coarseness: Int, edit allowance: Allow
   overlay
 }
 
+pub fn overlay_of_merged(contours: [List<Node>]) -> Overlay {
+  var no_crossings = Allowance { crossings: 0 }
+  overlay_of(contours, 1, edit no_crossings) catch _ { panic("merged contours never cross") }
+}
+
 // The corner that comes first is at the end of the list.
 fn corners_of(contours: [List<Node>]) -> List<Corner> {
   var corners = List<Corner>()

@@ -3,7 +3,7 @@
 import big { Integer }
 import ./grid { Grid, Node, signed_area }
 import ./nib { Point }
-import ./overlay { Allowance, Overlay, comes_before, overlay_of }
+import ./overlay { Overlay, comes_before, overlay_of_merged }
 
 // One connected piece of ink. The outer contour runs counterclockwise, and the holes clockwise.
 pub data Shape { outer: List<Point>, holes: List<List<Point>> }
@@ -13,12 +13,7 @@ data Piece { outer: List<Node>, holes: List<List<Node>> = [] }
 
 // The contours have to be merged already. A hole that encloses less than `min_hole_area` is filled.
 pub fn shapes_of(contours: [List<Node>], grid: Grid, min_hole_area: F64) -> List<Shape> {
-  var no_crossings = Allowance { crossings: 0 }
-  overlay = overlay_of(contours, 1, edit no_crossings) catch _ {
-    panic("merged contours never cross")
-  }
-
-  pieces = pieces_of(overlay, hole => encloses_less(hole, grid, min_hole_area))
+  pieces = pieces_of(overlay_of_merged(contours), hole => encloses_less(hole, grid, min_hole_area))
   pieces.sorted_by(piece => sort_key(piece.outer)).map(piece => Shape {
     outer: points_of(piece.outer, grid),
     holes: piece.holes.sorted_by(hole => sort_key(hole)).map(hole => points_of(hole, grid)),

@@ -8,7 +8,8 @@
 import ./coarseness { Coarseness }
 import ./contours { Edge }
 import ./grid { Node }
-import ./overlay { Allowance, Side, TooManyCrossings, comes_before, overlay_of }
+import ./netting { Netting }
+import ./overlay { Allowance, Side, TooManyCrossings, comes_before, overlay_of, overlay_of_merged }
 
 // Returns contours that wind once around all where the given ones have a positive winding count.
 // They're on a grid whose spacing is `coarseness` times as large.
@@ -36,6 +37,24 @@ pub fn merged(
 
     contour
   })
+}
+
+// Moves merged contours to a coarser grid, where they're still merged. It's never refused, however
+// many bends it takes. Those can only be many where sides land on top of each other, and such
+// sides cancel out as they're found.
+pub fn snapped(contours: [List<Node>], coarseness: Coarseness) -> List<List<Node>> {
+  var sides = overlay_of_merged(contours).sides
+  is_exact = sides.all(side => coarseness.divides(side.start))
+  for edit side in sides { side.start = coarseness.nearest(side.start) }
+
+  patches = if is_exact { [] } else { patches_of(sides) }
+  var netting = Netting.new()
+  for side in sides {
+    span = Span { line: side.line, start: side.start, end: sides[side.next].start }
+    netting.add_path(span.start, bends_of(span, patches, coarseness), span.end)
+  }
+
+  netting.contours()
 }
 
 // The cells of all the nodes from one to another, in both x and y.

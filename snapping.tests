@@ -68,3 +68,34 @@ test "rounding crosses no sides, and changes nothing that's over half a spacing 
       or edges.any(edge => comes_within(edge, spot, 4 * coarseness))
   }
 }
+
+test "a border that's on the coarser grid already isn't bent as it's moved there" {
+  contours = [nodes([(0, 0), (500, 5), (0, 45)]), nodes([(5, 0), (25, -45), (45, -25)])]
+  moved = snapped(contours, Coarseness { whole: 2, parts: 1 << 51 })
+  expect moved.map(contour => contour.sorted_by(node => (node.x, node.y)))
+    == [nodes([(0, 0), (0, 18), (200, 2)]), nodes([(2, 0), (10, -18), (18, -10)])]
+}
+
+test "moving a border crosses no sides, and changes nothing that's over half a cell away" (
+  seed: u64,
+) {
+  var rng = random.new(seed)
+  scale = [1, 1, 8, 1 << 40][rng.below(4)]
+  quarters = rng.between(4 * scale, 16 * scale)
+  coarseness = Coarseness { whole: quarters / 4, parts: (quarters % 4) << 50 }
+  size = scale * [5, 30, 100][rng.below(3)]
+  contours = merged_freely(List.filled_by(rng.between(1, 4), _ => random_scrawl(edit rng, size)), 1)
+
+  // The model counts in eighths of the finer spacing.
+  (given, border) = (scaled(contours, 8), scaled(snapped(contours, coarseness), 2 * quarters))
+  (edges, sides) = (given.flat_map(segments_of), border.flat_map(segments_of))
+  expect not sides.any(one => sides.any(other => do_cross(one, other)))
+
+  for _ in 0..500 {
+    spot = (rng.between(-9 * size, 9 * size), rng.between(-9 * size, 9 * size))
+    winding = exact_winding(border, spot)
+    expect 0 <= winding <= 1
+    expect winding == exact_winding(given, spot)
+      or edges.any(edge => comes_within(edge, spot, quarters))
+  }
+}
