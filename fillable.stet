@@ -34,7 +34,7 @@ fn exact_cross(a: Point, b: Point) -> Integer {
 
 // In units of the smallest float, squared. This avoids `Integer.mul`, whose recursion isn't proved
 // to fit on the stack.
-fn exact_product(a: F64, b: F64) -> Integer {
+pub fn exact_product(a: F64, b: F64) -> Integer {
   ((a_digits, a_shift), (b_digits, b_shift)) = (split(a), split(b))
   Integer.from_i128(i128(a_digits) * b_digits).shl(a_shift + b_shift)
 }

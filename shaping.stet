@@ -1,6 +1,7 @@
 // Sorts a border into shapes, each with its holes.
 
 import big { Integer }
+import ./fillable { exact_product }
 import ./grid { Grid, Node, signed_area }
 import ./nib { Point }
 import ./overlay { Overlay, comes_before, overlay_of_merged }
@@ -12,8 +13,15 @@ pub data Shape { outer: List<Point>, holes: List<List<Point>> }
 data Piece { outer: List<Node>, holes: List<List<Node>> = [] }
 
 // The contours have to be merged already. A hole that encloses less than `min_hole_area` is filled.
-pub fn shapes_of(contours: [List<Node>], grid: Grid, min_hole_area: F64) -> List<Shape> {
-  pieces = pieces_of(overlay_of_merged(contours), hole => encloses_less(hole, grid, min_hole_area))
+// That area is in the drawing's measure, where a length of 1 between the result's points is `unit`.
+pub fn shapes_of(
+  contours: [List<Node>],
+  grid: Grid,
+  min_hole_area: F64,
+  unit: F64 = 1.0,
+) -> List<Shape> {
+  limit = in_half_cells(min_hole_area, grid.spacing * unit)
+  pieces = pieces_of(overlay_of_merged(contours), hole => encloses_less(hole, limit))
   pieces.sorted_by(piece => sort_key(piece.outer)).map(piece => Shape {
     outer: points_of(piece.outer, grid),
     holes: piece.holes.sorted_by(hole => sort_key(hole)).map(hole => points_of(hole, grid)),
@@ -94,16 +102,20 @@ fn sort_key(contour: [Node]) -> (Int, Int, Int, Int) {
   (contour[0].x, contour[0].y, contour[1].x, contour[1].y)
 }
 
-fn encloses_less(hole: [Node], grid: Grid, area: F64) -> Bool {
+// Returns the fewest halves of a square cell that make up an area.
+fn in_half_cells(area: F64, cell_width: F64) -> Integer {
+  exact_product(area, 2.0).div_rounded(exact_product(cell_width, cell_width), :ceiling)
+    else panic("a cell has some width")
+}
+
+fn encloses_less(hole: [Node], half_cells: Integer) -> Bool {
   // The whole area fits, but the sum may wrap on its way around a long spiral.
   var doubled = i128(0)
   for index in 2..hole.size {
     doubled = doubled +% signed_area(hole[0], hole[index], hole[index - 1])
   }
 
-  // The spacing is a power of two that's at most 1, so this is exact unless it overflows.
-  limit = Integer.from_float((2.0 * area / grid.spacing / grid.spacing).ceil()) else return true
-  Integer.from_i128(doubled).compare(limit) < 0
+  Integer.from_i128(doubled).compare(half_cells) < 0
 }
 
 fn points_of(contour: [Node], grid: Grid) -> List<Point> {

@@ -54,3 +54,23 @@ test "a hole's area is compared exactly, even if it's too near the least for flo
   expect shapes_of([frame, less], unit_grid, least) == [shape(frame)]
   expect shapes_of([frame, equal], unit_grid, F64.max_value()) == [shape(frame)]
 }
+
+test "a hole's area counts times the unit squared, exactly" {
+  (frame, window) = (box(-9, -9, 20, 20), hole(box(0, 0, 10, 10)))
+
+  // As floats, 0.1 is a little more than it looks, and 0.3 a little less.
+  (unit, least, is_kept) = each(
+    (0.5, 25.0, true),
+    (0.5, 25.0.nextafter(26.0), false),
+    (0.1, 1.0, true),
+    (0.1, 1.0.nextafter(2.0), false),
+    (0.3, 9.0, false),
+    (0.3, 9.0.nextafter(8.0), true),
+    (5e-324, 0.0, true),
+    (5e-324, 5e-324, false),
+    (1e200, F64.max_value(), true),
+  )
+
+  expect shapes_of([frame, window], unit_grid, least, unit)
+    == [if is_kept { shape(frame, [window]) } else { shape(frame) }]
+}
