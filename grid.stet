@@ -117,6 +117,8 @@ fn part_of(length: Int, share: Int, rounds_up: Bool) -> Int {
 // The spacing is a power of two, so that integers, halves and so on are on the grid.
 pub type Grid { pub readonly spacing: F64 }
 
+pub const integer_grid = Grid { spacing: 1.0 }
+
 // Returns the finest grid that holds coordinates up to `reach`, with as much again to spare for
 // rounding.
 pub fn Grid.covering(reach: F64) -> Grid {

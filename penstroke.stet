@@ -10,6 +10,7 @@ import ./nib as nibs
 import ./shaping
 import ./stroke
 import ./tracing { outline_on_grid }
+import ./units
 
 // A point has an x and a y. It's std's `Vec2<F64>`.
 pub type Point = nibs.Point
@@ -108,26 +109,35 @@ pub fn outline(nib: Nib, poses: [Pose], tolerance: F64, max_steps: Int? = none) 
 // A hole that encloses less than `min_hole_area` is filled, along with any shapes inside it. The
 // tolerance and `max_steps` apply to each stroke, as they do in `outline`. A tangle can have more
 // crossings than memory can hold, so a drawing is refused if it has more than `max_crossings`.
+//
+// With a `unit`, which is a length in the drawing, each coordinate comes back as the nearest whole
+// number of units from (0, 0), and a half goes up. Detail that's finer than a unit may be lost. The
+// tolerance and `min_hole_area` stay in the drawing's own measure.
 pub fn border(
   strokes: [Stroke],
   tolerance: F64,
   min_hole_area: F64 = 0.0,
   max_steps: Int? = none,
   max_crossings: Size = 10_000_000,
+  unit: F64? = none,
 ) -> List<Shape> fails BorderError {
   require (max_steps else 0) >= 0
 
   // proved.stet shows that ordinary drawings are acceptable.
-  claim if drawing.is_acceptable_drawing(strokes, tolerance, min_hole_area, max_steps) {
+  claim if drawing.is_acceptable_drawing(strokes, tolerance, min_hole_area, max_steps, unit) {
     succeeds or fails :too_many_crossings
   } else {
     fails
   }
 
-  drawing.check_drawing(strokes, tolerance, min_hole_area, max_steps)
+  drawing.check_drawing(strokes, tolerance, min_hole_area, max_steps, unit)
   grid = drawing.coarsest_grid(strokes) else return []
   contours = drawing.merged_ink(strokes, tolerance, grid, max_crossings) catch _ {
     fail :too_many_crossings
+  }
+
+  if unit is some(length) {
+    return units.shapes_in_units(contours, grid, min_hole_area, length)
   }
 
   shaping.shapes_of(contours, grid, min_hole_area)

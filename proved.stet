@@ -69,11 +69,11 @@ pub proof fn an_ordinary_drawing_is_accepted(
   min_hole_area: F64,
   max_steps: Int?,
 ) {
-  require are_settings_valid(tolerance, min_hole_area)
+  require are_settings_valid(tolerance, min_hole_area, none)
   require every stroke in strokes { has_outline(stroke, tolerance, max_steps) }
   require every stroke in strokes { is_ordinary_stroke(stroke) }
 
-  claim is_acceptable_drawing(strokes, tolerance, min_hole_area, max_steps)
+  claim is_acceptable_drawing(strokes, tolerance, min_hole_area, max_steps, none)
 
   grid = coarsest_grid(strokes) else return
   prove every stroke in strokes {
