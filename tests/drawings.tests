@@ -95,6 +95,7 @@ test "a border whose true corners are integers is exact, even on the coarsest gr
   if corners.all(corner => (corner.map(F64.round) - corner).length() < 1e-9) {
     expect corners.all(corner => corner.map(F64.round) == corner)
     expect coarse[..coarse.size - 1] == fine
+    expect border(strokes, 0.1, unit: 1.0) == fine
   }
 }
 
@@ -196,16 +197,24 @@ test "the strokes' order, repeats and strokes with no ink change nothing" (seed:
   others.extend([Stroke { ..far_dot(), poses: lifted }, Stroke { ..far_dot(), poses: [] }])
   rng.shuffle(edit others)
   expect border(others, tolerance) == border(strokes, tolerance)
+
+  unit = random_unit(edit rng)
+  expect border(others, tolerance, unit: unit) == border(strokes, tolerance, unit: unit)
 }
 
 test "a least area takes away the smaller holes and what's in them, and no more" (seed: u64) {
   var rng = random.new(seed)
   strokes = strokes_of(integer_drawing(edit rng) + integer_drawing(edit rng)) + [far_dot()]
-  (shapes, least) = (border(strokes, 0.1), rng.between(0, 40))
+  least = rng.between(0, 40)
+  expect border(strokes, 0.1, F64(least)) == filled(border(strokes, 0.1), F64(least))
+}
+
+// Fills the holes of an integer border that enclose less than `least`.
+fn filled(shapes: [Shape], least: F64) -> List<Shape> {
   var expected = List<Shape>()
   pinholes = shapes
     .flat_map(shape => copy shape.holes)
-    .filter(hole => -doubled_area(in_halves(hole, 1.0)) < 8 * least)
+    .filter(hole => F64(Int(-doubled_area(in_halves(hole, 1.0)))) < 8.0 * least)
 
   for shape in shapes {
     outer = in_halves(shape.outer, 1.0)
@@ -213,7 +222,7 @@ test "a least area takes away the smaller holes and what's in them, and no more"
     expected.push(Shape { ..shape, holes: shape.holes.filter(hole => not pinholes.has(hole)) })
   }
 
-  expect border(strokes, 0.1, F64(least)) == expected
+  expected
 }
 
 test "a thin stroke has ink or is refused, and only if it's about as thin as rounding" (seed: u64) {
@@ -254,12 +263,101 @@ test "a drawing of any size, in any place, gives a tidy border or a refusal" (se
   })
 
   least = [0.0, 5e-324, 1.0, F64.max_value()][rng.below(4)]
-  shapes = border(strokes, size * [tolerance, 1e4][rng.below(2)], least) catch _ { return }
+  slack = size * [tolerance, 1e4][rng.below(2)]
+  shapes = border(strokes, slack, least) catch _ { return }
   expect_tidy(shapes, spacing_of(strokes))
+
+  unit = max(size * 10.0.pow(24.0 * rng.float() - 20.0), 5e-324)
+  in_units = border(strokes, slack, least, unit: unit) catch refusal {
+    expect refusal == :unit_too_fine(spacing_of(strokes)) and unit < spacing_of(strokes)
+    return
+  }
+
+  expect_tidy(in_units, 1.0)
 }
 
 test "any numbers give a border or a refusal" (routes: List<List<Pose>>, size: F64, least: F64) {
   strokes = routes.map(poses => Stroke { nib: nib_of(integer_nibs[4]), poses })
   shapes = border(strokes, size, least, max_steps: 200) catch _ { return }
   expect contours_of(shapes).all(contour => contour.all(corner => corner.is_finite()))
+}
+
+// It's never too fine, even with `far_dot`. Small whole ones make many halves.
+fn random_unit(edit rng: Rng) -> F64 {
+  [F64(rng.between(1, 4)), 1.0 + rng.float(), 300.0.pow(rng.float())][rng.below(3)]
+}
+
+// Either kind of drawing, with a unit that's anything from far finer than its nibs to coarser.
+fn drawing_with_unit(edit rng: Rng) -> (List<Stroke>, F64) {
+  if rng.chance(0.5) { return (random_drawing(edit rng), random_unit(edit rng)) }
+  strokes = strokes_of(integer_drawing(edit rng) + integer_drawing(edit rng))
+  (strokes, [0.025, 0.1, 0.5, 1.0, 2.0, 3.0, 0.01 + 3.0 * rng.float()][rng.below(7)])
+}
+
+// The far dot is left out, since a float can't hold its corners in units.
+fn near_contours(shapes: [Shape], unit: F64) -> List<List<Point>> {
+  contours_of(shapes)
+    .filter(contour => contour[0].x < 1e9)
+    .map(contour => contour.map(corner => corner / unit))
+}
+
+test "a border in units is tidy, and its corners are rounded from those without" (seed: u64) {
+  var rng = random.new(seed)
+  (strokes, unit) = drawing_with_unit(edit rng)
+  shapes = border(strokes, tolerance, unit: unit)
+  expect_tidy(shapes, 1.0)
+
+  // Dividing by a whole unit gives a half exactly. Any other may be a hair off.
+  doubt = if unit == unit.round() { 0.0 } else { 1e-9 }
+  originals = near_contours(border(strokes, tolerance), unit).join([])
+  for corner in near_contours(shapes, 1.0).join([]) {
+    expect originals.any(original => {
+      moves = [corner.x - original.x, corner.y - original.y]
+      moves.all(move => -0.5 - doubt <= move <= 0.5 + doubt and (doubt > 0.0 or move != -0.5))
+    })
+  }
+}
+
+test "a unit changes the ink only within 0.71 of itself of the border" (seed: u64) {
+  var rng = random.new(seed)
+  (strokes, unit) = drawing_with_unit(edit rng)
+  before = near_contours(border(strokes, tolerance), unit)
+  after = near_contours(border(strokes, tolerance, unit: unit), 1.0)
+  for _ in 0..300 {
+    near = if after.is_empty() or rng.chance(0.5) { before } else { after }
+    spot = spot_near(edit rng, near, [1.0, 30.0][rng.below(2)])
+    expect winding_at(after, spot) == winding_at(before, spot)
+      or before.any(contour => distance_to_border(contour, spot) <= 0.71)
+  }
+}
+
+test "with a unit, a least area takes away the holes that come back smaller" (seed: u64) {
+  var rng = random.new(seed)
+  strokes = strokes_of(integer_drawing(edit rng) + integer_drawing(edit rng))
+  (unit, least) = ([0.25, 0.75, 1.0, 1.5, 2.0][rng.below(5)], F64(rng.between(0, 40)))
+  without = border(strokes, 0.1, least)
+  is_whole = contours_of(without).join([]).all(corner => corner.map(F64.round) == corner)
+  expect border(strokes, 0.1, least, unit: unit)
+    == if unit == 1.0 and is_whole {
+      without
+    } else {
+      filled(border(strokes, 0.1, unit: unit), least / (unit * unit))
+    }
+}
+
+test "any unit gives whole numbers, unless it's senseless or too fine" (seed: u64, unit: F64) {
+  var rng = random.new(seed)
+  strokes = strokes_of(integer_drawing(edit rng))
+  shapes = border(strokes, 0.1, unit: unit) catch refusal {
+    if not (unit > 0.0 and unit.is_finite()) {
+      expect refusal == :invalid_unit
+    } else {
+      expect refusal is :unit_too_fine(_) and unit < spacing_of(strokes)
+    }
+
+    return
+  }
+
+  expect unit.is_finite() and unit >= spacing_of(strokes)
+  expect_tidy(shapes, 1.0)
 }
