@@ -42,12 +42,23 @@ pub fn lattice(count: Size) -> List<Stroke> {
   hatching(count, 10.0, size, size) + hatching(count, 10.0, -size, size)
 }
 
+// Staggered hairlines that never touch, and that all lie within 1 of the same slanted line. At a
+// unit of 1, each has to bend through the ends of as many others as there are lines.
+pub fn bundle(count: Size) -> List<Stroke> {
+  (nib, length) = (ellipse(4), F64(count))
+  List.filled_by(count, index => {
+    x = F64(index)
+    start = Pose { x, y: 0.37 * x + x / length, scale: 0.1 / length }
+    Stroke { nib, poses: [start, Pose { ..start, x: x + length, y: start.y + 0.37 * length }] }
+  })
+}
+
 pub data WrongBorder { drawing: Text }
 
 // Returns how many shapes and holes the border has.
-pub fn run(name: Str, strokes: [Stroke]) -> (Int, Int) {
+pub fn run(name: Str, strokes: [Stroke], unit: F64? = none) -> (Int, Int) {
   started = Clock.monotonic()
-  shapes = border(strokes, tolerance: 0.01)
+  shapes = border(strokes, tolerance: 0.01, unit: unit)
   corners = shapes.sum(shape => shape.outer.size + shape.holes.sum(hole => hole.size))
   Console.print("{name}: {corners} corners in {(Clock.monotonic() - started).ms()} ms")
   (shapes.size, shapes.sum(shape => shape.holes.size))
@@ -59,6 +70,14 @@ fn main() {
     (shapes, holes) = run("a page, with {corner_count} corners", page(ellipse(corner_count)))
     if not (40 <= shapes <= 1000 and holes >= 3000) { fail WrongBorder { drawing: "page" } }
   }
+
+  for unit in [1e-6, 0.025, 1.0] {
+    (shapes, holes) = run("a page, at a unit of {unit}", page(ellipse(4)), unit)
+    if not (shapes >= 40 and holes >= 3000) { fail WrongBorder { drawing: "page in units" } }
+  }
+
+  // This would be refused if its bends counted as crossings.
+  _ = run("a bundle, at a unit of 1", bundle(3000), 1.0)
 
   if run("200,000 long lines", hatching(200_000, 10.0, 3e6, 3e6)) != (200_000, 0) {
     fail WrongBorder { drawing: "lines" }
