@@ -25,6 +25,8 @@ fn Coarseness.in_parts(self) -> i128 { i128(@whole) * parts_in_one + @parts }
 
 // Takes a length on the coarser grid to the finer one, and rounds it down.
 pub fn Coarseness.times(self, length: i128) -> i128 {
+  claim 0 <= length * @in_parts() - result * parts_in_one < parts_in_one
+
   if @parts == 0 { return length * @whole }
   (high, low) = (length.floor_div(parts_in_one), length.floor_mod(parts_in_one))
   length * @whole + high * @parts + low * @parts / parts_in_one
@@ -32,6 +34,10 @@ pub fn Coarseness.times(self, length: i128) -> i128 {
 
 // Returns the node of the coarser grid that's nearest to one of the finer. Halves round up.
 pub fn Coarseness.nearest(self, node: Node) -> Node {
+  spec cell = @in_parts()
+  claim -cell <= 2 * (node.x * parts_in_one - result.x * cell) < cell
+  claim -cell <= 2 * (node.y * parts_in_one - result.y * cell) < cell
+
   Node { x: @nearest_multiple(node.x), y: @nearest_multiple(node.y) }
 }
 

@@ -130,6 +130,11 @@ pub fn border(
     fails
   }
 
+  // With a unit, every coordinate is a whole number.
+  claim if succeeds and unit is not none {
+    every shape in result { shaping.has_whole_corners(shape) }
+  }
+
   drawing.check_drawing(strokes, tolerance, min_hole_area, max_steps, unit)
   grid = drawing.coarsest_grid(strokes) else return []
   contours = drawing.merged_ink(strokes, tolerance, grid, max_crossings) catch _ {

@@ -88,6 +88,30 @@ pub proof fn an_ordinary_drawing_is_accepted(
   }
 }
 
+// A drawing that's acceptable without a unit is acceptable with any that's 1 or more, or that's at
+// least a billionth of each inked stroke's reach.
+pub proof fn a_fair_unit_is_accepted(
+  strokes: [Stroke],
+  tolerance: F64,
+  min_hole_area: F64,
+  max_steps: Int?,
+  unit: F64,
+) {
+  require is_acceptable_drawing(strokes, tolerance, min_hole_area, max_steps, none)
+  require unit > 0.0, unit.is_finite()
+  require every stroke in strokes {
+    if has_ink(stroke) {
+      allows_unit(reach_of(stroke.poses, stroke.nib.radius()), unit)
+    }
+  }
+
+  claim is_acceptable_drawing(strokes, tolerance, min_hole_area, max_steps, unit)
+}
+
+spec fn allows_unit(reach: F64, unit: F64) -> Bool {
+  reach >= 1e-14 and (unit >= 1.0 or unit >= reach * 1e-9)
+}
+
 spec fn is_ordinary_stroke(stroke: Stroke) -> Bool {
   every pose in stroke.poses {
     is_ordinary(stroke.nib, pose)

@@ -2,12 +2,24 @@
 
 import big { Integer }
 import ./fillable { exact_product }
-import ./grid { Grid, Node, signed_area }
+import ./grid { Coordinate, Grid, Node, signed_area }
 import ./nib { Point }
 import ./overlay { Overlay, comes_before, overlay_of_merged }
 
 // One connected piece of ink. The outer contour runs counterclockwise, and the holes clockwise.
 pub data Shape { outer: List<Point>, holes: List<List<Point>> }
+
+pub spec fn has_whole_corners(shape: Shape) -> Bool {
+  is_whole_contour(shape.outer) and every hole in shape.holes { is_whole_contour(hole) }
+}
+
+spec fn is_whole_contour(contour: [Point]) -> Bool {
+  every corner in contour { is_integer(corner.x) and is_integer(corner.y) }
+}
+
+pub spec fn is_integer(value: F64) -> Bool {
+  any integer: Coordinate { value == F64(integer) }
+}
 
 // A shape on the grid.
 data Piece { outer: List<Node>, holes: List<List<Node>> = [] }
@@ -20,6 +32,10 @@ pub fn shapes_of(
   min_hole_area: F64,
   unit: F64 = 1.0,
 ) -> List<Shape> {
+  claim if grid.spacing == 1.0 {
+    every shape in result { has_whole_corners(shape) }
+  }
+
   limit = in_half_cells(min_hole_area, grid.spacing * unit)
   pieces = pieces_of(overlay_of_merged(contours), hole => encloses_less(hole, limit))
   pieces.sorted_by(piece => sort_key(piece.outer)).map(piece => Shape {
@@ -119,5 +135,7 @@ fn encloses_less(hole: [Node], half_cells: Integer) -> Bool {
 }
 
 fn points_of(contour: [Node], grid: Grid) -> List<Point> {
+  claim if grid.spacing == 1.0 { is_whole_contour(result) }
+
   contour.map(node => grid.point_at(node))
 }

@@ -3,7 +3,7 @@
 import ./coarseness { Coarseness }
 import ./grid { Grid, Node, integer_grid }
 import ./nib { Point }
-import ./shaping { Shape, shapes_of }
+import ./shaping { Shape, has_whole_corners, is_integer, shapes_of }
 import ./snapping { snapped }
 
 // The contours have to be merged already. Holes are judged once they've been rounded.
@@ -14,6 +14,8 @@ pub fn shapes_in_units(
   unit: F64,
 ) -> List<Shape> {
   require unit >= grid.spacing
+
+  claim every shape in result { has_whole_corners(shape) }
 
   // A unit of 1 never changes a border that's all integers, even if its pinholes weren't.
   if unit == 1.0 and min_hole_area > 0.0 {
@@ -26,9 +28,14 @@ pub fn shapes_in_units(
 }
 
 fn is_whole(shape: Shape) -> Bool {
-  are_whole(shape.outer) and shape.holes.all(hole => are_whole(hole))
+  claim if result { has_whole_corners(shape) }
+
+  shape.outer.all(is_on_integers) and shape.holes.all(hole => hole.all(is_on_integers))
 }
 
-fn are_whole(corners: [Point]) -> Bool {
-  corners.all(corner => corner.x.round() == corner.x and corner.y.round() == corner.y)
+fn is_on_integers(corner: Point) -> Bool {
+  claim if result { is_integer(corner.x) and is_integer(corner.y) }
+
+  node = integer_grid.nearest(corner)
+  corner.x == F64(node.x) and corner.y == F64(node.y)
 }
