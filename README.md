@@ -30,6 +30,11 @@ fn main() {
   for shape in border(strokes, tolerance: 0.01, min_hole_area: 0.1) {
     Console.print("{shape.outer.size} corners and {shape.holes.size} holes")
   }
+
+  // This is the same border for a cutter that moves in steps of 0.025. An x of -3 becomes -120.
+  for shape in border(strokes, tolerance: 0.01, min_hole_area: 0.1, unit: 0.025) {
+    Console.print(shape.outer.map(corner => "{corner.x},{corner.y}").join(" "))
+  }
 }
 ```
 
@@ -40,7 +45,7 @@ demo/main.stet draws a sheet of strokes and borders as SVG. Build it with `stet 
 | `Nib(corners)` | Makes a nib from a convex polygon, listed in either direction. It fails with a `NibError` if the polygon isn't convex, has no area or isn't finite. |
 | `Pose { x, y, angle, scale }` | Scales and turns the nib about its own (0, 0), and puts that at (x, y). The angle is in radians, from the x axis toward the y axis, and is 0 by default. The scale is 1 by default, and may be 0 but not negative. |
 | `outline(nib, poses, tolerance)` | Returns the contours of the stroke, each a list of points whose last joins its first. It fails with a `StrokeError` if a pose or the tolerance can't be used. |
-| `border(strokes, tolerance)` | Returns the border of all that the strokes' outlines fill, as a list of `Shape { outer, holes }`. Each stroke is a `Stroke { nib, poses }`. It fails with a `BorderError`. |
+| `border(strokes, tolerance)` | Returns the border of all that the strokes' outlines fill, as a list of `Shape { outer, holes }`. Each stroke is a `Stroke { nib, poses }`. With `unit:`, its coordinates are whole numbers of that length. It fails with a `BorderError`. |
 | `nib.at(pose)` | Returns the nib's corners in one pose. |
 
 - **Fill a stroke's contours together, by the nonzero rule.** They may cross themselves and each other, so the even-odd rule would leave holes, and they aren't a path for a cutter to follow. Use `border` for that. Ink always counts as positive, so several strokes can share one fill. The one exception is a sliver no wider than rounding, where a still stroke's sides are so close that they cross, as they may by a sharp tip.
@@ -55,7 +60,9 @@ demo/main.stet draws a sheet of strokes and borders as SVG. Build it with `stet 
 - **Contours** never cross, or touch themselves, and two meet only at single points, so any fill rule will do. None has a corner that repeats or runs straight on. Each starts at its corner with the least x, and then the least y. Shapes are sorted by their outer contours, corner by corner, and so are each shape's holes. Reordering the strokes, repeating one or adding one with no ink changes no border.
 - **Rounding.** Corners are put on the coarsest grid of any stroke with ink, and the border moves by at most 3 of its spacings. Ink or blank that's thinner than 5 spacings may vanish, or be pinched in two. Strokes that just touch along a slanted side may come apart by that much, if their corners aren't on the grid. With fixed integer nibs on integer positions, a border is exact if its true corners are all integers.
 - **Pinholes.** A hole that encloses less than `min_hole_area`, which is 0 by default, is filled, along with any shapes inside it.
-- **Size.** A page of 1,000 turning strokes of 100 poses each takes about 4 seconds and 170 MB, if its border has 650,000 corners. A finer tolerance makes more corners, and takes longer in proportion. All the outlines are in memory at once.
+- **Units.** With a `unit`, which is a length in the drawing, each coordinate comes back as the nearest whole number of units from (0, 0), still as a float. A half goes up, so -1.5 becomes -1. One that misses a half by no more than the rounding above may go either way. The tolerance and `min_hole_area` stay in the drawing's own measure, and a hole's area is that of its rounded contour, times the unit squared.
+- **What a unit changes.** Shapes and contours keep the rules above. So a side that passes within half a unit of a corner, in both x and y, may be bent to meet it, and detail that's finer than a unit may be lost, even a whole dot. Apart from filled pinholes, the ink only changes within 0.71 units of the border that you'd get without one. At a unit of 1, a border that's all integers is unchanged. No unit is too coarse.
+- **Size.** A page of 1,000 turning strokes of 100 poses each takes about 4 seconds and 170 MB, if its border has 650,000 corners. A finer tolerance makes more corners, and takes longer in proportion. All the outlines are in memory at once. A unit adds about 60% to the page's time. It takes longer where thousands of long sides share one unit's width: 10,000 such hairlines took 10 seconds, and that grows with the square of their number.
 
 A drawing is refused for the first of these reasons that applies.
 
@@ -63,12 +70,14 @@ A drawing is refused for the first of these reasons that applies.
 |-|-|
 | `invalid_tolerance` | The tolerance isn't a finite number above zero. |
 | `invalid_hole_area` | `min_hole_area` is negative or isn't finite. |
+| `invalid_unit` | `unit` is given, and isn't a finite number above zero. |
 | `stroke_refused(index, reason)` | `outline` would refuse that stroke. You can pass `max_steps`, which applies to each stroke. |
 | `nib_too_thin(index)` | The coarsest grid would flatten that stroke's nib, or nearly so, other than at the end of a taper. A nib that's 32 spacings wide, which is at most about 1.4e-14 of the drawing's reach, is never too thin. |
-| `too_many_crossings` | The outlines cross themselves and each other more than `max_crossings` times, which is 10,000,000 by default. That many take about 25 seconds, and about 1.4 GB if they're all on the border. Crossings inside the ink count too, and so does each place where rounding has to bend a side to meet a corner. |
+| `unit_too_fine(finest)` | `unit` is less than the coarsest grid's spacing, which `finest` holds. That's at most 2^-51 (about 4.4e-16) of the greatest reach of any stroke with ink, or else the smallest float. So a billionth of that reach is never too fine, and nor is 1. |
+| `too_many_crossings` | The outlines cross themselves and each other more than `max_crossings` times, which is 10,000,000 by default. That many take about 25 seconds, and about 1.4 GB if they're all on the border. Crossings inside the ink count too, and so does each place where rounding has to bend a side to meet a corner. A unit adds nothing to the count, but with one, that many take over twice as long, and 2.4 GB. |
 
 ## What's proved
-The claims are on `outline` and `border` in penstroke.stet, on `Nib.new` in nib.stet, and in position.stet and proved.stet.
+The claims are on `outline` and `border` in penstroke.stet, on `Nib.new` in nib.stet, and in position.stet, coarseness.stet and proved.stet.
 
 **The ink of a moving stroke.** The points that `outline` returns are nodes of the grid, times its spacing. These rules are about those nodes and the nib as it's rounded to the grid, and hold at every point, including those between nodes.
 - The filled outline includes the nib at every pose, and at every step between poses.
@@ -88,8 +97,11 @@ The claims are on `outline` and `border` in penstroke.stet, on `Nib.new` in nib.
 - A pose that isn't finite, a negative scale, a tolerance that isn't a finite number above zero, a reach of 2^52 or more, and turns that need more than `max_steps` are always refused. `is_acceptable` in stroke.stet has the whole rule.
 
 **Borders.** Most of their rules are only tested, as the next section says. These are proved.
-- A drawing is always refused if its tolerance or least area makes no sense, or if one of its strokes' outlines would be. `is_acceptable_drawing` in drawing.stet has the whole rule, and a drawing that meets it can only be refused for its crossings.
+- A drawing is always refused if its tolerance, least area or unit makes no sense, if its unit is less than the coarsest grid's spacing, or if one of its strokes' outlines would be. `is_acceptable_drawing` in drawing.stet has the whole rule, and a drawing that meets it can only be refused for its crossings.
 - No drawing is refused as too thin if all its strokes have the ordinary sizes above: positions, scales and scaled radii of at most a million, and scaled nibs whose thickness and radius are at least a millionth, apart from poses whose scale is 0.
+- With a unit, every coordinate is a whole number.
+- A unit isn't too fine if it's at least 1, or at least a billionth of the reach of each stroke with ink. That's for strokes whose reach is at least 1e-14.
+- Given a unit's size in spacings, a corner is rounded to the nearest whole number of units, and a half goes up. Finding that size, and bending the sides, are only tested.
 - The arithmetic of crossings is exact. That covers whether two edges cross and where, which of two such points comes first, which side of an edge one is on, and which node is nearest to it.
 
 **Panics.** `Nib` and `outline` always end, and have only one panic that isn't ruled out, for a point that's off its grid. That's checked on every call. `nib.at` never panics. A negative `max_steps` is the caller's mistake and does panic, and running out of memory isn't covered.
@@ -107,4 +119,5 @@ The proofs take the claims of Stet's standard library as given.
 - That a border's shapes and contours keep the rules above, including their order and their pinholes. These are compared with a model in integer arithmetic, for random drawings. That no two sides cross is also checked on every call.
 - That a border encloses its strokes' ink to within 3 spacings, is exact for integers, and doesn't depend on the strokes' order or repeats.
 - That a stroke is never left out of a border for being thin, that a nib 32 spacings wide is never refused for it, how crossings are counted, and which reason each refusal gives.
+- That a border in units keeps the rules on shapes, contours, order and pinholes, that its corners are rounded from those without a unit, that its ink changes only within 0.71 units, and that a unit of 1 leaves an integer border unchanged. These are checked on random drawings. That a unit adds no crossings to the count is tested by examples.
 - That `border` ends, and that no drawing makes it panic. A negative `max_steps` or `max_crossings` is the caller's mistake.
