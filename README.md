@@ -58,10 +58,10 @@ demo/main.stet draws a sheet of strokes and borders as SVG. Build it with `stet 
 ## Borders
 - **Shapes.** Each is one connected piece of ink. Its outer contour runs counterclockwise, and its holes clockwise. An island in a hole is a shape of its own. Pieces that share a stretch of side merge, and those that meet only at points don't. A hole that touches another contour at a point is still a separate hole.
 - **Contours** never cross, or touch themselves, and two meet only at single points, so any fill rule will do. None has a corner that repeats or runs straight on. Each starts at its corner with the least x, and then the least y. Shapes are sorted by their outer contours, corner by corner, and so are each shape's holes. Reordering the strokes, repeating one or adding one with no ink changes no border.
-- **Rounding.** Corners are put on the coarsest grid of any stroke with ink, and the border moves by at most 3 of its spacings. Ink or blank that's thinner than 5 spacings may vanish, or be pinched in two. Strokes that just touch along a slanted side may come apart by that much, if their corners aren't on the grid. With fixed integer nibs on integer positions, a border is exact if its true corners are all integers.
+- **Rounding.** Corners are put on the coarsest grid of any stroke with ink, and the border moves by at most 3 of its spacings. Ink or blank that's thinner than 5 spacings may vanish, or be pinched in two. Strokes that just touch along a slanted side may come apart by that much, if their corners aren't on the grid. With fixed integer nibs on integer positions, a border is exact if its true corners are all integers, unless a unit rounds them.
 - **Pinholes.** A hole that encloses less than `min_hole_area`, which is 0 by default, is filled, along with any shapes inside it.
 - **Units.** With a `unit`, which is a length in the drawing, each coordinate comes back as the nearest whole number of units from (0, 0), still as a float. A half goes up, so -1.5 becomes -1. One that misses a half by no more than the rounding above may go either way. The tolerance and `min_hole_area` stay in the drawing's own measure, and a hole's area is that of its rounded contour, times the unit squared.
-- **What a unit changes.** Shapes and contours keep the rules above. So a side that passes within half a unit of a corner, in both x and y, may be bent to meet it, and detail that's finer than a unit may be lost, even a whole dot. Apart from filled pinholes, the ink only changes within 0.71 units of the border that you'd get without one. At a unit of 1, a border that's all integers is unchanged. No unit is too coarse.
+- **What a unit changes.** Shapes and contours keep their rules, and still never cross. So a side that passes within half a unit of a corner, in both x and y, may be bent to meet it, and detail that's finer than a unit may be lost, even a whole dot. Apart from filled pinholes, the ink only changes within 0.71 units of the border that you'd get without one. At a unit of 1, a border that's all integers is unchanged. No unit is too coarse.
 - **Size.** A page of 1,000 turning strokes of 100 poses each takes about 4 seconds and 170 MB, if its border has 650,000 corners. A finer tolerance makes more corners, and takes longer in proportion. All the outlines are in memory at once. A unit adds about 60% to the page's time. It takes longer where thousands of long sides share one unit's width: 10,000 such hairlines took 10 seconds, and that grows with the square of their number.
 
 A drawing is refused for the first of these reasons that applies.

@@ -207,6 +207,11 @@ test "half a unit goes up, on either side of 0" {
     == [shape([(-1, -1), (2, -1), (2, 2), (-1, 2)])]
 }
 
+test "a unit counts as the exact value of its float" {
+  expect border([along([(0.0, 0.0)], scale: 0.25)], 0.01, unit: 0.1)
+    == [shape([(-2, -2), (2, -2), (2, 2), (-2, 2)])]
+}
+
 test "the least area stays in the drawing's own measure" {
   strokes = [ring(10.0), through([(5, 5)])]
   (outer, hole) = ([(-2, -2), (22, -2), (22, 22), (-2, 22)], [(2, 2), (2, 18), (18, 18), (18, 2)])
