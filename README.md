@@ -79,30 +79,30 @@ A drawing is refused for the first of these reasons that applies.
 ## What's proved
 The claims are on `outline` and `border` in penstroke.stet, on `Nib.new` in nib.stet, and in position.stet, coarseness.stet and proved.stet.
 
-**The ink of a moving stroke.** The points that `outline` returns are nodes of the grid, times its spacing. These rules are about those nodes and the nib as it's rounded to the grid, and hold at every point, including those between nodes.
+**The outline of a moving stroke.** Each point that `outline` returns is on the stroke's grid. These rules are about the nib and its positions once they're rounded to that grid, and they hold everywhere, even between the grid's points. A step is one of the straight pieces that a move is cut into.
 - The filled outline includes the nib at every pose, and at every step between poses.
 - The winding count is never negative, so one part of a stroke can't cancel another.
-- All the ink is within one grid spacing of the convex hull of the nib before and after some step.
+- All the ink is within one grid spacing, in x and in y, of the convex hull of the nib before and after some step.
 - If every pose has the same angle and scale, to the bit, the outline is exact. It inks all that the nib passes over, and nothing outside the hull of the nib at the two ends of a move.
 - If a stroke goes on to visit its own poses again, in any order, it keeps the same grid and all the ink that it had.
 - Every contour closes.
 
 **Rounding.** For an accepted stroke whose reach is at least 1e-14, the spacing is at most 4.5e-16 of that reach, and each corner of the rounded nib is within 17 spacings of where `nib.at(pose)` puts it, in x and in y. If its reach is at least 1, the spacing is never more than 1.
 
-**What's accepted.**
+**What's accepted.** Here a nib's thickness is its area over twice its radius. A stroke is *ordinary* if its positions and scales are at most a million, and at each pose whose scale isn't 0, the scaled nib's radius and thickness are from a millionth to a million. The unscaled radius may be up to 1e25.
 - `Nib` accepts a convex polygon in either direction, and keeps all its corners in counterclockwise order, if each corner turns by more than rounding could explain. That's judged once the corners are on a grid.
-- A stroke that never moves or changes is accepted, if its tolerance and pose make sense, its reach is below 2^52, its scale and nib's radius are at most 1e25, and its scale is 0, or the scaled nib is at least 1,024 spacings thick, or its corners pass the check for a still stroke. Here a nib's thickness is its area over twice its radius.
+- A still stroke is accepted if its scale is 0, or the scaled nib is at least 1,024 spacings thick, or its corners pass the check of their area. Its tolerance and pose have to make sense, its reach has to be below 2^52, and its scale and its nib's radius at most 1e25.
 - A still stroke that's accepted returns just `nib.at(pose)`. If that's thinner than 1,024 spacings, and its scale isn't 0, its area is checked on every call.
-- A stroke that doesn't turn is accepted if its positions, its scales and the scaled nib's radius are at most a million, the unscaled radius is at most 1e25, and the scaled nib is at least a millionth thick, apart from some poses whose scale is 0. One that turns is accepted too, if its tolerance is at least a millionth and its steps are within the default limit.
+- An ordinary stroke with ink is accepted, at any tolerance that makes sense, if it doesn't turn. One that turns is accepted if its tolerance is at least a millionth and its steps are within the default limit.
 - A pose that isn't finite, a negative scale, a tolerance that isn't a finite number above zero, a reach of 2^52 or more, and turns that need more than `max_steps` are always refused. `is_acceptable` in stroke.stet has the whole rule.
 
-**Borders.** Most of their rules are only tested, as the next section says. These are proved.
+**Borders.** Nothing is proved about what ink a border encloses, or that it has any shapes at all. That's only tested, and so are finding the coarsest grid and counting the crossings. These are proved.
 - A drawing is always refused if its tolerance, least area or unit makes no sense, if its unit is less than the coarsest grid's spacing, or if one of its strokes' outlines would be. `is_acceptable_drawing` in drawing.stet has the whole rule, and a drawing that meets it can only be refused for its crossings.
-- No drawing is refused as too thin if all its strokes have the ordinary sizes above: positions, scales and scaled radii of at most a million, and scaled nibs whose thickness and radius are at least a millionth, apart from poses whose scale is 0.
+- If ordinary strokes each have an outline, putting them in one drawing makes none of them too thin.
 - With a unit, every coordinate is a whole number.
 - A unit isn't too fine if it's at least 1, or at least a billionth of the reach of each stroke with ink. That's for strokes whose reach is at least 1e-14.
-- Given a unit's size in spacings, a corner is rounded to the nearest whole number of units, and a half goes up. Finding that size, and bending the sides, are only tested.
-- The arithmetic of crossings is exact. That covers whether two edges cross and where, which of two such points comes first, which side of an edge one is on, and which node is nearest to it.
+- The arithmetic that rounds one point to a unit gives the nearest whole number, and a half goes up. Measuring the unit in spacings, applying that to each corner, and bending the sides are only tested.
+- The arithmetic of crossings is exact. That covers whether two edges cross and where, which of two such points comes first, which side of an edge one is on, and which point of the grid is nearest to it.
 
 **Panics.** `Nib` and `outline` always end, and have only one panic that isn't ruled out, for a point that's off its grid. That's checked on every call. `nib.at` never panics. A negative `max_steps` is the caller's mistake and does panic, and running out of memory isn't covered.
 
