@@ -1,0 +1,45 @@
+// Runs large marks that are simple, though their outlines cross again and again inside the ink.
+
+import math { pi, tau }
+import penstroke { Nib, Pose, Stroke }
+import random
+import vectors { vec2 }
+import ./large_borders { WrongBorder, run }
+
+fn round_nib(corner_count: Size) -> Nib {
+  Nib(List.filled_by(corner_count, index => {
+    angle = F64(index) * tau / F64(corner_count)
+    vec2(angle.cos(), angle.sin())
+  }))
+}
+
+// Each wave starts and ends slowly, where the jitter spins a nib that follows the pen's direction.
+fn tablet_page(count: Size) -> List<Stroke> {
+  var rng = random.new(1)
+  List.filled_by(count, wave => {
+    places = List.filled_by(100, index => {
+      along = (1.0 - (pi * F64(index) / 99.0).cos()) / 2.0
+      vec2(F64(wave % 40), F64(wave / 40)) * 20.0
+        + vec2(15.0 * along, 3.0 * (tau * along).sin())
+        + vec2(rng.normal(), rng.normal()) * 0.01
+    })
+
+    var poses = List<Pose>(), angle = 0.0
+    for index, place in places {
+      move = places[max(index, 1)] - places[max(index, 1) - 1]
+      heading = move.y.atan2(move.x)
+      angle = heading + tau * ((angle - heading) / tau).round()
+      poses.push(Pose { x: place.x, y: place.y, angle })
+    }
+
+    Stroke { nib: round_nib(32), poses }
+  })
+}
+
+fn main() {
+  for count in [100, 1000] {
+    if run("{count} strokes from a tablet", tablet_page(count)) != (count, 0) {
+      fail WrongBorder { drawing: "tablet" }
+    }
+  }
+}
