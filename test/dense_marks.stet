@@ -1,7 +1,7 @@
 // Runs large marks that are simple, though their outlines cross again and again inside the ink.
 
 import math { pi, tau }
-import penstroke { Nib, Pose, Stroke }
+import penstroke { Nib, Point, Pose, Shape, Stroke, border }
 import random
 import vectors { vec2 }
 import ./large_borders { WrongBorder, run }
@@ -36,7 +36,50 @@ fn tablet_page(count: Size) -> List<Stroke> {
   })
 }
 
+fn chisel() -> Nib {
+  Nib([vec2(-1.5, -0.15), vec2(1.5, -0.15), vec2(1.5, 0.15), vec2(-1.5, 0.15)])
+}
+
+// Each lap differs from the others only by rounding.
+fn laps(count: Size) -> List<Pose> {
+  List.filled_by(100 * count + 1, index => {
+    phase = F64(index) * tau / 100.0
+    Pose { x: 20.0 * phase.cos(), y: 20.0 * phase.sin(), angle: 0.3 }
+  })
+}
+
+data TooSlow { drawing: Text }
+
+// Each of these borders takes about a second, so the limit leaves room for a slow machine.
+fn quick_border(name: Str, strokes: [Stroke]) -> List<Shape> {
+  started = Clock.monotonic()
+  shapes = border(strokes, tolerance: 0.01)
+  time = Clock.monotonic() - started
+  Console.print("{name}: {time.ms()} ms")
+  if time > 30s { fail TooSlow { drawing: name } }
+  shapes
+}
+
+fn area_of(contour: [Point]) -> F64 {
+  var area = 0.0
+  for index, corner in contour {
+    area += corner.cross(contour[(index + 1) % contour.size]) / 2.0
+  }
+
+  area
+}
+
+fn is_the_ring(shapes: [Shape]) -> Bool {
+  shapes is [ring]
+    and ring.holes is [hole]
+    and (area_of(ring.outer) + area_of(hole) - 263.833047).abs() <= 1e-6
+}
+
 fn main() {
+  if not is_the_ring(quick_border("300 laps", [Stroke { nib: chisel(), poses: laps(300) }])) {
+    fail WrongBorder { drawing: "laps" }
+  }
+
   for count in [100, 1000] {
     if run("{count} strokes from a tablet", tablet_page(count)) != (count, 0) {
       fail WrongBorder { drawing: "tablet" }
