@@ -69,6 +69,26 @@ fn area_of(contour: [Point]) -> F64 {
   area
 }
 
+// Each goes over one path hundreds of times, and is listed with the number of holes that it leaves.
+fn retraced_drawings() -> List<(Text, List<Stroke>, Int)> {
+  circle = laps(300)
+  eight = circle.map(pose => Pose { ..pose, y: pose.x * pose.y / 20.0 })
+  turning = List.filled_by(circle.size, at => Pose { ..circle[at], angle: F64(at) * tau / 100.0 })
+  spin: List<Pose> = [Pose { x: 0.0, y: 0.0 }, Pose { x: 0.0, y: 0.0, angle: 8.0 * tau }]
+  passes = List.filled_by(300, lap => Stroke {
+    nib: chisel(),
+    poses: copy circle[100 * lap..=100 * (lap + 1)],
+  })
+
+  [
+    ("a stroke for each lap", passes, 1),
+    ("a figure of eight", [Stroke { nib: chisel(), poses: eight }], 2),
+    ("laps of a turning nib", [Stroke { nib: chisel(), poses: turning }], 1),
+    ("laps of a round nib", [Stroke { nib: round_nib(32), poses: circle }], 1),
+    ("a spin in place", [Stroke { nib: round_nib(64), poses: spin }], 0),
+  ]
+}
+
 fn is_the_ring(shapes: [Shape]) -> Bool {
   shapes is [ring]
     and ring.holes is [hole]
@@ -76,6 +96,12 @@ fn is_the_ring(shapes: [Shape]) -> Bool {
 }
 
 fn main() {
+  for (name, strokes, holes) in retraced_drawings() {
+    if quick_border(name, strokes).map(shape => shape.holes.size) != [holes] {
+      fail WrongBorder { drawing: name }
+    }
+  }
+
   if not is_the_ring(quick_border("300 laps", [Stroke { nib: chisel(), poses: laps(300) }])) {
     fail WrongBorder { drawing: "laps" }
   }
