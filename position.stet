@@ -51,9 +51,27 @@ fn compare_fractions(
   claim result == sign_of(part * other_per - other_part * per)
 
   if per == other_per or part == 0 or other_part == 0 { return Int((part - other_part).sign()) }
-  down = other_per.mul_div(part, per, :floor) else panic("the fraction is less than 1")
-  up = other_per.mul_div(part, per, :ceiling) else panic("the fraction is less than 1")
-  if down < other_part { -1 } else if up > other_part { 1 } else { 0 }
+
+  // `mul_div` would take a microsecond, and near copies of one path need this at every crossing.
+  ((high, low), (other_high, other_low)) =
+    (product_of(part, other_per), product_of(other_part, per))
+  Int(if high != other_high { (high - other_high).sign() } else { (low - other_low).sign() })
+}
+
+// Splitting a part at this unit keeps its product with a length or a limb within an i128.
+const limb = 1 << 55
+const two_limbs: i128 = 1 << 110
+
+// Returns the high and low halves of a product that may not fit.
+fn product_of(part: i128, per: Denominator) -> (i128, i128) {
+  require 0 <= part <= 1 << 109
+
+  claim result.0 * two_limbs + result.1 == part * per and 0 <= result.1 < two_limbs
+
+  (part_high, part_low, per_high, per_low) = (part / limb, part % limb, per / limb, per % limb)
+  middle = part_high * per_low + part_low * per_high
+  low = part_low * per_low + middle % limb * limb
+  (part_high * per_high + middle / limb + low / two_limbs, low % two_limbs)
 }
 
 // The most that two nodes can differ by, in x or in y.
@@ -68,6 +86,12 @@ fn share_of(length: Length, part: i128, per: Denominator) -> (Int, i128) {
 
   claim result.0 * per + result.1 == length * part and 0 <= result.1 < per
 
+  // The product for two short edges does fit.
+  if part.checked_mul(length) is some(product) {
+    share = product.floor_div(per)
+    return (Int(share), product - share * per)
+  }
+
   var whole = 0, rest = i128(0)
   for digit in [length >> 48, (length >> 32) & 0xffff, (length >> 16) & 0xffff, length & 0xffff] {
     rest = rest * base + digit * part
@@ -77,9 +101,6 @@ fn share_of(length: Length, part: i128, per: Denominator) -> (Int, i128) {
 
   (whole, rest)
 }
-
-// Splitting a part at this unit keeps its product with a length within an i128.
-const limb = 1 << 55
 
 // Returns 1 if the position is to the left of the edge's line, -1 if it's to the right, and 0 if
 // it's on the line.
