@@ -2,8 +2,8 @@
 // memory for each pair of nodes, however many paths go between them.
 
 import ./contours { Edge }
+import ./corners { comes_before }
 import ./grid { Node }
-import ./overlay { comes_before }
 
 // Each edge is kept from its earlier end, with how many more times it was taken that way than back.
 pub type Netting { counts: Map<Edge, Int> }

@@ -7,21 +7,41 @@
 
 import ./column { Column }
 import ./contours { Edge }
+import ./corners { Corners, comes_before, is_at, is_sooner, reversed }
 import ./grid { Node }
 import ./position { Position, crossing_of }
 
 // A straight stretch of the border, with ink on its left. It ends where the next one starts, which
 // is wherever the border turns or touches itself.
 pub data Side {
-  line: Edge,   // The side runs along this, in the same direction.
-  start: Node,  // This is rounded.
-  next: Int,    // Where the border touches itself, this is the side that bounds the same ink.
+  line: Edge,  // The side is part of this, and runs the same way.
+  start: Node,  // The nearest node to where it starts.
+  next: Int,  // Where the border touches itself, this is the side that bounds the same ink.
   below: Int?,  // An earlier side of the ink or blank that's just below this one's left end.
+  is_rounded: Bool = false,  // Whether its start had to be rounded.
+  is_crossing: Bool = false,  // Whether it starts where two edges cross.
 }
 
-// The sides are in order of their left ends, and then from the bottom up. It's exact if no side's
-// start had to be rounded.
-pub data Overlay { sides: List<Side> = [], is_exact: Bool = true }
+// The sides are in order of their left ends, and then from the bottom up.
+pub data Overlay { sides: List<Side> = [] }
+
+pub fn Overlay.is_exact(self) -> Bool { not @sides.any(side => side.is_rounded) }
+
+// Adds the border's corners as they were before rounding, so that it can be overlaid again with no
+// loss. Its coarseness has to have been 1.
+pub fn Overlay.add_to(self, edit corners: Corners) {
+  for side in @sides {
+    next = @sides[side.next]
+    if next.is_rounded {
+      crossing = crossing_of(side.line, next.line) else panic("ink only touches itself at nodes")
+      corners.add_joint(side.line, crossing, next.line)
+    } else if next.is_crossing {
+      corners.add_joint(side.line, Position { node: next.start }, next.line)
+    } else {
+      corners.add(side.line.from, next.start, next.line.to)
+    }
+  }
+}
 
 // How many more crossings a drawing may have.
 pub data Allowance { crossings: Int }
@@ -32,22 +52,22 @@ pub fn Allowance.spend(edit self, count: Size) fails TooManyCrossings {
   @crossings -= count
 }
 
-data Corner { before: Node, node: Node, after: Node }
-
 // All the edges that run along one line where it's being cut.
 data Strand {
   edge: Edge,         // The one that goes on farthest, from its left end to its right.
   weight: Int,        // How much greater the winding count is above the strand than below it.
+  count: Int,         // How many edges it has. A border's side may stop short of its edge's end.
   winding: Int = 0,   // The count just above.
   side: Int? = none,  // The side that it's drawing, or else the one that the strand below had.
 }
 
 // The sides' starts are rounded to a grid whose spacing is `coarseness` times the contours'.
-pub fn overlay_of(contours: [List<Node>], coarseness: Int, edit allowance: Allowance) -> Overlay
+pub fn overlay_of(take corners: Corners, coarseness: Int, edit allowance: Allowance) -> Overlay
     fails TooManyCrossings {
   require coarseness >= 1
 
-  var corners = corners_of(contours), crossings = Heap<Position>()
+  corners.sort()
+  var crossings = Heap<Position>()
   var column = Column<Strand>.new(), leaving = List<Strand>(), overlay = Overlay {}
   while next_stop(corners, edit crossings) is some(stop) {
     run = column.find(strand => stop.side_of(strand.edge))
@@ -57,14 +77,9 @@ pub fn overlay_of(contours: [List<Node>], coarseness: Int, edit allowance: Allow
 
     leaving.clear()
     leaving.extend(arriving)
-    while corners.last() is some(corner) and is_at(stop, corner.node) {
-      add_edge(edit leaving, corner.node, corner.after, 1)
-      add_edge(edit leaving, corner.node, corner.before, -1)
-      corners.pop()
-    }
-
-    fan_out(edit leaving, stop, below?.winding else 0)
-    overlay.connect(stop, coarseness, arriving, edit leaving, below?.side)
+    has_joint = corners.take_at(stop, (edge, weight) => add_edge(edit leaving, edge, weight))
+    fan_out(edit leaving, below?.winding else 0)
+    overlay.connect(stop, coarseness, has_joint or passing > 1, arriving, edit leaving, below?.side)
 
     // Two strands are next to each other at some time before they cross.
     foresee(edit crossings, below, leaving.first() else above)
@@ -76,33 +91,14 @@ pub fn overlay_of(contours: [List<Node>], coarseness: Int, edit allowance: Allow
 }
 
 pub fn overlay_of_merged(contours: [List<Node>]) -> Overlay {
-  var no_crossings = Allowance { crossings: 0 }
-  overlay_of(contours, 1, edit no_crossings) catch _ { panic("merged contours never cross") }
+  var corners = Corners(), no_crossings = Allowance { crossings: 0 }
+  corners.add_contours(contours)
+  overlay_of(corners, 1, edit no_crossings) catch _ { panic("merged contours never cross") }
 }
-
-// The corner that comes first is at the end of the list.
-fn corners_of(contours: [List<Node>]) -> List<Corner> {
-  var corners = List<Corner>()
-  corners.reserve_exact(contours.sum(contour => contour.size))
-  for contour in contours {
-    for index, node in contour {
-      before = contour[(index + contour.size - 1) % contour.size]
-      corners.push(Corner { before, node, after: contour[(index + 1) % contour.size] })
-    }
-  }
-
-  corners.sort_with((one, other) => comes_before(other.node, one.node))
-  corners
-}
-
-pub fn comes_before(one: Node, other: Node) -> Bool { (one.x, one.y) < (other.x, other.y) }
-
-fn is_at(position: Position, node: Node) -> Bool { position.is_node() and position.node == node }
-fn is_sooner(one: Position, other: Position) -> Bool { one.compare(other) < 0 }
 
 // Returns the first corner or crossing, and removes all the crossings that are there.
-fn next_stop(corners: [Corner], edit crossings: Heap<Position>) -> Position? {
-  corner = corners.last().map(last => Position { node: last.node })
+fn next_stop(corners: Corners, edit crossings: Heap<Position>) -> Position? {
+  corner = corners.first()
   crossing: Position = crossings.peek() else return corner
   if corner is some(position) and is_sooner(position, crossing) { return corner }
   while crossings.peek() is some(first) and first.compare(crossing) == 0 {
@@ -113,17 +109,14 @@ fn next_stop(corners: [Corner], edit crossings: Heap<Position>) -> Position? {
 }
 
 // An edge adds its weight to its line at its left end, and takes it back at its right end. Either
-// way, that's 1 at the node that it leaves, and -1 at the node that it reaches.
-fn add_edge(edit strands: List<Strand>, here: Node, there: Node, weight: Int) {
-  if here == there { return }
-  edge = Edge { from: here, to: there }
-  strands.push(Strand {
-    edge: if comes_before(here, there) { edge } else { reversed(edge) },
-    weight,
-  })
+// way, that's 1 at the corner that it leaves, and -1 at the corner that it reaches.
+fn add_edge(edit strands: List<Strand>, outward: Edge, weight: Int) {
+  if comes_before(outward.from, outward.to) {
+    strands.push(Strand { edge: outward, weight, count: 1 })
+  } else if outward.from != outward.to {
+    strands.push(Strand { edge: reversed(outward), weight, count: -1 })
+  }
 }
-
-fn reversed(edge: Edge) -> Edge { Edge { from: edge.to, to: edge.from } }
 
 // This is positive if the other strand rises more steeply, and 0 if they're parallel.
 fn Strand.turn_to(self, other: Strand) -> i128 {
@@ -134,7 +127,7 @@ fn Strand.turn_to(self, other: Strand) -> i128 {
 
 // Puts the strands that leave a stop in order, with one for each line. One whose edges cancel out
 // is kept too, since it knows how far the longer of them goes on.
-fn fan_out(edit strands: List<Strand>, stop: Position, winding_below: Int) {
+fn fan_out(edit strands: List<Strand>, winding_below: Int) {
   strands.sort_with((one, other) => one.turn_to(other) > 0)
   var count = 0
   for index in 0..strands.size {
@@ -142,15 +135,16 @@ fn fan_out(edit strands: List<Strand>, stop: Position, winding_below: Int) {
     if count > 0 and strands[count - 1].turn_to(strand) == 0 {
       edit merged = strands[count - 1]
       merged.weight += strand.weight
+      merged.count += strand.count
       if comes_before(merged.edge.to, strand.edge.to) { merged.edge = strand.edge }
     } else {
-      strands[count] = Strand { edge: strand.edge, weight: strand.weight }
+      strands[count] = Strand { edge: strand.edge, weight: strand.weight, count: strand.count }
       count += 1
     }
   }
 
   strands.truncate(count)
-  strands.retain(strand => not is_at(stop, strand.edge.to))
+  strands.retain(strand => strand.count > 0)
   var winding = winding_below
   for edit strand in strands {
     winding += strand.weight
@@ -172,6 +166,7 @@ fn Overlay.connect(
   edit self,
   stop: Position,
   coarseness: Int,
+  is_crossing: Bool,
   arriving: [Strand],
   edit leaving: [Strand],
   side_below: Int?,
@@ -199,6 +194,9 @@ fn Overlay.connect(
   if passing_side is not none { return }
   for _, strand in reverse arriving {
     if strand.is_border() and strand.side is some(index) {
+      // The strand may have taken on a longer edge since the side began.
+      edit line = @sides[index].line
+      if strand.has_ink_above() { line.to = strand.edge.to } else { line.from = strand.edge.to }
       spokes.push((index, not strand.has_ink_above()))
     }
   }
@@ -206,9 +204,11 @@ fn Overlay.connect(
   // Each wedge of ink lies between a side that starts here and the next spoke, which ends here.
   for at, (index, starts_here) in spokes {
     if not starts_here { continue }
-    @sides[index].start = stop.rounded(coarseness)
     @sides[spokes[(at + 1) % spokes.size].0].next = index
-    if coarseness > 1 or not stop.is_node() { @is_exact = false }
+    edit side = @sides[index]
+    side.start = stop.rounded(coarseness)
+    side.is_rounded = coarseness > 1 or not stop.is_node()
+    side.is_crossing = is_crossing
   }
 }
 

@@ -1,9 +1,21 @@
+import random { Rng }
+import ./grid { signed_area }
 import ./helpers { box, nodes }
 import ./model { Pair, exact_winding }
 
+fn overlaid(
+  contours: [List<Node>],
+  borders: [Overlay] = [],
+  crossings: Int = 1_000_000,
+) -> Overlay {
+  var corners = Corners(), allowance = Allowance { crossings }
+  corners.add_contours(contours)
+  for border in borders { border.add_to(edit corners) }
+  overlay_of(corners, 1, edit allowance)
+}
+
 fn rings_of(contours: [List<Node>], crossings: Int = 1_000_000) -> List<List<Node>> {
-  var allowance = Allowance { crossings }
-  overlay = overlay_of(contours, 1, edit allowance)
+  overlay = overlaid(contours, crossings: crossings)
   overlay.cycles().map(cycle => cycle.map(index => overlay.sides[index].start))
 }
 
@@ -44,9 +56,8 @@ test "only a positive winding count is ink" {
 
 test "a crossing between nodes only makes the border inexact if it's one of its corners" {
   spike = nodes([(0, 0), (3, 0), (1, 7)])
-  var allowance = Allowance { crossings: 100 }
-  expect not overlay_of([spike, box(-2, 2, 5, 3)], 1, edit allowance).is_exact
-  expect overlay_of([spike, box(-2, 2, 5, 3), box(-1, 0, 4, 9)], 1, edit allowance).is_exact
+  expect not overlaid([spike, box(-2, 2, 5, 3)]).is_exact()
+  expect overlaid([spike, box(-2, 2, 5, 3), box(-1, 0, 4, 9)]).is_exact()
 }
 
 test "each crossing counts once, however often its edges are repeated" {
@@ -72,4 +83,26 @@ test "the border winds once around the ink of any contours" (one: Scrawl, other:
     spot = (cell % 25 * (unit / 6), cell / 25 * (unit / 6))
     expect exact_winding(border, spot) == if exact_winding(given, spot) > 0 { 1 } else { 0 }
   }
+}
+
+// On the smallest grid, many sides share a line or a point. On the largest, they nearly do.
+fn random_triangles(edit rng: Rng, unit: Int) -> List<List<Node>> {
+  blur = if unit > 1 { 2 } else { 0 }
+  List.filled_by(rng.between(0, 5), _ => {
+    tips = List.filled_by(3, _ => Node {
+      x: rng.between(-3, 3) * unit + rng.between(-blur, blur),
+      y: rng.between(-3, 3) * unit + rng.between(-blur, blur),
+    })
+
+    if signed_area(tips[0], tips[1], tips[2]) < 0 { tips.reversed() } else { tips }
+  })
+}
+
+test "overlaying borders gives just what overlaying their contours does" (seed: u64) {
+  var rng = random.new(seed)
+  unit = [1, 1, 20, 1 << 51][rng.below(4)]
+  [a, b, c] = List.filled_by(3, _ => random_triangles(edit rng, unit)) else panic("there are three")
+  in_stages = overlaid(c, [overlaid([], [overlaid(a), overlaid(b)])])
+  expect in_stages.sides.map(side => (side.start, side.next, side.is_rounded))
+    == overlaid(a + b + c).sides.map(side => (side.start, side.next, side.is_rounded))
 }

@@ -1,10 +1,11 @@
 // Sorts a border into shapes, each with its holes.
 
 import big { Integer }
+import ./corners { comes_before }
 import ./fillable { exact_product }
 import ./grid { Coordinate, Grid, Node, signed_area }
 import ./nib { Point }
-import ./overlay { Overlay, comes_before, overlay_of_merged }
+import ./overlay { Overlay, overlay_of_merged }
 
 // One connected piece of ink. The outer contour runs counterclockwise, and the holes clockwise.
 pub data Shape { outer: List<Point>, holes: List<List<Point>> }

@@ -7,9 +7,10 @@
 
 import ./coarseness { Coarseness }
 import ./contours { Edge }
+import ./corners { Corners, comes_before }
 import ./grid { Node }
 import ./netting { Netting }
-import ./overlay { Allowance, Side, TooManyCrossings, comes_before, overlay_of, overlay_of_merged }
+import ./overlay { Allowance, Side, TooManyCrossings, overlay_of, overlay_of_merged }
 
 // Returns contours that wind once around all where the given ones have a positive winding count.
 // They're on a grid whose spacing is `coarseness` times as large.
@@ -20,10 +21,12 @@ pub fn merged(
 ) -> List<List<Node>> fails TooManyCrossings {
   require coarseness >= 1
 
-  overlay = overlay_of(contours, coarseness, edit allowance)
+  var corners = Corners()
+  corners.add_contours(contours)
+  overlay = overlay_of(corners, coarseness, edit allowance)
 
   // A border that's on the grid already stays exact, however close its corners come to its sides.
-  patches = if overlay.is_exact { [] } else { patches_of(overlay.sides) }
+  patches = if overlay.is_exact() { [] } else { patches_of(overlay.sides) }
   overlay.cycles().map(cycle => {
     var contour = List<Node>()
     for span in spans_of(cycle, overlay.sides) {
