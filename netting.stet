@@ -20,7 +20,7 @@ pub fn Netting.add_path(edit self, start: Node, bends: [Node], end: Node) {
   @add_edge(from, end)
 }
 
-fn Netting.add_edge(edit self, from: Node, to: Node) {
+pub fn Netting.add_edge(edit self, from: Node, to: Node) {
   if comes_before(from, to) { @counts.get_or_insert(Edge { from, to }, 0) += 1 }
   if comes_before(to, from) { @counts.get_or_insert(Edge { from: to, to: from }, 0) -= 1 }
 }

@@ -26,7 +26,7 @@ import ./winding {
 }
 
 // One edge of a triangle, taken in the triangle's own direction.
-data Face { from: Node, to: Node, is_inked: Bool }
+pub data Face { from: Node, to: Node, is_inked: Bool }
 
 // A side of the polygon, as the faces of the last triangles that it passed over.
 type Side = whole(Face) | split(Face, Face)
@@ -35,7 +35,7 @@ type Side = whole(Face) | split(Face, Face)
 // began to `front`, and `end_track` leads back.
 data Strip<Front: Plain> { start_track: Face, front: Front, end_track: Face }
 
-pub type Sweep { sides: List<Side>, borders: List<Edge> }
+pub type Sweep { sides: List<Side>, pub readonly borders: List<Edge> }
   claim is_ring(@sides) and every side in @sides { side.is_nearly_straight() }
   // The outline has no loose ends.
   claim every node: Node { outflow_of(@borders, @sides, node) == 0 }
@@ -179,6 +179,19 @@ pub fn Sweep.move_to(edit self, corners: [Node]) {
 
   meet(edit @borders, track, closing.start_track)
   @sides[last] = closing.front
+}
+
+// The polygon as it is now. Its inked faces close the borders that have been recorded so far.
+pub fn Sweep.faces(self) -> List<Face> {
+  var faces = List<Face>()
+  for side in @sides {
+    match side {
+      :whole(face) => faces.push(face)
+      :split(first, second) => faces.extend([first, second])
+    }
+  }
+
+  faces
 }
 
 pub fn Sweep.finish(take self) -> List<List<Node>> {
