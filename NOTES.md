@@ -43,4 +43,4 @@
 - A drawing with no ink has no unit that's too fine.
 - A nib is too thin for a border if rounding could wipe it out, even if the grid leaves it some area. That can apply to a drawing of one stroke whose outline is accepted.
 - In a drawing, the tip of a taper is judged by the coarsest grid's spacing. A turn's tolerance is still judged by the stroke's own.
-- A page of 1,000 turning strokes of 100 poses each is accepted by default, and takes seconds, with or without a unit.
+- A page of 1,000 turning strokes of 100 poses each is accepted by default, and takes seconds, with or without a unit. So is a simple mark whose outline crosses itself again and again, as where a pen rests, slides along its own side or goes over its own path.

@@ -74,7 +74,20 @@ A drawing is refused for the first of these reasons that applies.
 | `stroke_refused(index, reason)` | `outline` would refuse that stroke. You can pass `max_steps`, which applies to each stroke. |
 | `nib_too_thin(index)` | The coarsest grid would flatten that stroke's nib, or nearly so, other than at the end of a taper. A nib that's 32 spacings wide, which is at most about 1.4e-14 of the drawing's reach, is never too thin. |
 | `unit_too_fine(finest)` | `unit` is less than the coarsest grid's spacing, which `finest` holds. That's at most 2^-51 (about 4.4e-16) of the greatest reach of any stroke with ink, or else the smallest float. So a billionth of that reach is never too fine, and nor is 1. |
-| `too_many_crossings` | The outlines cross themselves and each other more than `max_crossings` times, which is 10,000,000 by default. That many take about 25 seconds, and about 1.4 GB if they're all on the border. Crossings inside the ink count too, and so does each place where rounding has to bend a side to meet a corner. A unit adds nothing to the count, but with one, that many take over twice as long, and 2.4 GB. |
+| `too_many_crossings` | More than `max_crossings` crossings would be held in memory at once. The default is 10,000,000, which takes about 1.4 GB. See below for what counts. |
+
+**Crossings.** The limit is on memory, so it counts the crossings that are corners of the border, and each place where rounding has to bend a side to meet a corner. Crossings that are hidden inside the ink don't count as such. But where there are many, the drawing is merged a part at a time, and the crossings on the borders of the parts that are being held count too. So a huge tangle is refused even if another stroke covers it. A drawing is also refused if one still nib, or a few steps of one stroke, hide more crossings than the limit by themselves. A unit adds nothing to the count, and nor does reordering or repeating the strokes.
+
+The limit doesn't bound the time. These times are for one core of a modest machine.
+
+| Drawing | Time |
+|-|-|
+| A pen that rests for 4,000 poses, or slides along its own side for 10,000 | 0.1 seconds |
+| 300 laps of one circle, of 100 poses each | 1 second, and 10 for 3,000 laps |
+| 1,000 strokes of 100 poses from a tablet, whose jitter spins a nib of 32 corners | 15 to 20 seconds and 270 MB, and twice both for 64 corners |
+| A lattice that's at the default limit | 25 seconds. With a unit, it takes over twice as long, and 2.4 GB |
+| A random scribble that's near the default limit, or refused for it | About a minute |
+| A scribble of 20,000 long lines that fills in solid | 20 seconds, and in proportion for more |
 
 ## What's proved
 The claims are on `outline` and `border` in penstroke.stet, on `Nib.new` in nib.stet, and in position.stet, coarseness.stet and proved.stet.

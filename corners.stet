@@ -32,6 +32,8 @@ pub fn Corners.add_joint(edit self, arriving: Edge, position: Position, leaving:
   @joints.push(Joint { position, arriving, leaving })
 }
 
+pub fn Corners.count(self) -> Int { @plain.size + @joints.size }
+
 pub fn Corners.sort(edit self) {
   @plain.sort_with((one, other) => comes_before(other.node, one.node))
   @joints.sort_with((one, other) => is_sooner(other.position, one.position))

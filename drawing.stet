@@ -1,13 +1,15 @@
 // Checks a list of strokes, and merges their outlines on one grid.
 
 import ./grid { Grid, Node, has_depth }
-import ./nib { Nib, Pose }
-import ./overlay { Allowance, TooManyCrossings }
-import ./snapping { merged }
+import ./nib { Nib, Point, Pose }
+import ./overlay { TooManyCrossings }
+import ./slicing { Trail }
+import ./snapping { Allowance, merged }
 import ./stroke {
   StrokeError, default_max_steps, grid_for, is_acceptable, is_still, is_thick, thin_pose, validate,
 }
 import ./tracing { outline_on_grid }
+import ./uniting { Layer }
 
 pub data Stroke { nib: Nib, poses: List<Pose> }
 
@@ -146,41 +148,61 @@ pub fn merged_ink(
   max_crossings: Int,
 ) -> List<List<Node>> fails TooManyCrossings {
   var allowance = Allowance { crossings: max_crossings }
-  var contours = List<List<Node>>(), by_coarseness = Map<Int, List<List<Node>>>()
-  for stroke in strokes {
-    if not has_ink(stroke) { continue }
+  var layers = List<Layer>(), by_coarseness = Map<Int, List<Layer>>()
+  for index in inked_in_order(strokes) {
+    stroke = strokes[index]
     if is_still(stroke.poses) {
       corners = stroke.nib.at(stroke.poses[0]).map(corner => grid.cell_of(corner))
-      contours.append(merged([corners], 1, edit allowance))
+      layers.push(Layer { contours: merged([Layer { contours: [corners] }], 1, edit allowance) })
       continue
     }
 
-    own_grid = grid_of(stroke)
-    outline = outline_on_grid(stroke.nib, stroke.poses, tolerance, own_grid)
+    own_grid = if is_on_grid(stroke, grid) { grid } else { grid_of(stroke) }
+    layer = Layer {
+      contours: outline_on_grid(stroke.nib, stroke.poses, tolerance, own_grid),
+      trail: Trail { nib: stroke.nib, poses: stroke.poses, tolerance, grid: own_grid },
+    }
+
     coarseness = (grid.spacing / own_grid.spacing).to_int() else panic("the nib spans a spacing")
-    if coarsened(outline, coarseness) is some(exact) {
-      contours.append(exact)
+    if coarseness == 1 {
+      layers.push(layer)
     } else {
-      by_coarseness.get_or_insert(coarseness, []).append(outline)
+      by_coarseness.get_or_insert(coarseness, []).push(layer)
     }
   }
 
   for coarseness, outlines in by_coarseness {
-    contours.append(merged(outlines, coarseness, edit allowance))
+    layers.push(Layer { contours: merged(outlines, coarseness, edit allowance) })
   }
 
-  merged(contours, 1, edit allowance)
+  merged(layers, 1, edit allowance)
 }
 
-// Moves contours to a coarser grid, unless one of their nodes isn't on it.
-fn coarsened(contours: [List<Node>], coarseness: Int) -> List<List<Node>>? {
-  require coarseness >= 1
-
-  for contour in contours {
-    if contour.any(node => node.x % coarseness != 0 or node.y % coarseness != 0) { return none }
+// Returns the index of each different stroke that has ink. How the strokes are grouped decides how
+// many crossings are counted, so this order doesn't depend on the one that they were given in.
+fn inked_in_order(strokes: [Stroke]) -> List<Int> {
+  var keyed = List<(List<F64>, Int)>()
+  for index, stroke in strokes {
+    if has_ink(stroke) { keyed.push((numbers_of(stroke), index)) }
   }
 
-  contours.map(contour => {
-    contour.map(node => Node { x: node.x / coarseness, y: node.y / coarseness })
+  keyed.sort_with((one, other) => one.0 < other.0)
+  keyed.dedup_by(entry => entry.0[..])
+  keyed.map(entry => entry.1)
+}
+
+fn numbers_of(stroke: Stroke) -> List<F64> {
+  var numbers: List<F64> = [F64(stroke.poses.size)]
+  for pose in stroke.poses { numbers.extend([pose.x, pose.y, pose.angle, pose.scale]) }
+  for corner in stroke.nib.corners { numbers.extend([corner.x, corner.y]) }
+  numbers
+}
+
+// Whether its outline can be traced on a grid that's coarser than its own, with nothing rounded.
+fn is_on_grid(stroke: Stroke, grid: Grid) -> Bool {
+  stroke.poses.all(pose => {
+    pose.angle == stroke.poses[0].angle
+      and grid.has(Point { x: pose.x, y: pose.y })
+      and stroke.nib.at(Pose { ..pose, x: 0.0, y: 0.0 }).all(corner => grid.has(corner))
   })
 }

@@ -151,3 +151,5 @@ pub fn Grid.cell_of(self, point: Point) -> Node {
 }
 
 pub fn Grid.point_at(self, node: Node) -> Point { vec2(F64(node.x), F64(node.y)) * @spacing }
+
+pub fn Grid.has(self, point: Point) -> Bool { @point_at(@nearest(point)) == point }

@@ -23,7 +23,8 @@ pub data Side {
 }
 
 // The sides are in order of their left ends, and then from the bottom up.
-pub data Overlay { sides: List<Side> = [] }
+// `crossings` is how many of them start at one.
+pub data Overlay { sides: List<Side> = [], crossings: Size = 0 }
 
 pub fn Overlay.is_exact(self) -> Bool { not @sides.any(side => side.is_rounded) }
 
@@ -43,14 +44,7 @@ pub fn Overlay.add_to(self, edit corners: Corners) {
   }
 }
 
-// How many more crossings a drawing may have.
-pub data Allowance { crossings: Int }
 pub data TooManyCrossings {}
-
-pub fn Allowance.spend(edit self, count: Size) fails TooManyCrossings {
-  if count > @crossings { fail TooManyCrossings {} }
-  @crossings -= count
-}
 
 // All the edges that run along one line where it's being cut.
 data Strand {
@@ -61,11 +55,24 @@ data Strand {
   side: Int? = none,  // The side that it's drawing, or else the one that the strand below had.
 }
 
+// Ordinary writing hides far fewer crossings than this for each corner.
+const hidden_per_corner = 2
+
 // The sides' starts are rounded to a grid whose spacing is `coarseness` times the contours'.
-pub fn overlay_of(take corners: Corners, coarseness: Int, edit allowance: Allowance) -> Overlay
-    fails TooManyCrossings {
+// `max_crossings` limits those that are on the border, since each takes memory.
+//
+// Crossings that are hidden inside the ink only take time. This gives up, and returns none, once
+// they've outnumbered the corners that it's passed by too much, and by `max_hidden` more than that.
+pub fn overlay_of(
+  take corners: Corners,
+  coarseness: Int,
+  max_crossings: Int,
+  max_hidden: Int,
+) -> Overlay? fails TooManyCrossings {
   require coarseness >= 1
 
+  // With a head start, a large drawing isn't given up for one knot at its left end.
+  var patience = max_hidden + 64 + corners.count() / 16
   corners.sort()
   var crossings = Heap<Position>()
   var column = Column<Strand>.new(), leaving = List<Strand>(), overlay = Overlay {}
@@ -73,13 +80,18 @@ pub fn overlay_of(take corners: Corners, coarseness: Int, edit allowance: Allowa
     run = column.find(strand => stop.side_of(strand.edge))
     (below, arriving, above) = (column.below(run), column.items(run), column.above(run))
     passing = arriving.count(strand => not is_at(stop, strand.edge.to))
-    if passing > 1 { allowance.spend(passing - 1) }
+    (corner_count, side_count) = (corners.count(), overlay.sides.size)
 
     leaving.clear()
     leaving.extend(arriving)
     has_joint = corners.take_at(stop, (edge, weight) => add_edge(edit leaving, edge, weight))
     fan_out(edit leaving, below?.winding else 0)
     overlay.connect(stop, coarseness, has_joint or passing > 1, arriving, edit leaving, below?.side)
+
+    if overlay.crossings > max_crossings { fail TooManyCrossings {} }
+    is_hidden = corners.count() == corner_count and overlay.sides.size == side_count
+    patience += if is_hidden { -max(passing - 1, 0) } else { hidden_per_corner }
+    if patience < 0 { return none }
 
     // Two strands are next to each other at some time before they cross.
     foresee(edit crossings, below, leaving.first() else above)
@@ -91,9 +103,9 @@ pub fn overlay_of(take corners: Corners, coarseness: Int, edit allowance: Allowa
 }
 
 pub fn overlay_of_merged(contours: [List<Node>]) -> Overlay {
-  var corners = Corners(), no_crossings = Allowance { crossings: 0 }
+  var corners = Corners()
   corners.add_contours(contours)
-  overlay_of(corners, 1, edit no_crossings) catch _ { panic("merged contours never cross") }
+  (overlay_of(corners, 1, 0, 0) catch _ { none }) else panic("merged contours never cross")
 }
 
 // Returns the first corner or crossing, and removes all the crossings that are there.
@@ -209,6 +221,7 @@ fn Overlay.connect(
     side.start = stop.rounded(coarseness)
     side.is_rounded = coarseness > 1 or not stop.is_node()
     side.is_crossing = is_crossing
+    if is_crossing { @crossings += 1 }
   }
 }
 

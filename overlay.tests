@@ -8,10 +8,10 @@ fn overlaid(
   borders: [Overlay] = [],
   crossings: Int = 1_000_000,
 ) -> Overlay {
-  var corners = Corners(), allowance = Allowance { crossings }
+  var corners = Corners()
   corners.add_contours(contours)
   for border in borders { border.add_to(edit corners) }
-  overlay_of(corners, 1, edit allowance)
+  overlay_of(corners, 1, crossings, 1_000_000) else panic("it has the patience")
 }
 
 fn rings_of(contours: [List<Node>], crossings: Int = 1_000_000) -> List<List<Node>> {

@@ -108,7 +108,8 @@ pub fn outline(nib: Nib, poses: [Pose], tolerance: F64, max_steps: Int? = none) 
 //
 // A hole that encloses less than `min_hole_area` is filled, along with any shapes inside it. The
 // tolerance and `max_steps` apply to each stroke, as they do in `outline`. A tangle can have more
-// crossings than memory can hold, so a drawing is refused if it has more than `max_crossings`.
+// crossings than memory can hold, so a drawing is refused if over `max_crossings` would be held at
+// once. Those that are hidden inside the ink seldom have to be.
 //
 // With a `unit`, which is a length in the drawing, each coordinate comes back as the nearest whole
 // number of units from (0, 0), and a half goes up. Detail that's finer than a unit may be lost. The

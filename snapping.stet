@@ -7,23 +7,28 @@
 
 import ./coarseness { Coarseness }
 import ./contours { Edge }
-import ./corners { Corners, comes_before }
+import ./corners { comes_before }
 import ./grid { Node }
 import ./netting { Netting }
-import ./overlay { Allowance, Side, TooManyCrossings, overlay_of, overlay_of_merged }
+import ./overlay { Side, TooManyCrossings, overlay_of_merged }
+import ./uniting { Layer, united }
 
-// Returns contours that wind once around all where the given ones have a positive winding count.
-// They're on a grid whose spacing is `coarseness` times as large.
-pub fn merged(
-  contours: [List<Node>],
-  coarseness: Int,
-  edit allowance: Allowance,
-) -> List<List<Node>> fails TooManyCrossings {
+// How many more crossings a drawing may have.
+pub data Allowance { crossings: Int }
+
+fn Allowance.spend(edit self, count: Size) fails TooManyCrossings {
+  if count > @crossings { fail TooManyCrossings {} }
+  @crossings -= count
+}
+
+// Returns contours that wind once around all the layers' ink. They're on a grid whose spacing is
+// `coarseness` times as large.
+pub fn merged(layers: [Layer], coarseness: Int, edit allowance: Allowance) -> List<List<Node>>
+    fails TooManyCrossings {
   require coarseness >= 1
 
-  var corners = Corners()
-  corners.add_contours(contours)
-  overlay = overlay_of(corners, coarseness, edit allowance)
+  overlay = united(layers, coarseness, allowance.crossings)
+  allowance.spend(overlay.crossings)
 
   // A border that's on the grid already stays exact, however close its corners come to its sides.
   patches = if overlay.is_exact() { [] } else { patches_of(overlay.sides) }

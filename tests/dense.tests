@@ -63,3 +63,18 @@ test "a simple mark needs no more crossings than its outlines have corners" (see
   corners = strokes.sum(stroke => outline(nib, stroke.poses, 0.01).sum(contour => contour.size))
   expect border(strokes, 0.01, max_crossings: corners).size == 1
 }
+
+test "reordering or repeating dense strokes changes neither their border nor a refusal" (
+  seed: u64,
+) {
+  var rng = random.new(seed)
+  strokes = dense_poses(edit rng)[..60]
+    .chunks([1, 10][rng.below(2)])
+    .map(poses => Stroke { nib: chisel(), poses: copy poses })
+
+  var others = strokes + strokes.filter(_ => rng.chance(0.5))
+  rng.shuffle(edit others)
+  limit = rng.below(200)
+  expect (border(others, 0.01, max_crossings: limit) catch _ { [] })
+    == (border(strokes, 0.01, max_crossings: limit) catch _ { [] })
+}
