@@ -1,5 +1,7 @@
 // Ink has to merge along level or upright sides that touch, though decimals may miss by a hair.
 
+import math { pi }
+import random { Rng }
 import vectors { vec2 }
 import ../helpers { nib_of, points }
 import ../penstroke { Nib, Pose, Shape, Stroke, border }
@@ -62,4 +64,62 @@ test "an integer border keeps a gap of one spacing" {
       holes: [],
     },
   ]
+}
+
+// Each place is a pitch after the last, and up to `gap` more.
+fn random_places(edit rng: Rng, pitch: F64, gap: F64) -> List<F64> {
+  var place = 3.0 * rng.normal()
+  List.filled_by(rng.between(2, 6), _ => {
+    place += pitch + gap * rng.float()
+    place
+  })
+}
+
+test "a fill whose sides are less than a spacing apart is solid, however it's drawn" (seed: u64) {
+  var rng = random.new(seed)
+
+  // A far dot makes the spacing 2^-32, so that a gap can be nearly as wide as that.
+  (far, gap) = [(0.0, 0.0), (1e6, 0.99 * 1.0.ldexp(-32))][rng.below(2)]
+  half = vec2(0.1 + rng.float(), 0.1 + rng.float())
+  offset = half * (rng.float() - 0.5)
+  nib = Nib(square().corners.map(corner => vec2(corner.x * half.x, corner.y * half.y) + offset))
+  (quarters, scale) = (rng.below(4), [1.0, 0.3][rng.below(2)])
+  hold = Pose { x: 0.0, y: 0.0, angle: F64(quarters) * pi / 2.0, scale }
+  size = (nib.at(hold)[2] - nib.at(hold)[0]).map(F64.abs)
+  (xs, ys) = (random_places(edit rng, size.x, gap), random_places(edit rng, size.y, gap))
+  lines = if rng.chance(0.5) {
+    ys.map(y => Stroke { nib, poses: xs.map(x => Pose { ..hold, x, y }) })
+  } else {
+    xs.map(x => Stroke { nib, poses: ys.map(y => Pose { ..hold, x, y }) })
+  }
+
+  var strokes = match rng.below(4) {
+    0 => copy lines
+    1 => to_and_fro(lines)
+    2 => lines.flat_map(line => line.poses.map(pose => Stroke { nib, poses: [pose] }))
+    else => [with_lifts(lines)]
+  }
+
+  // A slanted stroke across the seams mustn't leave a sliver where it meets them.
+  if rng.chance(0.5) {
+    ends = [(xs[0], ys[0]), (xs[xs.size - 1], ys[ys.size - 1])]
+    strokes.push(Stroke { nib, poses: ends.map(((x, y)) => Pose { ..hold, x, y }) })
+  }
+
+  if far > 0.0 {
+    strokes.push(Stroke { nib, poses: [Pose { ..hold, x: far }] })
+  }
+
+  expect border(strokes, 0.01).map(shape => shape.holes.size)
+    == if far > 0.0 { [0, 0][..] } else { [0] }
+}
+
+// One stroke that lifts its pen between the others.
+fn with_lifts(strokes: [Stroke]) -> Stroke {
+  poses = strokes.flat_map(stroke => {
+    (first, last) = (stroke.poses[0], stroke.poses[stroke.poses.size - 1])
+    [Pose { ..first, scale: 0.0 }][..] + stroke.poses + [Pose { ..last, scale: 0.0 }]
+  })
+
+  Stroke { ..strokes[0], poses }
 }
