@@ -13,13 +13,14 @@
 6. A nib, a pose or a tolerance that makes no sense is refused with a reason, and never causes a panic.
 7. No stroke of an ordinary size is refused because of rounding. README.md gives those sizes.
 8. In the very numbers that I get back, no contour of a border crosses or touches itself, and two contours meet only at single points, without crossing. The even-odd and nonzero rules fill a border alike.
-9. Apart from rounding and filled pinholes, a border encloses all of its strokes' ink, and nothing else.
+9. Apart from rounding, closed seams and filled pinholes, a border encloses all of its strokes' ink, and nothing else.
 10. With fixed integer nibs on integer positions, any border that I get is exact if its true corners are all integers, unless a unit other than 1 rounds them.
 11. Reordering the strokes, or listing one twice, changes no border. Nor does adding one with no poses, or whose scale is always 0.
 12. No drawing causes a panic, and none of an ordinary size is refused because of rounding. A stroke that's too thin for a border is refused, and never just left out, though a unit may lose detail that's finer than itself, even a whole dot.
 13. With a unit, every coordinate that I get back is a whole number.
 14. Apart from filled pinholes, a unit changes the ink only within one unit of the border that I'd get without it.
 15. No drawing is refused because its unit is coarse, and a billionth of the reach of its ink is never too fine.
+16. Where nibs neither turn nor change size, ink merges along level or upright sides that touch, or that are less than one spacing of the coarsest grid apart, even within one stroke. An exact integer border keeps every gap.
 
 ## Other rules
 - Between poses, the position, angle and scale each change at a steady rate. Angles aren't wrapped, so going from 0 to 2π is a full turn, and going from 350° to 10° turns back by 340°.
@@ -36,6 +37,7 @@
 - Any stroke whose reach is 2^52 or more is refused as too large, after a bad tolerance or pose and before any other reason. The reach is worked out in floats, so one that rounds up to 2^52 counts. So does a corner with a coordinate that large, even if it was dropped as a repeat. A nib whose own radius overflows a float is too large at any scale.
 - A stroke with no ink doesn't count toward a border's grid, but it still refuses the drawing if its outline would be refused.
 - A border's corners round to the nearest node, with halves going up. Rounding never opens a crack inside a stroke's ink, even where a thinner stroke lies on it.
+- One stroke that isn't a fixed integer nib on integer positions lets seams close all over its drawing, even between strokes that are. Seams are closed before holes are judged, and before a unit rounds anything.
 - Blank that's closed in by several shapes, which meet only at points, isn't a hole, so a least area never fills it.
 - A hole's area is that of the contour that I'd get back, taken exactly, with nothing off for its islands. With a unit, it's multiplied by the unit squared.
 - A unit counts as the exact value of its float. So 0.25 is a hair under 2.5 units of 0.1, and comes back as 2.

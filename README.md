@@ -58,7 +58,8 @@ demo/main.stet draws a sheet of strokes and borders as SVG. Build it with `stet 
 ## Borders
 - **Shapes.** Each is one connected piece of ink. Its outer contour runs counterclockwise, and its holes clockwise. An island in a hole is a shape of its own. Pieces that share a stretch of side merge, and those that meet only at points don't. A hole that touches another contour at a point is still a separate hole.
 - **Contours** never cross, or touch themselves, and two meet only at single points, so any fill rule will do. None has a corner that repeats or runs straight on. Each starts at its corner with the least x, and then the least y. Shapes are sorted by their outer contours, corner by corner, and so are each shape's holes. Reordering the strokes, repeating one or adding one with no ink changes no border.
-- **Rounding.** Corners are put on the coarsest grid of any stroke with ink, and the border moves by at most 3 of its spacings. Ink or blank that's thinner than 5 spacings may vanish, or be pinched in two. Strokes that just touch along a slanted side may come apart by that much, if their corners aren't on the grid. With fixed integer nibs on integer positions, a border is exact if its true corners are all integers, unless a unit rounds them.
+- **Rounding.** Corners are put on the coarsest grid of any stroke with ink, and apart from seams, the border moves by at most 3 of its spacings. Ink or blank that's thinner than 5 spacings may vanish, or be pinched in two. Strokes that just touch along a slanted side may come apart by that much, if their corners aren't on the grid. With fixed integer nibs on integer positions, a border is exact if its true corners are all integers, unless a unit rounds them.
+- **Seams.** Where nibs neither turn nor change size, ink merges along level or upright sides that touch, or that are less than one of those spacings apart, even within one stroke. So rows at a pitch of the nib's width are solid. Such sides may also merge if they're less than 16 spacings apart, which adds no ink more than 8 from an outline. If every stroke is a fixed integer nib on integer positions, every gap is kept.
 - **Pinholes.** A hole that encloses less than `min_hole_area`, which is 0 by default, is filled, along with any shapes inside it.
 - **Units.** With a `unit`, which is a length in the drawing, each coordinate comes back as the nearest whole number of units from (0, 0), still as a float. A half goes up, so -1.5 becomes -1. One that misses a half by no more than the rounding above may go either way. The tolerance and `min_hole_area` stay in the drawing's own measure, and a hole's area is that of its rounded contour, times the unit squared.
 - **What a unit changes.** Shapes and contours keep their rules, and still never cross. So a side that passes within half a unit of a corner, in both x and y, may be bent to meet it, and detail that's finer than a unit may be lost, even a whole dot. Apart from filled pinholes, the ink only changes within 0.71 units of the border that you'd get without one. At a unit of 1, a border that's all integers is unchanged. No unit is too coarse.
@@ -131,6 +132,7 @@ The proofs take the claims of Stet's standard library as given.
 - That a nib which isn't convex is refused, that so is a moving stroke whose nib rounding would flatten, and which reason each refusal gives.
 - That a border's shapes and contours keep the rules above, including their order and their pinholes. These are compared with a model in integer arithmetic, for random drawings. That no two sides cross is also checked on every call.
 - That a border encloses its strokes' ink to within 3 spacings, is exact for integers, and doesn't depend on the strokes' order or repeats.
+- That seams close, and that wider gaps don't. These are checked on random fills and pairs of rows.
 - That a stroke is never left out of a border for being thin, that a nib 32 spacings wide is never refused for it, how crossings are counted, and which reason each refusal gives.
 - That a border in units keeps the rules on shapes, contours, order and pinholes, that its corners are rounded from those without a unit, that its ink changes only within 0.71 units, and that a unit of 1 leaves an integer border unchanged. These are checked on random drawings. That a unit adds no crossings to the count is tested by examples.
 - That `border` ends, and that no drawing makes it panic. A negative `max_steps` or `max_crossings` is the caller's mistake.

@@ -3,6 +3,7 @@
 import ./grid { Grid, Node, has_depth }
 import ./nib { Nib, Point, Pose }
 import ./overlay { TooManyCrossings }
+import ./seams { Seams }
 import ./slicing { Trail }
 import ./snapping { Allowance, merged }
 import ./stroke {
@@ -149,11 +150,14 @@ pub fn merged_ink(
 ) -> List<List<Node>> fails TooManyCrossings {
   var allowance = Allowance { crossings: max_crossings }
   var layers = List<Layer>(), by_coarseness = Map<Int, List<Layer>>()
+  var seams = Seams()
   for index in inked_in_order(strokes) {
     stroke = strokes[index]
     if is_still(stroke.poses) {
       corners = stroke.nib.at(stroke.poses[0]).map(corner => grid.cell_of(corner))
-      layers.push(Layer { contours: merged([Layer { contours: [corners] }], 1, edit allowance) })
+      contours = merged([Layer { contours: [corners] }], 1, edit allowance)
+      seams.add(contours, 1)
+      layers.push(Layer { contours })
       continue
     }
 
@@ -164,6 +168,7 @@ pub fn merged_ink(
     }
 
     coarseness = (grid.spacing / own_grid.spacing).to_int() else panic("the nib spans a spacing")
+    seams.add(layer.contours, coarseness)
     if coarseness == 1 {
       layers.push(layer)
     } else {
@@ -173,6 +178,11 @@ pub fn merged_ink(
 
   for coarseness, outlines in by_coarseness {
     layers.push(Layer { contours: merged(outlines, coarseness, edit allowance) })
+  }
+
+  // Integers aren't rounded, so any gap between them is meant.
+  if not strokes.all(stroke => not has_ink(stroke) or is_on_integers(stroke)) {
+    for bridge in seams.bridges() { layers.push(Layer { contours: [bridge] }) }
   }
 
   merged(layers, 1, edit allowance)

@@ -123,3 +123,25 @@ fn with_lifts(strokes: [Stroke]) -> Stroke {
 
   Stroke { ..strokes[0], poses }
 }
+
+test "a gap of 16 spacings stays open" (seed: u64) {
+  var rng = random.new(seed)
+  y = rng.float()
+  expect border([row(y), row(y + 0.3 + 16.0 * 1.0.ldexp(-48))], 0.01).size == 2
+}
+
+test "a lifted pen leaves no ink between two of its paths that are a hair apart" {
+  route = [
+    (0.0, 0.0, 1.0),
+    (0.0, 0.0, 0.0),
+    (0.0, 5.0, 0.0),
+    (9.0, 5.0, 0.0),
+    (9.0, 5.0 + 1e-14, 0.0),
+    (1.0, 5.0 + 1e-14, 0.0),
+    (1.0, 9.0, 0.0),
+    (1.0, 9.0, 1.0),
+  ]
+  poses = route.map(((x, y, scale)) => Pose { x, y, scale })
+  expect border([Stroke { nib: small_square(), poses }], 0.01).map(shape => shape.outer.size)
+    == [4, 4]
+}
