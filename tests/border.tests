@@ -245,6 +245,19 @@ test "a unit of 1 doesn't reopen a pinhole in a border that's otherwise all inte
   expect border(strokes, 0.01, 64.0, unit: 1.0) == [shape(frame)]
 }
 
+test "a thin frame whose hole is filled is still solid with a unit" {
+  thin = along([(0.0, 0.0), (8.0, 0.0), (8.0, 8.0), (0.0, 8.0), (0.0, 0.0)], scale: 0.2)
+  expect border([thin], 0.01, 100.0, unit: 1.0) == [shape([(0, 0), (8, 0), (8, 8), (0, 8)])]
+}
+
+test "a distant dot doesn't decide whether a unit of 1 fills a hole" {
+  strokes: List<Stroke> = [ring(10.0), along([(0.4, 0.0), (0.4, 10.0)]), along([(50.5, 0.0)])]
+  dot = shape([(50, -1), (52, -1), (52, 1), (50, 1)])
+  expect border(strokes, 0.01, 64.0, unit: 1.0) == [shape(frame), dot]
+  expect border(strokes[..2], 0.01, 64.0, unit: 1.0) == [shape(frame)]
+  expect border(strokes, 0.01, 60.0, unit: 1.0) == [shape(frame, [window]), dot]
+}
+
 test "a unit of 1 is never too fine, even on the coarsest grid of all" {
   strokes = [through([(0, 0), (4_000_000_000_000_001, 0)])]
   expect border(strokes, 0.01, unit: 1.0) == border(strokes, 0.01)
