@@ -331,6 +331,30 @@ test "a unit changes the ink only within 0.71 of itself of the border" (seed: u6
   }
 }
 
+test "a unit loses no ink that's over 0.71 of itself inside the border, with any least area" (
+  seed: u64,
+) {
+  var rng = random.new(seed)
+  (drawn, unit) = drawing_with_unit(edit rng)
+
+  // Rounding may wipe out the walls of this frame, or enlarge its hole.
+  (size, wall) = (unit * (3.0 + 9.0 * rng.float()), unit * rng.float() + 40.0 * spacing_of(drawn))
+  route = [(0.0, 0.0), (size, 0.0), (size, size), (0.0, size), (0.0, 0.0)]
+  frame = Stroke {
+    nib: nib_of(integer_nibs[0]),
+    poses: route.map(((x, y)) => Pose { x, y, scale: wall }),
+  }
+
+  (strokes, least) = (drawn + [frame], size * size * 2.0 * rng.float())
+  before = near_contours(border(strokes, tolerance, least), unit)
+  after = near_contours(border(strokes, tolerance, least, unit: unit), 1.0)
+  for _ in 0..300 {
+    spot = spot_near(edit rng, before, [1.0, 5.0][rng.below(2)])
+    expect winding_at(after, spot) >= winding_at(before, spot)
+      or before.any(contour => distance_to_border(contour, spot) <= 0.71)
+  }
+}
+
 test "with a unit, a least area takes away the holes that come back smaller" (seed: u64) {
   var rng = random.new(seed)
   strokes = strokes_of(integer_drawing(edit rng) + integer_drawing(edit rng))
