@@ -1,7 +1,6 @@
 # Notes
 
 ## Open questions
-- At a unit of 1, what if a border is all integers only because a pinhole was filled, and rounding would make that hole large enough to keep? One rule says that the border is unchanged, and another that a hole is judged by its rounded contour. For now it's unchanged.
 - Does the reach of a drawing's ink include the poses where a stroke with ink has lifted its pen? For now it does, since they count toward that stroke's grid. It only matters if they're over two million times as far out as the ink.
 
 ## Rules that must always hold
@@ -18,7 +17,7 @@
 11. Reordering the strokes, or listing one twice, changes no border. Nor does adding one with no poses, or whose scale is always 0.
 12. No drawing causes a panic, and none of an ordinary size is refused because of rounding. A stroke that's too thin for a border is refused, and never just left out, though a unit may lose detail that's finer than itself, even a whole dot.
 13. With a unit, every coordinate that I get back is a whole number.
-14. Apart from filled pinholes, a unit changes the ink only within one unit of the border that I'd get without it.
+14. A unit loses no ink that's more than one unit inside the border that I'd get without it, with the same least area. Nor does it add any that's more than one unit outside, apart from holes that are filled once they're rounded.
 15. No drawing is refused because its unit is coarse, and a billionth of the reach of its ink is never too fine.
 16. Where nibs neither turn nor change size, ink merges along level or upright sides that touch, or that are less than one spacing of the coarsest grid apart, even within one stroke. An exact integer border keeps every gap.
 
@@ -39,7 +38,7 @@
 - A border's corners round to the nearest node, with halves going up. Rounding never opens a crack inside a stroke's ink, even where a thinner stroke lies on it.
 - One stroke that isn't a fixed integer nib on integer positions lets seams close all over its drawing, even between strokes that are. Seams are closed before holes are judged, and before a unit rounds anything.
 - Blank that's closed in by several shapes, which meet only at points, isn't a hole, so a least area never fills it.
-- A hole's area is that of the contour that I'd get back, taken exactly, with nothing off for its islands. With a unit, it's multiplied by the unit squared.
+- A hole's area is that of the contour that I'd get back, taken exactly, with nothing off for its islands. With a unit, it's judged both without the unit and with it, when it's multiplied by the unit squared.
 - A unit counts as the exact value of its float. So 0.25 is a hair under 2.5 units of 0.1, and comes back as 2.
 - Blank that's closed in by rounding to a unit is a hole like any other, so a least area may fill it.
 - A drawing with no ink has no unit that's too fine.

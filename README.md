@@ -61,8 +61,8 @@ demo/main.stet draws a sheet of strokes and borders as SVG. Build it with `stet 
 - **Rounding.** Corners are put on the coarsest grid of any stroke with ink, and apart from seams, the border moves by at most 3 of its spacings. Ink or blank that's thinner than 5 spacings may vanish, or be pinched in two. Strokes that just touch along a slanted side may come apart by that much, if their corners aren't on the grid. With fixed integer nibs on integer positions, a border is exact if its true corners are all integers, unless a unit rounds them.
 - **Seams.** Where nibs neither turn nor change size, ink merges along level or upright sides that touch, or that are less than one of those spacings apart, even within one stroke. So rows at a pitch of the nib's width are solid. Such sides may also merge if they're less than 16 spacings apart, which adds no ink more than 8 from an outline. If every stroke is a fixed integer nib on integer positions, every gap is kept.
 - **Pinholes.** A hole that encloses less than `min_hole_area`, which is 0 by default, is filled, along with any shapes inside it.
-- **Units.** With a `unit`, which is a length in the drawing, each coordinate comes back as the nearest whole number of units from (0, 0), still as a float. A half goes up, so -1.5 becomes -1. One that misses a half by no more than the rounding above may go either way. The tolerance and `min_hole_area` stay in the drawing's own measure, and a hole's area is that of its rounded contour, times the unit squared.
-- **What a unit changes.** Shapes and contours keep their rules, and still never cross. So a side that passes within half a unit of a corner, in both x and y, may be bent to meet it, and detail that's finer than a unit may be lost, even a whole dot. Apart from filled pinholes, the ink only changes within 0.71 units of the border that you'd get without one. At a unit of 1, a border that's all integers is unchanged. No unit is too coarse.
+- **Units.** With a `unit`, which is a length in the drawing, each coordinate comes back as the nearest whole number of units from (0, 0), still as a float. A half goes up, so -1.5 becomes -1. One that misses a half by no more than the rounding above may go either way. The tolerance and `min_hole_area` stay in the drawing's own measure, and whatever `min_hole_area` fills without a unit is filled with one too, and counts as ink when the border is rounded. A hole that's left is also filled if the area of its rounded contour, times the unit squared, is less than that.
+- **What a unit changes.** Shapes and contours keep their rules, and still never cross. So a side that passes within half a unit of a corner, in both x and y, may be bent to meet it, and detail that's finer than a unit may be lost, even a whole dot. Apart from holes that are filled once they're rounded, the ink only changes within 0.71 units of the border that you'd get without one, at the same `min_hole_area`. At a unit of 1, a border that's all integers is unchanged. No unit is too coarse.
 - **Size.** A page of 1,000 turning strokes of 100 poses each takes about 4 seconds and 170 MB, if its border has 650,000 corners. A finer tolerance makes more corners, and takes longer in proportion. All the outlines are in memory at once. A unit adds about 60% to the page's time. It takes longer where thousands of long sides share one unit's width: 10,000 such hairlines took 10 seconds, and that grows with the square of their number.
 
 A drawing is refused for the first of these reasons that applies.

@@ -18,7 +18,7 @@ spec fn is_whole_contour(contour: [Point]) -> Bool {
   every corner in contour { is_integer(corner.x) and is_integer(corner.y) }
 }
 
-pub spec fn is_integer(value: F64) -> Bool {
+spec fn is_integer(value: F64) -> Bool {
   any integer: Coordinate { value == F64(integer) }
 }
 
@@ -43,6 +43,17 @@ pub fn shapes_of(
     outer: points_of(piece.outer, grid),
     holes: piece.holes.sorted_by(hole => sort_key(hole)).map(hole => points_of(hole, grid)),
   })
+}
+
+// Returns merged contours without the holes and islands that `shapes_of` would leave out.
+pub fn filled(take contours: List<List<Node>>, grid: Grid, min_hole_area: F64) -> List<List<Node>> {
+  if min_hole_area == 0.0 { return contours }
+  limit = in_half_cells(min_hole_area, grid.spacing)
+  contours_of(pieces_of(overlay_of_merged(contours), hole => encloses_less(hole, limit)))
+}
+
+fn contours_of(pieces: [Piece]) -> List<List<Node>> {
+  pieces.flat_map(piece => piece.holes + [piece.outer])
 }
 
 // What a side bounds: the piece with some index, a pinhole in it, or an island in a pinhole.

@@ -220,12 +220,13 @@ test "the least area stays in the drawing's own measure" {
   expect border(strokes, 0.01, 65.0, unit: 0.5) == [shape(outer)]
 }
 
-test "a hole is judged once it's rounded, whether that shrinks it or enlarges it" {
+test "a hole is filled if it's too small either before or after it's rounded" {
   expect border([ring(10.4)], 0.01, 65.0)[0].holes.size == 1
   expect border([ring(10.4)], 0.01, 65.0, unit: 1.0) == [shape(frame)]
 
   expect border([ring(9.6)], 0.01, 64.0)[0].holes.size == 0
-  expect border([ring(9.6)], 0.01, 64.0, unit: 1.0) == [shape(frame, [window])]
+  expect border([ring(9.6)], 0.01, 64.0, unit: 1.0) == [shape(frame)]
+  expect border([ring(9.6)], 0.01, 57.0, unit: 1.0) == [shape(frame, [window])]
 }
 
 test "a unit of 1 doesn't bend an integer border, even where a corner is a hair from a side" {

@@ -361,12 +361,24 @@ test "with a unit, a least area takes away the holes that come back smaller" (se
   (unit, least) = ([0.25, 0.75, 1.0, 1.5, 2.0][rng.below(5)], F64(rng.between(0, 40)))
   without = border(strokes, 0.1, least)
   is_whole = contours_of(without).join([]).all(corner => corner.map(F64.round) == corner)
-  expect border(strokes, 0.1, least, unit: unit)
-    == if unit == 1.0 and is_whole {
-      without
-    } else {
-      filled(border(strokes, 0.1, unit: unit), least / (unit * unit))
-    }
+  shapes = border(strokes, 0.1, least, unit: unit)
+  expect_tidy(shapes, 1.0)
+  expect shapes == filled(shapes, least / (unit * unit))
+  if unit == 1.0 and is_whole { expect shapes == without }
+
+  // If nothing is filled before rounding, those are all that it takes away.
+  if without == border(strokes, 0.1) {
+    expect shapes == filled(border(strokes, 0.1, unit: unit), least / (unit * unit))
+  }
+
+  // Either way, deep blank is only inked if it's in a hole that rounds to less than the least.
+  (before, after) = (near_contours(without, unit), near_contours(shapes, 1.0))
+  small = near_contours(filled(border(strokes, 0.1, unit: unit), least / (unit * unit)), 1.0)
+  for _ in 0..100 {
+    spot = spot_near(edit rng, before, 2.0)
+    expect winding_at(after, spot) <= max(winding_at(before, spot), winding_at(small, spot))
+      or before.any(contour => distance_to_border(contour, spot) <= 0.71)
+  }
 }
 
 test "any unit gives whole numbers, unless it's senseless or too fine" (seed: u64, unit: F64) {
