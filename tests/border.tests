@@ -109,6 +109,22 @@ test "a corner that's hidden by another stroke leaves the border exact" {
   ])
 }
 
+test "a pinhole whose corners aren't integers leaves the border exact once it's filled" {
+  large: List<Pair> = [(0, 0), (100_000_000, 0), (100_000_000, 99_999_999)]
+  strokes = [
+    through([(0, 0)], nib_of(large)),
+    through([(0, 0)], nib_of([(1, 1), (1, 3), (-1, 3)])),
+    through([(0, 100), (10, 100), (3, 109), (0, 100)]),
+  ]
+
+  unit: F64? = each(none, some(1.0))
+  expect border(strokes, 0.01, 100.0, unit: unit) == [
+    shape([(-1, 3), (1, 1), (1, 3)]),
+    shape([(-1, 99), (11, 99), (11, 101), (4, 110), (2, 110), (-1, 101)]),
+    shape(large),
+  ]
+}
+
 test "a still stroke and a moving one round alike, so a side that they share stays shared" {
   // The far stroke makes the spacing 2^-31, and the shared side is halfway between two nodes.
   x = each(-4.0, 4.0) + 1.0.ldexp(-32)
