@@ -90,12 +90,30 @@ test "a border whose true corners are integers is exact, even on the coarsest gr
       == if is_covered { 1 } else { 0 }
   }
 
-  // In so small a drawing, a true corner that's this near an integer is one.
-  corners = contours.join([])
-  if corners.all(corner => (corner.map(F64.round) - corner).length() < 1e-9) {
-    expect corners.all(corner => corner.map(F64.round) == corner)
+  if has_integer_corners(fine) {
+    expect contours.join([]).all(corner => corner.map(F64.round) == corner)
     expect coarse[..coarse.size - 1] == fine
     expect border(strokes, 0.1, unit: 1.0) == fine
+  }
+}
+
+// In a small drawing, a true corner that's this near an integer is one.
+fn has_integer_corners(shapes: [Shape]) -> Bool {
+  contours_of(shapes).join([]).all(corner => (corner.map(F64.round) - corner).length() < 1e-9)
+}
+
+test "a border is exact if the corners that its pinholes leave are integers" (seed: u64) {
+  var rng = random.new(seed)
+  for _ in 0..10 {
+    // This ring is clear of the rest. Its hole, whose area is about 21, has corners to be rounded.
+    ring = (copy integer_nibs[0], copy [(0, 100), (10, 100), (3, 109), (0, 100)][..])
+    (strokes, least) = (strokes_of(integer_drawing(edit rng) + [ring]), [40.0, 1e4][rng.below(2)])
+    fine = border(strokes, 0.1, least)
+    if not has_integer_corners(fine) { continue }
+
+    expect contours_of(fine).join([]).all(corner => corner.map(F64.round) == corner)
+    expect border(strokes + [far_dot()], 0.1, least, unit: [none, some(1.0)][rng.below(2)])
+      == fine + border([far_dot()], 0.1)
   }
 }
 
