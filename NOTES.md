@@ -13,7 +13,7 @@
 7. No stroke of an ordinary size is refused because of rounding. README.md gives those sizes.
 8. In the very numbers that I get back, no contour of a border crosses or touches itself, and two contours meet only at single points, without crossing. The even-odd and nonzero rules fill a border alike.
 9. Apart from rounding, closed seams and filled pinholes, a border encloses all of its strokes' ink, and nothing else.
-10. With fixed integer nibs on integer positions, any border that I get is exact if its true corners are all integers, unless a unit other than 1 rounds them.
+10. With fixed integer nibs on integer positions, any border that I get is exact if the true corners that are left once its pinholes are filled are all integers, unless a unit other than 1 rounds them.
 11. Reordering the strokes, or listing one twice, changes no border. Nor does adding one with no poses, or whose scale is always 0.
 12. No drawing causes a panic, and none of an ordinary size is refused because of rounding. A stroke that's too thin for a border is refused, and never just left out, though a unit may lose detail that's finer than itself, even a whole dot.
 13. With a unit, every coordinate that I get back is a whole number.
@@ -39,6 +39,7 @@
 - One stroke that isn't a fixed integer nib on integer positions lets seams close all over its drawing, even between strokes that are. Seams are closed before holes are judged, and before a unit rounds anything.
 - Blank that's closed in by several shapes, which meet only at points, isn't a hole, so a least area never fills it.
 - A hole's area is that of the contour that I'd get back, taken exactly, with nothing off for its islands. With a unit, it's judged both without the unit and with it, when it's multiplied by the unit squared.
+- If filling them leaves an integer border exact, holes whose corners aren't integers are filled when either their true area, or their area with just their corners rounded, is less than the least.
 - A unit counts as the exact value of its float. So 0.25 is a hair under 2.5 units of 0.1, and comes back as 2.
 - Blank that's closed in by rounding to a unit is a hole like any other, so a least area may fill it.
 - A drawing with no ink has no unit that's too fine.

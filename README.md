@@ -58,7 +58,7 @@ demo/main.stet draws a sheet of strokes and borders as SVG. Build it with `stet 
 ## Borders
 - **Shapes.** Each is one connected piece of ink. Its outer contour runs counterclockwise, and its holes clockwise. An island in a hole is a shape of its own. Pieces that share a stretch of side merge, and those that meet only at points don't. A hole that touches another contour at a point is still a separate hole.
 - **Contours** never cross, or touch themselves, and two meet only at single points, so any fill rule will do. None has a corner that repeats or runs straight on. Each starts at its corner with the least x, and then the least y. Shapes are sorted by their outer contours, corner by corner, and so are each shape's holes. Reordering the strokes, repeating one or adding one with no ink changes no border.
-- **Rounding.** Corners are put on the coarsest grid of any stroke with ink, and apart from seams, the border moves by at most 3 of its spacings. Ink or blank that's thinner than 5 spacings may vanish, or be pinched in two. Strokes that just touch along a slanted side may come apart by that much, if their corners aren't on the grid. With fixed integer nibs on integer positions, a border is exact if its true corners are all integers, unless a unit rounds them.
+- **Rounding.** Corners are put on the coarsest grid of any stroke with ink, and apart from seams, the border moves by at most 3 of its spacings. Ink or blank that's thinner than 5 spacings may vanish, or be pinched in two. Strokes that just touch along a slanted side may come apart by that much, if their corners aren't on the grid. With fixed integer nibs on integer positions, a border is exact if the true corners that are left once its pinholes are filled are all integers, unless a unit other than 1 rounds them.
 - **Seams.** Where nibs neither turn nor change size, ink merges along level or upright sides that touch, or that are less than one of those spacings apart, even within one stroke. So rows at a pitch of the nib's width are solid. Such sides may also merge if they're less than 16 spacings apart, which adds no ink more than 8 from an outline. If every stroke is a fixed integer nib on integer positions, every gap is kept.
 - **Pinholes.** A hole that encloses less than `min_hole_area`, which is 0 by default, is filled, along with any shapes inside it.
 - **Units.** With a `unit`, which is a length in the drawing, each coordinate comes back as the nearest whole number of units from (0, 0), still as a float. A half goes up, so -1.5 becomes -1. One that misses a half by no more than the rounding above may go either way. The tolerance and `min_hole_area` stay in the drawing's own measure, and whatever `min_hole_area` fills without a unit is filled with one too, and counts as ink when the border is rounded. A hole that's left is also filled if the area of its rounded contour, times the unit squared, is less than that.

@@ -4,13 +4,14 @@ import ./grid { Grid, Node, has_depth }
 import ./nib { Nib, Point, Pose }
 import ./overlay { TooManyCrossings }
 import ./seams { Seams }
+import ./shaping { exact_once_filled }
 import ./slicing { Trail }
-import ./snapping { Allowance, merged }
+import ./snapping { Allowance, merged, rounded }
 import ./stroke {
   StrokeError, default_max_steps, grid_for, is_acceptable, is_still, is_thick, thin_pose, validate,
 }
 import ./tracing { outline_on_grid }
-import ./uniting { Layer }
+import ./uniting { Layer, united }
 
 pub data Stroke { nib: Nib, poses: List<Pose> }
 
@@ -138,7 +139,8 @@ pub fn coarsest_grid(strokes: [Stroke]) -> Grid? {
   coarsest
 }
 
-// Returns merged contours around the ink of all the strokes, on their coarsest grid.
+// Returns merged contours around the ink of all the strokes, on their coarsest grid. Pinholes may
+// be filled already.
 //
 // Plain rounding can turn a sliver of an outline inside out, and that would cut a crack in the ink
 // around it. So what has to be rounded is merged by itself first, which leaves no negative ink.
@@ -146,6 +148,7 @@ pub fn merged_ink(
   strokes: [Stroke],
   tolerance: F64,
   grid: Grid,
+  min_hole_area: F64,
   max_crossings: Int,
 ) -> List<List<Node>> fails TooManyCrossings {
   var allowance = Allowance { crossings: max_crossings }
@@ -180,12 +183,18 @@ pub fn merged_ink(
     layers.push(Layer { contours: merged(outlines, coarseness, edit allowance) })
   }
 
-  // Integers aren't rounded, so any gap between them is meant.
   if not strokes.all(stroke => not has_ink(stroke) or is_on_integers(stroke)) {
     for bridge in seams.bridges() { layers.push(Layer { contours: [bridge] }) }
+    return merged(layers, 1, edit allowance)
   }
 
-  merged(layers, 1, edit allowance)
+  // Integers aren't rounded, so any gap between them is meant, and their border can be exact.
+  overlay = united(layers, 1, allowance.crossings)
+  if min_hole_area > 0.0 and not overlay.is_exact() {
+    if exact_once_filled(overlay, grid, min_hole_area) is some(contours) { return contours }
+  }
+
+  rounded(overlay, 1, edit allowance)
 }
 
 // Returns the index of each different stroke that has ink. How the strokes are grouped decides how

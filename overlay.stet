@@ -28,16 +28,19 @@ pub data Overlay { sides: List<Side> = [], crossings: Size = 0 }
 
 pub fn Overlay.is_exact(self) -> Bool { not @sides.any(side => side.is_rounded) }
 
-// Adds the border's corners as they were before rounding, so that it can be overlaid again with no
-// loss. Its coarseness has to have been 1.
+// Where a side ends, before rounding. The overlay's coarseness has to have been 1.
+pub fn Overlay.true_end(self, side: Side) -> Position {
+  next = @sides[side.next]
+  if not next.is_rounded { return Position { node: next.start } }
+  crossing_of(side.line, next.line) else panic("ink only touches itself at nodes")
+}
+
+// Adds the border's true corners, so that it can be overlaid again with no loss.
 pub fn Overlay.add_to(self, edit corners: Corners) {
   for side in @sides {
     next = @sides[side.next]
-    if next.is_rounded {
-      crossing = crossing_of(side.line, next.line) else panic("ink only touches itself at nodes")
-      corners.add_joint(side.line, crossing, next.line)
-    } else if next.is_crossing {
-      corners.add_joint(side.line, Position { node: next.start }, next.line)
+    if next.is_crossing {
+      corners.add_joint(side.line, @true_end(side), next.line)
     } else {
       corners.add(side.line.from, next.start, next.line.to)
     }

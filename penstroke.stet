@@ -138,7 +138,7 @@ pub fn border(
 
   drawing.check_drawing(strokes, tolerance, min_hole_area, max_steps, unit)
   grid = drawing.coarsest_grid(strokes) else return []
-  contours = drawing.merged_ink(strokes, tolerance, grid, max_crossings) catch _ {
+  contours = drawing.merged_ink(strokes, tolerance, grid, min_hole_area, max_crossings) catch _ {
     fail :too_many_crossings
   }
 

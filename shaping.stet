@@ -6,6 +6,7 @@ import ./fillable { exact_product }
 import ./grid { Coordinate, Grid, Node, signed_area }
 import ./nib { Point }
 import ./overlay { Overlay, overlay_of_merged }
+import ./position { Position }
 
 // One connected piece of ink. The outer contour runs counterclockwise, and the holes clockwise.
 pub data Shape { outer: List<Point>, holes: List<List<Point>> }
@@ -22,8 +23,8 @@ spec fn is_integer(value: F64) -> Bool {
   any integer: Coordinate { value == F64(integer) }
 }
 
-// A shape on the grid.
-data Piece { outer: List<Node>, holes: List<List<Node>> = [] }
+// A shape on the grid. It's exact if none of its corners had to be rounded.
+data Piece { outer: List<Node>, holes: List<List<Node>> = [], is_exact: Bool }
 
 // The contours have to be merged already. A hole that encloses less than `min_hole_area` is filled.
 // That area is in the drawing's measure, where a length of 1 between the result's points is `unit`.
@@ -38,7 +39,7 @@ pub fn shapes_of(
   }
 
   limit = in_half_cells(min_hole_area, grid.spacing * unit)
-  pieces = pieces_of(overlay_of_merged(contours), hole => encloses_less(hole, limit))
+  pieces = pieces_of(overlay_of_merged(contours), (hole, _) => encloses_less(hole, limit))
   pieces.sorted_by(piece => sort_key(piece.outer)).map(piece => Shape {
     outer: points_of(piece.outer, grid),
     holes: piece.holes.sorted_by(hole => sort_key(hole)).map(hole => points_of(hole, grid)),
@@ -49,7 +50,26 @@ pub fn shapes_of(
 pub fn filled(take contours: List<List<Node>>, grid: Grid, min_hole_area: F64) -> List<List<Node>> {
   if min_hole_area == 0.0 { return contours }
   limit = in_half_cells(min_hole_area, grid.spacing)
-  contours_of(pieces_of(overlay_of_merged(contours), hole => encloses_less(hole, limit)))
+  contours_of(pieces_of(overlay_of_merged(contours), (hole, _) => encloses_less(hole, limit)))
+}
+
+// Returns a border's true contours, if all the corners that its pinholes leave are on the grid.
+// Rounding the pinholes first would bend any side that passes near a corner, even far from them.
+pub fn exact_once_filled(overlay: Overlay, grid: Grid, min_hole_area: F64) -> List<List<Node>>? {
+  limit = in_half_cells(min_hole_area, grid.spacing)
+  fine_limit = in_half_cells(min_hole_area, grid.spacing.ldexp(-fine_bits))
+  var may_be_exact = true
+  pieces = pieces_of(overlay, (hole, ring) => {
+    if encloses_less(hole, limit) { return true }
+    if ring.is_exact or not may_be_exact { return false }
+
+    // Rounding may have enlarged it. If not, it stays, and no other hole needs this slow check.
+    corners = ring.sides.map(side => overlay.true_end(overlay.sides[side]))
+    may_be_exact = true_area(corners).compare(fine_limit) < 0
+    may_be_exact
+  })
+
+  if pieces.all(piece => piece.is_exact) { contours_of(pieces) } else { none }
 }
 
 fn contours_of(pieces: [Piece]) -> List<List<Node>> {
@@ -59,7 +79,7 @@ fn contours_of(pieces: [Piece]) -> List<List<Node>> {
 // What a side bounds: the piece with some index, a pinhole in it, or an island in a pinhole.
 type Role = piece(Int) | pinhole(Int) | island
 
-fn pieces_of(overlay: Overlay, is_pinhole: fn([Node]) -> Bool) -> List<Piece> {
+fn pieces_of(overlay: Overlay, is_pinhole: fn([Node], Ring) -> Bool) -> List<Piece> {
   // Each ring is placed by what's below its first side, which belongs to an earlier ring.
   var rings = overlay.cycles().flat_map(cycle => rings_of(cycle, overlay))
   rings.sort_by_int(ring => ring.first_side)
@@ -68,18 +88,19 @@ fn pieces_of(overlay: Overlay, is_pinhole: fn([Node]) -> Bool) -> List<Piece> {
   for ring in rings {
     first = overlay.sides[ring.first_side]
     below = first.below.map(side => roles[side] else panic("the ring below has been placed"))
-    contour = contour_of(ring.sides.map(side => overlay.sides[side].start))
+    nodes = ring.sides.map(side => overlay.sides[side].start)
     is_outer = comes_before(first.line.from, first.line.to)
     role: Role = match below {
       some(:island) => :island
       some(:pinhole(_)) if is_outer => :island
       _ if is_outer => {
-        pieces.push(Piece { outer: contour })
+        pieces.push(Piece { outer: contour_of(nodes), is_exact: ring.is_exact })
         :piece(pieces.size - 1)
       }
-      some(:piece(owner)) | some(:pinhole(owner)) if is_pinhole(contour) => :pinhole(owner)
+      some(:piece(owner)) | some(:pinhole(owner)) if is_pinhole(nodes, ring) => :pinhole(owner)
       some(:piece(owner)) | some(:pinhole(owner)) => {
-        pieces[owner].holes.push(contour)
+        pieces[owner].holes.push(contour_of(nodes))
+        if not ring.is_exact { pieces[owner].is_exact = false }
         :piece(owner)
       }
       none => panic("there's ink below a hole")
@@ -92,7 +113,7 @@ fn pieces_of(overlay: Overlay, is_pinhole: fn([Node]) -> Bool) -> List<Piece> {
 }
 
 // The indexes of a contour's sides. The least is that of its lower side from its first corner.
-data Ring { sides: List<Int>, first_side: Int }
+data Ring { sides: List<Int>, first_side: Int, is_exact: Bool }
 
 // A cycle comes back to a node wherever a hole touches another contour of its shape. This cuts it
 // there, so that no ring touches itself.
@@ -100,13 +121,19 @@ fn rings_of(cycle: [Int], overlay: Overlay) -> List<Ring> {
   var rings = List<Ring>(), path = List<Int>(), places = Map<Node, Int>()
   for index in cycle {
     side = overlay.sides[index]
-    places[side.start] = path.size
+
+    // A corner that was rounded may share its node with another that it doesn't touch.
+    if not side.is_rounded { places[side.start] = path.size }
     path.push(index)
 
     // A cycle never crosses itself, so it doesn't come back to a ring that's been cut off.
-    place = places.get(overlay.sides[side.next].start) else continue
+    next = overlay.sides[side.next]
+    is_last = side.next == cycle[0]
+    if next.is_rounded and not is_last { continue }
+    place = if is_last { 0 } else { places.get(next.start) else continue }
     sides = path.split_off(place)
-    rings.push(Ring { first_side: sides.min() else panic("a ring has sides"), sides })
+    is_exact = not sides.any(at => overlay.sides[at].is_rounded)
+    rings.push(Ring { first_side: sides.min() else panic("a ring has sides"), sides, is_exact })
   }
 
   rings
@@ -144,6 +171,31 @@ fn encloses_less(hole: [Node], half_cells: Integer) -> Bool {
   }
 
   Integer.from_i128(doubled).compare(half_cells) < 0
+}
+
+// A true area is measured in cells that are 2^32 times as fine as the grid's.
+const fine_bits = 32
+
+// Returns the nearest number of halves of those cells. The corners are taken to far more places
+// than that, so an area that's just the least isn't taken for less.
+fn true_area(hole: [Position]) -> Integer {
+  places = 128
+  corners = hole.map(corner => {
+    per = Integer.from_i128(corner.per)
+    [(corner.node.x, corner.x_part), (corner.node.y, corner.y_part)].map(((whole, part)) => {
+      per.mul_int(whole).add(Integer.from_i128(part)).shl(places).div_rounded(per, :floor)
+        else panic("a denominator isn't 0")
+    })
+  })
+
+  var doubled = Integer.from_int(0)
+  for index, from in corners {
+    to = corners[(index + 1) % corners.size]
+    doubled = doubled.add(from[1].mul(to[0])).sub(from[0].mul(to[1]))
+  }
+
+  doubled.div_rounded(Integer.from_int(1).shl(2 * (places - fine_bits)), :half_even)
+    else panic("a power of two isn't 0")
 }
 
 fn points_of(contour: [Node], grid: Grid) -> List<Point> {

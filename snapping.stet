@@ -10,7 +10,7 @@ import ./contours { Edge }
 import ./corners { comes_before }
 import ./grid { Node }
 import ./netting { Netting }
-import ./overlay { Side, TooManyCrossings, overlay_of_merged }
+import ./overlay { Overlay, Side, TooManyCrossings, overlay_of_merged }
 import ./uniting { Layer, united }
 
 // How many more crossings a drawing may have.
@@ -27,7 +27,14 @@ pub fn merged(layers: [Layer], coarseness: Int, edit allowance: Allowance) -> Li
     fails TooManyCrossings {
   require coarseness >= 1
 
-  overlay = united(layers, coarseness, allowance.crossings)
+  rounded(united(layers, coarseness, allowance.crossings), coarseness, edit allowance)
+}
+
+// Returns merged contours for an overlay that was made with the same coarseness.
+pub fn rounded(overlay: Overlay, coarseness: Int, edit allowance: Allowance) -> List<List<Node>>
+    fails TooManyCrossings {
+  require coarseness >= 1
+
   allowance.spend(overlay.crossings)
 
   // A border that's on the grid already stays exact, however close its corners come to its sides.

@@ -125,6 +125,32 @@ test "a pinhole whose corners aren't integers leaves the border exact once it's 
   ]
 }
 
+test "a pinhole that rounding would enlarge is still filled, if that leaves the border exact" {
+  // The hole is a triangle of area 2.25, whose corner at (4.5, 4.5) would round up to make it 3.
+  strokes = [
+    through([(0, 0)], nib_of([(0, 0), (9, 0), (9, 3), (0, 3)])),
+    through([(0, 0)], nib_of([(0, 0), (9, 9), (0, 9)])),
+    through([(0, 0)], nib_of([(9, 0), (9, 9), (0, 9)])),
+    through([(3_000_000_000_000_000, 0)]),
+  ]
+
+  expect border(strokes, 0.01, 2.25.nextafter(3.0))[0] == shape([(0, 0), (9, 0), (9, 9), (0, 9)])
+  expect border(strokes, 0.01, 2.25)[0].holes == [points([(3, 3), (5, 5), (6, 3)])]
+}
+
+test "a hole isn't taken for a pinhole when two of its corners round to one node" {
+  nibs: List<List<Pair>> = [
+    [(0, 0), (10, 0), (0, 5)],
+    [(0, 0), (5, 0), (5, 5), (0, 5)],
+    [(0, 3), (14, 3), (14, 5), (0, 5)],
+    [(10, 0), (14, 0), (14, 5), (10, 5)],
+    [(0, -2), (14, -2), (14, 0), (0, 0)],
+  ]
+
+  strokes = nibs.map(nib => through([(0, 0)], nib_of(nib))) + [through([(1 << 51, 0)])]
+  expect border(strokes, 0.01, 1.0)[0].holes == [points([(5, 3), (10, 3), (10, 0)])]
+}
+
 test "a still stroke and a moving one round alike, so a side that they share stays shared" {
   // The far stroke makes the spacing 2^-31, and the shared side is halfway between two nodes.
   x = each(-4.0, 4.0) + 1.0.ldexp(-32)

@@ -222,9 +222,35 @@ test "the strokes' order, repeats and strokes with no ink change nothing" (seed:
 
 test "a least area takes away the smaller holes and what's in them, and no more" (seed: u64) {
   var rng = random.new(seed)
-  strokes = strokes_of(integer_drawing(edit rng) + integer_drawing(edit rng)) + [far_dot()]
-  least = rng.between(0, 40)
-  expect border(strokes, 0.1, F64(least)) == filled(border(strokes, 0.1), F64(least))
+  strokes = strokes_of(integer_drawing(edit rng) + integer_drawing(edit rng))
+  least = F64(rng.between(0, 40))
+  shapes = border(strokes + [far_dot()], 0.1, least)
+  may_bend = not has_integer_corners(border(strokes, 0.1, least))
+  if may_bend and shapes == filled(border(strokes + [far_dot()], 0.1), least) { return }
+
+  // Otherwise it's the true border without those holes, so nothing has been bent.
+  expect shapes == filled(shapes, least)
+  (truth, kept) = (border(strokes, 0.1), contours_of(shapes[..shapes.size - 1]))
+  expect kept.all(contour => contours_of(truth).has(contour))
+  lost = truth.flat_map(shape => shape.holes.filter(hole => not kept.has(hole)))
+  for shape in truth {
+    middle = shape.outer[0].mix(shape.outer[1], 0.437)
+    expect kept.has(shape.outer) == lost.all(hole => winding_at([hole], middle) == 0)
+  }
+
+  for hole in lost {
+    is_island =
+      lost.any(other => other != hole and winding_at([other], hole[0].mix(hole[1], 0.437)) != 0)
+    expect is_island or min(area_within(hole), area_within(hole.map(nearest_node))) < least
+  }
+}
+
+fn nearest_node(corner: Point) -> Point { corner.map(value => (value + 0.5 + 1e-9).floor()) }
+
+fn area_within(hole: [Point]) -> F64 {
+  var area = 0.0
+  for index, corner in hole { area -= corner.cross(hole[(index + 1) % hole.size]) / 2.0 }
+  area
 }
 
 // Fills the holes of an integer border that enclose less than `least`.
