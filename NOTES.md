@@ -1,7 +1,7 @@
 # Notes
 
 ## Open questions
-- Does the reach of a drawing's ink include the poses where a stroke with ink has lifted its pen? For now it does, since they count toward that stroke's grid. It only matters if they're over two million times as far out as the ink.
+None.
 
 ## Rules that must always hold
 1. The filled outline includes the nib at every pose that I gave, apart from the end of a taper that's too thin for floats to show.
@@ -15,10 +15,10 @@
 9. Apart from rounding, closed seams and filled pinholes, a border encloses all of its strokes' ink, and nothing else.
 10. With fixed integer nibs on integer positions, any border that I get is exact if the true corners that are left once its pinholes are filled are all integers, unless a unit other than 1 rounds them.
 11. Reordering the strokes, or listing one twice, changes no border. Nor does adding one with no poses, or whose scale is always 0.
-12. No drawing causes a panic, and none of an ordinary size is refused because of rounding. A stroke that's too thin for a border is refused, and never just left out, though a unit may lose detail that's finer than itself, even a whole dot.
+12. No drawing causes a panic, and none of an ordinary size is refused because of rounding. A stroke that's too thin for a border is refused, and never just left out, though a unit may lose detail that's finer than itself, even a whole dot, and a slanted line that's up to 1.42 units wide, however long it is.
 13. With a unit, every coordinate that I get back is a whole number.
 14. A unit loses no ink that's more than one unit inside the border that I'd get without it, with the same least area. Nor does it add any that's more than one unit outside, apart from holes that are filled once they're rounded.
-15. No drawing is refused because its unit is coarse, and a billionth of the reach of its ink is never too fine.
+15. No drawing is refused because its unit is coarse, and a billionth of the reach of its strokes with ink is never too fine. That reach counts their lifted poses too.
 16. Where nibs neither turn nor change size, ink merges along level or upright sides that touch, or that are less than one spacing of the coarsest grid apart, even within one stroke. An exact integer border keeps every gap.
 
 ## Other rules
@@ -27,7 +27,7 @@
 - A line isn't a nib, and a nib is never thickened.
 - The end of a taper that's too thin for floats counts as a lifted pen, and may leave no ink, however long it is.
 - An angle is good to about 15 digits, and isn't refused just for its size. One that's a multiple of the float nearest to π/2 counts as exactly that many quarter turns, so most beyond 1e16 count as right angles.
-- A turn's ink may fall short by the tolerance, and doesn't err outward. So passes that overlap by less than twice the tolerance may leave slivers.
+- A turn's ink may err outward as well as inward, within the tolerance. So passes that overlap by less than twice the tolerance may leave slivers.
 - A nib's corners are kept counterclockwise (with y up), starting from the first that was given. So a still stroke of a clockwise nib returns its corners in the opposite order.
 - A nib's repeated corners are dropped. One on a straight side is kept, even if rounding dents it by up to about 1e-14 of the nib's largest coordinate, and a nib that's a line to within rounding has no area. A nib whose corners are all integers below 2^52 is judged exactly.
 - No poses give no contours. Nor does a nib that moves at a scale of 0, but a still one at that scale gives its corners, all at one point.

@@ -50,7 +50,7 @@ demo/main.stet draws a sheet of strokes and borders as SVG. Build it with `stet 
 
 - **Fill a stroke's contours together, by the nonzero rule.** They may cross themselves and each other, so the even-odd rule would leave holes, and they aren't a path for a cutter to follow. Use `border` for that. Ink always counts as positive, so several strokes can share one fill. The one exception is a sliver no wider than rounding, where a still stroke's sides are so close that they cross, as they may by a sharp tip.
 - **Between poses,** the position, angle and scale change at steady rates. Angles aren't wrapped, so going from 0 to 2π is a full turn. If yours come from `atan2`, add whole turns to keep each near the last.
-- **The tolerance** is how far the ink may be from the true mark where the nib turns, in the units of your positions. One that's 100 times finer takes 10 times the steps. A move that doesn't turn is always one step. Two turning passes have to overlap by twice the tolerance, or they may leave blank slivers between them.
+- **The tolerance** is how far the ink may be from the true mark where the nib turns, either outward or inward, in the units of your positions. One that's 100 times finer takes 10 times the steps. A move that doesn't turn is always one step. Two turning passes have to overlap by twice the tolerance, or they may leave blank slivers between them.
 - **Rounding.** Points are rounded to a grid, whose spacing is a power of two and at most 2^-51 of the stroke's reach. That's the most that a pose's x or y, without its sign, and the scaled nib's radius about its (0, 0) add up to. A stroke whose reach is 2^52 (about 4.5e15) or more is refused as `too_large`, so a fixed integer nib on integer positions is always exact. Scale such a drawing down first. A stroke that turns needs a tolerance of at least 1,024 spacings. A moving stroke is refused if rounding would flatten its nib, except at the end of a taper, which may then leave no ink.
 - **A still stroke** returns `nib.at(pose)`, which isn't put on the grid. Unless its scale is 0, it's refused as `nib_too_thin(0)` if those corners enclose no area or run clockwise. It may also be refused if rounding has dented them and they're all within about 12 spacings of one line, which is about 5e-15 of the reach. Corners that are convex and counterclockwise are never too thin.
 - **Size.** A million steps of a four-cornered nib take about a second. A huge angle needs more steps than memory can hold, so a stroke is refused if its turns add more than `max_steps` between the poses. By default that's 2,000,000 divided by the number of the nib's corners, which takes up to about 650 MB. Pass `max_steps` to allow more or fewer.
@@ -62,7 +62,7 @@ demo/main.stet draws a sheet of strokes and borders as SVG. Build it with `stet 
 - **Seams.** Where nibs neither turn nor change size, ink merges along level or upright sides that touch, or that are less than one of those spacings apart, even within one stroke. So rows at a pitch of the nib's width are solid. Such sides may also merge if they're less than 16 spacings apart, which adds no ink more than 8 from an outline. If every stroke is a fixed integer nib on integer positions, every gap is kept.
 - **Pinholes.** A hole that encloses less than `min_hole_area`, which is 0 by default, is filled, along with any shapes inside it.
 - **Units.** With a `unit`, which is a length in the drawing, each coordinate comes back as the nearest whole number of units from (0, 0), still as a float. A half goes up, so -1.5 becomes -1. One that misses a half by no more than the rounding above may go either way. The tolerance and `min_hole_area` stay in the drawing's own measure, and whatever `min_hole_area` fills without a unit is filled with one too, and counts as ink when the border is rounded. A hole that's left is also filled if the area of its rounded contour, times the unit squared, is less than that.
-- **What a unit changes.** Shapes and contours keep their rules, and still never cross. So a side that passes within half a unit of a corner, in both x and y, may be bent to meet it, and detail that's finer than a unit may be lost, even a whole dot. Apart from holes that are filled once they're rounded, the ink only changes within 0.71 units of the border that you'd get without one, at the same `min_hole_area`. At a unit of 1, a border that's all integers is unchanged. No unit is too coarse.
+- **What a unit changes.** Shapes and contours keep their rules, and still never cross. So a side that passes within half a unit of a corner, in both x and y, may be bent to meet it, and detail that's finer than a unit may be lost, even a whole dot. So may a slanted line that's up to 1.42 units wide, however long it is. Apart from holes that are filled once they're rounded, the ink only changes within 0.71 units of the border that you'd get without one, at the same `min_hole_area`. At a unit of 1, a border that's all integers is unchanged. No unit is too coarse.
 - **Size.** A page of 1,000 turning strokes of 100 poses each takes about 4 seconds and 170 MB, if its border has 650,000 corners. A finer tolerance makes more corners, and takes longer in proportion. All the outlines are in memory at once. A unit adds about 60% to the page's time. It takes longer where thousands of long sides share one unit's width: 10,000 such hairlines took 10 seconds, and that grows with the square of their number.
 
 A drawing is refused for the first of these reasons that applies.
@@ -74,7 +74,7 @@ A drawing is refused for the first of these reasons that applies.
 | `invalid_unit` | `unit` is given, and isn't a finite number above zero. |
 | `stroke_refused(index, reason)` | `outline` would refuse that stroke. You can pass `max_steps`, which applies to each stroke. |
 | `nib_too_thin(index)` | The coarsest grid would flatten that stroke's nib, or nearly so, other than at the end of a taper. A nib that's 32 spacings wide, which is at most about 1.4e-14 of the drawing's reach, is never too thin. |
-| `unit_too_fine(finest)` | `unit` is less than the coarsest grid's spacing, which `finest` holds. That's at most 2^-51 (about 4.4e-16) of the greatest reach of any stroke with ink, or else the smallest float. So a billionth of that reach is never too fine, and nor is 1. |
+| `unit_too_fine(finest)` | `unit` is less than the coarsest grid's spacing, which `finest` holds. That's at most 2^-51 (about 4.4e-16) of the greatest reach of any stroke with ink, counting its lifted poses, or else the smallest float. So a billionth of that reach is never too fine, and nor is 1. |
 | `too_many_crossings` | More than `max_crossings` crossings would be held in memory at once. The default is 10,000,000, which takes about 1.4 GB. See below for what counts. |
 
 **Crossings.** The limit is on memory, so it counts the crossings that are corners of the border, and each place where rounding has to bend a side to meet a corner. Crossings that are hidden inside the ink don't count as such. But where there are many, the drawing is merged a part at a time, and the crossings on the borders of the parts that are being held count too. So a huge tangle is refused even if another stroke covers it. A drawing is also refused if one still nib, or a few steps of one stroke, hide more crossings than the limit by themselves. A unit adds nothing to the count, and nor does reordering or repeating the strokes.

@@ -112,8 +112,9 @@ pub fn outline(nib: Nib, poses: [Pose], tolerance: F64, max_steps: Int? = none) 
 // once. Those that are hidden inside the ink seldom have to be.
 //
 // With a `unit`, which is a length in the drawing, each coordinate comes back as the nearest whole
-// number of units from (0, 0), and a half goes up. Detail that's finer than a unit may be lost. The
-// tolerance and `min_hole_area` stay in the drawing's own measure.
+// number of units from (0, 0), and a half goes up. Detail that's finer than a unit may be lost, and
+// so may a slanted line that's up to 1.42 units wide. The tolerance and `min_hole_area` stay in
+// the drawing's own measure.
 pub fn border(
   strokes: [Stroke],
   tolerance: F64,

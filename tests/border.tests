@@ -360,6 +360,20 @@ test "a stroke with no ink never makes a unit too fine" {
     == border([bent()], 0.01, unit: 1e-8)
 }
 
+test "a stroke with ink counts its lifted poses toward the reach that limits a unit" {
+  lifted = [origin, Pose { ..origin, scale: 0.0 }, Pose { x: 1e7, y: 0.0, scale: 0.0 }]
+  strokes = [Stroke { nib: square(), poses: lifted }]
+  finest = 1.0.ldexp(-28)
+  expect border(strokes, 0.01, unit: 1e-9) fails BorderError.unit_too_fine(finest)
+  expect border(strokes, 0.01, unit: 0.01).size == 1
+}
+
+test "a unit may lose a slanted line that's up to 1.42 units wide, and no wider" {
+  diagonal = [(0.0, 0.0), (100.0, 100.0)]
+  expect border([along(diagonal, scale: 0.012)], 0.01, unit: 0.025) == []
+  expect border([along(diagonal, scale: 0.0126)], 0.01, unit: 0.025).size == 1
+}
+
 test "a unit's refusal says what would do" {
   expect "{BorderError.invalid_unit}" == "the unit has to be a finite number above zero"
   expect "{BorderError.unit_too_fine(0.25)}".ends_with("finer than 0.25")
