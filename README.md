@@ -63,7 +63,7 @@ demo/main.stet draws a sheet of strokes and borders as SVG. Build it with `stet 
 - **Pinholes.** A hole that encloses less than `min_hole_area`, which is 0 by default, is filled, along with any shapes inside it.
 - **Units.** With a `unit`, which is a length in the drawing, each coordinate comes back as the nearest whole number of units from (0, 0), still as a float. A half goes up, so -1.5 becomes -1. One that misses a half by no more than the rounding above may go either way. The tolerance and `min_hole_area` stay in the drawing's own measure, and whatever `min_hole_area` fills without a unit is filled with one too, and counts as ink when the border is rounded. A hole that's left is also filled if the area of its rounded contour, times the unit squared, is less than that.
 - **What a unit changes.** Shapes and contours keep their rules, and still never cross. So a side that passes within half a unit of a corner, in both x and y, may be bent to meet it, and detail that's finer than a unit may be lost, even a whole dot. So may a slanted line that's up to 1.42 units wide, however long it is. Apart from holes that are filled once they're rounded, the ink only changes within 0.71 units of the border that you'd get without one, at the same `min_hole_area`. At a unit of 1, a border that's all integers is unchanged. No unit is too coarse.
-- **Size.** A page of 1,000 turning strokes of 100 poses each takes about 4 seconds and 170 MB, if its border has 650,000 corners. A finer tolerance makes more corners, and takes longer in proportion. All the outlines are in memory at once. A unit adds about 60% to the page's time. It takes longer where thousands of long sides share one unit's width: 10,000 such hairlines took 10 seconds, and that grows with the square of their number.
+- **Size.** A page of 1,000 turning strokes of 100 poses each takes about 4 seconds and 170 MB, if its border has 650,000 corners. A finer tolerance makes more corners, and takes longer in proportion. All the outlines are in memory at once. A unit adds about 60% to the page's time, or 80% with a `min_hole_area`. It takes longer where thousands of long sides share one unit's width: 10,000 such hairlines take 10 to 20 seconds, and that grows with the square of their number.
 
 A drawing is refused for the first of these reasons that applies.
 
@@ -75,7 +75,7 @@ A drawing is refused for the first of these reasons that applies.
 | `stroke_refused(index, reason)` | `outline` would refuse that stroke. You can pass `max_steps`, which applies to each stroke. |
 | `nib_too_thin(index)` | The coarsest grid would flatten that stroke's nib, or nearly so, other than at the end of a taper. A nib that's 32 spacings wide, which is at most about 1.4e-14 of the drawing's reach, is never too thin. |
 | `unit_too_fine(finest)` | `unit` is less than the coarsest grid's spacing, which `finest` holds. That's at most 2^-51 (about 4.4e-16) of the greatest reach of any stroke with ink, counting its lifted poses, or else the smallest float. So a billionth of that reach is never too fine, and nor is 1. |
-| `too_many_crossings` | More than `max_crossings` crossings would be held in memory at once. The default is 10,000,000, which takes about 1.4 GB. See below for what counts. |
+| `too_many_crossings` | More than `max_crossings` crossings would be held in memory at once. The default is 10,000,000, which takes 1.4 to 2 GB, or 2.4 GB with a unit. See below for what counts. |
 
 **Crossings.** The limit is on memory, so it counts the crossings that are corners of the border, and each place where rounding has to bend a side to meet a corner. Crossings that are hidden inside the ink don't count as such. But where there are many, the drawing is merged a part at a time, and the crossings on the borders of the parts that are being held count too. So a huge tangle is refused even if another stroke covers it. A drawing is also refused if one still nib, or a few steps of one stroke, hide more crossings than the limit by themselves. A unit adds nothing to the count, and nor does reordering or repeating the strokes.
 
@@ -85,9 +85,9 @@ The limit doesn't bound the time. These times are for one core of a modest machi
 |-|-|
 | A pen that rests for 4,000 poses, or slides along its own side for 10,000 | 0.1 seconds |
 | 300 laps of one circle, of 100 poses each | 1 second, and 10 for 3,000 laps |
-| 1,000 strokes of 100 poses from a tablet, whose jitter spins a nib of 32 corners | 15 to 20 seconds and 270 MB, and twice both for 64 corners |
-| A lattice that's at the default limit | 25 seconds. With a unit, it takes over twice as long, and 2.4 GB |
-| A random scribble that's near the default limit, or refused for it | About a minute |
+| 1,000 strokes of 100 poses from a tablet, whose jitter spins a nib of 32 corners | 15 to 20 seconds and 270 MB. With 64 corners, 25 seconds and 540 MB |
+| A lattice that's at the default limit | 20 to 25 seconds, and about twice that with a unit |
+| A random scribble that's near the default limit, or refused for it | Up to a minute and a half |
 | A scribble of 20,000 long lines that fills in solid | 20 seconds, and in proportion for more |
 
 ## What's proved
@@ -131,8 +131,9 @@ The proofs take the claims of Stet's standard library as given.
 - That a convex nib is accepted, and kept counterclockwise, even if some corners are too slight or too close together for the proof.
 - That a nib which isn't convex is refused, that so is a moving stroke whose nib rounding would flatten, and which reason each refusal gives.
 - That a border's shapes and contours keep the rules above, including their order and their pinholes. These are compared with a model in integer arithmetic, for random drawings. That no two sides cross is also checked on every call.
-- That a border encloses its strokes' ink to within 3 spacings, is exact for integers, and doesn't depend on the strokes' order or repeats.
+- That a border encloses its strokes' ink to within 3 spacings, is exact for integers once its pinholes are filled, and doesn't depend on the strokes' order or repeats.
+- That merging a part at a time gives just the border that one pass does, and that a stroke's slices fill just what its outline does. Random dense marks are accepted at a low limit on crossings, and large ones are run by test/dense_marks.stet.
 - That seams close, and that wider gaps don't. These are checked on random fills and pairs of rows.
 - That a stroke is never left out of a border for being thin, that a nib 32 spacings wide is never refused for it, how crossings are counted, and which reason each refusal gives.
-- That a border in units keeps the rules on shapes, contours, order and pinholes, that its corners are rounded from those without a unit, that its ink changes only within 0.71 units, and that a unit of 1 leaves an integer border unchanged. These are checked on random drawings. That a unit adds no crossings to the count is tested by examples.
+- That a border in units keeps the rules on shapes, contours, order and pinholes, that its corners are rounded from those without a unit, that its ink changes only within 0.71 units, that it loses no deeper ink at any least area, and that a unit of 1 leaves an integer border unchanged. These are checked on random drawings. That a unit adds no crossings to the count is tested by examples.
 - That `border` ends, and that no drawing makes it panic. A negative `max_steps` or `max_crossings` is the caller's mistake.

@@ -152,8 +152,7 @@ pub fn merged_ink(
   max_crossings: Int,
 ) -> List<List<Node>> fails TooManyCrossings {
   var allowance = Allowance { crossings: max_crossings }
-  var layers = List<Layer>(), by_coarseness = Map<Int, List<Layer>>()
-  var seams = Seams()
+  var layers = List<Layer>(), by_coarseness = Map<Int, List<Layer>>(), seams = Seams()
   for index in inked_in_order(strokes) {
     stroke = strokes[index]
     if is_still(stroke.poses) {
