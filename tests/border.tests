@@ -1,8 +1,8 @@
 // Borders of drawings that were worked out by hand.
 
-import math { tau }
+import math { pi, tau }
 import vectors { vec2 }
-import ../helpers { nib_of, points }
+import ../helpers { nib_of, points, winding_at }
 import ../model { Pair }
 import ../penstroke { BorderError, Nib, Point, Pose, Shape, Stroke, border }
 
@@ -50,11 +50,54 @@ test "an island is a shape of its own, until the hole around it is filled" {
   expect border(strokes, 0.01, min_hole_area: 65.0) == [shape(frame)]
 }
 
+test "a growing least area fills the inner of two nested holes, and then the outer" {
+  strokes = [
+    through([(0, 0), (20, 0), (20, 20), (0, 20), (0, 0)]),
+    through([(4, 4), (10, 4), (10, 10), (4, 10), (4, 4)]),
+    through([(7, 7)]),
+    through([(15, 15)]),
+  ]
+
+  (large, small) = ([(-1, -1), (21, -1), (21, 21), (-1, 21)], [(3, 3), (11, 3), (11, 11), (3, 11)])
+  outer_ring = shape(large, [[(1, 1), (1, 19), (19, 19), (19, 1)]])
+  inner_ring = shape(small, [[(5, 5), (5, 9), (9, 9), (9, 5)]])
+  inner_dot = shape([(6, 6), (8, 6), (8, 8), (6, 8)])
+  outer_dot = shape([(14, 14), (16, 14), (16, 16), (14, 16)])
+  expect border(strokes, 0.01, 16.0) == [outer_ring, inner_ring, inner_dot, outer_dot]
+  expect border(strokes, 0.01, 17.0) == [outer_ring, shape(small), outer_dot]
+  expect border(strokes, 0.01, 325.0) == [shape(large)]
+}
+
 test "pieces that share a side merge, and those that meet at a point don't" {
   expect border([through([(0, 0)]), through([(2, 0)])], 0.01)
     == [shape([(-1, -1), (3, -1), (3, 1), (-1, 1)])]
   expect border([through([(2, 2)]), through([(0, 0)])], 0.01)
     == [shape([(-1, -1), (1, -1), (1, 1), (-1, 1)]), shape([(1, 1), (3, 1), (3, 3), (1, 3)])]
+}
+
+test "a stroke that shrinks to a point and grows again is two shapes" {
+  poses = [(0.0, 1.0), (10.0, 0.0), (20.0, 1.0)].map(((x, scale)) => Pose { x, y: 0.0, scale })
+  expect border([Stroke { nib: square(), poses }], 0.01) == [
+    shape([(-1, -1), (1, -1), (10, 0), (1, 1), (-1, 1)]),
+    shape([(10, 0), (19, -1), (21, -1), (21, 1), (19, 1)]),
+  ]
+}
+
+test "integer nibs are exact at a right angle and a whole scale, even if they're clockwise" {
+  upright = Pose { ..origin, angle: pi / 2.0, scale: 2.0 }
+  moving = Stroke {
+    nib: nib_of([(-3, 1), (3, 1), (3, -1), (-3, -1)]),
+    poses: [upright, Pose { ..upright, x: 10.0 }],
+  }
+
+  still = Stroke {
+    nib: nib_of([(-3, -1), (3, -1), (3, 1), (-3, 1)]),
+    poses: [Pose { x: 5.0, y: 0.0, scale: 4.0 }],
+  }
+
+  lower: List<Pair> = [(-7, -4), (-2, -4), (-2, -6), (12, -6), (12, -4), (17, -4)]
+  upper: List<Pair> = [(17, 4), (12, 4), (12, 6), (-2, 6), (-2, 4), (-7, 4)]
+  expect border([moving, still], 0.01) == [shape(lower + upper)]
 }
 
 test "a hole that touches the outer contour is still a separate hole" {
@@ -76,6 +119,15 @@ test "a nib that goes around its origin leaves a ring" {
   expect shapes.size == 1 and shapes[0].holes.size == 1
   expect shapes[0].outer.all(corner => (corner.length() - 37.0.sqrt()).abs() <= 0.01)
   expect shapes[0].holes[0].all(corner => (corner.length() - 4.0).abs() <= 0.01)
+}
+
+test "angles aren't wrapped, so a turn from 350° to 10° goes the long way around" {
+  nib = Nib([vec2(4.0, -0.5), vec2(6.0, -0.5), vec2(6.0, 0.5), vec2(4.0, 0.5)])
+  (end, inked) = each((10.0, vec2(-5.0, 0.0)), (370.0, vec2(5.0, 0.0)))
+  poses = [350.0, end].map(degrees => Pose { ..origin, angle: degrees.to_radians() })
+  [arc] = border([Stroke { nib, poses }], 0.01) else panic("there's one shape")
+  expect arc.holes == []
+  expect winding_at([arc.outer], inked) == 1 and winding_at([arc.outer], inked * -1.0) == 0
 }
 
 test "no ink gives no shapes, but a negative least area is still refused" {

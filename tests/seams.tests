@@ -4,7 +4,7 @@ import math { pi }
 import random { Rng }
 import vectors { vec2 }
 import ../helpers { nib_of, points }
-import ../penstroke { Nib, Pose, Shape, Stroke, border }
+import ../penstroke { Nib, Point, Pose, Shape, Stroke, border }
 
 fn square() -> Nib { nib_of([(-1, -1), (1, -1), (1, 1), (-1, 1)]) }
 fn small_square() -> Nib { Nib(square().corners.map(corner => corner * 0.15)) }
@@ -25,10 +25,22 @@ fn to_and_fro(strokes: [Stroke]) -> List<Stroke> {
   [Stroke { ..strokes[0], poses }]
 }
 
+// There's a gap of 1 between them.
+fn integer_rows(lower: Int) -> List<Stroke> {
+  [F64(lower), F64(lower + 3)].map(y => Stroke {
+    nib: square(),
+    poses: [Pose { x: 0.0, y }, Pose { x: 100.0, y }],
+  })
+}
+
+fn expect_near(contour: [Point], corners: [(F64, F64)]) {
+  expect contour.size == corners.size
+  for index, (x, y) in corners { expect (contour[index] - vec2(x, y)).length() <= 1e-12 }
+}
+
 fn expect_bar(shapes: [Shape], top: F64) {
-  expect shapes.map(shape => (shape.outer.size, shape.holes.size)) == [(4, 0)]
-  corners = [vec2(-0.15, -0.15), vec2(10.15, -0.15), vec2(10.15, top), vec2(-0.15, top)]
-  for index, corner in corners { expect (shapes[0].outer[index] - corner).length() <= 1e-12 }
+  expect shapes.map(shape => shape.holes.size) == [0]
+  expect_near(shapes[0].outer, [(-0.15, -0.15), (10.15, -0.15), (10.15, top), (-0.15, top)])
 }
 
 test "rows that just touch are one shape" {
@@ -43,24 +55,52 @@ test "a unit opens no seam between rows that just touch" {
     == [Shape { outer: points([(-6, -6), (406, -6), (406, 354), (-6, 354)]), holes: [] }]
 }
 
+test "eight dots that just touch close in a hole, which a least area fills and a unit keeps" {
+  cells = [(0, 0), (0, 1), (0, 2), (1, 0), (1, 2), (2, 0), (2, 1), (2, 2)]
+  dots = cells.map(((column, line)) => Stroke {
+    nib: small_square(),
+    poses: [Pose { x: 0.3 * F64(column), y: 0.3 * F64(line) }],
+  })
+
+  [frame] = border(dots, 0.01) else panic("there's one shape")
+  expect_near(frame.outer, [(-0.15, -0.15), (0.75, -0.15), (0.75, 0.75), (-0.15, 0.75)])
+  expect frame.holes.size == 1
+  expect_near(frame.holes[0], [(0.15, 0.15), (0.15, 0.45), (0.45, 0.45), (0.45, 0.15)])
+  expect border(dots, 0.01, 0.1) == [Shape { outer: frame.outer, holes: [] }]
+
+  outer = points([(-3, -3), (15, -3), (15, 15), (-3, 15)])
+  hole = points([(3, 3), (3, 9), (9, 9), (9, 3)])
+  expect border(dots, 0.01, unit: 0.05) == [Shape { outer, holes: [hole] }]
+}
+
 test "rows that are a billionth apart are two shapes" {
   expect border([row(0.0), row(0.300000001)], 0.01).size == 2
 }
 
 test "an integer border keeps a gap of one spacing" {
   far = 1 << 51
-  strokes = [F64(far), F64(far + 3)].map(y => Stroke {
-    nib: square(),
-    poses: [Pose { x: 0.0, y }, Pose { x: 100.0, y }],
-  })
-
-  expect border(strokes, 0.01) == [
+  expect border(integer_rows(far), 0.01) == [
     Shape {
       outer: points([(-1, far - 1), (101, far - 1), (101, far + 1), (-1, far + 1)]),
       holes: [],
     },
     Shape {
       outer: points([(-1, far + 2), (101, far + 2), (101, far + 4), (-1, far + 4)]),
+      holes: [],
+    },
+  ]
+}
+
+test "one stroke that's off the integers lets a seam close between two that are on them" {
+  far = 1 << 51
+  dot = Stroke { nib: square(), poses: [Pose { x: 0.0, y: 0.0, scale: 32.0 }] }
+  expect border(integer_rows(far) + [dot], 0.01).size == 3
+
+  moved = Stroke { ..dot, poses: [Pose { ..dot.poses[0], x: 0.5 }] }
+  expect border(integer_rows(far) + [moved], 0.01) == [
+    Shape { outer: points([(-31, -32), (33, -32), (33, 32), (-31, 32)]), holes: [] },
+    Shape {
+      outer: points([(-1, far - 1), (101, far - 1), (101, far + 4), (-1, far + 4)]),
       holes: [],
     },
   ]
