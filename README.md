@@ -91,7 +91,7 @@ The limit doesn't bound the time. These times are for one core of a modest machi
 | A scribble of 20,000 long lines that fills in solid | 20 seconds, and in proportion for more |
 
 ## What's proved
-The claims are on `outline` and `border` in penstroke.stet, on `Nib.new` in nib.stet, and in position.stet, coarseness.stet and proved.stet.
+The claims are on `outline` and `border` in penstroke.stet, on `Nib.new` in outlines/nib.stet, and in borders/position.stet, borders/coarseness.stet and proved.stet.
 
 **The outline of a moving stroke.** Each point that `outline` returns is on the stroke's grid. These rules are about the nib and its positions once they're rounded to that grid, and they hold everywhere, even between the grid's points. A step is one of the straight pieces that a move is cut into.
 - The filled outline includes the nib at every pose, and at every step between poses.
@@ -108,10 +108,10 @@ The claims are on `outline` and `border` in penstroke.stet, on `Nib.new` in nib.
 - A still stroke is accepted if its scale is 0, or the scaled nib is at least 1,024 spacings thick, or its corners pass the check of their area. Its tolerance and pose have to make sense, its reach has to be below 2^52, and its scale and its nib's radius at most 1e25.
 - A still stroke that's accepted returns just `nib.at(pose)`. If that's thinner than 1,024 spacings, and its scale isn't 0, its area is checked on every call.
 - An ordinary stroke with ink is accepted, at any tolerance that makes sense, if it doesn't turn. One that turns is accepted if its tolerance is at least a millionth and its steps are within the default limit.
-- A pose that isn't finite, a negative scale, a tolerance that isn't a finite number above zero, a reach of 2^52 or more, and turns that need more than `max_steps` are always refused. `is_acceptable` in stroke.stet has the whole rule.
+- A pose that isn't finite, a negative scale, a tolerance that isn't a finite number above zero, a reach of 2^52 or more, and turns that need more than `max_steps` are always refused. `is_acceptable` in outlines/stroke.stet has the whole rule.
 
 **Borders.** Nothing is proved about what ink a border encloses, or that it has any shapes at all. That's only tested, and so are finding the coarsest grid and counting the crossings. These are proved.
-- A drawing is always refused if its tolerance, least area or unit makes no sense, if its unit is less than the coarsest grid's spacing, or if one of its strokes' outlines would be. `is_acceptable_drawing` in drawing.stet has the whole rule, and a drawing that meets it can only be refused for its crossings.
+- A drawing is always refused if its tolerance, least area or unit makes no sense, if its unit is less than the coarsest grid's spacing, or if one of its strokes' outlines would be. `is_acceptable_drawing` in borders/drawing.stet has the whole rule, and a drawing that meets it can only be refused for its crossings.
 - If ordinary strokes each have an outline, putting them in one drawing makes none of them too thin.
 - With a unit, every coordinate is a whole number.
 - A unit isn't too fine if it's at least 1, or at least a billionth of the reach of each stroke with ink. That's for strokes whose reach is at least 1e-14.

@@ -1,16 +1,24 @@
-// Computes the outline swept by a convex pen tip that moves, turns and changes size.
+// Computes the outline swept by a convex pen tip that moves, turns and changes size, and the
+// border of many such strokes together.
+//
+// This is the only file that callers import. The rest of the package is in these folders.
+//   outlines/  makes the outline of one stroke. Start at stroke.stet and tracing.stet.
+//   borders/   merges outlines into a border. Start at drawing.stet.
+//   geometry/  has the exact arithmetic that both of those use.
+//   proofs/    defines the terms that claims are written in, and outlines/proofs/ has lemmas.
+//              Nothing in either is run, and nor is proved.stet.
 
 pub module
 
-import ./drawing
-import ./fillable { is_fillable }
-import ./grid { off_the_grid }
-import ./mark
-import ./nib as nibs
-import ./shaping
-import ./stroke
-import ./tracing { outline_on_grid }
-import ./units
+import ./borders/drawing
+import ./outlines/fillable { is_fillable }
+import ./geometry/grid { off_the_grid }
+import ./proofs/mark
+import ./outlines/nib as nibs
+import ./borders/shaping
+import ./outlines/stroke
+import ./outlines/tracing { outline_on_grid }
+import ./borders/units
 
 // A point has an x and a y. It's std's `Vec2<F64>`.
 pub type Point = nibs.Point

@@ -1,7 +1,7 @@
 import math { pi }
 import vectors { vec2 }
-import ./helpers { nib_of, points, winding_at }
-import ./model { Pair, drag_covers }
+import ./tests/helpers { nib_of, points, winding_at }
+import ./tests/model { Pair, drag_covers }
 
 const chisel: List<Pair> = [(-3, -1), (3, -1), (3, 1), (-3, 1)]
 

@@ -1,17 +1,17 @@
 // Rules about whole kinds of stroke, and about how two strokes compare.
 
-import ./drawing {
+import ./borders/drawing {
   are_settings_valid, coarsest_grid, has_ink, has_outline, is_acceptable_drawing, is_too_thin,
 }
-import ./fillable { is_fillable }
-import ./grid { Grid, reach_limit }
-import ./motion { added_steps, are_countable }
+import ./outlines/fillable { is_fillable }
+import ./geometry/grid { Grid, reach_limit }
+import ./outlines/motion { added_steps, are_countable }
 import ./penstroke { Nib, Pose, Stroke, outline }
-import ./stroke {
+import ./outlines/stroke {
   default_max_steps, grid_for, is_acceptable, is_thick, never_turns, reach_at, reach_of, traced,
 }
-import ./tracing { going_on_keeps_ink }
-import ./winding { Spot, total_winding }
+import ./outlines/tracing { going_on_keeps_ink }
+import ./proofs/winding { Spot, total_winding }
 
 // The pose makes sense, and its position and scale are at most `limit`.
 spec fn is_within(pose: Pose, limit: F64) -> Bool {

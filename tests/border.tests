@@ -2,8 +2,8 @@
 
 import math { pi, tau }
 import vectors { vec2 }
-import ../helpers { nib_of, points, winding_at }
-import ../model { Pair }
+import ./helpers { nib_of, points, winding_at }
+import ./model { Pair }
 import ../penstroke { BorderError, Nib, Point, Pose, Shape, Stroke, border }
 
 fn square() -> Nib { nib_of([(-1, -1), (1, -1), (1, 1), (-1, 1)]) }

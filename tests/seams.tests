@@ -3,7 +3,7 @@
 import math { pi }
 import random { Rng }
 import vectors { vec2 }
-import ../helpers { nib_of, points }
+import ./helpers { nib_of, points }
 import ../penstroke { Nib, Point, Pose, Shape, Stroke, border }
 
 fn square() -> Nib { nib_of([(-1, -1), (1, -1), (1, 1), (-1, 1)]) }

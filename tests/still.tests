@@ -4,7 +4,7 @@ import big { Integer }
 import math { tau }
 import random { Rng }
 import vectors { vec2 }
-import ../model { exact_winding }
+import ./model { exact_winding }
 import ../penstroke { Nib, Point, Pose, outline }
 
 fn random_ellipse(edit rng: Rng, length: F64, thickness: F64) -> List<Point> {

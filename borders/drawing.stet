@@ -1,0 +1,226 @@
+// Checks a list of strokes, and merges their outlines on one grid.
+
+import ../geometry/grid { Grid, Node, has_depth }
+import ../outlines/nib { Nib, Point, Pose }
+import ./overlay { TooManyCrossings }
+import ./seams { Seams }
+import ./shaping { exact_once_filled }
+import ./slicing { Trail }
+import ./snapping { Allowance, merged, rounded }
+import ../outlines/stroke {
+  StrokeError, default_max_steps, grid_for, is_acceptable, is_still, is_thick, thin_pose, validate,
+}
+import ../outlines/tracing { outline_on_grid }
+import ./uniting { Layer, united }
+
+pub data Stroke { nib: Nib, poses: List<Pose> }
+
+// The cases about a stroke hold its index.
+pub type BorderError =
+  | invalid_tolerance
+  | invalid_hole_area
+  | invalid_unit
+  | stroke_refused(Int, StrokeError)  // This also holds why its outline would be refused.
+  | nib_too_thin(Int)
+  | unit_too_fine(F64)  // This holds the finest unit that the drawing allows.
+  | too_many_crossings
+
+BorderError is Shown {
+  fn text(self) -> Text {
+    match self {
+      :invalid_tolerance => StrokeError.invalid_tolerance.text()
+      :invalid_hole_area => "the least area for a hole has to be finite, and can't be negative"
+      :invalid_unit => "the unit has to be a finite number above zero"
+      :stroke_refused(index, reason) => "stroke {index}: {reason}"
+      :nib_too_thin(index) => "stroke {index} has too thin a nib for a drawing that reaches so far"
+      :unit_too_fine(finest) => "floats can't measure this drawing in a unit finer than {finest}"
+      :too_many_crossings => "the strokes' outlines cross more than max_crossings times"
+    }
+  }
+}
+
+pub spec fn are_settings_valid(tolerance: F64, min_hole_area: F64, unit: F64?) -> Bool {
+  tolerance > 0.0
+    and tolerance.is_finite()
+    and min_hole_area >= 0.0
+    and min_hole_area.is_finite()
+    and if unit is some(length) { length > 0.0 and length.is_finite() }
+}
+
+pub spec fn has_outline(stroke: Stroke, tolerance: F64, max_steps: Int?) -> Bool {
+  is_acceptable(stroke.nib, stroke.poses, tolerance, max_steps else default_max_steps(stroke.nib))
+}
+
+// Whether only its crossings could get a drawing refused.
+pub spec fn is_acceptable_drawing(
+  strokes: [Stroke],
+  tolerance: F64,
+  min_hole_area: F64,
+  max_steps: Int?,
+  unit: F64?,
+) -> Bool {
+  are_settings_valid(tolerance, min_hole_area, unit)
+    and (every stroke in strokes { has_outline(stroke, tolerance, max_steps) })
+    and if coarsest_grid(strokes) is some(grid) {
+      (every stroke in strokes { not is_too_thin(stroke, tolerance, grid) })
+        and if unit is some(length) { not (length < grid.spacing) }
+    }
+}
+
+pub fn check_drawing(
+  strokes: [Stroke],
+  tolerance: F64,
+  min_hole_area: F64,
+  max_steps: Int?,
+  unit: F64?,
+) fails BorderError {
+  require (max_steps else 0) >= 0
+
+  claim succeeds == is_acceptable_drawing(strokes, tolerance, min_hole_area, max_steps, unit)
+
+  if not (tolerance > 0.0 and tolerance.is_finite()) { fail :invalid_tolerance }
+  if not (min_hole_area >= 0.0 and min_hole_area.is_finite()) { fail :invalid_hole_area }
+  if unit is some(length) and not (length > 0.0 and length.is_finite()) { fail :invalid_unit }
+  for index, stroke in strokes {
+    limit = max_steps else default_max_steps(stroke.nib)
+    validate(stroke.nib, stroke.poses, tolerance, limit) catch reason {
+      fail :stroke_refused(index, reason)
+    }
+  }
+
+  grid = coarsest_grid(strokes) else return
+  for index, stroke in strokes {
+    if is_too_thin(stroke, tolerance, grid) { fail :nib_too_thin(index) }
+  }
+
+  if unit is some(length) and length < grid.spacing { fail :unit_too_fine(grid.spacing) }
+}
+
+// How far rounding may move a side of the nib, in halves of a spacing, in x or in y. Integers are
+// on every grid, so they only move as the whole border is rounded. Others may be rounded before
+// that, and may be up to two spacings from where the nib is judged.
+const integer_drift: u8 = 1
+const other_drift: u8 = 6
+
+// Whether rounding could leave none of the nib's ink at some pose, apart from a taper's tip.
+pub fn is_too_thin(stroke: Stroke, tolerance: F64, grid: Grid) -> Bool {
+  claim if result {
+    any pose in stroke.poses { pose.scale != 0.0 and not is_thick(stroke.nib, pose, grid) }
+  }
+
+  drift = if is_on_integers(stroke) { integer_drift } else { other_drift }
+  thin_pose(stroke.nib, stroke.poses, tolerance, grid, corners => has_depth(corners, drift))
+    is not none
+}
+
+// Whether it's a fixed integer nib on integer positions.
+fn is_on_integers(stroke: Stroke) -> Bool {
+  first = stroke.poses.first() else return true
+  stroke.nib.at(Pose { ..first, x: 0.0, y: 0.0 }).all(corner => corner.map(F64.round) == corner)
+    and stroke.poses.all(pose => pose == Pose { ..first, x: pose.x.round(), y: pose.y.round() })
+}
+
+pub fn has_ink(stroke: Stroke) -> Bool { stroke.poses.any(pose => pose.scale != 0.0) }
+fn grid_of(stroke: Stroke) -> Grid { grid_for(stroke.nib, stroke.poses) }
+
+// This is none if no stroke has any ink.
+pub fn coarsest_grid(strokes: [Stroke]) -> Grid? {
+  claim if result is some(grid) {
+    any stroke in strokes { has_ink(stroke) and identical(grid, grid_of(stroke)) }
+  }
+
+  var coarsest: Grid? = none
+  for stroke in strokes {
+    if not has_ink(stroke) { continue }
+    grid = grid_of(stroke)
+    if grid.spacing > (coarsest?.spacing else 0.0) { coarsest = grid }
+  }
+
+  coarsest
+}
+
+// Returns merged contours around the ink of all the strokes, on their coarsest grid. Pinholes may
+// be filled already.
+//
+// Plain rounding can turn a sliver of an outline inside out, and that would cut a crack in the ink
+// around it. So what has to be rounded is merged by itself first, which leaves no negative ink.
+pub fn merged_ink(
+  strokes: [Stroke],
+  tolerance: F64,
+  grid: Grid,
+  min_hole_area: F64,
+  max_crossings: Int,
+) -> List<List<Node>> fails TooManyCrossings {
+  var allowance = Allowance { crossings: max_crossings }
+  var layers = List<Layer>(), by_coarseness = Map<Int, List<Layer>>(), seams = Seams()
+  for index in inked_in_order(strokes) {
+    stroke = strokes[index]
+    if is_still(stroke.poses) {
+      corners = stroke.nib.at(stroke.poses[0]).map(corner => grid.cell_of(corner))
+      contours = merged([Layer { contours: [corners] }], 1, edit allowance)
+      seams.add(contours, 1)
+      layers.push(Layer { contours })
+      continue
+    }
+
+    own_grid = if is_on_grid(stroke, grid) { grid } else { grid_of(stroke) }
+    layer = Layer {
+      contours: outline_on_grid(stroke.nib, stroke.poses, tolerance, own_grid),
+      trail: Trail { nib: stroke.nib, poses: stroke.poses, tolerance, grid: own_grid },
+    }
+
+    coarseness = (grid.spacing / own_grid.spacing).to_int() else panic("the nib spans a spacing")
+    seams.add(layer.contours, coarseness)
+    if coarseness == 1 {
+      layers.push(layer)
+    } else {
+      by_coarseness.get_or_insert(coarseness, []).push(layer)
+    }
+  }
+
+  for coarseness, outlines in by_coarseness {
+    layers.push(Layer { contours: merged(outlines, coarseness, edit allowance) })
+  }
+
+  if not strokes.all(stroke => not has_ink(stroke) or is_on_integers(stroke)) {
+    for bridge in seams.bridges() { layers.push(Layer { contours: [bridge] }) }
+    return merged(layers, 1, edit allowance)
+  }
+
+  // Integers aren't rounded, so any gap between them is meant, and their border can be exact.
+  overlay = united(layers, 1, allowance.crossings)
+  if min_hole_area > 0.0 and not overlay.is_exact() {
+    if exact_once_filled(overlay, grid, min_hole_area) is some(contours) { return contours }
+  }
+
+  rounded(overlay, 1, edit allowance)
+}
+
+// Returns the index of each different stroke that has ink. How the strokes are grouped decides how
+// many crossings are counted, so this order doesn't depend on the one that they were given in.
+fn inked_in_order(strokes: [Stroke]) -> List<Int> {
+  var keyed = List<(List<F64>, Int)>()
+  for index, stroke in strokes {
+    if has_ink(stroke) { keyed.push((numbers_of(stroke), index)) }
+  }
+
+  keyed.sort_with((one, other) => one.0 < other.0)
+  keyed.dedup_by(entry => entry.0[..])
+  keyed.map(entry => entry.1)
+}
+
+fn numbers_of(stroke: Stroke) -> List<F64> {
+  var numbers: List<F64> = [F64(stroke.poses.size)]
+  for pose in stroke.poses { numbers.extend([pose.x, pose.y, pose.angle, pose.scale]) }
+  for corner in stroke.nib.corners { numbers.extend([corner.x, corner.y]) }
+  numbers
+}
+
+// Whether its outline can be traced on a grid that's coarser than its own, with nothing rounded.
+fn is_on_grid(stroke: Stroke, grid: Grid) -> Bool {
+  stroke.poses.all(pose => {
+    pose.angle == stroke.poses[0].angle
+      and grid.has(Point { x: pose.x, y: pose.y })
+      and stroke.nib.at(Pose { ..pose, x: 0.0, y: 0.0 }).all(corner => grid.has(corner))
+  })
+}

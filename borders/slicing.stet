@@ -1,0 +1,78 @@
+// Cuts a stroke's ink into slices of a few steps each. Together they fill just what its outline
+// does, and each has far fewer crossings.
+//
+// A slice is the ink that its steps added to the sweep, and the nib where they began. Tracing each
+// part of the stroke afresh won't do, since a side's pivot depends on the steps before it.
+
+import ../outlines/contours { Edge }
+import ../geometry/grid { Grid, Node, signed_area }
+import ../outlines/motion { placement_between, placement_of, steps_between }
+import ./netting { Netting }
+import ../outlines/nib { Nib, Pose }
+import ../outlines/sweep { Face, Sweep }
+import ../outlines/tracing { corners_at }
+
+// A stroke that moves, and all else that `outline_on_grid` was given for it.
+pub data Trail { nib: read Nib, poses: [Pose], tolerance: F64, grid: Grid }
+
+// Returns each slice's contours, whose winding count is never negative. Every slice but the last
+// has at least `size` edges of the outline.
+pub fn Trail.slices(self, size: Int) -> List<List<List<Node>>> {
+  require @poses.size >= 2
+
+  var sweep = Sweep(corners_at(@nib, placement_of(@poses[0]), @grid))
+  var slices = List<List<List<Node>>>(), faces = List<Face>(), start = 0
+  radius = @nib.radius()
+  for index in 1..@poses.size {
+    (from, to) = (@poses[index - 1], @poses[index])
+    count = steps_between(from, to, radius, @tolerance) else panic("the steps have been counted")
+    for step in 1..=count {
+      if sweep.borders.size - start >= size {
+        slices.push(slice_of(faces, sweep.borders[start..], sweep.faces()))
+        (faces, start) = (sweep.faces(), sweep.borders.size)
+      }
+
+      fraction = F64(step) / F64(count)
+      placement = if step < count {
+        placement_between(from, to, fraction)
+      } else {
+        placement_of(to)
+      }
+
+      sweep.move_to(corners_at(@nib, placement, @grid))
+    }
+  }
+
+  slices.push(slice_of(faces, sweep.borders[start..], sweep.faces()))
+  slices
+}
+
+// Takes the nib's faces before and after some steps, and the edges that those recorded.
+fn slice_of(before: [Face], edges: [Edge], after: [Face]) -> List<List<Node>> {
+  var netting = Netting.new()
+  for face in before {
+    if face.is_inked { netting.add_edge(face.to, face.from) }
+  }
+
+  for edge in edges { netting.add_edge(edge.from, edge.to) }
+  for face in after {
+    if face.is_inked { netting.add_edge(face.from, face.to) }
+  }
+
+  // The nib is ink already, and hides most of the slice's edges. But where rounding may have turned
+  // part of it inside out, it could cancel other ink.
+  if surrounds_its_middle(before) {
+    for face in before { netting.add_edge(face.from, face.to) }
+  }
+
+  netting.contours()
+}
+
+// Whether no face runs clockwise about the mean of the corners.
+fn surrounds_its_middle(faces: [Face]) -> Bool {
+  if faces.is_empty() { return false }
+  var x = i128(0), y = i128(0)
+  for face in faces { (x, y) = (x + face.from.x, y + face.from.y) }
+  middle = Node { x: Int(x / faces.size), y: Int(y / faces.size) }
+  faces.all(face => signed_area(middle, face.from, face.to) >= 0)
+}
