@@ -11,17 +11,17 @@
 pub module
 
 import ./borders/drawing
-import ./outlines/fillable { is_fillable }
-import ./geometry/grid { off_the_grid }
-import ./proofs/mark
-import ./outlines/nib as nibs
 import ./borders/shaping
+import ./borders/units
+import ./geometry/grid as grids { off_the_grid }
+import ./outlines/fillable { is_fillable }
+import ./outlines/nib as nibs
 import ./outlines/stroke
 import ./outlines/tracing { outline_on_grid }
-import ./borders/units
+import ./proofs/mark
 
 // A point has an x and a y. It's std's `Vec2<F64>`.
-pub type Point = nibs.Point
+pub type Point = grids.Point
 
 // A position, with an angle in radians and a scale, as in `Pose { x: 1.0, y: 2.0, angle: 0.5 }`.
 pub type Pose = nibs.Pose

@@ -3,14 +3,14 @@
 import ./borders/drawing {
   are_settings_valid, coarsest_grid, has_ink, has_outline, is_acceptable_drawing, is_too_thin,
 }
-import ./outlines/fillable { is_fillable }
 import ./geometry/grid { Grid, reach_limit }
+import ./outlines/fillable { is_fillable }
 import ./outlines/motion { added_steps, are_countable }
-import ./penstroke { Nib, Pose, Stroke, outline }
 import ./outlines/stroke {
   default_max_steps, grid_for, is_acceptable, is_thick, never_turns, reach_at, reach_of, traced,
 }
 import ./outlines/tracing { going_on_keeps_ink }
+import ./penstroke { Nib, Pose, Stroke, outline }
 import ./proofs/winding { Spot, total_winding }
 
 // The pose makes sense, and its position and scale are at most `limit`.

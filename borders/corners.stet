@@ -1,8 +1,7 @@
 // The corners of some contours and borders, to be taken from left to right.
 
-import ../outlines/contours { Edge }
-import ../geometry/grid { Node }
-import ./position { Position }
+import ../geometry/grid { Edge, Node, comes_before }
+import ./position { Position, is_sooner }
 
 data Corner { before: Node, node: Node, after: Node }
 
@@ -49,7 +48,7 @@ pub fn Corners.first(self) -> Position? {
 // Removes the first corners if they're at a stop, and returns whether one was a joint. `visit` gets
 // each of their edges, pointing away from the stop, with 1 if it leaves and -1 if it arrives.
 pub fn Corners.take_at(edit self, stop: Position, visit: fn(Edge, Int)) -> Bool {
-  while @plain.last() is some(corner) and is_at(stop, corner.node) {
+  while @plain.last() is some(corner) and stop.is_at(corner.node) {
     visit(Edge { from: corner.node, to: corner.after }, 1)
     visit(Edge { from: corner.node, to: corner.before }, -1)
     @plain.pop()
@@ -58,18 +57,9 @@ pub fn Corners.take_at(edit self, stop: Position, visit: fn(Edge, Int)) -> Bool 
   joint_count = @joints.size
   while @joints.last() is some(joint) and joint.position.compare(stop) == 0 {
     visit(joint.leaving, 1)
-    visit(reversed(joint.arriving), -1)
+    visit(joint.arriving.reversed(), -1)
     @joints.pop()
   }
 
   @joints.size < joint_count
 }
-
-pub fn comes_before(one: Node, other: Node) -> Bool { (one.x, one.y) < (other.x, other.y) }
-pub fn is_sooner(one: Position, other: Position) -> Bool { one.compare(other) < 0 }
-
-pub fn is_at(position: Position, node: Node) -> Bool {
-  position.is_node() and position.node == node
-}
-
-pub fn reversed(edge: Edge) -> Edge { Edge { from: edge.to, to: edge.from } }

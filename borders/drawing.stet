@@ -1,16 +1,16 @@
 // Checks a list of strokes, and merges their outlines on one grid.
 
-import ../geometry/grid { Grid, Node, has_depth }
-import ../outlines/nib { Nib, Point, Pose }
+import ../geometry/grid { Grid, Node, Point, has_depth }
+import ../outlines/nib { Nib, Pose }
+import ../outlines/stroke {
+  StrokeError, default_max_steps, grid_for, is_acceptable, is_still, is_thick, thin_pose, validate,
+}
+import ../outlines/tracing { outline_on_grid }
 import ./overlay { TooManyCrossings }
 import ./seams { Seams }
 import ./shaping { exact_once_filled }
 import ./slicing { Trail }
 import ./snapping { Allowance, merged, rounded }
-import ../outlines/stroke {
-  StrokeError, default_max_steps, grid_for, is_acceptable, is_still, is_thick, thin_pose, validate,
-}
-import ../outlines/tracing { outline_on_grid }
 import ./uniting { Layer, united }
 
 pub data Stroke { nib: Nib, poses: List<Pose> }

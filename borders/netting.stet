@@ -1,9 +1,7 @@
 // Adds up paths, so that edges which run opposite ways between two nodes cancel out. It takes
 // memory for each pair of nodes, however many paths go between them.
 
-import ../outlines/contours { Edge }
-import ./corners { comes_before }
-import ../geometry/grid { Node }
+import ../geometry/grid { Edge, Node, comes_before }
 
 // Each edge is kept from its earlier end, with how many more times it was taken that way than back.
 pub type Netting { counts: Map<Edge, Int> }

@@ -5,11 +5,10 @@
 // little to the right. The edges that it's cutting are kept in order, each with the winding count
 // just above it. An edge is part of the border wherever it has ink on just one side.
 
+import ../geometry/grid { Edge, Node, comes_before }
 import ./column { Column }
-import ../outlines/contours { Edge }
-import ./corners { Corners, comes_before, is_at, is_sooner, reversed }
-import ../geometry/grid { Node }
-import ./position { Position, crossing_of }
+import ./corners { Corners }
+import ./position { Position, crossing_of, is_sooner }
 
 // A straight stretch of the border, with ink on its left. It ends where the next one starts, which
 // is wherever the border turns or touches itself.
@@ -82,7 +81,7 @@ pub fn overlay_of(
   while next_stop(corners, edit crossings) is some(stop) {
     run = column.find(strand => stop.side_of(strand.edge))
     (below, arriving, above) = (column.below(run), column.items(run), column.above(run))
-    passing = arriving.count(strand => not is_at(stop, strand.edge.to))
+    passing = arriving.count(strand => not stop.is_at(strand.edge.to))
     (corner_count, side_count) = (corners.count(), overlay.sides.size)
 
     leaving.clear()
@@ -129,7 +128,7 @@ fn add_edge(edit strands: List<Strand>, outward: Edge, weight: Int) {
   if comes_before(outward.from, outward.to) {
     strands.push(Strand { edge: outward, weight, count: 1 })
   } else if outward.from != outward.to {
-    strands.push(Strand { edge: reversed(outward), weight, count: -1 })
+    strands.push(Strand { edge: outward.reversed(), weight, count: -1 })
   }
 }
 
@@ -197,7 +196,7 @@ fn Overlay.connect(
       strand.side = passing_side
     } else {
       (index, is_rightward) = (@sides.size, strand.has_ink_above())
-      line = if is_rightward { strand.edge } else { reversed(strand.edge) }
+      line = if is_rightward { strand.edge } else { strand.edge.reversed() }
       @sides.push(Side { line, start: line.from, next: index, below })
       spokes.push((index, is_rightward))
       strand.side = index

@@ -1,8 +1,7 @@
 // Edges cross between the grid's nodes. This holds such points exactly, so that there's never any
 // doubt about which comes first, or which side of an edge one is on.
 
-import ../outlines/contours { Edge }
-import ../geometry/grid { Node, signed_area }
+import ../geometry/grid { Edge, Node, signed_area }
 
 // No two edges on the grid have a larger cross product.
 type Denominator = i128 where 1 <= it <= 1 << 109
@@ -26,6 +25,9 @@ spec fn sign_of(value: Int) -> Int {
 }
 
 pub fn Position.is_node(self) -> Bool { @x_part == 0 and @y_part == 0 }
+pub fn Position.is_at(self, node: Node) -> Bool { @is_node() and @node == node }
+
+pub fn is_sooner(one: Position, other: Position) -> Bool { one.compare(other) < 0 }
 
 // Orders positions by x, and then by y. It's negative if this one comes first, and 0 for a tie.
 pub fn Position.compare(self, other: Position) -> Int {

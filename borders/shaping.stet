@@ -1,10 +1,8 @@
 // Sorts a border into shapes, each with its holes.
 
 import big { Integer }
-import ./corners { comes_before }
-import ../outlines/fillable { exact_product }
-import ../geometry/grid { Coordinate, Grid, Node, signed_area }
-import ../outlines/nib { Point }
+import ../geometry/grid { Coordinate, Grid, Node, Point, comes_before, signed_area }
+import ../geometry/products { exact_product }
 import ./overlay { Overlay, overlay_of_merged }
 import ./position { Position }
 

@@ -4,13 +4,12 @@
 // A slice is the ink that its steps added to the sweep, and the nib where they began. Tracing each
 // part of the stroke afresh won't do, since a side's pivot depends on the steps before it.
 
-import ../outlines/contours { Edge }
-import ../geometry/grid { Grid, Node, signed_area }
+import ../geometry/grid { Edge, Grid, Node, signed_area }
 import ../outlines/motion { placement_between, placement_of, steps_between }
-import ./netting { Netting }
 import ../outlines/nib { Nib, Pose }
 import ../outlines/sweep { Face, Sweep }
 import ../outlines/tracing { corners_at }
+import ./netting { Netting }
 
 // A stroke that moves, and all else that `outline_on_grid` was given for it.
 pub data Trail { nib: read Nib, poses: [Pose], tolerance: F64, grid: Grid }

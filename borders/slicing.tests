@@ -2,9 +2,9 @@ import math { tau }
 import random { Rng }
 import vectors { vec2 }
 import ../geometry/grid { integer_grid }
+import ../outlines/tracing { outline_on_grid }
 import ../tests/helpers { box, nodes }
 import ../tests/model { Pair, exact_winding }
-import ../outlines/tracing { outline_on_grid }
 
 // The model counts in eighths.
 fn in_eighths(contours: [List<Node>]) -> List<List<Pair>> {

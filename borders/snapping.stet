@@ -5,10 +5,8 @@
 // No point moves by more than half a spacing in x or y. Sides may end up on top of each other, but
 // they never cross, so the winding count is still 0 or 1 everywhere.
 
+import ../geometry/grid { Edge, Node, comes_before }
 import ./coarseness { Coarseness }
-import ../outlines/contours { Edge }
-import ./corners { comes_before }
-import ../geometry/grid { Node }
 import ./netting { Netting }
 import ./overlay { Overlay, Side, TooManyCrossings, overlay_of_merged }
 import ./uniting { Layer, united }

@@ -5,8 +5,8 @@
 // is given up, and the ink is merged a part at a time, which drops hidden edges before most of them
 // can meet. Nothing is rounded on the way, so the border is the same either way.
 
-import ./corners { Corners }
 import ../geometry/grid { Node }
+import ./corners { Corners }
 import ./overlay { Overlay, TooManyCrossings, overlay_of }
 import ./slicing { Trail }
 

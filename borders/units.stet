@@ -1,7 +1,7 @@
 // Gives a border in whole numbers of a caller's unit.
 
-import ./coarseness { Coarseness }
 import ../geometry/grid { Grid, Node, integer_grid }
+import ./coarseness { Coarseness }
 import ./shaping { Shape, filled, has_whole_corners, shapes_of }
 import ./snapping { snapped }
 

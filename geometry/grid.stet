@@ -1,9 +1,10 @@
 // Outlines are worked out on a very fine integer grid, where there's never any doubt about which
 // side of a line a point is on.
 
-import vectors { vec2 }
+import vectors { Vec2, vec2 }
 import ../proofs/hull { is_nearly_between, rounding_stays_near }
-import ../outlines/nib { Point }
+
+pub type Point = Vec2<F64>
 
 // Every integer in this range is also a float, so leaving the grid loses nothing.
 const coordinate_limit = 1 << 53
@@ -14,6 +15,12 @@ pub const reach_limit = 4_503_599_627_370_496.0
 
 pub type Coordinate = Int where -coordinate_limit <= it <= coordinate_limit
 pub data Node { x: Coordinate, y: Coordinate }
+pub data Edge { from: Node, to: Node }
+
+pub fn Edge.reversed(self) -> Edge { Edge { from: @to, to: @from } }
+
+// Orders nodes by x, and then by y.
+pub fn comes_before(one: Node, other: Node) -> Bool { (one.x, one.y) < (other.x, other.y) }
 
 // This is the one panic that the proofs don't rule out, since the prover can't bound a sine or a
 // float above 1e60. A grid has room for twice what's put on it.

@@ -1,11 +1,9 @@
 // Joins loose edges into closed contours, without changing the winding count anywhere.
 
-import ../geometry/grid { Node, signed_area }
+import ../geometry/grid { Edge, Node, signed_area }
 import ../proofs/winding {
   Spot, crossing, path_crossings, total_winding, triangle_follows_its_area, winding,
 }
-
-pub data Edge { from: Node, to: Node }
 
 pub spec fn edge_crossings(edges: [Edge], spot: Spot) -> Int {
   edges.sum(edge => crossing(edge.from, edge.to, spot))

@@ -2,9 +2,9 @@
 // far thinner nib than it can, so their area is worked out exactly.
 
 import big { Integer }
+import ../geometry/grid { Grid, Point }
+import ../geometry/products { exact_product }
 import ./convex { is_flat, rounding_slack }
-import ../geometry/grid { Grid }
-import ./nib { Point }
 
 // Whether the corners run counterclockwise around some area. The grid is the stroke's.
 pub fn is_fillable(corners: [Point], grid: Grid) -> Bool {
@@ -30,19 +30,4 @@ fn exact_area(a: Point, b: Point, c: Point) -> Integer {
 
 fn exact_cross(a: Point, b: Point) -> Integer {
   exact_product(a.x, b.y).sub(exact_product(a.y, b.x))
-}
-
-// In units of the smallest float, squared. This avoids `Integer.mul`, whose recursion isn't proved
-// to fit on the stack.
-pub fn exact_product(a: F64, b: F64) -> Integer {
-  ((a_digits, a_shift), (b_digits, b_shift)) = (split(a), split(b))
-  Integer.from_i128(i128(a_digits) * b_digits).shl(a_shift + b_shift)
-}
-
-// A finite float is the smallest one times `digits << shift`. This returns those two numbers.
-fn split(value: F64) -> (Int, Int) {
-  bits = value.bits()
-  (exponent, fraction) = (Int((bits >> 52) & 0x7ff), Int(bits & ((1 << 52) - 1)))
-  digits = if exponent == 0 { fraction } else { fraction + (1 << 52) }
-  (if value < 0.0 { -digits } else { digits }, max(exponent - 1, 0))
 }

@@ -1,7 +1,8 @@
 // How a nib gets from one pose to the next. Its position, angle and scale change at steady rates.
 
 import vectors { vec2 }
-import ./nib { Point, Pose, direction }
+import ../geometry/grid { Point }
+import ./nib { Pose, direction }
 
 // A pose in the form that's applied to corners. The heading is a unit vector.
 pub data Placement { position: Point, heading: Point, scale: F64 }

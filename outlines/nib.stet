@@ -1,13 +1,11 @@
 // The pen's tip, and the poses that it can take.
 
 import math { pi }
-import vectors { Vec2, vec2 }
+import vectors { vec2 }
+import ../geometry/grid { Grid, Node, Point, off_the_grid, reach_limit }
 import ./convex {
   distinct_indexes, is_clearly_convex, is_convex, is_flat, keeps_every_corner, rounding_slack,
 }
-import ../geometry/grid { Grid, Node, off_the_grid, reach_limit }
-
-pub type Point = Vec2<F64>
 
 // Where the nib is and how it's held. The nib is scaled and turned about its own (0, 0), which is
 // then put at (x, y). The angle is in radians, from the x axis toward the y axis.

@@ -1,7 +1,7 @@
 // Checks a stroke, and chooses the grid that it's traced on.
 
-import ./fillable { is_fillable }
 import ../geometry/grid { Grid, Node, has_area, reach_limit }
+import ./fillable { is_fillable }
 import ./motion { added_steps, are_countable, placement_of, steps_between }
 import ./nib { Nib, Pose }
 import ./tracing { corners_at, outline_on_grid }

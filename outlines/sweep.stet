@@ -17,8 +17,7 @@
 
 part proofs/ceiling, proofs/slide
 
-import ./contours { Edge, edge_crossings, edge_outflow, join_edges, outflow }
-import ../geometry/grid { Node, node_along, signed_area }
+import ../geometry/grid { Edge, Node, node_along, signed_area }
 import ../proofs/hull {
   HalfPlane, is_nearly_between, is_outside, is_well_outside, triangle_stays_within,
 }
@@ -26,6 +25,7 @@ import ../proofs/winding {
   Offset, Spot, Time, cross, crossing, offset_of, offsets_follow_their_area, path_crossings,
   ray_crossing, total_winding, triangle_follows_its_area, triangle_winding, winding,
 }
+import ./contours { edge_crossings, edge_outflow, join_edges, outflow }
 
 // One edge of a triangle, taken in the triangle's own direction.
 pub data Face { from: Node, to: Node, is_inked: Bool }

@@ -1,6 +1,6 @@
 import vectors { vec2 }
+import ../geometry/grid { Point }
 import ../tests/helpers { nodes, winding_at }
-import ./nib { Point }
 
 const square: List<(Int, Int)> = [(0, 0), (2, 0), (2, 2), (0, 2)]
 const diamond: List<(Int, Int)> = [(0, -1), (1, 0), (0, 1), (-1, 0)]

@@ -5,10 +5,10 @@ part proofs/tracing
 import ../geometry/grid { Grid, Node }
 import ../proofs/hull { hull_has_its_start, is_outside }
 import ../proofs/mark { Move, Stroke, is_fixed, is_same_hold, nib_at, step_count }
+import ../proofs/winding { Spot, total_winding, winding }
 import ./motion { Placement, placement_between, placement_of, steps_between }
 import ./nib { Nib, Pose }
 import ./sweep { Sweep, is_shifted }
-import ../proofs/winding { Spot, total_winding, winding }
 
 pub fn outline_on_grid(nib: Nib, poses: [Pose], tolerance: F64, grid: Grid) -> List<List<Node>> {
   require poses.size >= 2

@@ -2,7 +2,7 @@
 // None of this is compiled.
 
 import ../geometry/grid { Node }
-import ./winding { Offset, Spot, cross, crossing, offset_of, ray_crossing, triangle_winding }
+import ./winding { Offset, Spot, cross, offset_of, ray_crossing, triangle_winding }
 
 // The points whose dot product with (x, y) is at least `least`.
 pub spec data HalfPlane { x: Int, y: Int, least: Int }

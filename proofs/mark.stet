@@ -3,11 +3,11 @@
 
 part rounding
 
-import ../geometry/grid { Coordinate, Grid, Node }
-import ./hull { is_outside, is_well_outside }
+import ../geometry/grid { Coordinate, Grid, Node, Point }
 import ../outlines/motion { Placement, placement_between, placement_of, steps_between }
-import ../outlines/nib { Nib, Point, Pose }
+import ../outlines/nib { Nib, Pose }
 import ../outlines/tracing { corners_at }
+import ./hull { is_outside, is_well_outside }
 import ./winding { Spot, Time, total_winding, winding }
 
 // The points are the contours' nodes, at the grid's spacing.

@@ -2,9 +2,9 @@
 
 import math { pi, tau }
 import vectors { vec2 }
+import ../penstroke { BorderError, Nib, Pose, Shape, Stroke, border }
 import ./helpers { nib_of, points, winding_at }
 import ./model { Pair }
-import ../penstroke { BorderError, Nib, Point, Pose, Shape, Stroke, border }
 
 fn square() -> Nib { nib_of([(-1, -1), (1, -1), (1, 1), (-1, 1)]) }
 

@@ -3,9 +3,9 @@
 import math { tau }
 import random { Rng }
 import vectors { vec2 }
+import ../penstroke { Nib, Point, Pose, Shape, Stroke, border, outline }
 import ./helpers { nib_of, winding_at }
 import ./model { Pair, corners_between, distance_to_border, drag_covers }
-import ../penstroke { Nib, Point, Pose, Shape, Stroke, border, outline }
 import ./tidiness { doubled_area, expect_tidy, in_halves, is_inside }
 
 // README.md gives these limits, in grid spacings.

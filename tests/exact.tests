@@ -2,9 +2,9 @@
 
 import math { pi }
 import random { Rng }
+import ../penstroke { Point, Pose, outline }
 import ./helpers { nib_of }
 import ./model { Pair, drag_covers, exact_winding }
-import ../penstroke { Point, Pose, outline }
 
 fn plus(a: Pair, b: Pair) -> Pair { (a.0 + b.0, a.1 + b.1) }
 fn minus(a: Pair, b: Pair) -> Pair { (a.0 - b.0, a.1 - b.1) }

@@ -1,6 +1,6 @@
 import vectors { vec2 }
-import ../geometry/grid { Node }
-import ../outlines/nib { Nib, Point }
+import ../geometry/grid { Node, Point }
+import ../outlines/nib { Nib }
 
 pub fn points(pairs: [(Int, Int)]) -> List<Point> { pairs.map(((x, y)) => vec2(F64(x), F64(y))) }
 

@@ -1,7 +1,8 @@
 // Slow, plain versions of the spec's rules. They share no code with the package.
 
 import vectors { vec2 }
-import ../outlines/nib { Point, Pose }
+import ../geometry/grid { Point }
+import ../outlines/nib { Pose }
 
 pub type Pair = (Int, Int)
 

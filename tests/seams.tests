@@ -3,8 +3,8 @@
 import math { pi }
 import random { Rng }
 import vectors { vec2 }
-import ./helpers { nib_of, points }
 import ../penstroke { Nib, Point, Pose, Shape, Stroke, border }
+import ./helpers { nib_of, points }
 
 fn square() -> Nib { nib_of([(-1, -1), (1, -1), (1, 1), (-1, 1)]) }
 fn small_square() -> Nib { Nib(square().corners.map(corner => corner * 0.15)) }

@@ -4,8 +4,8 @@ import big { Integer }
 import math { tau }
 import random { Rng }
 import vectors { vec2 }
-import ./model { exact_winding }
 import ../penstroke { Nib, Point, Pose, outline }
+import ./model { exact_winding }
 
 fn random_ellipse(edit rng: Rng, length: F64, thickness: F64) -> List<Point> {
   count = [3, 4, 6, 40][rng.below(4)]

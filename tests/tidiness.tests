@@ -1,7 +1,7 @@
 // A slow, plain version of the rules about a border's shapes and contours, in exact arithmetic.
 
-import ./model { Pair, comes_within, do_cross, exact_winding, segments_of, turn }
 import ../penstroke { Point, Shape }
+import ./model { Pair, comes_within, do_cross, exact_winding, segments_of, turn }
 
 // Counts in halves of the spacing, so that the middle of each side is a whole number too.
 pub fn in_halves(contour: [Point], spacing: F64) -> List<Pair> {

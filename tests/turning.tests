@@ -3,9 +3,9 @@
 import math { tau }
 import random { Rng }
 import vectors { vec2 }
+import ../penstroke { Nib, Point, Pose, outline }
 import ./helpers { winding_at }
 import ./model { buries, corners_between, distance_to_border, passes_within }
-import ../penstroke { Nib, Point, Pose, outline }
 
 fn between(edit rng: Rng, low: F64, high: F64) -> F64 { low + (high - low) * rng.float() }
 
