@@ -80,7 +80,7 @@ pub fn outline(nib: Nib, poses: [Pose], tolerance: F64, max_steps: Int? = none) 
   claim if succeeds and not is_still {
     stroke.traced(nib, poses, tolerance) is some(contours)
       and mark.shows(result, contours, its_grid)
-      and mark.Stroke { nib, poses, tolerance, grid: its_grid }.has_outline(contours)
+      and mark.Mark { nib, poses, tolerance, grid: its_grid }.is_outlined_by(contours)
   }
 
   // No outline comes from a grid that's too coarse for integers. Its spacing is a power of two.

@@ -1,7 +1,8 @@
 // Rules about whole kinds of stroke, and about how two strokes compare.
 
 import ./borders/drawing {
-  are_settings_valid, coarsest_grid, has_ink, has_outline, is_acceptable_drawing, is_too_thin,
+  are_settings_valid, coarsest_grid, has_ink, is_acceptable_drawing, is_acceptable_stroke,
+  is_too_thin,
 }
 import ./geometry/grid { Grid, reach_limit }
 import ./outlines/fillable { is_fillable }
@@ -70,7 +71,7 @@ pub proof fn an_ordinary_drawing_is_accepted(
   max_steps: Int?,
 ) {
   require are_settings_valid(tolerance, min_hole_area, none)
-  require every stroke in strokes { has_outline(stroke, tolerance, max_steps) }
+  require every stroke in strokes { is_acceptable_stroke(stroke, tolerance, max_steps) }
   require every stroke in strokes { is_ordinary_stroke(stroke) }
 
   claim is_acceptable_drawing(strokes, tolerance, min_hole_area, max_steps, none)

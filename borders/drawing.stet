@@ -47,7 +47,7 @@ pub spec fn are_settings_valid(tolerance: F64, min_hole_area: F64, unit: F64?) -
     and if unit is some(length) { length > 0.0 and length.is_finite() }
 }
 
-pub spec fn has_outline(stroke: Stroke, tolerance: F64, max_steps: Int?) -> Bool {
+pub spec fn is_acceptable_stroke(stroke: Stroke, tolerance: F64, max_steps: Int?) -> Bool {
   is_acceptable(stroke.nib, stroke.poses, tolerance, max_steps else default_max_steps(stroke.nib))
 }
 
@@ -60,7 +60,7 @@ pub spec fn is_acceptable_drawing(
   unit: F64?,
 ) -> Bool {
   are_settings_valid(tolerance, min_hole_area, unit)
-    and (every stroke in strokes { has_outline(stroke, tolerance, max_steps) })
+    and (every stroke in strokes { is_acceptable_stroke(stroke, tolerance, max_steps) })
     and if coarsest_grid(strokes) is some(grid) {
       (every stroke in strokes { not is_too_thin(stroke, tolerance, grid) })
         and if unit is some(length) { not (length < grid.spacing) }

@@ -26,9 +26,9 @@ pub fn Trail.slices(self, size: Int) -> List<List<List<Node>>> {
     (from, to) = (@poses[index - 1], @poses[index])
     count = steps_between(from, to, radius, @tolerance) else panic("the steps have been counted")
     for step in 1..=count {
-      if sweep.borders.size - start >= size {
-        slices.push(slice_of(faces, sweep.borders[start..], sweep.faces()))
-        (faces, start) = (sweep.faces(), sweep.borders.size)
+      if sweep.edges.size - start >= size {
+        slices.push(slice_of(faces, sweep.edges[start..], sweep.faces()))
+        (faces, start) = (sweep.faces(), sweep.edges.size)
       }
 
       fraction = F64(step) / F64(count)
@@ -42,7 +42,7 @@ pub fn Trail.slices(self, size: Int) -> List<List<List<Node>>> {
     }
   }
 
-  slices.push(slice_of(faces, sweep.borders[start..], sweep.faces()))
+  slices.push(slice_of(faces, sweep.edges[start..], sweep.faces()))
   slices
 }
 

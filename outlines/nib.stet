@@ -76,11 +76,11 @@ pub fn Nib.new(corners: [Point]) -> Nib fails NibError {
 }
 
 fn nodes_of(corners: [Point]) -> List<Node> {
-  grid = grid_for(corners)
+  grid = grid_around(corners)
   corners.map(corner => grid.nearest(corner))
 }
 
-fn grid_for(corners: [Point]) -> Grid {
+fn grid_around(corners: [Point]) -> Grid {
   Grid.covering(corners.map(corner => corner.max_abs_component()).max() else 0.0)
 }
 
@@ -88,7 +88,7 @@ fn grid_for(corners: [Point]) -> Grid {
 // that's meant to be on a straight side could be refused as a dent. Integers need none.
 fn slack_for(corners: [Point]) -> u8 {
   are_integers = corners.all(corner => corner.map(F64.round) == corner)
-  if are_integers and grid_for(corners).spacing <= 1.0 { 0 } else { rounding_slack }
+  if are_integers and grid_around(corners).spacing <= 1.0 { 0 } else { rounding_slack }
 }
 
 // The distance from the nib's origin to its farthest corner.

@@ -5,7 +5,7 @@
 // to the winding count inside it, and nothing is ever taken away. Those where the side moved inward
 // need no ink, since the polygon has been there already.
 //
-// Only a border between an inked triangle and a blank one is recorded, since the rest cancel out.
+// Only an edge between an inked triangle and a blank one is recorded, since the rest cancel out.
 // That leaves the tracks of the leading corners, which lie between the sides that advance and those
 // that retreat, and a side of the polygon wherever the lead passes from one corner to the next.
 //
@@ -30,27 +30,28 @@ import ./contours { edge_crossings, edge_outflow, join_edges, outflow }
 // One edge of a triangle, taken in the triangle's own direction.
 pub data Face { from: Node, to: Node, is_inked: Bool }
 
-// A side of the polygon, as the faces of the last triangles that it passed over.
-type Side = whole(Face) | split(Face, Face)
+// A side of the moving polygon, as the faces of the last triangles that it passed over.
+type NibSide = whole(Face) | split(Face, Face)
 
 // The faces of a strip that no other triangle has met yet. `start_track` leads from where the side
 // began to `front`, and `end_track` leads back.
 data Strip<Front: Plain> { start_track: Face, front: Front, end_track: Face }
 
-pub type Sweep { sides: List<Side>, pub readonly borders: List<Edge> }
+// `edges` are those of the outline so far. The polygon's inked faces close them up.
+pub type Sweep { sides: List<NibSide>, pub readonly edges: List<Edge> }
   claim is_ring(@sides) and every side in @sides { side.is_nearly_straight() }
   // The outline has no loose ends.
-  claim every node: Node { outflow_of(@borders, @sides, node) == 0 }
+  claim every node: Node { outflow_of(@edges, @sides, node) == 0 }
   // There's never less ink than none, nor less than the polygon would have where it is now.
   claim every spot: Spot {
-    ink_of(@borders, @sides, spot) >= max(0, @sides.sum(side => side.crossings(spot)))
+    ink_of(@edges, @sides, spot) >= max(0, @sides.sum(side => side.crossings(spot)))
   }
   claim every spot: Spot {
-    ink_of(@borders, @sides, spot) >= winding(corners_of(@sides), spot)
+    ink_of(@edges, @sides, spot) >= winding(corners_of(@sides), spot)
   }
 
 // The winding count that the outline would have at a spot, if the sweep were finished now.
-pub spec fn Sweep.ink(self, spot: Spot) -> Int { ink_of(@borders, @sides, spot) }
+pub spec fn Sweep.ink(self, spot: Spot) -> Int { ink_of(@edges, @sides, spot) }
 
 pub spec fn Sweep.corners(self) -> [Node] { corners_of(@sides) }
 
@@ -69,8 +70,8 @@ pub fn Sweep.new(corners: [Node]) -> Sweep {
     if is_outside(corners, corners, spot) { result.ink(spot) == 0 }
   }
 
-  seed = Side.whole(empty_face(corners[0]))
-  var sweep = Sweep { sides: List.filled(corners.size, seed), borders: [] }
+  seed = NibSide.whole(empty_face(corners[0]))
+  var sweep = Sweep { sides: List.filled(corners.size, seed), edges: [] }
   sweep.move_to(corners)
   sweep
 }
@@ -124,7 +125,7 @@ pub fn Sweep.move_to(edit self, corners: [Node]) {
   }
 
   last = corners.size - 1
-  closing = sweep_side(edit @borders, @sides[last], corners[last], corners[0])
+  closing = sweep_side(edit @edges, @sides[last], corners[last], corners[0])
   var track = closing.end_track
   for index in 0..last {
     invariant @sides.size == corners.size
@@ -144,8 +145,8 @@ pub fn Sweep.move_to(edit self, corners: [Node]) {
     invariant every spot: Spot {
       move_ink(old @sides, corners, index, spot)
           + side_ink((old @sides)[last], corners[last], corners[0], spot)
-        == ink_of(@borders, @sides, spot)
-          - ink_of(old @borders, old @sides, spot)
+        == ink_of(@edges, @sides, spot)
+          - ink_of(old @edges, old @sides, spot)
           + track.ink(spot)
           + closing.start_track.ink(spot)
           + closing.front.ink(spot)
@@ -166,24 +167,24 @@ pub fn Sweep.move_to(edit self, corners: [Node]) {
     }
 
     invariant every node: Node {
-      outflow_of(@borders, @sides, node)
+      outflow_of(@edges, @sides, node)
           + track.outflow(node)
           + closing.start_track.outflow(node)
           + closing.front.outflow(node)
         == @sides[last].outflow(node)
     }
 
-    strip = sweep_side(edit @borders, @sides[index], corners[index], corners[index + 1])
-    meet(edit @borders, track, strip.start_track)
+    strip = sweep_side(edit @edges, @sides[index], corners[index], corners[index + 1])
+    meet(edit @edges, track, strip.start_track)
     @sides[index] = strip.front
     track = strip.end_track
   }
 
-  meet(edit @borders, track, closing.start_track)
+  meet(edit @edges, track, closing.start_track)
   @sides[last] = closing.front
 }
 
-// The polygon as it is now. Its inked faces close the borders that have been recorded so far.
+// The polygon as it is now. Its inked faces close the edges that have been recorded so far.
 pub fn Sweep.faces(self) -> List<Face> {
   var faces = List<Face>()
   for side in @sides {
@@ -199,32 +200,32 @@ pub fn Sweep.faces(self) -> List<Face> {
 pub fn Sweep.finish(take self) -> List<List<Node>> {
   claim every spot: Spot { total_winding(result, spot) == (old self).ink(spot) >= 0 }
 
-  spec earlier = @borders
+  spec earlier = @edges
   spec sides = @sides
-  var borders = take @borders
+  var edges = take @edges
   for index, side in @sides {
     invariant every spot: Spot {
-      edge_crossings(borders, spot) == ink_of(earlier, sides[..index], spot)
+      edge_crossings(edges, spot) == ink_of(earlier, sides[..index], spot)
     }
 
     invariant every node: Node {
-      edge_outflow(borders, node) == outflow_of(earlier, sides[..index], node)
+      edge_outflow(edges, node) == outflow_of(earlier, sides[..index], node)
     }
 
     match side {
-      :whole(face) => record(edit borders, face)
+      :whole(face) => record(edit edges, face)
       :split(first, second) => {
-        record(edit borders, first)
-        record(edit borders, second)
+        record(edit edges, first)
+        record(edit edges, second)
       }
     }
   }
 
-  join_edges(borders)
+  join_edges(edges)
 }
 
 // Moves a side so that it runs between `from` and `to`.
-fn sweep_side(edit borders: List<Edge>, side: Side, from: Node, to: Node) -> Strip<Side> {
+fn sweep_side(edit edges: List<Edge>, side: NibSide, from: Node, to: Node) -> Strip<NibSide> {
   proved require side.is_joined()
 
   claim result.front.runs(from, to) and result.start_track.runs(side.from(), from)
@@ -239,8 +240,8 @@ fn sweep_side(edit borders: List<Edge>, side: Side, from: Node, to: Node) -> Str
   claim every spot: Spot { result.front.crossings(spot) >= crossing(from, to, spot) }
   claim every spot: Spot {
     side_ink(side, from, to, spot)
-      == edge_crossings(borders, spot)
-        - edge_crossings(old borders, spot)
+      == edge_crossings(edges, spot)
+        - edge_crossings(old edges, spot)
         - side.ink(spot)
         + result.start_track.ink(spot)
         + result.front.ink(spot)
@@ -258,30 +259,30 @@ fn sweep_side(edit borders: List<Edge>, side: Side, from: Node, to: Node) -> Str
   }
 
   claim every node: Node {
-    edge_outflow(borders, node)
+    edge_outflow(edges, node)
         + result.start_track.outflow(node)
         + result.front.outflow(node)
         + result.end_track.outflow(node)
-      == edge_outflow(old borders, node) + side.outflow(node)
+      == edge_outflow(old edges, node) + side.outflow(node)
   }
 
   (first, second) = halves_of(side, from)
   pivot = pivot_of(first.from, first.to, second.to, from, to)
   if pivot is none and side is :whole(face) {
-    strip = sweep_face(edit borders, face, from, to)
+    strip = sweep_face(edit edges, face, from, to)
     return Strip {
       start_track: strip.start_track,
-      front: Side.whole(strip.front),
+      front: NibSide.whole(strip.front),
       end_track: strip.end_track,
     }
   }
 
   middle = pivot else apex_of(first.from, second.to, from, to)
   proof triangle_follows_its_area(from, middle, to)
-  start = sweep_face(edit borders, first, from, middle)
-  end = sweep_face(edit borders, second, middle, to)
-  meet(edit borders, start.end_track, end.start_track)
-  front: Side = if middle == from {
+  start = sweep_face(edit edges, first, from, middle)
+  end = sweep_face(edit edges, second, middle, to)
+  meet(edit edges, start.end_track, end.start_track)
+  front: NibSide = if middle == from {
     :whole(end.front)
   } else if middle == to {
     :whole(start.front)
@@ -294,7 +295,7 @@ fn sweep_side(edit borders: List<Edge>, side: Side, from: Node, to: Node) -> Str
 
 // Splits a side at its last pivot, as its start is about to move to `from`. If it had none, a pivot
 // comes in at the end which stops doing what the whole side did.
-fn halves_of(side: Side, from: Node) -> (Face, Face) {
+fn halves_of(side: NibSide, from: Node) -> (Face, Face) {
   match side {
     :split(first, second) => (first, second)
     :whole(face) if face.is_inked == (signed_area(face.from, from, face.to) > 0) =>
@@ -328,13 +329,13 @@ fn pivot_of(old_from: Node, old_pivot: Node, old_to: Node, from: Node, to: Node)
 }
 
 // Moves a face so that it runs between `from` and `to`.
-fn sweep_face(edit borders: List<Edge>, face: Face, from: Node, to: Node) -> Strip<Face> {
+fn sweep_face(edit edges: List<Edge>, face: Face, from: Node, to: Node) -> Strip<Face> {
   claim result.front.runs(from, to) and result.start_track.runs(face.from, from)
   claim result.end_track.runs(to, face.to)
   claim every spot: Spot {
     face_ink(face.from, face.to, from, to, spot)
-      == edge_crossings(borders, spot)
-        - edge_crossings(old borders, spot)
+      == edge_crossings(edges, spot)
+        - edge_crossings(old edges, spot)
         - face.ink(spot)
         + result.start_track.ink(spot)
         + result.front.ink(spot)
@@ -352,11 +353,11 @@ fn sweep_face(edit borders: List<Edge>, face: Face, from: Node, to: Node) -> Str
   }
 
   claim every node: Node {
-    edge_outflow(borders, node)
+    edge_outflow(edges, node)
         + result.start_track.outflow(node)
         + result.front.outflow(node)
         + result.end_track.outflow(node)
-      == edge_outflow(old borders, node) + face.outflow(node)
+      == edge_outflow(old edges, node) + face.outflow(node)
   }
 
   // The near triangle lies against the old face, and the far one against the new.
@@ -366,19 +367,19 @@ fn sweep_face(edit borders: List<Edge>, face: Face, from: Node, to: Node) -> Str
   proof triangle_follows_its_area(face.from, apex, face.to)
   proof triangle_follows_its_area(from, to, if apex == from { face.to } else { face.from })
 
-  // A triangle with no area fills nothing, so it follows its neighbor and makes no border.
+  // A triangle with no area fills nothing, so it follows its neighbor and records no edge.
   is_near_inked = is_positive(near_area) else is_positive(far_area) else face.is_inked
   is_far_inked = is_positive(far_area) else is_near_inked
 
-  meet(edit borders, face, Face { from: face.to, to: face.from, is_inked: is_near_inked })
+  meet(edit edges, face, Face { from: face.to, to: face.from, is_inked: is_near_inked })
   near_start = Face { from: face.from, to: apex, is_inked: is_near_inked }
   near_end = Face { from: apex, to: face.to, is_inked: is_near_inked }
   front = Face { from, to, is_inked: is_far_inked }
   if apex == from {
-    meet(edit borders, near_end, Face { ..front, from: face.to, to: from })
+    meet(edit edges, near_end, Face { ..front, from: face.to, to: from })
     Strip { start_track: near_start, front, end_track: Face { ..front, from: to, to: face.to } }
   } else {
-    meet(edit borders, near_start, Face { ..front, from: to, to: face.from })
+    meet(edit edges, near_start, Face { ..front, from: to, to: face.from })
     Strip { start_track: Face { ..front, from: face.from, to: from }, front, end_track: near_end }
   }
 }
@@ -402,34 +403,33 @@ fn apex_of(old_from: Node, old_to: Node, from: Node, to: Node) -> Node {
 fn are_opposite(a: i128, b: i128) -> Bool { a < 0 < b or b < 0 < a }
 
 // Takes the two faces of an edge that two triangles share.
-fn meet(edit borders: List<Edge>, one: Face, other: Face) {
+fn meet(edit edges: List<Edge>, one: Face, other: Face) {
   proved require other.runs(one.to, one.from)
 
   claim every spot: Spot {
-    edge_crossings(borders, spot)
-      == edge_crossings(old borders, spot) + one.ink(spot) + other.ink(spot)
+    edge_crossings(edges, spot) == edge_crossings(old edges, spot) + one.ink(spot) + other.ink(spot)
   }
 
   claim every node: Node {
-    edge_outflow(borders, node)
-      == edge_outflow(old borders, node) + one.outflow(node) + other.outflow(node)
+    edge_outflow(edges, node)
+      == edge_outflow(old edges, node) + one.outflow(node) + other.outflow(node)
   }
 
   if one.is_inked != other.is_inked {
-    record(edit borders, if one.is_inked { one } else { other })
+    record(edit edges, if one.is_inked { one } else { other })
   }
 }
 
-fn record(edit borders: List<Edge>, face: Face) {
+fn record(edit edges: List<Edge>, face: Face) {
   claim every spot: Spot {
-    edge_crossings(borders, spot) == edge_crossings(old borders, spot) + face.ink(spot)
+    edge_crossings(edges, spot) == edge_crossings(old edges, spot) + face.ink(spot)
   }
 
   claim every node: Node {
-    edge_outflow(borders, node) == edge_outflow(old borders, node) + face.outflow(node)
+    edge_outflow(edges, node) == edge_outflow(old edges, node) + face.outflow(node)
   }
 
-  if face.is_inked and face.from != face.to { borders.push(Edge { from: face.from, to: face.to }) }
+  if face.is_inked and face.from != face.to { edges.push(Edge { from: face.from, to: face.to }) }
 }
 
 // The claims above are written in terms of these definitions, which are never compiled.
@@ -449,13 +449,13 @@ spec fn face_ink(old_from: Node, old_to: Node, from: Node, to: Node, spot: Spot)
 }
 
 // Where a side's two halves meet after a move, or none if it moves in one piece.
-spec fn middle_of(side: Side, from: Node, to: Node) -> Node? {
+spec fn middle_of(side: NibSide, from: Node, to: Node) -> Node? {
   (first, second) = halves_of(side, from)
   pivot = pivot_of(first.from, first.to, second.to, from, to)
   if side is :whole(_) { pivot } else { pivot else apex_of(first.from, second.to, from, to) }
 }
 
-spec fn side_ink(side: Side, from: Node, to: Node, spot: Spot) -> Int {
+spec fn side_ink(side: NibSide, from: Node, to: Node, spot: Spot) -> Int {
   opaque
   middle = middle_of(side, from, to) else return face_ink(side.from(), side.to(), from, to, spot)
   (first, second) = halves_of(side, from)
@@ -464,7 +464,7 @@ spec fn side_ink(side: Side, from: Node, to: Node, spot: Spot) -> Int {
 }
 
 // The ink that the first `count` sides add, as they move to new corners.
-spec fn move_ink(sides: [Side], corners: [Node], count: Int, spot: Spot) -> Int {
+spec fn move_ink(sides: [NibSide], corners: [Node], count: Int, spot: Spot) -> Int {
   if not (0 < count <= sides.size == corners.size) { return 0 }
   last = count - 1
   move_ink(sides, corners, last, spot)
@@ -475,24 +475,24 @@ spec fn index_after(index: Int, size: Int) -> Int {
   if index + 1 == size { 0 } else { index + 1 }
 }
 
-spec fn corners_of(sides: [Side]) -> [Node] { sides.map(side => side.from()) }
+spec fn corners_of(sides: [NibSide]) -> [Node] { sides.map(side => side.from()) }
 
-spec fn ink_of(borders: [Edge], sides: [Side], spot: Spot) -> Int {
-  edge_crossings(borders, spot) + sides.sum(side => side.ink(spot))
+spec fn ink_of(edges: [Edge], sides: [NibSide], spot: Spot) -> Int {
+  edge_crossings(edges, spot) + sides.sum(side => side.ink(spot))
 }
 
-spec fn outflow_of(borders: [Edge], sides: [Side], node: Node) -> Int {
-  edge_outflow(borders, node) + sides.sum(side => side.outflow(node))
+spec fn outflow_of(edges: [Edge], sides: [NibSide], node: Node) -> Int {
+  edge_outflow(edges, node) + sides.sum(side => side.outflow(node))
 }
 
-spec fn is_ring(sides: [Side]) -> Bool {
+spec fn is_ring(sides: [NibSide]) -> Bool {
   sides.size > 0
     and sides[sides.size - 1].to() == sides[0].from()
     and (every side in sides { side.is_joined() })
     and every index in 1..sides.size { sides[index - 1].to() == sides[index].from() }
 }
 
-spec fn is_slide(sides: [Side], corners: [Node]) -> Bool {
+spec fn is_slide(sides: [NibSide], corners: [Node]) -> Bool {
   is_shifted(corners_of(sides), corners) and every side in sides { side is :whole(_) }
 }
 
@@ -503,7 +503,7 @@ pub spec fn is_shifted(before: [Node], after: [Node]) -> Bool {
 }
 
 // The polygon slides, or grows from a point.
-spec fn needs_no_pivots(sides: [Side], corners: [Node]) -> Bool {
+spec fn needs_no_pivots(sides: [NibSide], corners: [Node]) -> Bool {
   is_slide(sides, corners)
     or (sides.size == corners.size
       and every side in sides { side is :whole(face) and face.from == face.to })
@@ -520,51 +520,51 @@ spec fn Face.outflow(self, node: Node) -> Int {
   if @is_inked { outflow(@from, @to, node) } else { 0 }
 }
 
-spec fn Side.from(self) -> Node {
+spec fn NibSide.from(self) -> Node {
   match self {
     :whole(face) | :split(face, _) => face.from
   }
 }
 
-spec fn Side.to(self) -> Node {
+spec fn NibSide.to(self) -> Node {
   match self {
     :whole(face) | :split(_, face) => face.to
   }
 }
 
-spec fn Side.is_joined(self) -> Bool {
+spec fn NibSide.is_joined(self) -> Bool {
   match self {
     :whole(_) => true
     :split(first, second) => first.to == second.from
   }
 }
 
-spec fn Side.is_nearly_straight(self) -> Bool {
+spec fn NibSide.is_nearly_straight(self) -> Bool {
   match self {
     :whole(_) => true
     :split(first, second) => is_nearly_between(first.to, first.from, second.to)
   }
 }
 
-spec fn Side.runs(self, from: Node, to: Node) -> Bool {
+spec fn NibSide.runs(self, from: Node, to: Node) -> Bool {
   @is_joined() and @from() == from and @to() == to
 }
 
-spec fn Side.crossings(self, spot: Spot) -> Int {
+spec fn NibSide.crossings(self, spot: Spot) -> Int {
   match self {
     :whole(face) => face.crossings(spot)
     :split(first, second) => first.crossings(spot) + second.crossings(spot)
   }
 }
 
-spec fn Side.ink(self, spot: Spot) -> Int {
+spec fn NibSide.ink(self, spot: Spot) -> Int {
   match self {
     :whole(face) => face.ink(spot)
     :split(first, second) => first.ink(spot) + second.ink(spot)
   }
 }
 
-spec fn Side.outflow(self, node: Node) -> Int {
+spec fn NibSide.outflow(self, node: Node) -> Int {
   match self {
     :whole(face) => face.outflow(node)
     :split(first, second) => first.outflow(node) + second.outflow(node)

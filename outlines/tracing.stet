@@ -4,7 +4,7 @@ part proofs/tracing
 
 import ../geometry/grid { Grid, Node }
 import ../proofs/hull { hull_has_its_start, is_outside }
-import ../proofs/mark { Move, Stroke, is_fixed, is_same_hold, nib_at, step_count }
+import ../proofs/mark { Mark, Move, is_fixed, is_same_hold, nib_at, step_count }
 import ../proofs/winding { Spot, total_winding, winding }
 import ./motion { Placement, placement_between, placement_of, steps_between }
 import ./nib { Nib, Pose }
@@ -13,8 +13,8 @@ import ./sweep { Sweep, is_shifted }
 pub fn outline_on_grid(nib: Nib, poses: [Pose], tolerance: F64, grid: Grid) -> List<List<Node>> {
   require poses.size >= 2
 
-  spec stroke = Stroke { nib, poses, tolerance, grid }
-  claim stroke.has_outline(result)
+  spec mark = Mark { nib, poses, tolerance, grid }
+  claim mark.is_outlined_by(result)
   claim every pose in poses { nib_at(nib, pose, grid).size > 0 }
 
   // It has all the ink of any stroke that it begins with.
@@ -32,9 +32,9 @@ pub fn outline_on_grid(nib: Nib, poses: [Pose], tolerance: F64, grid: Grid) -> L
   var sweep = Sweep(corners_at(nib, placement_of(poses[0]), grid))
   prove sweep.corners() == nib_at(nib, poses[0], grid)
   prove every spot: Spot {
-    stroke.stays_near(sweep.ink(spot), spot) and if stroke.misses(spot) { sweep.ink(spot) == 0 }
+    mark.stays_near(sweep.ink(spot), spot) and if mark.misses(spot) { sweep.ink(spot) == 0 }
   } by {
-    start_is_in_first_step(stroke.move_to(1), spot)
+    start_is_in_first_step(mark.move_to(1), spot)
   }
 
   for index in 1..poses.size {
@@ -43,18 +43,18 @@ pub fn outline_on_grid(nib: Nib, poses: [Pose], tolerance: F64, grid: Grid) -> L
     invariant every pose in poses[..index] { nib_at(nib, pose, grid).size > 0 }
 
     // The floor and the ceiling.
-    invariant every spot: Spot { stroke.includes_nib(index, sweep.ink(spot), spot) }
-    invariant every spot: Spot { stroke.stays_near(sweep.ink(spot), spot) }
+    invariant every spot: Spot { mark.includes_nib(index, sweep.ink(spot), spot) }
+    invariant every spot: Spot { mark.stays_near(sweep.ink(spot), spot) }
 
     // A fixed nib's outline is exact so far.
     invariant if is_fixed(poses) { sweep.is_whole() }
     invariant every spot: Spot {
-      if is_fixed(poses) and stroke.misses(spot) { sweep.ink(spot) == 0 }
+      if is_fixed(poses) and mark.misses(spot) { sweep.ink(spot) == 0 }
     }
 
     invariant every spot: Spot {
       every done in 1..index {
-        if is_fixed(poses) { stroke.move_to(done).includes_slide(sweep.ink(spot), spot) }
+        if is_fixed(poses) { mark.move_to(done).includes_slide(sweep.ink(spot), spot) }
       }
     }
 
@@ -68,7 +68,7 @@ pub fn outline_on_grid(nib: Nib, poses: [Pose], tolerance: F64, grid: Grid) -> L
 
     (from, to) = (poses[index - 1], poses[index])
     count = steps_between(from, to, radius, tolerance) else panic("the steps have been counted")
-    prove identical(stroke.move_to(index), Move { nib, from, to, count, grid })
+    prove identical(mark.move_to(index), Move { nib, from, to, count, grid })
     follow(edit sweep, nib, from, to, count, grid)
   }
 

@@ -33,12 +33,13 @@ pub spec fn is_near(coordinate: Coordinate, value: F64, spacing: F64) -> Bool {
   if 1e-30 <= spacing <= 1e30 { (F64(coordinate) - value / spacing).abs() <= 17.0 }
 }
 
-pub spec data Stroke { nib: Nib, poses: List<Pose>, tolerance: F64, grid: Grid }
+// A moving stroke, as it's traced on a grid.
+pub spec data Mark { nib: Nib, poses: List<Pose>, tolerance: F64, grid: Grid }
 
 // The part of a stroke from one pose to the next, which takes `count` steps.
 pub spec data Move { nib: Nib, from: Pose, to: Pose, count: Int, grid: Grid }
 
-pub spec fn Stroke.has_outline(self, contours: [List<Node>]) -> Bool {
+pub spec fn Mark.is_outlined_by(self, contours: [List<Node>]) -> Bool {
   every spot: Spot {
     @includes_nib(@poses.size, total_winding(contours, spot), spot)
       and @stays_near(total_winding(contours, spot), spot)
@@ -48,7 +49,7 @@ pub spec fn Stroke.has_outline(self, contours: [List<Node>]) -> Bool {
 
 // There's no less ink than none, nor than the nib has at any of the first `count` poses, or at any
 // step between two of them.
-pub spec fn Stroke.includes_nib(self, count: Int, ink: Int, spot: Spot) -> Bool {
+pub spec fn Mark.includes_nib(self, count: Int, ink: Int, spot: Spot) -> Bool {
   ink >= 0
     and 0 <= count <= @poses.size
     and (every pose in @poses[..count] { ink >= winding(nib_at(@nib, pose, @grid), spot) })
@@ -60,7 +61,7 @@ pub spec fn Move.includes_steps(self, ink: Int, spot: Spot) -> Bool {
 }
 
 // All the ink is within a grid spacing of the hull of the nib's places before and after some step.
-pub spec fn Stroke.stays_near(self, ink: Int, spot: Spot) -> Bool {
+pub spec fn Mark.stays_near(self, ink: Int, spot: Spot) -> Bool {
   ink == 0 or any index in 1..@poses.size { not @move_to(index).is_far_from(spot) }
 }
 
@@ -79,12 +80,12 @@ pub spec fn is_same_hold(one: Pose, other: Pose) -> Bool {
 }
 
 // The spot is inked if the nib is over it at any moment, and blank if the nib always misses it.
-spec fn Stroke.is_exact(self, ink: Int, spot: Spot) -> Bool {
+spec fn Mark.is_exact(self, ink: Int, spot: Spot) -> Bool {
   (if @misses(spot) { ink == 0 })
     and every index in 1..@poses.size { @move_to(index).includes_slide(ink, spot) }
 }
 
-pub spec fn Stroke.misses(self, spot: Spot) -> Bool {
+pub spec fn Mark.misses(self, spot: Spot) -> Bool {
   every index in 1..@poses.size { @move_to(index).misses(spot) }
 }
 
@@ -99,7 +100,7 @@ pub spec fn Move.includes_slide(self, ink: Int, spot: Spot) -> Bool {
   }
 }
 
-pub spec fn Stroke.move_to(self, index: Int) -> Move {
+pub spec fn Mark.move_to(self, index: Int) -> Move {
   require 1 <= index < @poses.size
 
   (from, to) = (@poses[index - 1], @poses[index])

@@ -131,7 +131,7 @@ pub proof fn inside_of_a_polygon_is_filled(corners: [Node], spot: Spot) {
 }
 
 // Going counterclockwise from just above the ray, `a` comes before `b`.
-spec fn comes_before(a: Offset, b: Offset) -> Bool {
+spec fn is_earlier_around(a: Offset, b: Offset) -> Bool {
   if (a.y > 0) != (b.y > 0) { return a.y > 0 }
   cross(a, b) > 0 or (a.y == 0 and b.y == 0 and a.x < 0 < b.x)
 }
@@ -142,7 +142,7 @@ proof fn path_keeps_turning(path: [Node], spot: Spot) {
 
   claim path_crossings(path, spot) >= 0
   claim if path_crossings(path, spot) == 0 {
-    comes_before(offset_of(path[0], spot), offset_of(path[path.size - 1], spot))
+    is_earlier_around(offset_of(path[0], spot), offset_of(path[path.size - 1], spot))
   }
 
   last = path.size - 1
@@ -156,7 +156,8 @@ proof fn edge_keeps_turning(start: Offset, from: Offset, to: Offset) {
 
   claim ray_crossing(from, to) >= 0
   claim if ray_crossing(from, to) == 0 {
-    comes_before(from, to) and if comes_before(start, from) { comes_before(start, to) }
+    is_earlier_around(from, to)
+      and if is_earlier_around(start, from) { is_earlier_around(start, to) }
   }
 
   prove cross(start, from) * to.y + cross(from, to) * start.y == cross(start, to) * from.y

@@ -43,16 +43,17 @@ fn random_poses(edit rng: Rng) -> List<Pose> {
   poses
 }
 
-data Stroke { nib: Nib, poses: List<Pose>, tolerance: F64 }
+// A stroke, and the tolerance that it's drawn to.
+data Trial { nib: Nib, poses: List<Pose>, tolerance: F64 }
 
-fn random_stroke(edit rng: Rng) -> Stroke {
+fn random_trial(edit rng: Rng) -> Trial {
   tolerance = [0.02, 0.2, 2.0, 20.0][rng.below(4)]
-  Stroke { nib: random_nib(edit rng), poses: random_poses(edit rng), tolerance }
+  Trial { nib: random_nib(edit rng), poses: random_poses(edit rng), tolerance }
 }
 
-fn Stroke.contours(self) -> List<List<Point>> { outline(@nib, @poses, @tolerance) }
+fn Trial.contours(self) -> List<List<Point>> { outline(@nib, @poses, @tolerance) }
 
-fn Stroke.is_near(self, spot: Point) -> Bool {
+fn Trial.is_near(self, spot: Point) -> Bool {
   List
     .filled_by(@poses.size - 1, index => index)
     .any(index => passes_within(@nib.corners, @poses[index], @poses[index + 1], spot, @tolerance))
@@ -65,27 +66,27 @@ fn spot_on_border(edit rng: Rng, polygon: [Point]) -> Point {
 }
 
 // A spot that the nib's border passes over at some moment.
-fn Stroke.touched_spot(self, edit rng: Rng) -> Point {
+fn Trial.touched_spot(self, edit rng: Rng) -> Point {
   index = rng.below(@poses.size - 1)
   corners = corners_between(@nib.corners, @poses[index], @poses[index + 1], rng.float())
   spot_on_border(edit rng, corners)
 }
 
-fn Stroke.nearby_spot(self, edit rng: Rng) -> Point {
+fn Trial.nearby_spot(self, edit rng: Rng) -> Point {
   @touched_spot(edit rng) + vec2(rng.normal(), rng.normal()) * (2.0 * @tolerance)
 }
 
-fn Stroke.has_ink_near(self, contours: [List<Point>], spot: Point) -> Bool {
+fn Trial.has_ink_near(self, contours: [List<Point>], spot: Point) -> Bool {
   winding_at(contours, spot) > 0
     or contours.any(contour => distance_to_border(contour, spot) <= @tolerance)
 }
 
 test "no part of the true mark is farther than the tolerance from ink" (seed: u64) {
   var rng = random.new(seed)
-  stroke = random_stroke(edit rng)
-  contours = stroke.contours()
+  trial = random_trial(edit rng)
+  contours = trial.contours()
   for _ in 0..200 {
-    expect stroke.has_ink_near(contours, stroke.touched_spot(edit rng))
+    expect trial.has_ink_near(contours, trial.touched_spot(edit rng))
   }
 }
 
@@ -115,7 +116,7 @@ fn blanks_along(contours: [List<Point>], start: Point, end: Point) -> List<Point
   blanks
 }
 
-fn Stroke.is_cracked_along(self, contours: [List<Point>], start: Point, end: Point) -> Bool {
+fn Trial.is_cracked_along(self, contours: [List<Point>], start: Point, end: Point) -> Bool {
   blanks_along(contours, start, end).any(spot => {
     any index in 1..@poses.size {
       buries(@nib.corners, @poses[index - 1], @poses[index], spot, @tolerance)
@@ -125,11 +126,11 @@ fn Stroke.is_cracked_along(self, contours: [List<Point>], start: Point, end: Poi
 
 test "nothing is blank that's deeper than the tolerance inside the true mark" (seed: u64) {
   var rng = random.new(seed)
-  stroke = random_stroke(edit rng)
-  contours = stroke.contours()
+  trial = random_trial(edit rng)
+  contours = trial.contours()
   for _ in 0..20 {
-    (start, end) = (stroke.nearby_spot(edit rng), stroke.nearby_spot(edit rng))
-    expect not stroke.is_cracked_along(contours, start, end)
+    (start, end) = (trial.nearby_spot(edit rng), trial.nearby_spot(edit rng))
+    expect not trial.is_cracked_along(contours, start, end)
   }
 }
 
@@ -137,27 +138,27 @@ test "a hairline crack is noticed, even if the nib is thinner than the tolerance
   half = 1e-9
   nib = Nib([vec2(-half, -5.0), vec2(half, -5.0), vec2(half, 5.0), vec2(-half, 5.0)])
   poses = [0.0, 0.4, 0.4 + 1e-9, 1.0].map(time => Pose { x: 40.0 * time, y: 0.0, angle: time })
-  stroke = Stroke { nib, poses: [poses[0], poses[3]], tolerance: 0.2 }
+  trial = Trial { nib, poses: [poses[0], poses[3]], tolerance: 0.2 }
   cracked = outline(nib, poses[..2], 0.2) + outline(nib, poses[2..], 0.2)
-  expect stroke.is_cracked_along(cracked, vec2(-1.0, 0.3), vec2(41.0, 0.1))
-  expect not stroke.is_cracked_along(stroke.contours(), vec2(-1.0, 0.3), vec2(41.0, 0.1))
+  expect trial.is_cracked_along(cracked, vec2(-1.0, 0.3), vec2(41.0, 0.1))
+  expect not trial.is_cracked_along(trial.contours(), vec2(-1.0, 0.3), vec2(41.0, 0.1))
 }
 
 test "no ink is farther than the tolerance from the true mark" (seed: u64) {
   var rng = random.new(seed)
-  stroke = random_stroke(edit rng)
-  contours = stroke.contours()
+  trial = random_trial(edit rng)
+  contours = trial.contours()
   for _ in 0..100 {
     contour = contours[rng.below(contours.size)]
-    expect stroke.is_near(spot_on_border(edit rng, contour))
-    spot = stroke.nearby_spot(edit rng)
-    expect winding_at(contours, spot) == 0 or stroke.is_near(spot)
+    expect trial.is_near(spot_on_border(edit rng, contour))
+    spot = trial.nearby_spot(edit rng)
+    expect winding_at(contours, spot) == 0 or trial.is_near(spot)
   }
 }
 
 // In each move, one side turns about a point on it, and slides along its old line or its new
 // one. So its two places often just touch, which a random move would never bring about.
-fn skating_stroke(edit rng: Rng) -> Stroke {
+fn skating_trial(edit rng: Rng) -> Trial {
   nib = random_nib(edit rng)
   (turn_size, stride) = ([0.001, 0.003, 0.1][rng.below(3)], [0.5, 1.0, 2.0, 20.0][rng.below(4)])
   var poses: List<Pose> = [Pose { x: 0.0, y: 0.0, angle: between(edit rng, 0.0, tau) }]
@@ -177,27 +178,27 @@ fn skating_stroke(edit rng: Rng) -> Stroke {
   }
 
   // Errors are largest where a move only just fits in one step.
-  Stroke { nib, poses, tolerance: turn_size * stride * between(edit rng, 0.5, 0.6) }
+  Trial { nib, poses, tolerance: turn_size * stride * between(edit rng, 0.5, 0.6) }
 }
 
 test "the tolerance holds even where a side just touches its last place" (seed: u64) {
   var rng = random.new(seed)
   for _ in 0..20 {
-    stroke = skating_stroke(edit rng)
-    contours = stroke.contours()
+    trial = skating_trial(edit rng)
+    contours = trial.contours()
     for _ in 0..100 {
-      expect stroke.is_near(spot_on_border(edit rng, contours[rng.below(contours.size)]))
-      expect stroke.has_ink_near(contours, stroke.touched_spot(edit rng))
+      expect trial.is_near(spot_on_border(edit rng, contours[rng.below(contours.size)]))
+      expect trial.has_ink_near(contours, trial.touched_spot(edit rng))
     }
   }
 }
 
 test "the ink includes the nib at every pose, however coarse the tolerance" (seed: u64) {
   var rng = random.new(seed)
-  stroke = random_stroke(edit rng)
-  contours = stroke.contours()
-  for pose in stroke.poses.filter(pose => pose.scale > 0.0) {
-    corners = corners_between(stroke.nib.corners, pose, pose, 0.0)
+  trial = random_trial(edit rng)
+  contours = trial.contours()
+  for pose in trial.poses.filter(pose => pose.scale > 0.0) {
+    corners = corners_between(trial.nib.corners, pose, pose, 0.0)
     inside = (corners[0] + corners[1] + corners[2]) / 3.0
     for _ in 0..30 {
       spot = spot_on_border(edit rng, corners).mix(inside, [1e-6, 0.5][rng.below(2)])
@@ -208,39 +209,39 @@ test "the ink includes the nib at every pose, however coarse the tolerance" (see
 
 test "going back over a stroke and then along it again cuts no hole" (seed: u64) {
   var rng = random.new(seed)
-  stroke = random_stroke(edit rng)
-  once = stroke.contours()
-  poses = stroke.poses + stroke.poses.reversed() + stroke.poses
-  retraced = Stroke { ..stroke, poses }.contours()
+  trial = random_trial(edit rng)
+  once = trial.contours()
+  poses = trial.poses + trial.poses.reversed() + trial.poses
+  retraced = Trial { ..trial, poses }.contours()
   for _ in 0..100 {
-    spot = stroke.nearby_spot(edit rng)
+    spot = trial.nearby_spot(edit rng)
     expect winding_at(retraced, spot) >= winding_at(once, spot) >= 0
   }
 }
 
 test "a stroke of any size, in any place, gives finite contours or a refusal" (seed: u64) {
   var rng = random.new(seed)
-  stroke = random_stroke(edit rng)
+  trial = random_trial(edit rng)
   sizes = [1e-322, 1e-310, 1e-160, 1e-15, 1.0, 1e13, 1e15, 1e160, 1e305, 1e307]
   size = sizes[rng.below(sizes.size)]
   nib_size = [size, sizes[rng.below(sizes.size)]][rng.below(2)]
   shift = size * [0.0, 1e10, 1e15, -1e17][rng.below(4)]
 
   // At the smallest sizes, rounding spoils some nibs.
-  nib = Nib(stroke.nib.corners.map(corner => corner * nib_size)) catch _ { return }
-  poses = stroke.poses.map(pose => Pose {
+  nib = Nib(trial.nib.corners.map(corner => corner * nib_size)) catch _ { return }
+  poses = trial.poses.map(pose => Pose {
     x: pose.x * size + shift,
     y: pose.y * size,
     angle: pose.angle,
     scale: pose.scale * [1.0, size / nib_size][rng.below(2)],
   })
 
-  tolerance = max(max(size, nib_size) * stroke.tolerance, shift.abs() * 1e-12)
+  tolerance = max(max(size, nib_size) * trial.tolerance, shift.abs() * 1e-12)
   contours = outline(nib, poses, tolerance, max_steps: 2000) catch _ { return }
   expect contours.all(contour => contour.size >= 3 and contour.all(corner => corner.is_finite()))
 }
 
-fn Stroke.reach(self) -> F64 {
+fn Trial.reach(self) -> F64 {
   var reach = 0.0
   for pose in @poses {
     for corner in @nib.corners {
@@ -253,16 +254,16 @@ fn Stroke.reach(self) -> F64 {
 
 test "a change of units changes nothing else, until the stroke is too large" (seed: u64) {
   var rng = random.new(seed)
-  stroke = random_stroke(edit rng)
+  trial = random_trial(edit rng)
   for exponent in [rng.between(-900, 0), rng.between(0, 60), rng.between(0, 900)] {
     factor = 1.0.ldexp(exponent)
-    nib = Nib(stroke.nib.corners.map(corner => corner * factor))
-    poses = stroke.poses.map(pose => Pose { ..pose, x: pose.x * factor, y: pose.y * factor })
-    if stroke.reach() * factor >= 1.0.ldexp(52) {
-      expect outline(nib, poses, stroke.tolerance * factor) fails :too_large
+    nib = Nib(trial.nib.corners.map(corner => corner * factor))
+    poses = trial.poses.map(pose => Pose { ..pose, x: pose.x * factor, y: pose.y * factor })
+    if trial.reach() * factor >= 1.0.ldexp(52) {
+      expect outline(nib, poses, trial.tolerance * factor) fails :too_large
     } else {
-      expect outline(nib, poses, stroke.tolerance * factor)
-        == stroke.contours().map(contour => contour.map(corner => corner * factor))
+      expect outline(nib, poses, trial.tolerance * factor)
+        == trial.contours().map(contour => contour.map(corner => corner * factor))
     }
   }
 }

@@ -2,7 +2,7 @@ part of sweep
 
 // A move adds no ink outside the hull of the polygon's two places, since no triangle reaches there.
 
-proof fn move_stays_near(sides: [Side], corners: [Node], spot: Spot) {
+proof fn move_stays_near(sides: [NibSide], corners: [Node], spot: Spot) {
   require is_ring(sides),
     corners.size == sides.size,
     every side in sides { side.is_nearly_straight() }
@@ -20,7 +20,13 @@ proof fn move_stays_near(sides: [Side], corners: [Node], spot: Spot) {
   }
 }
 
-proof fn sides_stay_near(sides: [Side], corners: [Node], count: Int, half: HalfPlane, spot: Spot) {
+proof fn sides_stay_near(
+  sides: [NibSide],
+  corners: [Node],
+  count: Int,
+  half: HalfPlane,
+  spot: Spot,
+) {
   require 0 <= count <= sides.size, corners.size == sides.size
   require half.has_all(corners), half.widened().misses(spot)
   require every side in sides {
@@ -36,7 +42,7 @@ proof fn sides_stay_near(sides: [Side], corners: [Node], count: Int, half: HalfP
   }
 }
 
-proof fn side_stays_near(side: Side, from: Node, to: Node, half: HalfPlane, spot: Spot) {
+proof fn side_stays_near(side: NibSide, from: Node, to: Node, half: HalfPlane, spot: Spot) {
   require side.is_joined(), side.is_nearly_straight(), half.widened().misses(spot)
   require half.has(side.from()), half.has(side.to()), half.has(from), half.has(to)
 

@@ -6,13 +6,13 @@ spec fn moves_alike(old_from: Node, old_to: Node, from: Node, to: Node) -> Bool 
   from.x - old_from.x == to.x - old_to.x and from.y - old_from.y == to.y - old_to.y
 }
 
-proof fn sliding_side_stays_whole(side: Side, from: Node, to: Node) {
+proof fn sliding_side_stays_whole(side: NibSide, from: Node, to: Node) {
   claim if side is :whole(_) and moves_alike(side.from(), side.to(), from, to) {
     middle_of(side, from, to) is none
   }
 }
 
-proof fn side_moves_as_one_face(sides: [Side], corners: [Node], index: Int, spot: Spot) {
+proof fn side_moves_as_one_face(sides: [NibSide], corners: [Node], index: Int, spot: Spot) {
   require is_ring(sides), needs_no_pivots(sides, corners), 0 <= index < sides.size
 
   spec next = index_after(index, sides.size)
@@ -25,7 +25,7 @@ proof fn side_moves_as_one_face(sides: [Side], corners: [Node], index: Int, spot
 }
 
 // The ceiling: a slide adds no ink outside the hull, however close to it.
-proof fn slide_stays_within(sides: [Side], corners: [Node], spot: Spot) {
+proof fn slide_stays_within(sides: [NibSide], corners: [Node], spot: Spot) {
   require is_ring(sides),
     needs_no_pivots(sides, corners),
     is_outside(corners_of(sides), corners, spot)
@@ -42,7 +42,7 @@ proof fn slide_stays_within(sides: [Side], corners: [Node], spot: Spot) {
 }
 
 proof fn sides_stay_within(
-  sides: [Side],
+  sides: [NibSide],
   corners: [Node],
   count: Int,
   half: HalfPlane,
@@ -69,7 +69,7 @@ proof fn sides_stay_within(
 }
 
 // The floor: the ink that a slide adds keeps up with the polygon's winding count all along the way.
-proof fn slide_covers_the_way(sides: [Side], corners: [Node], spot: Spot, time: Time) {
+proof fn slide_covers_the_way(sides: [NibSide], corners: [Node], spot: Spot, time: Time) {
   require is_ring(sides), is_slide(sides, corners), 0 <= time.ticks <= spot.per
 
   claim winding(corners_of(sides), spot.seen_on_way(sides[0].from(), corners[0], time))
@@ -86,7 +86,13 @@ spec fn track_crossing(node: Node, spot: Spot, seen: Spot) -> Int {
   ray_crossing(offset_of(node, spot), offset_of(node, seen))
 }
 
-proof fn path_covers_the_way(sides: [Side], corners: [Node], count: Int, spot: Spot, time: Time) {
+proof fn path_covers_the_way(
+  sides: [NibSide],
+  corners: [Node],
+  count: Int,
+  spot: Spot,
+  time: Time,
+) {
   require is_ring(sides),
     is_slide(sides, corners),
     0 <= time.ticks <= spot.per,
@@ -105,7 +111,13 @@ proof fn path_covers_the_way(sides: [Side], corners: [Node], count: Int, spot: S
   }
 }
 
-proof fn side_covers_the_way(sides: [Side], corners: [Node], index: Int, spot: Spot, time: Time) {
+proof fn side_covers_the_way(
+  sides: [NibSide],
+  corners: [Node],
+  index: Int,
+  spot: Spot,
+  time: Time,
+) {
   require is_ring(sides),
     is_slide(sides, corners),
     0 <= time.ticks <= spot.per,
