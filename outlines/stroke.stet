@@ -34,6 +34,9 @@ StrokeError is Shown {
 // In grid spacings. It leaves rounding and a pivot's overshoot as a small part of the tolerance.
 const finest_tolerance = 1024.0
 
+// In grid spacings. Rounding moves a corner by a few, which can't spoil a nib that's this thick.
+const safe_thickness = 1024.0
+
 // In each step, every corner may add to the outline, so a nib with more corners gets fewer steps.
 pub fn default_max_steps(nib: Nib) -> Int { 2_000_000 / nib.corners.size }
 
@@ -138,9 +141,13 @@ fn survives_rounding(nib: Nib, pose: Pose, grid: Grid) -> Bool {
   pose.scale == 0.0 or is_thick(nib, pose, grid) or is_fillable(nib.at(pose), grid)
 }
 
-// Rounding moves a corner by a few spacings, which can't spoil a nib that's this thick.
+// Whether the nib is too thick for rounding to spoil, so that its corners needn't be checked.
 pub fn is_thick(nib: Nib, pose: Pose, grid: Grid) -> Bool {
-  pose.scale * nib.thickness() >= finest_tolerance * grid.spacing
+  is_safe_thickness(pose.scale * nib.thickness(), grid)
+}
+
+fn is_safe_thickness(thickness: F64, grid: Grid) -> Bool {
+  thickness >= safe_thickness * grid.spacing
 }
 
 // A nib that rounding flattens would leave no ink. That's only allowed at the tip of a taper, where
@@ -149,7 +156,7 @@ fn flattened_pose(nib: Nib, poses: [Pose], tolerance: F64, grid: Grid) -> Int? {
   claim if result is some(index) {
     0 <= index < poses.size
       and poses[index].scale != 0.0
-      and not (poses[index].scale * nib.thickness() >= finest_tolerance * grid.spacing)
+      and not (poses[index].scale * nib.thickness() >= safe_thickness * grid.spacing)
   }
 
   thin_pose(nib, poses, tolerance, grid, corners => has_area(corners))
@@ -166,15 +173,17 @@ pub fn thin_pose(
   claim if result is some(index) {
     0 <= index < poses.size
       and poses[index].scale != 0.0
-      and not (poses[index].scale * nib.thickness() >= finest_tolerance * grid.spacing)
+      and not (poses[index].scale * nib.thickness() >= safe_thickness * grid.spacing)
   }
 
-  (radius, thickness, finest) = (nib.radius(), nib.thickness(), finest_tolerance * grid.spacing)
+  // The nib is measured just once, since that visits all of its corners.
+  (radius, thickness) = (nib.radius(), nib.thickness())
+  widest_tip = max(tolerance, finest_tolerance * grid.spacing)
   var largest_scale = 0.0
   for pose in poses { largest_scale = max(largest_scale, pose.scale) }
   for index, pose in poses {
-    if pose.scale == 0.0 or pose.scale * thickness >= finest { continue }
-    is_tip = pose.scale < largest_scale and pose.scale * radius <= max(tolerance, finest)
+    if pose.scale == 0.0 or is_safe_thickness(pose.scale * thickness, grid) { continue }
+    is_tip = pose.scale < largest_scale and pose.scale * radius <= widest_tip
     if not is_tip and not is_enough(corners_at(nib, placement_of(pose), grid)) { return index }
   }
 
