@@ -5,7 +5,6 @@ import ../outlines/nib { Nib, Pose }
 import ../outlines/stroke {
   StrokeError, default_max_steps, grid_for, is_acceptable, is_still, is_thick, thin_pose, validate,
 }
-import ../outlines/tracing { outline_on_grid }
 import ./overlay { TooManyCrossings }
 import ./seams { Seams }
 import ./shaping { exact_once_filled }
@@ -164,11 +163,8 @@ pub fn merged_ink(
     }
 
     own_grid = if is_on_grid(stroke, grid) { grid } else { grid_of(stroke) }
-    layer = Layer {
-      contours: outline_on_grid(stroke.nib, stroke.poses, tolerance, own_grid),
-      trail: Trail { nib: stroke.nib, poses: stroke.poses, tolerance, grid: own_grid },
-    }
-
+    trail = Trail { nib: stroke.nib, poses: stroke.poses, tolerance, grid: own_grid }
+    layer = Layer { contours: trail.outline(), trail }
     coarseness = (grid.spacing / own_grid.spacing).to_int() else panic("the nib spans a spacing")
     seams.add(layer.contours, coarseness)
     if coarseness == 1 {

@@ -5,42 +5,28 @@
 // part of the stroke afresh won't do, since a side's pivot depends on the steps before it.
 
 import ../geometry/grid { Edge, Grid, Node, signed_area }
-import ../outlines/motion { placement_between, placement_of, steps_between }
 import ../outlines/nib { Nib, Pose }
-import ../outlines/sweep { Face, Sweep }
-import ../outlines/tracing { corners_at }
+import ../outlines/sweep { Face }
+import ../outlines/tracing { outline_on_grid, sweep_through }
 import ./netting { Netting }
 
-// A stroke that moves, and all else that `outline_on_grid` was given for it.
+// A stroke that moves, and how it's traced.
 pub data Trail { nib: read Nib, poses: [Pose], tolerance: F64, grid: Grid }
+
+pub fn Trail.outline(self) -> List<List<Node>> { outline_on_grid(@nib, @poses, @tolerance, @grid) }
 
 // Returns each slice's contours, whose winding count is never negative. Every slice but the last
 // has at least `size` edges of the outline.
 pub fn Trail.slices(self, size: Int) -> List<List<List<Node>>> {
   require @poses.size >= 2
 
-  var sweep = Sweep(corners_at(@nib, placement_of(@poses[0]), @grid))
   var slices = List<List<List<Node>>>(), faces = List<Face>(), start = 0
-  radius = @nib.radius()
-  for index in 1..@poses.size {
-    (from, to) = (@poses[index - 1], @poses[index])
-    count = steps_between(from, to, radius, @tolerance) else panic("the steps have been counted")
-    for step in 1..=count {
-      if sweep.edges.size - start >= size {
-        slices.push(slice_of(faces, sweep.edges[start..], sweep.faces()))
-        (faces, start) = (sweep.faces(), sweep.edges.size)
-      }
-
-      fraction = F64(step) / F64(count)
-      placement = if step < count {
-        placement_between(from, to, fraction)
-      } else {
-        placement_of(to)
-      }
-
-      sweep.move_to(corners_at(@nib, placement, @grid))
+  sweep = sweep_through(@nib, @poses, @tolerance, @grid, so_far => {
+    if so_far.edges.size - start >= size {
+      slices.push(slice_of(faces, so_far.edges[start..], so_far.faces()))
+      (faces, start) = (so_far.faces(), so_far.edges.size)
     }
-  }
+  })
 
   slices.push(slice_of(faces, sweep.edges[start..], sweep.faces()))
   slices

@@ -13,8 +13,7 @@ import ./sweep { Sweep, is_shifted }
 pub fn outline_on_grid(nib: Nib, poses: [Pose], tolerance: F64, grid: Grid) -> List<List<Node>> {
   require poses.size >= 2
 
-  spec mark = Mark { nib, poses, tolerance, grid }
-  claim mark.is_outlined_by(result)
+  claim Mark { nib, poses, tolerance, grid }.is_outlined_by(result)
   claim every pose in poses { nib_at(nib, pose, grid).size > 0 }
 
   // It has all the ink of any stroke that it begins with.
@@ -25,6 +24,29 @@ pub fn outline_on_grid(nib: Nib, poses: [Pose], tolerance: F64, grid: Grid) -> L
   claim every spot: Spot {
     every count in 1..=poses.size {
       total_winding(result, spot) >= ink_after(nib, poses[..count], tolerance, grid, spot)
+    }
+  }
+
+  sweep_through(nib, poses, tolerance, grid, _ => {}).finish()
+}
+
+// Takes the nib through every step of a stroke, and shows `before_step` the sweep on the way.
+pub fn sweep_through(
+  nib: Nib,
+  poses: [Pose],
+  tolerance: F64,
+  grid: Grid,
+  before_step: fn(Sweep),
+) -> Sweep {
+  require poses.size >= 2
+
+  spec mark = Mark { nib, poses, tolerance, grid }
+  claim every spot: Spot { mark.allows(result.ink(spot), spot) }
+  claim every pose in poses { nib_at(nib, pose, grid).size > 0 }
+  claim identical(sweep_after(nib, poses, tolerance, grid), some(result))
+  claim every spot: Spot {
+    every count in 1..=poses.size {
+      result.ink(spot) >= ink_after(nib, poses[..count], tolerance, grid, spot)
     }
   }
 
@@ -69,19 +91,28 @@ pub fn outline_on_grid(nib: Nib, poses: [Pose], tolerance: F64, grid: Grid) -> L
     (from, to) = (poses[index - 1], poses[index])
     count = steps_between(from, to, radius, tolerance) else panic("the steps have been counted")
     prove identical(mark.move_to(index), Move { nib, from, to, count, grid })
-    follow(edit sweep, nib, from, to, count, grid)
+    follow(edit sweep, nib, from, to, count, grid, before_step)
   }
 
-  sweep.finish()
+  sweep
 }
 
 // Moves the nib from one pose to the next, in `count` steps.
-fn follow(edit sweep: Sweep, nib: Nib, from: Pose, to: Pose, count: Int, grid: Grid) {
+fn follow(
+  edit sweep: Sweep,
+  nib: Nib,
+  from: Pose,
+  to: Pose,
+  count: Int,
+  grid: Grid,
+  before_step: fn(Sweep),
+) {
   proved require count >= 1 and sweep.corners().size == nib.corners.size
   proved require sweep.corners() == nib_at(nib, from, grid)
 
   spec move = Move { nib, from, to, count, grid }
   claim sweep.corners() == move.end() and sweep.corners().size == nib.corners.size
+  claim identical(sweep_after_steps(old sweep, move, count), some(sweep))
   claim every spot: Spot { sweep.ink(spot) >= (old sweep).ink(spot) }
   claim every spot: Spot { move.includes_steps(sweep.ink(spot), spot) }
   claim every spot: Spot {
@@ -99,7 +130,7 @@ fn follow(edit sweep: Sweep, nib: Nib, from: Pose, to: Pose, count: Int, grid: G
   }
 
   for step in 1..count {
-    invariant if step == 1 { identical(sweep, old sweep) }
+    invariant identical(sweep_after_steps(old sweep, move, step - 1), some(sweep))
     invariant sweep.corners() == move.nib_after(step - 1)
     invariant sweep.corners().size == nib.corners.size
     invariant every spot: Spot { sweep.ink(spot) >= (old sweep).ink(spot) }
@@ -111,6 +142,7 @@ fn follow(edit sweep: Sweep, nib: Nib, from: Pose, to: Pose, count: Int, grid: G
       if move.is_far_from(spot) { sweep.ink(spot) == (old sweep).ink(spot) }
     }
 
+    before_step(sweep)
     sweep.move_to(corners_at(nib, placement_between(from, to, F64(step) / F64(count)), grid))
     prove sweep.corners() == move.nib_after(step)
   }
@@ -122,6 +154,7 @@ fn follow(edit sweep: Sweep, nib: Nib, from: Pose, to: Pose, count: Int, grid: G
     same_hold_same_shape(nib, from, to, grid)
   }
 
+  before_step(sweep)
   sweep.move_to(corners)
 }
 

@@ -40,11 +40,13 @@ pub spec data Mark { nib: Nib, poses: List<Pose>, tolerance: F64, grid: Grid }
 pub spec data Move { nib: Nib, from: Pose, to: Pose, count: Int, grid: Grid }
 
 pub spec fn Mark.is_outlined_by(self, contours: [List<Node>]) -> Bool {
-  every spot: Spot {
-    @includes_nib(@poses.size, total_winding(contours, spot), spot)
-      and @stays_near(total_winding(contours, spot), spot)
-      and if is_fixed(@poses) { @is_exact(total_winding(contours, spot), spot) }
-  }
+  every spot: Spot { @allows(total_winding(contours, spot), spot) }
+}
+
+pub spec fn Mark.allows(self, ink: Int, spot: Spot) -> Bool {
+  @includes_nib(@poses.size, ink, spot)
+    and @stays_near(ink, spot)
+    and if is_fixed(@poses) { @is_exact(ink, spot) }
 }
 
 // There's no less ink than none, nor than the nib has at any of the first `count` poses, or at any

@@ -48,12 +48,13 @@ spec fn sweep_after(nib: Nib, poses: [Pose], tolerance: F64, grid: Grid) -> Swee
   if last == 0 { return started(nib, to, grid) }
   before = try sweep_after(nib, poses[..last], tolerance, grid)
   from = poses[last - 1]
-  if not (before.corners() == nib_at(nib, from, grid)
-      and before.corners().size == nib.corners.size) {
-    return none
-  }
+  count = step_count(nib, from, to, tolerance)
+  sweep_after_steps(before, Move { nib, from, to, count, grid }, count)
+}
 
-  followed(before, nib, from, to, step_count(nib, from, to, tolerance), grid)
+spec fn sweep_after_steps(start: Sweep, move: Move, steps: Int) -> Sweep? {
+  if steps <= 0 { return start }
+  stepped(try sweep_after_steps(start, move, steps - 1), move.nib_after(steps))
 }
 
 // Only proofs call these two. To them, the result is none if the call doesn't return.
@@ -61,12 +62,8 @@ fn started(nib: Nib, pose: Pose, grid: Grid) -> Sweep? {
   Sweep(corners_at(nib, placement_of(pose), grid))
 }
 
-fn followed(before: Sweep, nib: Nib, from: Pose, to: Pose, count: Int, grid: Grid) -> Sweep? {
-  proved require count >= 1,
-    before.corners() == nib_at(nib, from, grid),
-    before.corners().size == nib.corners.size
-
+fn stepped(before: Sweep, corners: [Node]) -> Sweep? {
   var sweep = copy before
-  follow(edit sweep, nib, from, to, count, grid)
+  sweep.move_to(corners)
   sweep
 }
