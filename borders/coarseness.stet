@@ -9,6 +9,14 @@ const parts_in_one = 1 << 52
 // It's `whole + parts / parts_in_one`.
 pub data Coarseness { whole: Int, parts: Int = 0 } where whole >= 1 and 0 <= parts < parts_in_one
 
+pub const same_grid = Coarseness { whole: 1 }
+
+// Spacings are powers of two, so this is a whole number.
+pub fn Coarseness.between(fine: Grid, coarse: Grid) -> Coarseness {
+  whole = (coarse.spacing / fine.spacing).to_int() else panic("the nib spans a spacing")
+  Coarseness { whole }
+}
+
 // Returns how many of the grid's spacings a unit is. This is none if the unit is so large that the
 // whole grid is within half of it of (0, 0).
 pub fn Coarseness.of_unit(unit: F64, grid: Grid) -> Coarseness? {
@@ -21,13 +29,15 @@ pub fn Coarseness.of_unit(unit: F64, grid: Grid) -> Coarseness? {
   Coarseness { whole, parts }
 }
 
+pub fn Coarseness.is_whole(self) -> Bool { @parts == 0 }
+
 fn Coarseness.in_parts(self) -> i128 { i128(@whole) * parts_in_one + @parts }
 
 // Takes a length on the coarser grid to the finer one, and rounds it down.
 pub fn Coarseness.times(self, length: i128) -> i128 {
   claim 0 <= length * @in_parts() - result * parts_in_one < parts_in_one
 
-  if @parts == 0 { return length * @whole }
+  if @is_whole() { return length * @whole }
   (high, low) = (length.floor_div(parts_in_one), length.floor_mod(parts_in_one))
   length * @whole + high * @parts + low * @parts / parts_in_one
 }

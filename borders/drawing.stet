@@ -5,6 +5,7 @@ import ../outlines/nib { Nib, Pose }
 import ../outlines/stroke {
   StrokeError, default_max_steps, grid_for, is_acceptable, is_still, is_thick, thin_pose, validate,
 }
+import ./coarseness { Coarseness, same_grid }
 import ./overlay { TooManyCrossings }
 import ./seams { Seams }
 import ./shaping { exact_once_filled }
@@ -151,13 +152,13 @@ pub fn merged_ink(
   max_crossings: Int,
 ) -> List<List<Node>> fails TooManyCrossings {
   var allowance = Allowance { crossings: max_crossings }
-  var layers = List<Layer>(), by_coarseness = Map<Int, List<Layer>>(), seams = Seams()
+  var layers = List<Layer>(), by_coarseness = Map<Coarseness, List<Layer>>(), seams = Seams()
   for index in inked_in_order(strokes) {
     stroke = strokes[index]
     if is_still(stroke.poses) {
       corners = stroke.nib.at(stroke.poses[0]).map(corner => grid.cell_of(corner))
-      contours = merged([Layer { contours: [corners] }], 1, edit allowance)
-      seams.add(contours, 1)
+      contours = merged([Layer { contours: [corners] }], same_grid, edit allowance)
+      seams.add(contours, same_grid)
       layers.push(Layer { contours })
       continue
     }
@@ -165,9 +166,9 @@ pub fn merged_ink(
     own_grid = if is_on_grid(stroke, grid) { grid } else { grid_of(stroke) }
     trail = Trail { nib: stroke.nib, poses: stroke.poses, tolerance, grid: own_grid }
     layer = Layer { contours: trail.outline(), trail }
-    coarseness = (grid.spacing / own_grid.spacing).to_int() else panic("the nib spans a spacing")
+    coarseness = Coarseness.between(own_grid, grid)
     seams.add(layer.contours, coarseness)
-    if coarseness == 1 {
+    if coarseness == same_grid {
       layers.push(layer)
     } else {
       by_coarseness.get_or_insert(coarseness, []).push(layer)
@@ -180,16 +181,16 @@ pub fn merged_ink(
 
   if not strokes.all(stroke => not has_ink(stroke) or is_on_integers(stroke)) {
     for bridge in seams.bridges() { layers.push(Layer { contours: [bridge] }) }
-    return merged(layers, 1, edit allowance)
+    return merged(layers, same_grid, edit allowance)
   }
 
   // Integers aren't rounded, so any gap between them is meant, and their border can be exact.
-  overlay = united(layers, 1, allowance.crossings)
+  overlay = united(layers, same_grid, allowance.crossings)
   if min_hole_area > 0.0 and not overlay.is_exact() {
     if exact_once_filled(overlay, grid, min_hole_area) is some(contours) { return contours }
   }
 
-  rounded(overlay, 1, edit allowance)
+  rounded(overlay, edit allowance)
 }
 
 // Returns the index of each different stroke that has ink. How the strokes are grouped decides how

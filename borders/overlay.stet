@@ -6,6 +6,7 @@
 // just above it. An edge is part of the border wherever it has ink on just one side.
 
 import ../geometry/grid { Edge, Node, comes_before }
+import ./coarseness { Coarseness, same_grid }
 import ./column { Column }
 import ./corners { Corners }
 import ./position { Position, crossing_of, is_sooner }
@@ -21,14 +22,19 @@ pub data Side {
   is_crossing: Bool = false,  // Whether it starts where two edges cross.
 }
 
-// The sides are in order of their left ends, and then from the bottom up.
-// `crossings` is how many of them start at one.
-pub data Overlay { sides: List<Side> = [], crossings: Size = 0 }
+// A border whose lines are on the contours' grid, and whose corners may be on a coarser one.
+pub data Overlay {
+  coarseness: Coarseness,  // That of the grid which the sides' starts are rounded to.
+  sides: List<Side> = [],  // In order of their left ends, and then from the bottom up.
+  crossings: Size = 0,     // How many of the sides start at one.
+}
 
 pub fn Overlay.is_exact(self) -> Bool { not @sides.any(side => side.is_rounded) }
 
-// Where a side ends, before rounding. The overlay's coarseness has to have been 1.
+// Where a side ends, before rounding.
 pub fn Overlay.true_end(self, side: Side) -> Position {
+  require @coarseness == same_grid
+
   next = @sides[side.next]
   if not next.is_rounded { return Position { node: next.start } }
   crossing_of(side.line, next.line) else panic("ink only touches itself at nodes")
@@ -60,24 +66,23 @@ data Strand {
 // Ordinary writing hides far fewer crossings than this for each corner.
 const hidden_per_corner = 2
 
-// The sides' starts are rounded to a grid whose spacing is `coarseness` times the contours'.
 // `max_crossings` limits those that are on the border, since each takes memory.
 //
 // Crossings that are hidden inside the ink only take time. This gives up, and returns none, once
 // they've outnumbered the corners that it's passed by too much, and by `max_hidden` more than that.
 pub fn overlay_of(
   take corners: Corners,
-  coarseness: Int,
+  coarseness: Coarseness,
   max_crossings: Int,
   max_hidden: Int,
 ) -> Overlay? fails TooManyCrossings {
-  require coarseness >= 1
+  require coarseness.is_whole()
 
   // With a head start, a large drawing isn't given up for one knot at its left end.
   var patience = max_hidden + 64 + corners.count() / 16
   corners.sort()
   var crossings = Heap<Position>()
-  var column = Column<Strand>.new(), leaving = List<Strand>(), overlay = Overlay {}
+  var column = Column<Strand>.new(), leaving = List<Strand>(), overlay = Overlay { coarseness }
   while next_stop(corners, edit crossings) is some(stop) {
     run = column.find(strand => stop.side_of(strand.edge))
     (below, arriving, above) = (column.below(run), column.items(run), column.above(run))
@@ -88,7 +93,7 @@ pub fn overlay_of(
     leaving.extend(arriving)
     has_joint = corners.take_at(stop, (edge, weight) => add_edge(edit leaving, edge, weight))
     fan_out(edit leaving, below?.winding else 0)
-    overlay.connect(stop, coarseness, has_joint or passing > 1, arriving, edit leaving, below?.side)
+    overlay.connect(stop, has_joint or passing > 1, arriving, edit leaving, below?.side)
 
     if overlay.crossings > max_crossings { fail TooManyCrossings {} }
     is_hidden = corners.count() == corner_count and overlay.sides.size == side_count
@@ -107,7 +112,7 @@ pub fn overlay_of(
 pub fn overlay_of_merged(contours: [List<Node>]) -> Overlay {
   var corners = Corners()
   corners.add_contours(contours)
-  (overlay_of(corners, 1, 0, 0) catch _ { none }) else panic("merged contours never cross")
+  (overlay_of(corners, same_grid, 0, 0) catch _ { none }) else panic("merged contours never cross")
 }
 
 // Returns the first corner or crossing, and removes all the crossings that are there.
@@ -179,7 +184,6 @@ fn Strand.is_border(self) -> Bool { @has_ink_above() != (@winding - @weight > 0)
 fn Overlay.connect(
   edit self,
   stop: Position,
-  coarseness: Int,
   is_crossing: Bool,
   arriving: [Strand],
   edit leaving: [Strand],
@@ -220,8 +224,8 @@ fn Overlay.connect(
     if not starts_here { continue }
     @sides[spokes[(at + 1) % spokes.size].0].next = index
     edit side = @sides[index]
-    side.start = stop.rounded(coarseness)
-    side.is_rounded = coarseness > 1 or not stop.is_node()
+    side.start = stop.rounded(@coarseness)
+    side.is_rounded = @coarseness != same_grid or not stop.is_node()
     side.is_crossing = is_crossing
     if is_crossing { @crossings += 1 }
   }

@@ -11,7 +11,7 @@ fn overlaid(
   var corners = Corners()
   corners.add_contours(contours)
   for border in borders { border.add_to(edit corners) }
-  overlay_of(corners, 1, crossings, 1_000_000) else panic("it has the patience")
+  overlay_of(corners, same_grid, crossings, 1_000_000) else panic("it has the patience")
 }
 
 fn rings_of(contours: [List<Node>], crossings: Int = 1_000_000) -> List<List<Node>> {

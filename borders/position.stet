@@ -2,6 +2,7 @@
 // doubt about which comes first, or which side of an edge one is on.
 
 import ../geometry/grid { Edge, Node, signed_area }
+import ./coarseness { Coarseness }
 
 // No two edges on the grid have a larger cross product.
 type Denominator = i128 where 1 <= it <= 1 << 109
@@ -153,16 +154,16 @@ pub fn crossing_of(one: Edge, other: Edge) -> Position? {
 
 // Returns the nearest node of a grid whose spacing is `coarseness` times this one's. Halves round
 // up, so each node takes a square cell that includes its left and lower sides.
-pub fn Position.rounded(self, coarseness: Int) -> Node {
-  require coarseness >= 1
+pub fn Position.rounded(self, coarseness: Coarseness) -> Node {
+  require coarseness.is_whole()
 
-  spec cell = coarseness * @per
+  spec cell = coarseness.whole * @per
   claim -cell <= 2 * (@x() - result.x * cell) < cell
   claim -cell <= 2 * (@y() - result.y * cell) < cell
 
   Node {
-    x: nearest_multiple(@node.x, @x_part, @per, coarseness),
-    y: nearest_multiple(@node.y, @y_part, @per, coarseness),
+    x: nearest_multiple(@node.x, @x_part, @per, coarseness.whole),
+    y: nearest_multiple(@node.y, @y_part, @per, coarseness.whole),
   }
 }
 

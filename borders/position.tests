@@ -1,5 +1,6 @@
 import big { Integer }
 import random { Rng }
+import ./coarseness { same_grid }
 
 fn edge(from: (Int, Int), to: (Int, Int)) -> Edge {
   Edge { from: Node { x: from.0, y: from.1 }, to: Node { x: to.0, y: to.1 } }
@@ -9,8 +10,8 @@ test "edges cross at an exact point, which rounds to the nearest node" {
   crossing = crossing_of(edge((-1, 1), (11, 1)), edge((1, -1), (4, 8))) else panic("they cross")
   five_thirds = Position { node: Node { x: 1, y: 1 }, x_part: 2, per: 3 }
   expect crossing.compare(five_thirds) == 0 and not crossing.is_node()
-  expect crossing.rounded(1) == Node { x: 2, y: 1 }
-  expect crossing.rounded(4) == Node { x: 0, y: 0 }
+  expect crossing.rounded(same_grid) == Node { x: 2, y: 1 }
+  expect crossing.rounded(Coarseness { whole: 4 }) == Node { x: 0, y: 0 }
 }
 
 test "edges that only touch, overlap or miss each other don't cross" {
@@ -21,8 +22,9 @@ test "edges that only touch, overlap or miss each other don't cross" {
 
 test "halves round up, on either side of 0" {
   halves = Position { node: Node { x: -3, y: 2 }, x_part: 1, y_part: 1, per: 2 }
-  expect halves.rounded(1) == Node { x: -2, y: 3 }
-  expect Position { node: Node { x: -6, y: 6 } }.rounded(4) == Node { x: -1, y: 2 }
+  expect halves.rounded(same_grid) == Node { x: -2, y: 3 }
+  expect Position { node: Node { x: -6, y: 6 } }.rounded(Coarseness { whole: 4 })
+    == Node { x: -1, y: 2 }
 }
 
 // It passes within a spacing or two of the origin, so crossings are often in the same cell.

@@ -8,6 +8,7 @@
 // each slanted stroke across the seam, and leave a sliver of it open there.
 
 import ../geometry/grid { Node }
+import ./coarseness { Coarseness, same_grid }
 import ./position { Position }
 
 // In spacings. Each side can be rounded by nearly 3, and they may have been up to 1 apart.
@@ -22,9 +23,7 @@ pub type Seams { level: List<Stretch>, upright: List<Stretch> }
 pub fn Seams.new() -> Seams { Seams { level: [], upright: [] } }
 
 // Takes one stroke's contours. The seams are on a grid that's `coarseness` times as coarse.
-pub fn Seams.add(edit self, contours: [List<Node>], coarseness: Int) {
-  require coarseness >= 1
-
+pub fn Seams.add(edit self, contours: [List<Node>], coarseness: Coarseness) {
   var level = List<Stretch>(), upright = List<Stretch>()
   for contour in contours {
     for index, start in contour {
@@ -51,7 +50,7 @@ pub fn Seams.bridges(take self) -> List<List<Node>> {
   var boxes = gaps_in(@level).map(gap => box(gap.from, gap.low, gap.to, gap.high))
 
   // Where two seams cross, the last of the blank is between the ends of those boxes.
-  @add(boxes, 1)
+  @add(boxes, same_grid)
   for gap in gaps_in(@upright) { boxes.push(box(gap.low, gap.from, gap.high, gap.to)) }
 
   boxes

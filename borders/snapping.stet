@@ -21,18 +21,17 @@ fn Allowance.spend(edit self, count: Size) fails TooManyCrossings {
 
 // Returns contours that wind once around all the layers' ink. They're on a grid whose spacing is
 // `coarseness` times as large.
-pub fn merged(layers: [Layer], coarseness: Int, edit allowance: Allowance) -> List<List<Node>>
-    fails TooManyCrossings {
-  require coarseness >= 1
-
-  rounded(united(layers, coarseness, allowance.crossings), coarseness, edit allowance)
+pub fn merged(
+  layers: [Layer],
+  coarseness: Coarseness,
+  edit allowance: Allowance,
+) -> List<List<Node>> fails TooManyCrossings {
+  rounded(united(layers, coarseness, allowance.crossings), edit allowance)
 }
 
-// Returns merged contours for an overlay that was made with the same coarseness.
-pub fn rounded(overlay: Overlay, coarseness: Int, edit allowance: Allowance) -> List<List<Node>>
+// Returns merged contours on the grid that the overlay's corners were rounded to.
+pub fn rounded(overlay: Overlay, edit allowance: Allowance) -> List<List<Node>>
     fails TooManyCrossings {
-  require coarseness >= 1
-
   allowance.spend(overlay.crossings)
 
   // A border that's on the grid already stays exact, however close its corners come to its sides.
@@ -40,7 +39,7 @@ pub fn rounded(overlay: Overlay, coarseness: Int, edit allowance: Allowance) -> 
   overlay.cycles().map(cycle => {
     var contour = List<Node>()
     for span in spans_of(cycle, overlay.sides) {
-      bends = bends_of(span, patches, Coarseness { whole: coarseness })
+      bends = bends_of(span, patches, overlay.coarseness)
 
       // A bundle of hairlines can need far more bends than it has corners.
       allowance.spend(bends.size)

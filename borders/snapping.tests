@@ -2,9 +2,9 @@ import random { Rng }
 import ../tests/helpers { nodes }
 import ../tests/model { Pair, comes_within, do_cross, exact_winding, segments_of }
 
-fn merged_freely(contours: [List<Node>], coarseness: Int) -> List<List<Node>> {
+fn merged_freely(contours: [List<Node>], whole: Int) -> List<List<Node>> {
   var allowance = Allowance { crossings: 1_000_000 }
-  merged([Layer { contours: copy contours }], coarseness, edit allowance)
+  merged([Layer { contours: copy contours }], Coarseness { whole }, edit allowance)
 }
 
 test "an exact border isn't bent, even by a corner that's a hair from a side" {
@@ -17,7 +17,11 @@ test "a side bends to meet a corner that would round to its far side, which coun
   expect merged_freely(contours, 8)[0] == nodes([(0, 0), (7, 1), (10, 1), (0, 10)])
 
   var allowance = Allowance { crossings: 0 }
-  expect merged([Layer { contours }], 8, edit allowance) fails TooManyCrossings {}
+  expect merged(
+    [Layer { contours }],
+    Coarseness { whole: 8 },
+    edit allowance,
+  ) fails TooManyCrossings {}
 }
 
 test "a line along the rim of a cell cuts it just if its points round to that cell" {

@@ -6,6 +6,7 @@
 // can meet. Nothing is rounded on the way, so the border is the same either way.
 
 import ../geometry/grid { Node }
+import ./coarseness { Coarseness, same_grid }
 import ./corners { Corners }
 import ./overlay { Overlay, TooManyCrossings, overlay_of }
 import ./slicing { Trail }
@@ -13,12 +14,9 @@ import ./slicing { Trail }
 // Contours whose winding count is never negative. If they're a stroke's outline, it has its trail.
 pub data Layer { contours: List<List<Node>>, trail: Trail? = none }
 
-// The sides' starts are rounded to a grid whose spacing is `coarseness` times the layers'.
 // `max_crossings` limits the crossings on the result, or on all the parts that are held at once.
-pub fn united(layers: [Layer], coarseness: Int, max_crossings: Int) -> Overlay
+pub fn united(layers: [Layer], coarseness: Coarseness, max_crossings: Int) -> Overlay
     fails TooManyCrossings {
-  require coarseness >= 1
-
   var corners = Corners()
   for layer in layers { corners.add_contours(layer.contours) }
   if overlay_of(corners, coarseness, max_crossings, 0) is some(border) { return border }
@@ -41,7 +39,7 @@ fn Layer.border(self, max_crossings: Int) -> Overlay fails TooManyCrossings {
   trail = @trail else return border_in_one_pass(@contours, max_crossings)
   slices = trail.slices(edges_per_nib_corner * trail.nib.corners.size)
   parts = borders_of(slices, max_crossings, (slice, room) => border_in_one_pass(slice, room))
-  joined(parts, 1, max_crossings)
+  joined(parts, same_grid, max_crossings)
 }
 
 // This is for ink that can't be divided, so even its hidden crossings have to be limited.
@@ -49,15 +47,13 @@ fn border_in_one_pass(contours: [List<Node>], max_crossings: Int) -> Overlay
     fails TooManyCrossings {
   var corners = Corners()
   corners.add_contours(contours)
-  overlay_of(corners, 1, max_crossings, max_crossings) else fail TooManyCrossings {}
+  overlay_of(corners, same_grid, max_crossings, max_crossings) else fail TooManyCrossings {}
 }
 
 // allow(may-not-terminate): each call is for fewer parts, down to two.
-fn joined(take parts: List<Overlay>, coarseness: Int, max_crossings: Int) -> Overlay
+fn joined(take parts: List<Overlay>, coarseness: Coarseness, max_crossings: Int) -> Overlay
     fails TooManyCrossings {
-  require coarseness >= 1
-
-  if parts.size == 1 and coarseness == 1 { return parts.remove(0) }
+  if parts.size == 1 and coarseness == same_grid { return parts.remove(0) }
   var corners = Corners()
   for part in parts { part.add_to(edit corners) }
 
@@ -75,7 +71,7 @@ fn joined(take parts: List<Overlay>, coarseness: Int, max_crossings: Int) -> Ove
   while not parts.is_empty() {
     group = parts.split_off(max(parts.size - group_size, 0))
     room = max_crossings - crossings_of(parts) - crossings_of(groups)
-    groups.insert(0, joined(group, 1, room))
+    groups.insert(0, joined(group, same_grid, room))
   }
 
   joined(groups, coarseness, max_crossings)
