@@ -10,6 +10,7 @@
 
 pub module
 
+import ./borders/allowance { Allowance }
 import ./borders/drawing
 import ./borders/shaping
 import ./borders/units
@@ -147,7 +148,8 @@ pub fn border(
 
   drawing.check_drawing(strokes, tolerance, min_hole_area, max_steps, unit)
   grid = drawing.coarsest_grid(strokes) else return []
-  contours = drawing.merged_ink(strokes, tolerance, grid, min_hole_area, max_crossings) catch _ {
+  var allowance = Allowance { crossings: max_crossings }
+  contours = drawing.merged_ink(strokes, tolerance, grid, min_hole_area, edit allowance) catch _ {
     fail :too_many_crossings
   }
 

@@ -13,6 +13,12 @@ pub type Corners { plain: List<Corner>, joints: List<Joint> }
 
 pub fn Corners.new() -> Corners { Corners { plain: [], joints: [] } }
 
+pub fn Corners.of(contours: [List<Node>]) -> Corners {
+  var corners = Corners()
+  corners.add_contours(contours)
+  corners
+}
+
 pub fn Corners.add_contours(edit self, contours: [List<Node>]) {
   for contour in contours {
     for index, node in contour {

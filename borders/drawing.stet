@@ -5,12 +5,12 @@ import ../outlines/nib { Nib, Pose }
 import ../outlines/stroke {
   StrokeError, default_max_steps, grid_for, is_acceptable, is_still, is_thick, thin_pose, validate,
 }
+import ./allowance { Allowance, TooManyCrossings }
 import ./coarseness { Coarseness, same_grid }
-import ./overlay { TooManyCrossings }
 import ./seams { Seams }
 import ./shaping { exact_once_filled }
 import ./slicing { Trail }
-import ./snapping { Allowance, merged, rounded }
+import ./snapping { merged, rounded }
 import ./uniting { Layer, united }
 
 pub data Stroke { nib: Nib, poses: List<Pose> }
@@ -149,9 +149,8 @@ pub fn merged_ink(
   tolerance: F64,
   grid: Grid,
   min_hole_area: F64,
-  max_crossings: Int,
+  edit allowance: Allowance,
 ) -> List<List<Node>> fails TooManyCrossings {
-  var allowance = Allowance { crossings: max_crossings }
   var layers = List<Layer>(), by_coarseness = Map<Coarseness, List<Layer>>(), seams = Seams()
   for index in inked_in_order(strokes) {
     stroke = strokes[index]
@@ -185,7 +184,7 @@ pub fn merged_ink(
   }
 
   // Integers aren't rounded, so any gap between them is meant, and their border can be exact.
-  overlay = united(layers, same_grid, allowance.crossings)
+  overlay = united(layers, same_grid, allowance)
   if min_hole_area > 0.0 and not overlay.is_exact() {
     if exact_once_filled(overlay, grid, min_hole_area) is some(contours) { return contours }
   }

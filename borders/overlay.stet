@@ -6,6 +6,7 @@
 // just above it. An edge is part of the border wherever it has ink on just one side.
 
 import ../geometry/grid { Edge, Node, comes_before }
+import ./allowance { Allowance, TooManyCrossings, no_crossings }
 import ./coarseness { Coarseness, same_grid }
 import ./column { Column }
 import ./corners { Corners }
@@ -52,8 +53,6 @@ pub fn Overlay.add_to(self, edit corners: Corners) {
   }
 }
 
-pub data TooManyCrossings {}
-
 // All the edges that run along one line where it's being cut.
 data Strand {
   edge: Edge,         // The one that goes on farthest, from its left end to its right.
@@ -66,20 +65,42 @@ data Strand {
 // Ordinary writing hides far fewer crossings than this for each corner.
 const hidden_per_corner = 2
 
-// `max_crossings` limits those that are on the border, since each takes memory.
-//
-// Crossings that are hidden inside the ink only take time. This gives up, and returns none, once
-// they've outnumbered the corners that it's passed by too much, and by `max_hidden` more than that.
-pub fn overlay_of(
+// Crossings that are hidden inside the ink take time and not memory, but there has to be some limit
+// on them too, so they get as large an allowance as those on the border.
+pub fn overlay_of(take corners: Corners, coarseness: Coarseness, allowance: Allowance) -> Overlay
+    fails TooManyCrossings {
+  scan(corners, coarseness, allowance, extra_hidden: allowance.crossings)
+    else fail TooManyCrossings {}
+}
+
+pub fn overlay_of_merged(contours: [List<Node>]) -> Overlay {
+  overlay_of(Corners.of(contours), same_grid, no_crossings) catch _ {
+    panic("merged contours never cross")
+  }
+}
+
+// This is for ink that could be divided instead. It returns none as soon as the ink is found to be
+// piled up, so that it hides far more crossings than it has corners.
+pub fn overlay_unless_piled(
   take corners: Corners,
   coarseness: Coarseness,
-  max_crossings: Int,
-  max_hidden: Int,
+  allowance: Allowance,
+) -> Overlay? fails TooManyCrossings {
+  scan(corners, coarseness, allowance, extra_hidden: 0)
+}
+
+// The allowance limits the crossings on the border. This gives up, and returns none, once hidden
+// ones have outnumbered the corners that it's passed by too much, and by `extra_hidden` more.
+fn scan(
+  take corners: Corners,
+  coarseness: Coarseness,
+  allowance: Allowance,
+  extra_hidden: Int,
 ) -> Overlay? fails TooManyCrossings {
   require coarseness.is_whole()
 
   // With a head start, a large drawing isn't given up for one knot at its left end.
-  var patience = max_hidden + 64 + corners.count() / 16
+  var patience = extra_hidden + 64 + corners.count() / 16
   corners.sort()
   var crossings = Heap<Position>()
   var column = Column<Strand>.new(), leaving = List<Strand>(), overlay = Overlay { coarseness }
@@ -95,7 +116,7 @@ pub fn overlay_of(
     fan_out(edit leaving, below?.winding else 0)
     overlay.connect(stop, has_joint or passing > 1, arriving, edit leaving, below?.side)
 
-    if overlay.crossings > max_crossings { fail TooManyCrossings {} }
+    allowance.check(overlay.crossings)
     is_hidden = corners.count() == corner_count and overlay.sides.size == side_count
     patience += if is_hidden { -max(passing - 1, 0) } else { hidden_per_corner }
     if patience < 0 { return none }
@@ -107,12 +128,6 @@ pub fn overlay_of(
   }
 
   overlay
-}
-
-pub fn overlay_of_merged(contours: [List<Node>]) -> Overlay {
-  var corners = Corners()
-  corners.add_contours(contours)
-  (overlay_of(corners, same_grid, 0, 0) catch _ { none }) else panic("merged contours never cross")
 }
 
 // Returns the first corner or crossing, and removes all the crossings that are there.

@@ -8,10 +8,9 @@ fn overlaid(
   borders: [Overlay] = [],
   crossings: Int = 1_000_000,
 ) -> Overlay {
-  var corners = Corners()
-  corners.add_contours(contours)
+  var corners = Corners.of(contours)
   for border in borders { border.add_to(edit corners) }
-  overlay_of(corners, same_grid, crossings, 1_000_000) else panic("it has the patience")
+  overlay_of(corners, same_grid, Allowance { crossings })
 }
 
 fn rings_of(contours: [List<Node>], crossings: Int = 1_000_000) -> List<List<Node>> {

@@ -6,18 +6,11 @@
 // they never cross, so the winding count is still 0 or 1 everywhere.
 
 import ../geometry/grid { Edge, Node, comes_before }
+import ./allowance { Allowance, TooManyCrossings }
 import ./coarseness { Coarseness }
 import ./netting { Netting }
-import ./overlay { Overlay, Side, TooManyCrossings, overlay_of_merged }
+import ./overlay { Overlay, Side, overlay_of_merged }
 import ./uniting { Layer, united }
-
-// How many more crossings a drawing may have.
-pub data Allowance { crossings: Int }
-
-fn Allowance.spend(edit self, count: Size) fails TooManyCrossings {
-  if count > @crossings { fail TooManyCrossings {} }
-  @crossings -= count
-}
 
 // Returns contours that wind once around all the layers' ink. They're on a grid whose spacing is
 // `coarseness` times as large.
@@ -26,7 +19,7 @@ pub fn merged(
   coarseness: Coarseness,
   edit allowance: Allowance,
 ) -> List<List<Node>> fails TooManyCrossings {
-  rounded(united(layers, coarseness, allowance.crossings), edit allowance)
+  rounded(united(layers, coarseness, allowance), edit allowance)
 }
 
 // Returns merged contours on the grid that the overlay's corners were rounded to.

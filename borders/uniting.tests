@@ -23,11 +23,11 @@ fn random_pile(edit rng: Rng) -> List<List<Node>> {
 }
 
 test "ink that's merged in parts has just the border that one pass finds" (seed: u64) {
-  var rng = random.new(seed), all = Corners()
+  var rng = random.new(seed)
   (pile, coarseness) = (random_pile(edit rng), Coarseness { whole: [1, 4][rng.below(2)] })
-  all.add_contours(pile)
-  whole = overlay_of(all, coarseness, 1_000_000, 1_000_000) else panic("it has the patience")
-  expect united(layers_of(pile), coarseness, 1_000_000).sides.map(side => (side.start, side.next))
+  allowance = Allowance { crossings: 1_000_000 }
+  whole = overlay_of(Corners.of(pile), coarseness, allowance)
+  expect united(layers_of(pile), coarseness, allowance).sides.map(side => (side.start, side.next))
     == whole.sides.map(side => (side.start, side.next))
 }
 
@@ -38,12 +38,12 @@ fn lattice(count: Size) -> List<List<Node>> {
 
 test "a tangle that's hidden is still refused if its parts would take too much memory" {
   layers = layers_of(lattice(30) + [box(-9, -9, 99, 99)])
-  expect united(layers, same_grid, 3600).sides.size == 4
-  expect united(layers, same_grid, 10) fails TooManyCrossings {}
+  expect united(layers, same_grid, Allowance { crossings: 3600 }).sides.size == 4
+  expect united(layers, same_grid, Allowance { crossings: 10 }) fails TooManyCrossings {}
 }
 
 test "the hidden crossings of ink that can't be divided are limited too" {
   layers: List<Layer> = [Layer { contours: lattice(30) + [box(-9, -9, 99, 99)] }]
-  expect united(layers, same_grid, 3600).sides.size == 4
-  expect united(layers, same_grid, 1000) fails TooManyCrossings {}
+  expect united(layers, same_grid, Allowance { crossings: 3600 }).sides.size == 4
+  expect united(layers, same_grid, Allowance { crossings: 1000 }) fails TooManyCrossings {}
 }
