@@ -149,13 +149,13 @@ pub fn border(
   drawing.check_drawing(strokes, tolerance, min_hole_area, max_steps, unit)
   grid = drawing.coarsest_grid(strokes) else return []
   var allowance = Allowance { crossings: max_crossings }
-  contours = drawing.merged_ink(strokes, tolerance, grid, min_hole_area, edit allowance) catch _ {
+  ink = drawing.merged_ink(strokes, tolerance, grid, min_hole_area, edit allowance) catch _ {
     fail :too_many_crossings
   }
 
   if unit is some(length) {
-    return units.shapes_in_units(contours, grid, min_hole_area, length)
+    return units.shapes_in_units(ink, grid, min_hole_area, length)
   }
 
-  shaping.shapes_of(contours, grid, min_hole_area)
+  shaping.shapes_of(ink, grid, min_hole_area)
 }

@@ -1,16 +1,17 @@
 // Checks a list of strokes, and merges their outlines on one grid.
 
-import ../geometry/grid { Grid, Node, Point, has_depth }
+import ../geometry/grid { Grid, Point, has_depth }
 import ../outlines/nib { Nib, Pose }
 import ../outlines/stroke {
   StrokeError, default_max_steps, grid_for, is_acceptable, is_still, is_thick, thin_pose, validate,
 }
 import ./allowance { Allowance, TooManyCrossings }
 import ./coarseness { Coarseness, same_grid }
+import ./merged { Merged }
 import ./seams { Seams }
 import ./shaping { exact_once_filled }
 import ./slicing { Trail }
-import ./snapping { merged, rounded }
+import ./snapping { merge, snap_keeping_overlaps }
 import ./uniting { Layer, united }
 
 pub data Stroke { nib: Nib, poses: List<Pose> }
@@ -139,7 +140,7 @@ pub fn coarsest_grid(strokes: [Stroke]) -> Grid? {
   coarsest
 }
 
-// Returns merged contours around the ink of all the strokes, on their coarsest grid. Pinholes may
+// Returns the ink of all the strokes, on their coarsest grid. Pinholes may
 // be filled already.
 //
 // Plain rounding can turn a sliver of an outline inside out, and that would cut a crack in the ink
@@ -150,13 +151,13 @@ pub fn merged_ink(
   grid: Grid,
   min_hole_area: F64,
   edit allowance: Allowance,
-) -> List<List<Node>> fails TooManyCrossings {
+) -> Merged fails TooManyCrossings {
   var layers = List<Layer>(), by_coarseness = Map<Coarseness, List<Layer>>(), seams = Seams()
   for index in inked_in_order(strokes) {
     stroke = strokes[index]
     if is_still(stroke.poses) {
       corners = stroke.nib.at(stroke.poses[0]).map(corner => grid.cell_of(corner))
-      contours = merged([Layer { contours: [corners] }], same_grid, edit allowance)
+      contours = merge([Layer { contours: [corners] }], same_grid, edit allowance).contours
       seams.add(contours, same_grid)
       layers.push(Layer { contours })
       continue
@@ -175,21 +176,21 @@ pub fn merged_ink(
   }
 
   for coarseness, outlines in by_coarseness {
-    layers.push(Layer { contours: merged(outlines, coarseness, edit allowance) })
+    layers.push(Layer { contours: merge(outlines, coarseness, edit allowance).contours })
   }
 
   if not strokes.all(stroke => not has_ink(stroke) or is_on_integers(stroke)) {
     for bridge in seams.bridges() { layers.push(Layer { contours: [bridge] }) }
-    return merged(layers, same_grid, edit allowance)
+    return merge(layers, same_grid, edit allowance)
   }
 
   // Integers aren't rounded, so any gap between them is meant, and their border can be exact.
   overlay = united(layers, same_grid, allowance)
   if min_hole_area > 0.0 and not overlay.is_exact() {
-    if exact_once_filled(overlay, grid, min_hole_area) is some(contours) { return contours }
+    if exact_once_filled(overlay, grid, min_hole_area) is some(ink) { return ink }
   }
 
-  rounded(overlay, edit allowance)
+  snap_keeping_overlaps(overlay, edit allowance)
 }
 
 // Returns the index of each different stroke that has ink. How the strokes are grouped decides how

@@ -6,7 +6,7 @@
 // just above it. An edge is part of the border wherever it has ink on just one side.
 
 import ../geometry/grid { Edge, Node, comes_before }
-import ./allowance { Allowance, TooManyCrossings, no_crossings }
+import ./allowance { Allowance, TooManyCrossings }
 import ./coarseness { Coarseness, same_grid }
 import ./column { Column }
 import ./corners { Corners }
@@ -19,7 +19,7 @@ pub data Side {
   start: Node,  // The nearest node to where it starts.
   next: Int,  // Where the border touches itself, this is the side that bounds the same ink.
   below: Int?,  // An earlier side of the ink or blank that's just below this one's left end.
-  is_rounded: Bool = false,  // Whether its start had to be rounded.
+  is_rounded: Bool = false,  // If this is false, it truly starts at that node.
   is_crossing: Bool = false,  // Whether it starts where two edges cross.
 }
 
@@ -31,6 +31,19 @@ pub data Overlay {
 }
 
 pub fn Overlay.is_exact(self) -> Bool { not @sides.any(side => side.is_rounded) }
+
+// Rounds the corners of an exact border to a coarser grid, unless they're all on it already.
+pub fn Overlay.coarsened(take self, coarseness: Coarseness) -> Overlay {
+  require @coarseness == same_grid
+
+  is_rounded = not @sides.all(side => coarseness.divides(side.start))
+  for edit side in @sides {
+    (side.start, side.is_rounded) = (coarseness.nearest(side.start), is_rounded)
+  }
+
+  @coarseness = coarseness
+  self
+}
 
 // Where a side ends, before rounding.
 pub fn Overlay.true_end(self, side: Side) -> Position {
@@ -71,12 +84,6 @@ pub fn overlay_of(take corners: Corners, coarseness: Coarseness, allowance: Allo
     fails TooManyCrossings {
   scan(corners, coarseness, allowance, extra_hidden: allowance.crossings)
     else fail TooManyCrossings {}
-}
-
-pub fn overlay_of_merged(contours: [List<Node>]) -> Overlay {
-  overlay_of(Corners.of(contours), same_grid, no_crossings) catch _ {
-    panic("merged contours never cross")
-  }
 }
 
 // This is for ink that could be divided instead. It returns none as soon as the ink is found to be

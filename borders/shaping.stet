@@ -3,7 +3,8 @@
 import big { Integer }
 import ../geometry/grid { Coordinate, Grid, Node, Point, comes_before, signed_area }
 import ../geometry/products { exact_product }
-import ./overlay { Overlay, overlay_of_merged }
+import ./merged { Merged }
+import ./overlay { Overlay }
 import ./position { Position }
 
 // One connected piece of ink. The outer contour runs counterclockwise, and the holes clockwise.
@@ -24,36 +25,31 @@ spec fn is_integer(value: F64) -> Bool {
 // A shape on the grid. It's exact if none of its corners had to be rounded.
 data Piece { outer: List<Node>, holes: List<List<Node>> = [], is_exact: Bool }
 
-// The contours have to be merged already. A hole that encloses less than `min_hole_area` is filled.
+// A hole that encloses less than `min_hole_area` is filled.
 // That area is in the drawing's measure, where a length of 1 between the result's points is `unit`.
-pub fn shapes_of(
-  contours: [List<Node>],
-  grid: Grid,
-  min_hole_area: F64,
-  unit: F64 = 1.0,
-) -> List<Shape> {
+pub fn shapes_of(ink: Merged, grid: Grid, min_hole_area: F64, unit: F64 = 1.0) -> List<Shape> {
   claim if grid.spacing == 1.0 {
     every shape in result { has_whole_corners(shape) }
   }
 
   limit = in_half_cells(min_hole_area, grid.spacing * unit)
-  pieces = pieces_of(overlay_of_merged(contours), (hole, _) => encloses_less(hole, limit))
+  pieces = pieces_of(ink.overlay(), (hole, _) => encloses_less(hole, limit))
   pieces.sorted_by(piece => sort_key(piece.outer)).map(piece => Shape {
     outer: points_of(piece.outer, grid),
     holes: piece.holes.sorted_by(hole => sort_key(hole)).map(hole => points_of(hole, grid)),
   })
 }
 
-// Returns merged contours without the holes and islands that `shapes_of` would leave out.
-pub fn filled(take contours: List<List<Node>>, grid: Grid, min_hole_area: F64) -> List<List<Node>> {
-  if min_hole_area == 0.0 { return contours }
+// Returns the ink without the holes and islands that `shapes_of` would leave out.
+pub fn filled(take ink: Merged, grid: Grid, min_hole_area: F64) -> Merged {
+  if min_hole_area == 0.0 { return ink }
   limit = in_half_cells(min_hole_area, grid.spacing)
-  contours_of(pieces_of(overlay_of_merged(contours), (hole, _) => encloses_less(hole, limit)))
+  contours_of(pieces_of(ink.overlay(), (hole, _) => encloses_less(hole, limit)))
 }
 
 // Returns a border's true contours, if all the corners that its pinholes leave are on the grid.
 // Rounding the pinholes first would bend any side that passes near a corner, even far from them.
-pub fn exact_once_filled(overlay: Overlay, grid: Grid, min_hole_area: F64) -> List<List<Node>>? {
+pub fn exact_once_filled(overlay: Overlay, grid: Grid, min_hole_area: F64) -> Merged? {
   limit = in_half_cells(min_hole_area, grid.spacing)
   fine_limit = in_half_cells(min_hole_area, grid.spacing.ldexp(-fine_bits))
   var may_be_exact = true
@@ -70,8 +66,8 @@ pub fn exact_once_filled(overlay: Overlay, grid: Grid, min_hole_area: F64) -> Li
   if pieces.all(piece => piece.is_exact) { contours_of(pieces) } else { none }
 }
 
-fn contours_of(pieces: [Piece]) -> List<List<Node>> {
-  pieces.flat_map(piece => piece.holes + [piece.outer])
+fn contours_of(pieces: [Piece]) -> Merged {
+  Merged { contours: pieces.flat_map(piece => piece.holes + [piece.outer]) }
 }
 
 // What a side bounds: the piece with some index, a pinhole in it, or an island in a pinhole.

@@ -14,14 +14,17 @@ fn hole(contour: [Node]) -> List<Node> { contour[..1] + contour[1..].reversed() 
 test "each hole goes to the shape around it, and an island is a shape of its own" {
   (low, high) = (hole(box(4, 1, 9, 9)), hole(box(5, 11, 9, 19)))
   (island, lake) = (box(5, 2, 8, 8), hole(box(6, 3, 7, 7)))
-  expect shapes_of([lake, high, island, box(0, 0, 10, 20), low], unit_grid, 0.0)
-    == [shape(box(0, 0, 10, 20), [low, high]), shape(island, [lake])]
+  expect shapes_of(
+    Merged { contours: [lake, high, island, box(0, 0, 10, 20), low] },
+    unit_grid,
+    0.0,
+  ) == [shape(box(0, 0, 10, 20), [low, high]), shape(island, [lake])]
 }
 
 test "holes that touch each other, or the middle of a side, are still separate holes" {
   steep = nodes([(0, 5), (1, 8), (2, 8)])
   (upper, lower) = (nodes([(0, 5), (4, 7), (4, 6)]), nodes([(0, 5), (4, 4), (4, 2)]))
-  expect shapes_of([box(0, 0, 9, 9), lower, upper, steep], unit_grid, 0.0)
+  expect shapes_of(Merged { contours: [box(0, 0, 9, 9), lower, upper, steep] }, unit_grid, 0.0)
     == [shape(box(0, 0, 9, 9), [steep, lower, upper])]
 }
 
@@ -34,7 +37,7 @@ test "blank that's closed in by several shapes isn't a hole, so it's never fille
     [(1, 2), (2, 1), (2, 2)],
   ]
 
-  expect shapes_of([box(0, 0, 2, 2), diamond], unit_grid, each(0.0, 100.0))
+  expect shapes_of(Merged { contours: [box(0, 0, 2, 2), diamond] }, unit_grid, each(0.0, 100.0))
     == corners.map(pairs => shape(nodes(pairs)))
 }
 
@@ -42,7 +45,7 @@ test "a pinhole is filled with all its islands, and the holes above it are kept"
   (pinhole, large) = (hole(box(1, 1, 9, 9)), hole(box(2, 10, 19, 19)))
   islands = [box(2, 2, 7, 5), hole(box(3, 3, 4, 4)), box(3, 6, 4, 7)]
   contours = islands[..] + [box(0, 0, 20, 20), pinhole, large, box(3, 11, 4, 12), box(3, 30, 4, 31)]
-  expect shapes_of(contours, unit_grid, 64.5)
+  expect shapes_of(Merged { contours }, unit_grid, 64.5)
     == [shape(box(0, 0, 20, 20), [large]), shape(box(3, 11, 4, 12)), shape(box(3, 30, 4, 31))]
 }
 
@@ -50,9 +53,10 @@ test "a hole's area is compared exactly, even if it's too near the least for flo
   side = 1 << 50
   (frame, least) = (box(-9, -9, 2 * side, 2 * side), F64(side) * F64(side))
   (equal, less) = (hole(box(0, 0, side, side)), hole(box(0, 0, side - 1, side + 1)))
-  expect shapes_of([frame, equal], unit_grid, least) == [shape(frame, [equal])]
-  expect shapes_of([frame, less], unit_grid, least) == [shape(frame)]
-  expect shapes_of([frame, equal], unit_grid, F64.max_value()) == [shape(frame)]
+  expect shapes_of(Merged { contours: [frame, equal] }, unit_grid, least) == [shape(frame, [equal])]
+  expect shapes_of(Merged { contours: [frame, less] }, unit_grid, least) == [shape(frame)]
+  expect shapes_of(Merged { contours: [frame, equal] }, unit_grid, F64.max_value())
+    == [shape(frame)]
 }
 
 test "a hole's area counts times the unit squared, exactly" {
@@ -71,6 +75,6 @@ test "a hole's area counts times the unit squared, exactly" {
     (1e200, F64.max_value(), true),
   )
 
-  expect shapes_of([frame, window], unit_grid, least, unit)
+  expect shapes_of(Merged { contours: [frame, window] }, unit_grid, least, unit)
     == [if is_kept { shape(frame, [window]) } else { shape(frame) }]
 }

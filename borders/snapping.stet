@@ -8,33 +8,29 @@
 import ../geometry/grid { Edge, Node, comes_before }
 import ./allowance { Allowance, TooManyCrossings }
 import ./coarseness { Coarseness }
+import ./merged { Merged }
 import ./netting { Netting }
-import ./overlay { Overlay, Side, overlay_of_merged }
+import ./overlay { Overlay, Side }
 import ./uniting { Layer, united }
 
-// Returns contours that wind once around all the layers' ink. They're on a grid whose spacing is
-// `coarseness` times as large.
-pub fn merged(
-  layers: [Layer],
-  coarseness: Coarseness,
-  edit allowance: Allowance,
-) -> List<List<Node>> fails TooManyCrossings {
-  rounded(united(layers, coarseness, allowance), edit allowance)
+// Unites the layers' ink, and rounds it to a grid whose spacing is `coarseness` times as large.
+pub fn merge(layers: [Layer], coarseness: Coarseness, edit allowance: Allowance) -> Merged
+    fails TooManyCrossings {
+  snap_keeping_overlaps(united(layers, coarseness, allowance), edit allowance)
 }
 
-// Returns merged contours on the grid that the overlay's corners were rounded to.
-pub fn rounded(overlay: Overlay, edit allowance: Allowance) -> List<List<Node>>
+// Each contour keeps all of its bends, even where sides land on top of each other. A bundle of
+// hairlines can need far more of those than it has corners, so they count as crossings too.
+pub fn snap_keeping_overlaps(overlay: Overlay, edit allowance: Allowance) -> Merged
     fails TooManyCrossings {
   allowance.spend(overlay.crossings)
-
-  // A border that's on the grid already stays exact, however close its corners come to its sides.
-  patches = if overlay.is_exact() { [] } else { patches_of(overlay.sides) }
-  overlay.cycles().map(cycle => {
+  patches = patches_of(overlay)
+  contours = overlay.cycles().map(cycle => {
+    // A cycle's sides are far apart in memory, so it's quicker to fetch them all before using any.
+    spans = cycle.map(index => span_of(overlay.sides[index], overlay))
     var contour = List<Node>()
-    for span in spans_of(cycle, overlay.sides) {
+    for span in spans {
       bends = bends_of(span, patches, overlay.coarseness)
-
-      // A bundle of hairlines can need far more bends than it has corners.
       allowance.spend(bends.size)
       contour.push(span.start)
       contour.extend(bends)
@@ -42,24 +38,21 @@ pub fn rounded(overlay: Overlay, edit allowance: Allowance) -> List<List<Node>>
 
     contour
   })
+
+  Merged { contours }
 }
 
-// Moves merged contours to a coarser grid, where they're still merged. It's never refused, however
-// many bends it takes. Those can only be many where sides land on top of each other, and such
-// sides cancel out as they're found.
-pub fn snapped(contours: [List<Node>], coarseness: Coarseness) -> List<List<Node>> {
-  var sides = overlay_of_merged(contours).sides
-  is_exact = sides.all(side => coarseness.divides(side.start))
-  for edit side in sides { side.start = coarseness.nearest(side.start) }
-
-  patches = if is_exact { [] } else { patches_of(sides) }
+// Sides that land on top of each other cancel out as they're found. That's slower, but it's only
+// there that bends can be many, so this needs no allowance and is never refused.
+pub fn snap_canceling_overlaps(overlay: Overlay) -> Merged {
+  patches = patches_of(overlay)
   var netting = Netting.new()
-  for side in sides {
-    span = Span { line: side.line, start: side.start, end: sides[side.next].start }
-    netting.add_path(span.start, bends_of(span, patches, coarseness), span.end)
+  for side in overlay.sides {
+    span = span_of(side, overlay)
+    netting.add_path(span.start, bends_of(span, patches, overlay.coarseness), span.end)
   }
 
-  netting.contours()
+  Merged { contours: netting.contours() }
 }
 
 // The cells of all the nodes from one to another, in both x and y.
@@ -77,12 +70,8 @@ fn cells_around(nodes: [Node]) -> Cells {
 // A side's line, on the finer grid, and the nodes that its ends round to.
 data Span { line: Edge, start: Node, end: Node }
 
-// A cycle's sides are far apart in memory, so it's quicker to fetch them all before using any.
-fn spans_of(cycle: [Int], sides: [Side]) -> List<Span> {
-  cycle.map(index => {
-    side = sides[index]
-    Span { line: side.line, start: side.start, end: sides[side.next].start }
-  })
+fn span_of(side: Side, overlay: Overlay) -> Span {
+  Span { line: side.line, start: side.start, end: overlay.sides[side.next].start }
 }
 
 // The cells around some corners' nodes. A patch with many nodes is followed by its two halves,
@@ -92,8 +81,12 @@ data Patch { cells: Cells, nodes: List<Node>, next: Int }
 // A patch with no more nodes than this isn't worth dividing.
 const few_nodes = 8
 
-fn patches_of(sides: [Side]) -> List<Patch> {
-  var corners = sides.map(side => side.start)
+// Returns the corners that sides may have to bend through.
+fn patches_of(overlay: Overlay) -> List<Patch> {
+  // A border that's on the grid already stays exact, however close its corners come to its sides.
+  if overlay.is_exact() { return [] }
+
+  var corners = overlay.sides.map(side => side.start)
   corners.sort_with(comes_before)
   corners.dedup()
 

@@ -4,7 +4,11 @@ import ../tests/model { Pair, comes_within, do_cross, exact_winding, segments_of
 
 fn merged_freely(contours: [List<Node>], whole: Int) -> List<List<Node>> {
   var allowance = Allowance { crossings: 1_000_000 }
-  merged([Layer { contours: copy contours }], Coarseness { whole }, edit allowance)
+  merge([Layer { contours: copy contours }], Coarseness { whole }, edit allowance).contours
+}
+
+fn moved_to(take contours: List<List<Node>>, coarseness: Coarseness) -> List<List<Node>> {
+  snap_canceling_overlaps(Merged { contours }.overlay().coarsened(coarseness)).contours
 }
 
 test "an exact border isn't bent, even by a corner that's a hair from a side" {
@@ -17,7 +21,7 @@ test "a side bends to meet a corner that would round to its far side, which coun
   expect merged_freely(contours, 8)[0] == nodes([(0, 0), (7, 1), (10, 1), (0, 10)])
 
   var allowance = Allowance { crossings: 0 }
-  expect merged(
+  expect merge(
     [Layer { contours }],
     Coarseness { whole: 8 },
     edit allowance,
@@ -75,7 +79,7 @@ test "rounding crosses no sides, and changes nothing that's over half a spacing 
 
 test "a border that's on the coarser grid already isn't bent as it's moved there" {
   contours = [nodes([(0, 0), (500, 5), (0, 45)]), nodes([(5, 0), (25, -45), (45, -25)])]
-  moved = snapped(contours, Coarseness { whole: 2, parts: 1 << 51 })
+  moved = moved_to(contours, Coarseness { whole: 2, parts: 1 << 51 })
   expect moved.map(contour => contour.sorted_by(node => (node.x, node.y)))
     == [nodes([(0, 0), (0, 18), (200, 2)]), nodes([(2, 0), (10, -18), (18, -10)])]
 }
@@ -91,7 +95,7 @@ test "moving a border crosses no sides, and changes nothing that's over half a c
   contours = merged_freely(List.filled_by(rng.between(1, 4), _ => random_scrawl(edit rng, size)), 1)
 
   // The model counts in eighths of the finer spacing.
-  (given, border) = (scaled(contours, 8), scaled(snapped(contours, coarseness), 2 * quarters))
+  (given, border) = (scaled(contours, 8), scaled(moved_to(contours, coarseness), 2 * quarters))
   (edges, sides) = (given.flat_map(segments_of), border.flat_map(segments_of))
   expect not sides.any(one => sides.any(other => do_cross(one, other)))
 
