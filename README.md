@@ -111,7 +111,7 @@ The claims are on `outline` and `border` in penstroke.stet, on `Nib.new` in outl
 - A pose that isn't finite, a negative scale, a tolerance that isn't a finite number above zero, a reach of 2^52 or more, and turns that need more than `max_steps` are always refused. `is_acceptable` in outlines/stroke.stet has the whole rule.
 
 **Borders.** Nothing is proved about what ink a border encloses, or that it has any shapes at all. That's only tested, and so are finding the coarsest grid and counting the crossings. These are proved.
-- A drawing is always refused if its tolerance, least area or unit makes no sense, if its unit is less than the coarsest grid's spacing, or if one of its strokes' outlines would be. `is_acceptable_drawing` in borders/drawing.stet has the whole rule, and a drawing that meets it can only be refused for its crossings.
+- A drawing is always refused if its tolerance, least area or unit makes no sense, if its unit is less than the coarsest grid's spacing, or if one of its strokes' outlines would be. `is_acceptable_drawing` in borders/refusals.stet has the whole rule, and a drawing that meets it can only be refused for its crossings.
 - If ordinary strokes each have an outline, putting them in one drawing makes none of them too thin.
 - With a unit, every coordinate is a whole number.
 - A unit isn't too fine if it's at least 1, or at least a billionth of the reach of each stroke with ink. That's for strokes whose reach is at least 1e-14.

@@ -12,6 +12,7 @@ pub module
 
 import ./borders/allowance { Allowance }
 import ./borders/drawing
+import ./borders/refusals
 import ./borders/shaping
 import ./borders/units
 import ./geometry/grid as grids { off_the_grid }
@@ -38,7 +39,7 @@ pub type Shape = shaping.Shape
 
 pub type NibError = nibs.NibError
 pub type StrokeError = stroke.StrokeError
-pub type BorderError = drawing.BorderError
+pub type BorderError = refusals.BorderError
 
 // Returns the outline of the mark that the nib leaves as it goes through the poses in order. Fill
 // the contours together, wherever their winding count is nonzero.
@@ -135,7 +136,7 @@ pub fn border(
   require (max_steps else 0) >= 0
 
   // proved.stet shows that ordinary drawings are acceptable.
-  claim if drawing.is_acceptable_drawing(strokes, tolerance, min_hole_area, max_steps, unit) {
+  claim if refusals.is_acceptable_drawing(strokes, tolerance, min_hole_area, max_steps, unit) {
     succeeds or fails :too_many_crossings
   } else {
     fails
@@ -146,7 +147,7 @@ pub fn border(
     every shape in result { shaping.has_whole_corners(shape) }
   }
 
-  drawing.check_drawing(strokes, tolerance, min_hole_area, max_steps, unit)
+  refusals.check_drawing(strokes, tolerance, min_hole_area, max_steps, unit)
   grid = drawing.coarsest_grid(strokes) else return []
   var allowance = Allowance { crossings: max_crossings }
   ink = drawing.merged_ink(strokes, tolerance, grid, min_hole_area, edit allowance) catch _ {

@@ -1,8 +1,8 @@
 // Rules about whole kinds of stroke, and about how two strokes compare.
 
-import ./borders/drawing {
-  are_settings_valid, coarsest_grid, has_ink, is_acceptable_drawing, is_acceptable_stroke,
-  is_too_thin,
+import ./borders/drawing { coarsest_grid, has_ink }
+import ./borders/refusals {
+  are_settings_valid, is_acceptable_drawing, is_acceptable_stroke, is_too_thin,
 }
 import ./geometry/grid { Grid, reach_limit }
 import ./outlines/fillable { is_fillable }
