@@ -3,7 +3,7 @@
 //
 // This is the only file that callers import. The rest of the package is in these folders.
 //   outlines/  makes the outline of one stroke. Start at stroke.stet and tracing.stet.
-//   borders/   merges outlines into a border. Start at drawing.stet.
+//   borders/   merges outlines into a border. Start at stages.stet.
 //   geometry/  has the exact arithmetic that both of those use.
 //   proofs/    defines the terms that claims are written in, and outlines/proofs/ has lemmas.
 //              Nothing in either is run, and nor is proved.stet.
@@ -14,7 +14,7 @@ import ./borders/allowance { Allowance }
 import ./borders/drawing
 import ./borders/refusals
 import ./borders/shaping
-import ./borders/units
+import ./borders/stages
 import ./geometry/grid as grids { off_the_grid }
 import ./outlines/fillable { is_fillable }
 import ./outlines/nib as nibs
@@ -150,13 +150,7 @@ pub fn border(
   refusals.check_drawing(strokes, tolerance, min_hole_area, max_steps, unit)
   grid = drawing.coarsest_grid(strokes) else return []
   var allowance = Allowance { crossings: max_crossings }
-  ink = drawing.merged_ink(strokes, tolerance, grid, min_hole_area, edit allowance) catch _ {
+  stages.border_of(strokes, tolerance, grid, min_hole_area, unit, edit allowance) catch _ {
     fail :too_many_crossings
   }
-
-  if unit is some(length) {
-    return units.shapes_in_units(ink, grid, min_hole_area, length)
-  }
-
-  shaping.shapes_of(ink, grid, min_hole_area)
 }

@@ -50,6 +50,7 @@ pub fn filled(take ink: Merged, grid: Grid, min_hole_area: F64) -> Merged {
 // Returns a border's true contours, if all the corners that its pinholes leave are on the grid.
 // Rounding the pinholes first would bend any side that passes near a corner, even far from them.
 pub fn exact_once_filled(overlay: Overlay, grid: Grid, min_hole_area: F64) -> Merged? {
+  if min_hole_area == 0.0 or overlay.is_exact() { return none }
   limit = in_half_cells(min_hole_area, grid.spacing)
   fine_limit = in_half_cells(min_hole_area, grid.spacing.ldexp(-fine_bits))
   var may_be_exact = true

@@ -19,6 +19,11 @@ pub fn merge(layers: [Layer], coarseness: Coarseness, edit allowance: Allowance)
   snap_keeping_overlaps(united(layers, coarseness, allowance), edit allowance)
 }
 
+// Rounds ink that's been merged already to a coarser grid, such as that of a caller's unit.
+pub fn coarsen(ink: Merged, coarseness: Coarseness) -> Merged {
+  snap_canceling_overlaps(ink.overlay().coarsened(coarseness))
+}
+
 // Each contour keeps all of its bends, even where sides land on top of each other. A bundle of
 // hairlines can need far more of those than it has corners, so they count as crossings too.
 pub fn snap_keeping_overlaps(overlay: Overlay, edit allowance: Allowance) -> Merged
@@ -44,7 +49,7 @@ pub fn snap_keeping_overlaps(overlay: Overlay, edit allowance: Allowance) -> Mer
 
 // Sides that land on top of each other cancel out as they're found. That's slower, but it's only
 // there that bends can be many, so this needs no allowance and is never refused.
-pub fn snap_canceling_overlaps(overlay: Overlay) -> Merged {
+fn snap_canceling_overlaps(overlay: Overlay) -> Merged {
   patches = patches_of(overlay)
   var netting = Netting.new()
   for side in overlay.sides {

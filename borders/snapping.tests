@@ -8,7 +8,7 @@ fn merged_freely(contours: [List<Node>], whole: Int) -> List<List<Node>> {
 }
 
 fn moved_to(take contours: List<List<Node>>, coarseness: Coarseness) -> List<List<Node>> {
-  snap_canceling_overlaps(Merged { contours }.overlay().coarsened(coarseness)).contours
+  coarsen(Merged { contours }, coarseness).contours
 }
 
 test "an exact border isn't bent, even by a corner that's a hair from a side" {
