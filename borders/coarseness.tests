@@ -1,8 +1,7 @@
-// Its spacing is 1.
-const unit_grid = Grid.covering(3e15)
+import ../geometry/grid { integer_grid }
 
 fn coarseness(unit: F64) -> Coarseness {
-  Coarseness.of_unit(unit, unit_grid) else panic("the unit is small enough")
+  Coarseness.of_unit(unit, integer_grid) else panic("the unit is small enough")
 }
 
 test "a unit is kept to its last digit" {
@@ -14,7 +13,7 @@ test "a unit is kept to its last digit" {
 test "a unit has no coarseness once the whole grid would round to its origin" {
   corner = Node { x: 1 << 53, y: -(1 << 53) }
   expect coarseness(1.0.ldexp(54)).nearest(corner) == Node { x: 1, y: 0 }
-  expect Coarseness.of_unit(1.0.ldexp(54).nextafter(1e99), unit_grid) is none
+  expect Coarseness.of_unit(1.0.ldexp(54).nextafter(1e99), integer_grid) is none
   expect Coarseness.of_unit(F64.max_value(), Grid.covering(1e-300)) is none
 }
 

@@ -8,7 +8,9 @@ import ./coarseness { Coarseness, same_grid }
 import ./drawing { Stroke, has_ink, is_on_integers }
 import ./layering { bridges_between, on_one_grid, tracings_of }
 import ./overlay { Overlay }
-import ./shaping { Shape, exact_once_filled, filled, has_whole_corners, shapes_of }
+import ./pieces { contours_of }
+import ./pinholes { exact_once_filled, filled }
+import ./shaping { Shape, has_whole_corners, shapes_of }
 import ./snapping { coarsen, snap_keeping_overlaps }
 import ./uniting { united }
 
@@ -28,17 +30,19 @@ pub fn border_of(
   // Integers aren't rounded, so any gap between them is meant, and their border can be exact.
   are_integers = strokes.all(stroke => not has_ink(stroke) or is_on_integers(stroke))
   border = true_border(strokes, tolerance, grid, keeps_gaps: are_integers, edit allowance)
-  exact = if are_integers { exact_once_filled(border, grid, min_hole_area) } else { none }
+
+  // The border is rounded to the grid, unless filling its pinholes leaves nothing to round.
+  exact = if are_integers { exact_once_filled(border, min_hole_area, grid.spacing) } else { none }
   var ink = exact else snap_keeping_overlaps(border, edit allowance)
   _ = take border  // The later stages need its memory.
 
-  length = unit else return shapes_of(ink, grid, min_hole_area)
+  length = unit else return shapes_of(filled(ink, min_hole_area, grid.spacing), grid)
 
   // A unit may wipe out a pinhole's walls, so holes are judged before it rounds them, and after.
   coarseness = Coarseness.of_unit(length, grid) else return []
-  ink = filled(ink, grid, min_hole_area)
+  if min_hole_area > 0.0 { ink = contours_of(filled(ink, min_hole_area, grid.spacing)) }
   ink = coarsen(ink, coarseness)
-  shapes_of(ink, integer_grid, min_hole_area, length)
+  shapes_of(filled(ink, min_hole_area, length), integer_grid)
 }
 
 // Returns the border of all the ink on the drawing's grid, before its crossings are rounded.
