@@ -3,7 +3,7 @@
 // Plain rounding can turn a sliver of an outline inside out, and that would cut a crack in the ink
 // around it. So what has to be rounded is merged by itself first, which leaves no negative ink.
 
-import ../geometry/grid { Grid, Point }
+import ../geometry/grid { Grid, Node, Point }
 import ../outlines/nib { Pose }
 import ../outlines/stroke { is_still }
 import ./allowance { Allowance, TooManyCrossings }
@@ -84,12 +84,11 @@ fn is_on_grid(stroke: Stroke, grid: Grid) -> Bool {
   })
 }
 
-// Returns a layer for each seam that has to be closed, on the drawing's grid.
-pub fn bridges_between(tracings: [Tracing]) -> List<Layer> {
-  var seams = Seams(), layers = List<Layer>()
+// Returns the boxes that close the seams, on the drawing's grid.
+pub fn bridges_between(tracings: [Tracing]) -> List<List<Node>> {
+  var seams = Seams()
   for tracing in tracings { seams.add(tracing.layer.contours, tracing.coarseness) }
-  for bridge in seams.bridges() { layers.push(Layer { contours: [bridge] }) }
-  layers
+  seams.bridges()
 }
 
 // The strokes that share a finer grid are merged there, and come to the drawing's as one layer.

@@ -49,7 +49,7 @@ pub fn snap_keeping_overlaps(overlay: Overlay, edit allowance: Allowance) -> Mer
 
 // Sides that land on top of each other cancel out as they're found. That's slower, but it's only
 // there that bends can be many, so this needs no allowance and is never refused.
-fn snap_canceling_overlaps(overlay: Overlay) -> Merged {
+fn snap_canceling_overlaps(take overlay: Overlay) -> Merged {
   patches = patches_of(overlay)
   var netting = Netting.new()
   for side in overlay.sides {
@@ -57,6 +57,7 @@ fn snap_canceling_overlaps(overlay: Overlay) -> Merged {
     netting.add_path(span.start, bends_of(span, patches, overlay.coarseness), span.end)
   }
 
+  _ = take overlay  // Joining up the edges needs its memory.
   Merged { contours: netting.contours() }
 }
 

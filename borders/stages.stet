@@ -12,7 +12,7 @@ import ./pieces { contours_of }
 import ./pinholes { exact_once_filled, filled }
 import ./shaping { Shape, has_whole_corners, shapes_of }
 import ./snapping { coarsen, snap_keeping_overlaps }
-import ./uniting { united }
+import ./uniting { Layer, united }
 
 // The drawing has to have passed `check_drawing`, and the grid is its coarsest.
 pub fn border_of(
@@ -55,6 +55,7 @@ fn true_border(
 ) -> Overlay fails TooManyCrossings {
   tracings = tracings_of(strokes, tolerance, grid, edit allowance)
   bridges = if keeps_gaps { [] } else { bridges_between(tracings) }
-  layers = on_one_grid(tracings, edit allowance) + bridges
+  var layers = on_one_grid(tracings, edit allowance)
+  for bridge in take bridges { layers.push(Layer { contours: [bridge] }) }
   united(layers, same_grid, allowance)
 }
