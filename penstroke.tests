@@ -1,6 +1,7 @@
 import math { pi }
 import vectors { vec2 }
-import ./tests/helpers { nib_of, points, winding_at }
+import ./tests/figures { ellipse, winding_at }
+import ./tests/helpers { bar, nib_of, points }
 import ./tests/model { Pair, drag_covers }
 
 const chisel: List<Pair> = [(-3, -1), (3, -1), (3, 1), (-3, 1)]
@@ -137,10 +138,6 @@ test "a nib of no size leaves no mark" {
   expect outline(nib_of(chisel), poses, 0.1) == []
 }
 
-fn bar(length: F64, thickness: F64) -> Nib {
-  Nib([vec2(0.0, 0.0), vec2(length, 0.0), vec2(length, thickness), vec2(0.0, thickness)])
-}
-
 test "a nib that rounding would flatten is refused" {
   (hair, long) = (bar(1.0, 1e-12), [at(0, 0), at(10_000, 0)])
   expect outline(hair, long, each(1e-9, 0.1, 50.0)) fails :nib_too_thin(0)
@@ -274,8 +271,7 @@ test "a turn that would use up memory is refused by default" {
 }
 
 test "by default, a nib with more corners gets fewer steps" {
-  angles = List.filled_by(1000, index => F64(index) * pi / 500.0)
-  round = Nib(angles.map(angle => vec2(angle.cos(), angle.sin())))
+  round = Nib(ellipse(1000, 1.0, 1.0))
   spin = [at(0, 0), Pose { ..at(0, 0), angle: 1000.0 }]  // This is 2,237 steps.
   expect outline(round, spin, 0.1) fails :too_many_steps
   expect outline(nib_of([(1, 0), (0, 1), (-1, 0)]), spin, 0.1) succeeds

@@ -1,7 +1,7 @@
 import random { Rng }
 import ../geometry/grid { signed_area }
-import ../tests/helpers { box, nodes }
-import ../tests/model { Pair, exact_winding }
+import ../tests/helpers { box, nodes, scaled }
+import ../tests/model { exact_winding }
 
 fn overlaid(
   contours: [List<Node>],
@@ -69,15 +69,11 @@ test "each crossing counts once, however often its edges are repeated" {
 type Place = Int where 0 <= it <= 4
 type Scrawl = List<(Place, Place)> where it.size <= 9
 
-fn pairs(contours: [List<Node>]) -> List<List<Pair>> {
-  contours.map(contour => contour.map(node => (node.x, node.y)))
-}
-
 test "the border winds once around the ink of any contours" (one: Scrawl, other: Scrawl) {
   // Every crossing's denominator is at most 32, so at this size they're all on nodes.
   unit = 144_403_552_893_600
   contours = [one, other].map(scrawl => nodes(scrawl.map(((x, y)) => (x * unit, y * unit))))
-  (given, border) = (pairs(contours), pairs(rings_of(contours)))
+  (given, border) = (scaled(contours, 1), scaled(rings_of(contours), 1))
   for cell in 0..25 * 25 {
     spot = (cell % 25 * (unit / 6), cell / 25 * (unit / 6))
     expect exact_winding(border, spot) == if exact_winding(given, spot) > 0 { 1 } else { 0 }

@@ -1,15 +1,8 @@
-import math { tau }
 import random { Rng }
-import vectors { vec2 }
 import ../geometry/grid { integer_grid }
-import ../outlines/tracing { outline_on_grid }
-import ../tests/helpers { box, nodes }
-import ../tests/model { Pair, exact_winding }
-
-// The model counts in eighths.
-fn in_eighths(contours: [List<Node>]) -> List<List<Pair>> {
-  contours.map(contour => contour.map(node => (8 * node.x, 8 * node.y)))
-}
+import ../tests/figures { ellipse }
+import ../tests/helpers { box, nodes, scaled }
+import ../tests/model { exact_winding }
 
 // At the smaller sizes, rounding often flattens the nib or turns it inside out.
 fn random_poses(edit rng: Rng, size: F64) -> List<Pose> {
@@ -24,16 +17,14 @@ fn random_poses(edit rng: Rng, size: F64) -> List<Pose> {
 test "slices fill just what the outline does, and none has negative ink" (seed: u64) {
   var rng = random.new(seed)
   (count, width) = (rng.between(3, 7), [1.0, 0.1][rng.below(2)])
-  nib = Nib(List.filled_by(count, index => {
-    angle = F64(index) * tau / F64(count)
-    vec2(angle.cos(), width * angle.sin())
-  }))
-
+  nib = Nib(ellipse(count, 1.0, width))
   size = [3, 10, 1000][rng.below(3)]
   (poses, tolerance) = (random_poses(edit rng, F64(size)), 0.1 * F64(size))
-  outline = in_eighths(outline_on_grid(nib, poses, tolerance, integer_grid))
+
+  // The model counts in eighths.
+  outline = scaled(outline_on_grid(nib, poses, tolerance, integer_grid), 8)
   slices = Trail { nib, poses, tolerance, grid: integer_grid }.slices([0, 5, 1000][rng.below(3)])
-    .map(slice => in_eighths(slice))
+    .map(slice => scaled(slice, 8))
 
   for _ in 0..300 {
     spot = (rng.between(-16 * size, 16 * size), rng.between(-16 * size, 16 * size))

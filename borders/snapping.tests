@@ -1,6 +1,6 @@
 import random { Rng }
-import ../tests/helpers { nodes }
-import ../tests/model { Pair, comes_within, do_cross, exact_winding, segments_of }
+import ../tests/helpers { nodes, scaled }
+import ../tests/model { comes_within, do_cross, exact_winding, segments_of }
 
 fn merged_freely(contours: [List<Node>], whole: Int) -> List<List<Node>> {
   var allowance = Allowance { crossings: 1_000_000 }
@@ -43,10 +43,6 @@ test "a line cuts just the cells that it passes through, if their rims are betwe
   line = each(Edge { from: ends[0], to: ends[1] }, Edge { from: ends[1], to: ends[0] })
   expect Cells { low: node, high: node }.are_cut_by(line, Coarseness { whole: 2, parts: 1 << 51 })
     == (3 <= sum <= 7)
-}
-
-fn scaled(contours: [List<Node>], factor: Int) -> List<List<Pair>> {
-  contours.map(contour => contour.map(node => (node.x * factor, node.y * factor)))
 }
 
 // On so small a grid, most sides pass through the cells of other corners, and many graze them.

@@ -1,18 +1,17 @@
 import math { tau }
-import ../tests/helpers { nib_of, points }
-
-const square: List<(Int, Int)> = [(0, 0), (2, 0), (2, 2), (0, 2)]
+import ../tests/figures { ellipse }
+import ../tests/helpers { nib_of, points, two_by_two }
 
 test "a counterclockwise polygon is kept as it is" {
-  expect nib_of(square).corners == points(square)
+  expect nib_of(two_by_two).corners == points(two_by_two)
 }
 
 test "a clockwise polygon is reversed, and keeps its first corner" {
-  expect nib_of([(0, 0), (0, 2), (2, 2), (2, 0)]).corners == points(square)
+  expect nib_of([(0, 0), (0, 2), (2, 2), (2, 0)]).corners == points(two_by_two)
 }
 
 test "repeated corners are dropped" {
-  expect nib_of([(0, 0), (2, 0), (2, 0), (2, 2), (0, 2), (0, 0)]).corners == points(square)
+  expect nib_of([(0, 0), (2, 0), (2, 0), (2, 2), (0, 2), (0, 0)]).corners == points(two_by_two)
 }
 
 test "a circle may end a rounding error away from where it began" {
@@ -35,7 +34,7 @@ test "a slight dent in a level side doesn't count as another lap" {
 
 test "a side may have many corners that lost a few bits when the nib was centered" {
   var corners = List<Point>()
-  (shape, heading, center) = (points(square), direction(F64(each(1..20))), vec2(30.0, 30.0))
+  (shape, heading, center) = (points(two_by_two), direction(F64(each(1..20))), vec2(30.0, 30.0))
   for index, from in shape {
     to = shape[(index + 1) % shape.size]
     corners.append(List.filled_by(100, step => from.mix(to, F64(step) / 100.0)))
@@ -45,8 +44,7 @@ test "a side may have many corners that lost a few bits when the nib was centere
 }
 
 test "a thin nib has an area, however many corners it has" {
-  angles = List.filled_by(10_000, index => F64(index) * tau / 10_000.0)
-  expect Nib(angles.map(angle => vec2(angle.cos(), 1e-12 * angle.sin()))) succeeds
+  expect Nib(ellipse(10_000, 1.0, 1e-12)) succeeds
 }
 
 test "a corner on a straight side may be next to a sharp tip" {
@@ -78,7 +76,7 @@ test "a dent, a bow tie, a star, a spike, a slit and a double loop aren't convex
   expect nib_of([(0, 10), (-6, -8), (10, 3), (-10, 3), (6, -8)]) fails :not_convex
   expect nib_of([(0, 0), (4, 0), (2, 0), (2, 2), (0, 2)]) fails :not_convex
   expect nib_of([(0, 0), (2, 0), (1, 1), (2, 0), (2, 2), (0, 2)]) fails :not_convex
-  expect nib_of(square + square) fails :not_convex
+  expect nib_of(two_by_two + two_by_two) fails :not_convex
 }
 
 type Small = Int where 0 <= it <= 3
@@ -135,7 +133,7 @@ test "a nib's radius is from its origin, and its thickness is its area over twic
 
 test "a pose scales and turns the nib about its origin, and then moves it" {
   pose = Pose { x: 10.0, y: 20.0, angle: pi / 2.0, scale: 3.0 }
-  expect nib_of(square).at(pose) == points([(10, 20), (10, 26), (4, 26), (4, 20)])
+  expect nib_of(two_by_two).at(pose) == points([(10, 20), (10, 26), (4, 26), (4, 20)])
 }
 
 test "right angles are exact" {

@@ -1,8 +1,8 @@
 import vectors { vec2 }
 import ../geometry/grid { Point }
-import ../tests/helpers { nodes, winding_at }
+import ../tests/figures { winding_at }
+import ../tests/helpers { nodes, two_by_two }
 
-const square: List<(Int, Int)> = [(0, 0), (2, 0), (2, 2), (0, 2)]
 const diamond: List<(Int, Int)> = [(0, -1), (1, 0), (0, 1), (-1, 0)]
 
 fn swept(polygons: [List<Node>]) -> List<List<Node>> {
@@ -20,16 +20,16 @@ fn dragged(polygon: [(Int, Int)], path: [(Int, Int)]) -> List<Node> {
   contour[start..] + contour[..start]
 }
 
-expect dragged(square, [(0, 0)]) == nodes(square)
-expect dragged(square, [(0, 0), (0, 0)]) == nodes(square)
+expect dragged(two_by_two, [(0, 0)]) == nodes(two_by_two)
+expect dragged(two_by_two, [(0, 0), (0, 0)]) == nodes(two_by_two)
 
 test "a square that moves along its sides leaves a rectangle, however many stops it makes" {
-  expect dragged(square, [(0, 0), (1, 0), (5, 0), (8, 0)])
+  expect dragged(two_by_two, [(0, 0), (1, 0), (5, 0), (8, 0)])
     == nodes([(0, 0), (10, 0), (10, 2), (0, 2)])
 }
 
 test "a square that moves aslant leaves a hexagon" {
-  expect dragged(square, [(0, 0), (5, 3)])
+  expect dragged(two_by_two, [(0, 0), (5, 3)])
     == nodes([(0, 0), (2, 0), (7, 3), (7, 5), (5, 5), (0, 2)])
 }
 

@@ -1,17 +1,13 @@
 // Runs large marks that are simple, though their outlines cross again and again inside the ink.
 
 import math { pi, tau }
-import penstroke { Nib, Point, Pose, Shape, Stroke, border }
+import penstroke { Nib, Pose, Shape, Stroke, border }
 import random
 import vectors { vec2 }
+import ../tests/figures { area_of, ellipse, thin_chisel }
 import ./large_borders { WrongBorder, run }
 
-fn round_nib(corner_count: Size) -> Nib {
-  Nib(List.filled_by(corner_count, index => {
-    angle = F64(index) * tau / F64(corner_count)
-    vec2(angle.cos(), angle.sin())
-  }))
-}
+fn round_nib(corner_count: Size) -> Nib { Nib(ellipse(corner_count, 1.0, 1.0)) }
 
 // Each wave starts and ends slowly, where the jitter spins a nib that follows the pen's direction.
 fn tablet_page(count: Size) -> List<Stroke> {
@@ -36,10 +32,6 @@ fn tablet_page(count: Size) -> List<Stroke> {
   })
 }
 
-fn chisel() -> Nib {
-  Nib([vec2(-1.5, -0.15), vec2(1.5, -0.15), vec2(1.5, 0.15), vec2(-1.5, 0.15)])
-}
-
 // Each lap differs from the others only by rounding.
 fn laps(count: Size) -> List<Pose> {
   List.filled_by(100 * count + 1, index => {
@@ -60,15 +52,6 @@ fn quick_border(name: Str, strokes: [Stroke]) -> List<Shape> {
   shapes
 }
 
-fn area_of(contour: [Point]) -> F64 {
-  var area = 0.0
-  for index, corner in contour {
-    area += corner.cross(contour[(index + 1) % contour.size]) / 2.0
-  }
-
-  area
-}
-
 // Each goes over one path hundreds of times, and is listed with the number of holes that it leaves.
 fn retraced_drawings() -> List<(Text, List<Stroke>, Int)> {
   circle = laps(300)
@@ -76,14 +59,14 @@ fn retraced_drawings() -> List<(Text, List<Stroke>, Int)> {
   turning = List.filled_by(circle.size, at => Pose { ..circle[at], angle: F64(at) * tau / 100.0 })
   spin: List<Pose> = [Pose { x: 0.0, y: 0.0 }, Pose { x: 0.0, y: 0.0, angle: 8.0 * tau }]
   passes = List.filled_by(300, lap => Stroke {
-    nib: chisel(),
+    nib: thin_chisel(),
     poses: copy circle[100 * lap..=100 * (lap + 1)],
   })
 
   [
     ("a stroke for each lap", passes, 1),
-    ("a figure of eight", [Stroke { nib: chisel(), poses: eight }], 2),
-    ("laps of a turning nib", [Stroke { nib: chisel(), poses: turning }], 1),
+    ("a figure of eight", [Stroke { nib: thin_chisel(), poses: eight }], 2),
+    ("laps of a turning nib", [Stroke { nib: thin_chisel(), poses: turning }], 1),
     ("laps of a round nib", [Stroke { nib: round_nib(32), poses: circle }], 1),
     ("a spin in place", [Stroke { nib: round_nib(64), poses: spin }], 0),
   ]
@@ -102,7 +85,7 @@ fn main() {
     }
   }
 
-  if not is_the_ring(quick_border("300 laps", [Stroke { nib: chisel(), poses: laps(300) }])) {
+  if not is_the_ring(quick_border("300 laps", [Stroke { nib: thin_chisel(), poses: laps(300) }])) {
     fail WrongBorder { drawing: "laps" }
   }
 

@@ -1,15 +1,9 @@
 // Runs drawings far larger than the other tests do, and prints how long each took.
 
-import math { tau }
 import penstroke { Nib, Pose, Stroke, border }
-import vectors { vec2 }
+import ../tests/figures { ellipse }
 
-fn ellipse(corner_count: Size) -> Nib {
-  Nib(List.filled_by(corner_count, index => {
-    angle = (F64(index) + 0.5) * tau / F64(corner_count)
-    vec2(2.0 * angle.cos(), 0.4 * angle.sin())
-  }))
-}
+fn oval_nib(corner_count: Size) -> Nib { Nib(ellipse(corner_count, 2.0, 0.4, offset: 0.5)) }
 
 // It has 1,000 words, each a row of loops that runs into the next, with a nib that keeps turning.
 fn page(nib: Nib) -> List<Stroke> {
@@ -29,7 +23,7 @@ fn page(nib: Nib) -> List<Stroke> {
 
 // Long parallel lines, which start `gap` apart along the x axis.
 fn hatching(count: Size, gap: F64, width: F64, height: F64) -> List<Stroke> {
-  nib = ellipse(4)
+  nib = oval_nib(4)
   List.filled_by(count, index => {
     x = gap * F64(index) - width / 2.0
     Stroke { nib, poses: [Pose { x, y: 0.0 }, Pose { x: x + width, y: height }] }
@@ -45,7 +39,7 @@ pub fn lattice(count: Size) -> List<Stroke> {
 // Staggered hairlines that never touch, and that all lie within 1 of the same slanted line. At a
 // unit of 1, each has to bend through the ends of as many others as there are lines.
 pub fn bundle(count: Size) -> List<Stroke> {
-  (nib, length) = (ellipse(4), F64(count))
+  (nib, length) = (oval_nib(4), F64(count))
   List.filled_by(count, index => {
     x = F64(index)
     start = Pose { x, y: 0.37 * x + x / length, scale: 0.1 / length }
@@ -67,12 +61,12 @@ pub fn run(name: Str, strokes: [Stroke], unit: F64? = none) -> (Int, Int) {
 fn main() {
   // Each of the 40 lines is at least one shape, and each word has several loops.
   for corner_count in [4, 32] {
-    (shapes, holes) = run("a page, with {corner_count} corners", page(ellipse(corner_count)))
+    (shapes, holes) = run("a page, with {corner_count} corners", page(oval_nib(corner_count)))
     if not (40 <= shapes <= 1000 and holes >= 3000) { fail WrongBorder { drawing: "page" } }
   }
 
   for unit in [1e-6, 0.025, 1.0] {
-    (shapes, holes) = run("a page, at a unit of {unit}", page(ellipse(4)), unit)
+    (shapes, holes) = run("a page, at a unit of {unit}", page(oval_nib(4)), unit)
     if not (shapes >= 40 and holes >= 3000) { fail WrongBorder { drawing: "page in units" } }
   }
 

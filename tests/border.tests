@@ -2,19 +2,10 @@
 
 import math { pi, tau }
 import vectors { vec2 }
-import ../penstroke { BorderError, Nib, Pose, Shape, Stroke, border }
-import ./helpers { nib_of, points, winding_at }
+import ../penstroke { BorderError, Nib, Pose, Stroke, border }
+import ./figures { winding_at }
+import ./helpers { bar, nib_of, points, shape, square, through }
 import ./model { Pair }
-
-fn square() -> Nib { nib_of([(-1, -1), (1, -1), (1, 1), (-1, 1)]) }
-
-fn through(route: [Pair], nib: Nib = square()) -> Stroke {
-  Stroke { nib, poses: route.map(((x, y)) => Pose { x: F64(x), y: F64(y) }) }
-}
-
-fn shape(outer: [Pair], holes: [List<Pair>] = []) -> Shape {
-  Shape { outer: points(outer), holes: holes.map(hole => points(hole)) }
-}
 
 const origin = Pose { x: 0.0, y: 0.0 }
 const frame: List<Pair> = [(-1, -1), (11, -1), (11, 11), (-1, 11)]
@@ -223,13 +214,9 @@ test "the tolerance is checked first, then the least area, and then each stroke"
   expect border(strokes[2..], 0.01) fails :stroke_refused(0, :too_large)
 }
 
-fn hairline() -> Nib {
-  Nib([vec2(0.0, 0.0), vec2(1.0, 0.0), vec2(1.0, 1e-12), vec2(0.0, 1e-12)])
-}
-
 test "a nib that the coarsest grid would flatten is refused, after any other stroke's refusal" {
   (thin, far) =
-    (through(each([(0, 0)][..], [(0, 0), (0, 5)]), hairline()), through([(1_000_000, 0)]))
+    (through(each([(0, 0)][..], [(0, 0), (0, 5)]), bar(1.0, 1e-12)), through([(1_000_000, 0)]))
   expect border([thin], 0.01).size == 1
   expect border([thin, far], 0.01) fails :nib_too_thin(0)
   expect border([far, thin, thin], 0.01, max_crossings: 0) fails :nib_too_thin(1)
@@ -399,7 +386,7 @@ test "a unit that's too fine is refused after any stroke, and before a tangle" {
     unit: 1e-300,
   ) fails :stroke_refused(1, :negative_scale(0))
   expect border(
-    [through([(1_000_000, 0)]), through([(0, 0)], hairline())],
+    [through([(1_000_000, 0)]), through([(0, 0)], bar(1.0, 1e-12))],
     0.01,
     unit: 1e-300,
   ) fails :nib_too_thin(1)

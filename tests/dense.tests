@@ -4,28 +4,16 @@ import math { tau }
 import random { Rng }
 import vectors { vec2 }
 import ../penstroke { Nib, Point, Pose, Stroke, border, outline }
-
-fn chisel() -> Nib {
-  Nib([vec2(-1.5, -0.15), vec2(1.5, -0.15), vec2(1.5, 0.15), vec2(-1.5, 0.15)])
-}
+import ./figures { area_of, thin_chisel }
 
 fn pose_at(position: Point) -> Pose { Pose { x: position.x, y: position.y, angle: 0.3 } }
 
 fn jitter(edit rng: Rng) -> Point { vec2(rng.normal(), rng.normal()) * 0.01 }
 
-fn area_of(contour: [Point]) -> F64 {
-  var area = 0.0
-  for index, corner in contour {
-    area += corner.cross(contour[(index + 1) % contour.size]) / 2.0
-  }
-
-  area
-}
-
 test "a chisel that slides along its own side leaves a bar" {
   poses =
     List.filled_by(10_001, index => pose_at(vec2(0.3.cos(), 0.3.sin()) * (F64(index) * 0.001)))
-  shapes = border([Stroke { nib: chisel(), poses }], 0.01)
+  shapes = border([Stroke { nib: thin_chisel(), poses }], 0.01)
   expect shapes.map(shape => shape.holes.size) == [0]
   expect (area_of(shapes[0].outer) - 3.9).abs() <= 1e-9
 }
@@ -33,7 +21,7 @@ test "a chisel that slides along its own side leaves a bar" {
 test "a pen that rests leaves one shape" {
   var rng = random.new(1)
   poses = List.filled_by(4000, _ => pose_at(jitter(edit rng)))
-  expect border([Stroke { nib: chisel(), poses }], 0.01).map(shape => shape.holes.size) == [0]
+  expect border([Stroke { nib: thin_chisel(), poses }], 0.01).map(shape => shape.holes.size) == [0]
 }
 
 // The pen rests, creeps, rocks or circles, always within a small part of the nib's width.
@@ -53,7 +41,7 @@ test "a simple mark needs no more crossings than its outlines have corners" (see
   var rng = random.new(seed)
   hexagon =
     Nib(List.filled_by(6, index => vec2(1.0, 0.0).rotate(vec2(F64(index).cos(), F64(index).sin()))))
-  nib = if rng.chance(0.5) { chisel() } else { hexagon }
+  nib = if rng.chance(0.5) { thin_chisel() } else { hexagon }
 
   // It's drawn as dots, as short strokes or as one long one.
   strokes = dense_poses(edit rng)
@@ -70,7 +58,7 @@ test "reordering or repeating dense strokes changes neither their border nor a r
   var rng = random.new(seed)
   strokes = dense_poses(edit rng)[..60]
     .chunks([1, 10][rng.below(2)])
-    .map(poses => Stroke { nib: chisel(), poses: copy poses })
+    .map(poses => Stroke { nib: thin_chisel(), poses: copy poses })
 
   var others = strokes + strokes.filter(_ => rng.chance(0.5))
   rng.shuffle(edit others)

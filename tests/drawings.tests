@@ -4,7 +4,8 @@ import math { tau }
 import random { Rng }
 import vectors { vec2 }
 import ../penstroke { Nib, Point, Pose, Shape, Stroke, border, outline }
-import ./helpers { nib_of, winding_at }
+import ./figures { area_of, uneven_ellipse, winding_at }
+import ./helpers { nib_of, square, through }
 import ./model { Pair, corners_between, distance_to_border, drag_covers }
 import ./tidiness { doubled_area, expect_tidy, in_halves, is_inside }
 
@@ -59,10 +60,7 @@ fn integer_drawing(edit rng: Rng) -> List<(List<Pair>, List<Pair>)> {
 }
 
 fn strokes_of(drawing: [(List<Pair>, List<Pair>)]) -> List<Stroke> {
-  drawing.map(((corners, route)) => Stroke {
-    nib: nib_of(corners),
-    poses: route.map(((x, y)) => Pose { x: F64(x), y: F64(y) }),
-  })
+  drawing.map(((corners, route)) => through(route, nib_of(corners)))
 }
 
 test "a border whose true corners are integers is exact, even on the coarsest grid" (seed: u64) {
@@ -120,11 +118,7 @@ test "a border is exact if the corners that its pinholes leave are integers" (se
 // The nib is at least 40 units wide. Some strokes are still, and some turn or taper to nothing.
 fn random_stroke(edit rng: Rng) -> Stroke {
   (count, length) = (rng.between(4, 6), [50.0, 200.0][rng.below(2)])
-  nib = Nib(List.filled_by(count, index => {
-    angle = (F64(index) + 0.3 * rng.float()) * tau / F64(count)
-    vec2(length * angle.cos(), 40.0 * angle.sin())
-  }))
-
+  nib = Nib(uneven_ellipse(edit rng, count, length, 40.0, jitter: 0.3))
   var pose = Pose { x: 300.0 * rng.normal(), y: 300.0 * rng.normal(), angle: tau * rng.float() }
   var poses: List<Pose> = [pose]
   for _ in 0..rng.below(5) {
@@ -241,17 +235,11 @@ test "a least area takes away the smaller holes and what's in them, and no more"
   for hole in lost {
     is_island =
       lost.any(other => other != hole and winding_at([other], hole[0].mix(hole[1], 0.437)) != 0)
-    expect is_island or min(area_within(hole), area_within(hole.map(nearest_node))) < least
+    expect is_island or min(-area_of(hole), -area_of(hole.map(nearest_node))) < least
   }
 }
 
 fn nearest_node(corner: Point) -> Point { corner.map(value => (value + 0.5 + 1e-9).floor()) }
-
-fn area_within(hole: [Point]) -> F64 {
-  var area = 0.0
-  for index, corner in hole { area -= corner.cross(hole[(index + 1) % hole.size]) / 2.0 }
-  area
-}
 
 // Fills the holes of an integer border that enclose less than `least`.
 fn filled(shapes: [Shape], least: F64) -> List<Shape> {
@@ -384,10 +372,7 @@ test "a unit loses no ink that's over 0.71 of itself inside the border, with any
   // Rounding may wipe out the walls of this frame, or enlarge its hole.
   (size, wall) = (unit * (3.0 + 9.0 * rng.float()), unit * rng.float() + 40.0 * spacing_of(drawn))
   route = [(0.0, 0.0), (size, 0.0), (size, size), (0.0, size), (0.0, 0.0)]
-  frame = Stroke {
-    nib: nib_of(integer_nibs[0]),
-    poses: route.map(((x, y)) => Pose { x, y, scale: wall }),
-  }
+  frame = Stroke { nib: square(), poses: route.map(((x, y)) => Pose { x, y, scale: wall }) }
 
   (strokes, least) = (drawn + [frame], size * size * 2.0 * rng.float())
   before = near_contours(border(strokes, tolerance, least), unit)

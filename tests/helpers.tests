@@ -1,10 +1,28 @@
+// Short ways to write out the tests' nibs, strokes and contours.
+
 import vectors { vec2 }
 import ../geometry/grid { Node, Point }
-import ../outlines/nib { Nib }
+import ../penstroke { Nib, Pose, Shape, Stroke }
 
 pub fn points(pairs: [(Int, Int)]) -> List<Point> { pairs.map(((x, y)) => vec2(F64(x), F64(y))) }
 
 pub fn nib_of(pairs: [(Int, Int)]) -> Nib { Nib(points(pairs)) }
+
+pub fn square() -> Nib { nib_of([(-1, -1), (1, -1), (1, 1), (-1, 1)]) }
+
+pub const two_by_two: List<(Int, Int)> = [(0, 0), (2, 0), (2, 2), (0, 2)]
+
+pub fn bar(length: F64, thickness: F64) -> Nib {
+  Nib([vec2(0.0, 0.0), vec2(length, 0.0), vec2(length, thickness), vec2(0.0, thickness)])
+}
+
+pub fn through(route: [(Int, Int)], nib: Nib = square()) -> Stroke {
+  Stroke { nib, poses: route.map(((x, y)) => Pose { x: F64(x), y: F64(y) }) }
+}
+
+pub fn shape(outer: [(Int, Int)], holes: [List<(Int, Int)>] = []) -> Shape {
+  Shape { outer: points(outer), holes: holes.map(hole => points(hole)) }
+}
 
 pub fn nodes(pairs: [(Int, Int)]) -> List<Node> { pairs.map(((x, y)) => Node { x, y }) }
 
@@ -12,17 +30,7 @@ pub fn box(left: Int, bottom: Int, right: Int, top: Int) -> List<Node> {
   nodes([(left, bottom), (right, bottom), (right, top), (left, top)])
 }
 
-// Counts the edges that cross the line going right from the spot.
-pub fn winding_at(contours: [List<Point>], spot: Point) -> Int {
-  var count = 0
-  for contour in contours {
-    for index, from in contour {
-      to = contour[(index + 1) % contour.size]
-      side = (to - from).cross(spot - from)
-      if from.y <= spot.y < to.y and side > 0.0 { count += 1 }
-      if to.y <= spot.y < from.y and side < 0.0 { count -= 1 }
-    }
-  }
-
-  count
+// Returns contours as the model takes them.
+pub fn scaled(contours: [List<Node>], factor: Int) -> List<List<(Int, Int)>> {
+  contours.map(contour => contour.map(node => (node.x * factor, node.y * factor)))
 }

@@ -4,9 +4,8 @@ import math { pi }
 import random { Rng }
 import vectors { vec2 }
 import ../penstroke { Nib, Point, Pose, Shape, Stroke, border }
-import ./helpers { nib_of, points }
+import ./helpers { shape, square, through }
 
-fn square() -> Nib { nib_of([(-1, -1), (1, -1), (1, 1), (-1, 1)]) }
 fn small_square() -> Nib { Nib(square().corners.map(corner => corner * 0.15)) }
 
 fn row(y: F64) -> Stroke {
@@ -27,10 +26,7 @@ fn to_and_fro(strokes: [Stroke]) -> List<Stroke> {
 
 // There's a gap of 1 between them.
 fn integer_rows(lower: Int) -> List<Stroke> {
-  [F64(lower), F64(lower + 3)].map(y => Stroke {
-    nib: square(),
-    poses: [Pose { x: 0.0, y }, Pose { x: 100.0, y }],
-  })
+  [through([(0, lower), (100, lower)]), through([(0, lower + 3), (100, lower + 3)])]
 }
 
 fn expect_near(contour: [Point], corners: [(F64, F64)]) {
@@ -39,7 +35,7 @@ fn expect_near(contour: [Point], corners: [(F64, F64)]) {
 }
 
 fn expect_bar(shapes: [Shape], top: F64) {
-  expect shapes.map(shape => shape.holes.size) == [0]
+  expect shapes.map(one => one.holes.size) == [0]
   expect_near(shapes[0].outer, [(-0.15, -0.15), (10.15, -0.15), (10.15, top), (-0.15, top)])
 }
 
@@ -49,10 +45,9 @@ test "rows that just touch are one shape" {
 }
 
 test "a unit opens no seam between rows that just touch" {
-  expect border(rows(30), 0.01, unit: 0.02).map(shape => (shape.outer.size, shape.holes.size))
-    == [(4, 0)]
+  expect border(rows(30), 0.01, unit: 0.02).map(one => (one.outer.size, one.holes.size)) == [(4, 0)]
   expect border(rows(30), 0.01, unit: 0.025)
-    == [Shape { outer: points([(-6, -6), (406, -6), (406, 354), (-6, 354)]), holes: [] }]
+    == [shape([(-6, -6), (406, -6), (406, 354), (-6, 354)])]
 }
 
 test "eight dots that just touch close in a hole, which a least area fills and a unit keeps" {
@@ -68,9 +63,8 @@ test "eight dots that just touch close in a hole, which a least area fills and a
   expect_near(frame.holes[0], [(0.15, 0.15), (0.15, 0.45), (0.45, 0.45), (0.45, 0.15)])
   expect border(dots, 0.01, 0.1) == [Shape { outer: frame.outer, holes: [] }]
 
-  outer = points([(-3, -3), (15, -3), (15, 15), (-3, 15)])
-  hole = points([(3, 3), (3, 9), (9, 9), (9, 3)])
-  expect border(dots, 0.01, unit: 0.05) == [Shape { outer, holes: [hole] }]
+  expect border(dots, 0.01, unit: 0.05)
+    == [shape([(-3, -3), (15, -3), (15, 15), (-3, 15)], [[(3, 3), (3, 9), (9, 9), (9, 3)]])]
 }
 
 test "rows that are a billionth apart are two shapes" {
@@ -80,14 +74,8 @@ test "rows that are a billionth apart are two shapes" {
 test "an integer border keeps a gap of one spacing" {
   far = 1 << 51
   expect border(integer_rows(far), 0.01) == [
-    Shape {
-      outer: points([(-1, far - 1), (101, far - 1), (101, far + 1), (-1, far + 1)]),
-      holes: [],
-    },
-    Shape {
-      outer: points([(-1, far + 2), (101, far + 2), (101, far + 4), (-1, far + 4)]),
-      holes: [],
-    },
+    shape([(-1, far - 1), (101, far - 1), (101, far + 1), (-1, far + 1)]),
+    shape([(-1, far + 2), (101, far + 2), (101, far + 4), (-1, far + 4)]),
   ]
 }
 
@@ -98,11 +86,8 @@ test "one stroke that's off the integers lets a seam close between two that are 
 
   moved = Stroke { ..dot, poses: [Pose { ..dot.poses[0], x: 0.5 }] }
   expect border(integer_rows(far) + [moved], 0.01) == [
-    Shape { outer: points([(-31, -32), (33, -32), (33, 32), (-31, 32)]), holes: [] },
-    Shape {
-      outer: points([(-1, far - 1), (101, far - 1), (101, far + 4), (-1, far + 4)]),
-      holes: [],
-    },
+    shape([(-31, -32), (33, -32), (33, 32), (-31, 32)]),
+    shape([(-1, far - 1), (101, far - 1), (101, far + 4), (-1, far + 4)]),
   ]
 }
 
@@ -150,7 +135,7 @@ test "a fill whose sides are less than a spacing apart is solid, however it's dr
     strokes.push(Stroke { nib, poses: [Pose { ..hold, x: far }] })
   }
 
-  expect border(strokes, 0.01).map(shape => shape.holes.size)
+  expect border(strokes, 0.01).map(one => one.holes.size)
     == if far > 0.0 { [0, 0][..] } else { [0] }
 }
 
@@ -182,6 +167,5 @@ test "a lifted pen leaves no ink between two of its paths that are a hair apart"
     (1.0, 9.0, 1.0),
   ]
   poses = route.map(((x, y, scale)) => Pose { x, y, scale })
-  expect border([Stroke { nib: small_square(), poses }], 0.01).map(shape => shape.outer.size)
-    == [4, 4]
+  expect border([Stroke { nib: small_square(), poses }], 0.01).map(one => one.outer.size) == [4, 4]
 }

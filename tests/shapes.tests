@@ -4,16 +4,15 @@ import math { tau }
 import random { Rng }
 import vectors { vec2 }
 import ../penstroke { Nib, Point }
+import ./figures { area_of, uneven_ellipse }
 
 // Its corners run counterclockwise around an ellipse, which may be very thin.
 fn random_polygon(edit rng: Rng) -> List<Point> {
   count = rng.between(3, 6)
   thickness = [1.0, 1e-3, 1e-6, 1e-11][rng.below(4)]
   tilt = [0.0, rng.float() * tau][rng.below(2)]
-  List.filled_by(count, index => {
-    angle = (F64(index) + 0.5 * rng.float()) * tau / F64(count)
-    vec2(angle.cos(), thickness * angle.sin()).rotate(vec2(tilt.cos(), tilt.sin()))
-  })
+  uneven_ellipse(edit rng, count, 1.0, thickness, jitter: 0.5)
+    .map(corner => corner.rotate(vec2(tilt.cos(), tilt.sin())))
 }
 
 // Replaces each corner with a cluster, which either rounds it off or follows its two sides.
@@ -44,15 +43,6 @@ fn relisted(edit rng: Rng, border: [Point]) -> List<Point> {
   first = rng.below(border.size)
   corners = border[first..] + border[..first]
   if rng.chance(0.5) { corners } else { corners.reversed() }
-}
-
-fn area_of(corners: [Point]) -> F64 {
-  var area = 0.0
-  for index in 2..corners.size {
-    area += (corners[index - 1] - corners[0]).cross(corners[index] - corners[0]) / 2.0
-  }
-
-  area
 }
 
 test "a convex shape is accepted, and keeps its area, counterclockwise" (seed: u64) {

@@ -5,14 +5,12 @@ import math { tau }
 import random { Rng }
 import vectors { vec2 }
 import ../penstroke { Nib, Point, Pose, outline }
+import ./figures { uneven_ellipse }
 import ./model { exact_winding }
 
 fn random_ellipse(edit rng: Rng, length: F64, thickness: F64) -> List<Point> {
   count = [3, 4, 6, 40][rng.below(4)]
-  List.filled_by(count, index => {
-    angle = (F64(index) + 0.8 * rng.float()) * tau / F64(count)
-    vec2(length * angle.cos(), thickness * angle.sin()) / 2.0
-  })
+  uneven_ellipse(edit rng, count, length / 2.0, thickness / 2.0, jitter: 0.8)
 }
 
 // Adds up the strips below the sides, exactly. The corners are about 2^exponent in size.

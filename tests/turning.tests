@@ -4,7 +4,7 @@ import math { tau }
 import random { Rng }
 import vectors { vec2 }
 import ../penstroke { Nib, Point, Pose, outline }
-import ./helpers { winding_at }
+import ./figures { uneven_ellipse, winding_at }
 import ./model { buries, corners_between, distance_to_border, passes_within }
 
 fn between(edit rng: Rng, low: F64, high: F64) -> F64 { low + (high - low) * rng.float() }
@@ -14,10 +14,7 @@ fn random_nib(edit rng: Rng) -> Nib {
   count = rng.between(3, 6)
   thickness = [0.01, 0.5, 5.0][rng.below(3)]
   center = vec2(between(edit rng, -6.0, 6.0), between(edit rng, -6.0, 6.0)) * F64(rng.below(2))
-  Nib(List.filled_by(count, index => {
-    angle = (F64(index) + between(edit rng, 0.0, 0.8)) * tau / F64(count)
-    center + vec2(5.0 * angle.cos(), thickness * angle.sin())
-  }))
+  Nib(uneven_ellipse(edit rng, count, 5.0, thickness, jitter: 0.8).map(corner => center + corner))
 }
 
 // Each part of the pose changes by nothing, a little or a lot, so that any of them can dominate.
