@@ -24,6 +24,15 @@ pub fn shape(outer: [(Int, Int)], holes: [List<(Int, Int)>] = []) -> Shape {
   Shape { outer: points(outer), holes: holes.map(hole => points(hole)) }
 }
 
+pub const origin = Pose { x: 0.0, y: 0.0 }
+
+// Its border has a corner at (5/3, 1), and all the others are integers.
+pub fn bent() -> Stroke { through([(10, 0), (0, 0), (3, 9)]) }
+
+// The outer contour and the hole that the square leaves on a lap from (0, 0) by way of (10, 10).
+pub const frame: List<(Int, Int)> = [(-1, -1), (11, -1), (11, 11), (-1, 11)]
+pub const window: List<(Int, Int)> = [(1, 1), (1, 9), (9, 9), (9, 1)]
+
 pub fn nodes(pairs: [(Int, Int)]) -> List<Node> { pairs.map(((x, y)) => Node { x, y }) }
 
 pub fn box(left: Int, bottom: Int, right: Int, top: Int) -> List<Node> {

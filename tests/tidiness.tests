@@ -95,3 +95,19 @@ pub fn expect_tidy(shapes: [Shape], spacing: F64) {
   owners = List.filled_by(outers.size, index => List.filled(holes[index].size, index)).join([])
   for index, owner in owners { expect depths[outers.size + index] == depths[owner] + 1 }
 }
+
+// Fills the holes of an integer border that enclose less than `least`.
+pub fn filled(shapes: [Shape], least: F64) -> List<Shape> {
+  var expected = List<Shape>()
+  pinholes = shapes
+    .flat_map(shape => copy shape.holes)
+    .filter(hole => F64(Int(-doubled_area(in_halves(hole, 1.0)))) < 8.0 * least)
+
+  for shape in shapes {
+    outer = in_halves(shape.outer, 1.0)
+    if pinholes.any(hole => is_inside(outer, in_halves(hole, 1.0))) { continue }
+    expected.push(Shape { ..shape, holes: shape.holes.filter(hole => not pinholes.has(hole)) })
+  }
+
+  expected
+}
