@@ -1,9 +1,9 @@
 // Compares the borders of random drawings with the rules, and with their strokes' outlines.
 
 import math { tau }
-import random
+import random { Rng }
 import vectors { vec2 }
-import ../penstroke { Nib, Point, Pose, Stroke, border, outline }
+import ../penstroke { Nib, Point, Pose, Shape, Stroke, border, outline }
 import ./figures { area_of, winding_at }
 import ./generators {
   contours_of, far_dot, has_integer_corners, integer_drawing, integer_nibs, random_drawing,
@@ -18,6 +18,36 @@ const rounding_limit = 3.0
 const safe_width = 32.0
 
 fn nearest_node(corner: Point) -> Point { corner.map(value => (value + 0.5 + 1e-9).floor()) }
+
+// `leaves_integers` is whether the true corners are all integers once the pinholes are filled.
+fn drawing_with_least_area(edit rng: Rng, leaves_integers: Bool) -> (List<Stroke>, F64) {
+  loop {
+    strokes = strokes_of(integer_drawing(edit rng) + integer_drawing(edit rng))
+    least = F64(rng.between(0, 40))
+    if has_integer_corners(border(strokes, 0.1, least)) == leaves_integers {
+      return (strokes, least)
+    }
+  }
+}
+
+// Whether the shapes are the strokes' true border, unbent, without just the pinholes and what's in
+// them. The last shape is the far dot's.
+fn is_true_border_filled(shapes: [Shape], strokes: [Stroke], least: F64) -> Bool {
+  (truth, kept) = (border(strokes, 0.1), contours_of(shapes[..shapes.size - 1]))
+  lost = truth.flat_map(shape => shape.holes.filter(hole => not kept.has(hole)))
+  shapes == filled(shapes, least)
+    and kept.all(contour => contours_of(truth).has(contour))
+    and truth.all(shape => kept.has(shape.outer) != is_in_any(shape.outer, lost))
+    and lost.all(hole => {
+      is_in_any(hole, lost.filter(other => other != hole))
+        or min(-area_of(hole), -area_of(hole.map(nearest_node))) < least
+    })
+}
+
+fn is_in_any(contour: [Point], holes: [List<Point>]) -> Bool {
+  spot = contour[0].mix(contour[1], 0.437)
+  holes.any(hole => winding_at([hole], spot) != 0)
+}
 
 test "a border whose true corners are integers is exact, even on the coarsest grid" (seed: u64) {
   var rng = random.new(seed)
@@ -124,29 +154,24 @@ test "the strokes' order, repeats and strokes with no ink change nothing" (seed:
   expect border(others, tolerance, unit: unit) == border(strokes, tolerance, unit: unit)
 }
 
-test "a least area takes away the smaller holes and what's in them, and no more" (seed: u64) {
+test "a least area that leaves integer corners takes away just the pinholes and their islands" (
+  seed: u64,
+) {
   var rng = random.new(seed)
-  strokes = strokes_of(integer_drawing(edit rng) + integer_drawing(edit rng))
-  least = F64(rng.between(0, 40))
+  (strokes, least) = drawing_with_least_area(edit rng, leaves_integers: true)
+  expect is_true_border_filled(border(strokes + [far_dot()], 0.1, least), strokes, least)
+}
+
+test "a least area that leaves corners to round takes away just the pinholes and their islands" (
+  seed: u64,
+) {
+  var rng = random.new(seed)
+  (strokes, least) = drawing_with_least_area(edit rng, leaves_integers: false)
   shapes = border(strokes + [far_dot()], 0.1, least)
-  may_bend = not has_integer_corners(border(strokes, 0.1, least))
-  if may_bend and shapes == filled(border(strokes + [far_dot()], 0.1), least) { return }
 
-  // Otherwise it's the true border without those holes, so nothing has been bent.
-  expect shapes == filled(shapes, least)
-  (truth, kept) = (border(strokes, 0.1), contours_of(shapes[..shapes.size - 1]))
-  expect kept.all(contour => contours_of(truth).has(contour))
-  lost = truth.flat_map(shape => shape.holes.filter(hole => not kept.has(hole)))
-  for shape in truth {
-    middle = shape.outer[0].mix(shape.outer[1], 0.437)
-    expect kept.has(shape.outer) == lost.all(hole => winding_at([hole], middle) == 0)
-  }
-
-  for hole in lost {
-    is_island =
-      lost.any(other => other != hole and winding_at([other], hole[0].mix(hole[1], 0.437)) != 0)
-    expect is_island or min(-area_of(hole), -area_of(hole.map(nearest_node))) < least
-  }
+  // Rounding may shrink a hole below the least. If only such holes had to be rounded, nothing is.
+  expect shapes == filled(border(strokes + [far_dot()], 0.1), least)
+    or is_true_border_filled(shapes, strokes, least)
 }
 
 test "a thin stroke has ink or is refused, and only if it's about as thin as rounding" (seed: u64) {
