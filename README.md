@@ -1,12 +1,23 @@
 # penstroke
-Computes the outline swept by a convex pen tip that moves, turns and changes size, as closed contours ready for filling. It also merges strokes into their true border, for a cutter or a font.
+This package works out the mark that a pen leaves. You give it a *nib*, which is the shape of the pen's tip, and the *poses* that the nib goes through, each with a position, an angle and a scale. It's meant for calligraphy and engraving tools, and it answers in two ways.
 
-Add it with `stet add DIR local/penstroke`, where DIR is this folder.
+- An **outline** is the mark of one stroke, ready to be filled in on a screen or a page. It's quick to make, but its lines may cross inside the ink.
+- A **border** is the true edge of the ink of any number of strokes. Its lines never cross, so a cutter can follow it, or a font can be made from it.
+
+Both are made of *contours*. A contour is a list of points, whose last is joined to its first.
+
+## An example
+Add the package with `stet add DIR local/penstroke`, where DIR is this folder.
 
 ```stet
 import local/penstroke { Nib, Point, Pose, Stroke, border, outline }
 
+fn show(label: Str, contour: [Point]) {
+  Console.print("{label}: {contour.map(corner => "({corner.x}, {corner.y})").join(" ")}")
+}
+
 fn main() {
+  // This nib is 6 wide and 2 high.
   chisel = Nib([
     Point { x: -3.0, y: -1.0 },
     Point { x: 3.0, y: -1.0 },
@@ -14,56 +25,95 @@ fn main() {
     Point { x: -3.0, y: 1.0 },
   ])
 
-  // This prints the six corners of a slanted bar, all on integers.
   slant = [Pose { x: 0.0, y: 0.0 }, Pose { x: 10.0, y: 20.0 }]
-  for contour in outline(chisel, slant, tolerance: 0.01) {
-    Console.print(contour.map(corner => "{corner.x},{corner.y}").join(" "))
-  }
+  for contour in outline(chisel, slant, tolerance: 0.01) { show("slant", contour) }
 
-  // This nib turns by 1.5 radians and doubles in size on its way.
+  // This stroke turns by 1.5 radians and doubles in size on its way.
   flourish = [Pose { x: 0.0, y: 0.0 }, Pose { x: 40.0, y: 0.0, angle: 1.5, scale: 2.0 }]
   contours = outline(chisel, flourish, tolerance: 0.01)
-  Console.print("{contours.sum(contour => contour.size)} corners")
+  Console.print("flourish: {contours.sum(contour => contour.size)} corners")
 
-  // This is the border of both strokes together, with any hole smaller than 0.1 filled in.
-  strokes = [Stroke { nib: chisel, poses: slant }, Stroke { nib: chisel, poses: flourish }]
-  for shape in border(strokes, tolerance: 0.01, min_hole_area: 0.1) {
-    Console.print("{shape.outer.size} corners and {shape.holes.size} holes")
-  }
+  // These two strokes merge into one letter L.
+  stem = Stroke { nib: chisel, poses: [Pose { x: 0.0, y: 20.0 }, Pose { x: 0.0, y: 0.0 }] }
+  foot = Stroke { nib: chisel, poses: [Pose { x: 0.0, y: 0.0 }, Pose { x: 12.0, y: 0.0 }] }
+  for shape in border([stem, foot], tolerance: 0.01) { show("letter", shape.outer) }
 
-  // This is the same border for a cutter that moves in steps of 0.025. An x of -3 becomes -120.
-  for shape in border(strokes, tolerance: 0.01, min_hole_area: 0.1, unit: 0.025) {
-    Console.print(shape.outer.map(corner => "{corner.x},{corner.y}").join(" "))
-  }
+  // This is the same letter for a cutter that moves in steps of 0.5.
+  for shape in border([stem, foot], tolerance: 0.01, unit: 0.5) { show("in steps", shape.outer) }
 }
 ```
 
-demo/main.stet draws a sheet of strokes and borders as SVG. Build it with `stet build demo/main.stet -o tmp/demo`, and run `tmp/demo > tmp/sheet.svg`.
+It prints these lines.
 
-| Call | What it does |
-|-|-|
-| `Nib(corners)` | Makes a nib from a convex polygon, listed in either direction. It fails with a `NibError` if the polygon isn't convex, has no area or isn't finite. |
-| `Pose { x, y, angle, scale }` | Scales and turns the nib about its own (0, 0), and puts that at (x, y). The angle is in radians, from the x axis toward the y axis, and is 0 by default. The scale is 1 by default, and may be 0 but not negative. |
-| `outline(nib, poses, tolerance)` | Returns the contours of the stroke, each a list of points whose last joins its first. It fails with a `StrokeError` if a pose or the tolerance can't be used. |
-| `border(strokes, tolerance)` | Returns the border of all that the strokes' outlines fill, as a list of `Shape { outer, holes }`. Each stroke is a `Stroke { nib, poses }`. With `unit:`, its coordinates are whole numbers of that length. It fails with a `BorderError`. |
-| `nib.at(pose)` | Returns the nib's corners in one pose. |
+```text
+slant: (-3, 1) (-3, -1) (3, -1) (13, 19) (13, 21) (7, 21)
+flourish: 144 corners
+letter: (-3, -1) (15, -1) (15, 1) (3, 1) (3, 21) (-3, 21)
+in steps: (-6, -2) (30, -2) (30, 2) (6, 2) (6, 42) (-6, 42)
+```
 
-- **Fill a stroke's contours together, by the nonzero rule.** They may cross themselves and each other, so the even-odd rule would leave holes, and they aren't a path for a cutter to follow. Use `border` for that. Ink always counts as positive, so several strokes can share one fill. The one exception is a sliver no wider than rounding, where a still stroke's sides are so close that they cross, as they may by a sharp tip.
-- **Between poses,** the position, angle and scale change at steady rates. Angles aren't wrapped, so going from 0 to 2π is a full turn. If yours come from `atan2`, add whole turns to keep each near the last.
-- **The tolerance** is how far the ink may be from the true mark where the nib turns, either outward or inward, in the units of your positions. One that's 100 times finer takes 10 times the steps. A move that doesn't turn is always one step. Two turning passes have to overlap by twice the tolerance, or they may leave blank slivers between them.
-- **Rounding.** Points are rounded to a grid, whose spacing is a power of two and at most 2^-51 of the stroke's reach. That's the most that a pose's x or y, without its sign, and the scaled nib's radius about its (0, 0) add up to. A stroke whose reach is 2^52 (about 4.5e15) or more is refused as `too_large`, so a fixed integer nib on integer positions is always exact. Scale such a drawing down first. A stroke that turns needs a tolerance of at least 1,024 spacings. A moving stroke is refused if rounding would flatten its nib, except at the end of a taper, which may then leave no ink.
-- **A still stroke** returns `nib.at(pose)`, which isn't put on the grid. Unless its scale is 0, it's refused as `nib_too_thin(0)` if those corners enclose no area or run clockwise. It may also be refused if rounding has dented them and they're all within about 12 spacings of one line, which is about 5e-15 of the reach. Corners that are convex and counterclockwise are never too thin.
-- **Size.** A million steps of a four-cornered nib take about a second. A huge angle needs more steps than memory can hold, so a stroke is refused if its turns add more than `max_steps` between the poses. By default that's 2,000,000 divided by the number of the nib's corners, which takes up to about 650 MB. Pass `max_steps` to allow more or fewer.
+For a picture, build the demo with `stet build demo/main.stet -o tmp/demo`, and run `tmp/demo > tmp/sheet.svg`.
 
-## Borders
-- **Shapes.** Each is one connected piece of ink. Its outer contour runs counterclockwise, and its holes clockwise. An island in a hole is a shape of its own. Pieces that share a stretch of side merge, and those that meet only at points don't. A hole that touches another contour at a point is still a separate hole.
-- **Contours** never cross, or touch themselves, and two meet only at single points, so any fill rule will do. None has a corner that repeats or runs straight on. Each starts at its corner with the least x, and then the least y. Shapes are sorted by their outer contours, corner by corner, and so are each shape's holes. Reordering the strokes, repeating one or adding one with no ink changes no border.
-- **Rounding.** Corners are put on the coarsest grid of any stroke with ink, and apart from seams, the border moves by at most 3 of its spacings. Ink or blank that's thinner than 5 spacings may vanish, or be pinched in two. Strokes that just touch along a slanted side may come apart by that much, if their corners aren't on the grid. With fixed integer nibs on integer positions, a border is exact if the true corners that are left once its pinholes are filled are all integers, unless a unit other than 1 rounds them.
-- **Seams.** Where nibs neither turn nor change size, ink merges along level or upright sides that touch, or that are less than one of those spacings apart, even within one stroke. So rows at a pitch of the nib's width are solid. Such sides may also merge if they're less than 16 spacings apart, which adds no ink more than 8 from an outline. If every stroke is a fixed integer nib on integer positions, every gap is kept.
-- **Pinholes.** A hole that encloses less than `min_hole_area`, which is 0 by default, is filled, along with any shapes inside it.
-- **Units.** With a `unit`, which is a length in the drawing, each coordinate comes back as the nearest whole number of units from (0, 0), still as a float. A half goes up, so -1.5 becomes -1. One that misses a half by no more than the rounding above may go either way. The tolerance and `min_hole_area` stay in the drawing's own measure, and whatever `min_hole_area` fills without a unit is filled with one too, and counts as ink when the border is rounded. A hole that's left is also filled if the area of its rounded contour, times the unit squared, is less than that.
-- **What a unit changes.** Shapes and contours keep their rules, and still never cross. So a side that passes within half a unit of a corner, in both x and y, may be bent to meet it, and detail that's finer than a unit may be lost, even a whole dot. So may a slanted line that's up to 1.42 units wide, however long it is. Apart from holes that are filled once they're rounded, the ink only changes within 0.71 units of the border that you'd get without one, at the same `min_hole_area`. At a unit of 1, a border that's all integers is unchanged. No unit is too coarse.
-- **Size.** A page of 1,000 turning strokes of 100 poses each takes about 4 seconds and 170 MB, if its border has 650,000 corners. A finer tolerance makes more corners, and takes longer in proportion. All the outlines are in memory at once. A unit adds about 60% to the page's time, or 80% with a `min_hole_area`. It takes longer where thousands of long sides share one unit's width: 10,000 such hairlines take 10 to 20 seconds, and that grows with the square of their number.
+## Drawing a stroke
+`Nib(corners)` makes a nib from a convex polygon, listed in either direction. It fails with a `NibError` if the polygon isn't convex, has no area or isn't finite.
+
+A `Pose { x, y, angle, scale }` scales and turns the nib about its own (0, 0), and puts that at (x, y). The angle is in radians, from the x axis toward the y axis, and is 0 by default. The scale is 1 by default, and may be 0 but not negative. `nib.at(pose)` returns the nib's corners in a pose.
+
+`outline(nib, poses, tolerance)` returns the stroke's contours, or fails with a `StrokeError` that says why it can't.
+- **Fill the contours together, by the nonzero rule.** The even-odd rule would leave holes where they cross. Several strokes can share one fill.
+- **Between poses, everything changes at a steady rate.** Angles aren't wrapped, so going from 0 to 2π is a full turn. If yours come from `atan2`, add whole turns to keep each near the last.
+- **The tolerance is how far the ink may be from the true mark,** outward or inward, where the nib turns. It's in the units of your positions. Two turning passes have to overlap by twice the tolerance, or they may leave slivers between them.
+
+## Merging strokes into a border
+`border(strokes, tolerance)` returns a list of `Shape { outer, holes }`, or fails with a `BorderError`. Each shape is one connected piece of ink, so an island in a hole is a shape of its own. Outer contours run counterclockwise and holes run clockwise, and any fill rule will do. Reordering the strokes, repeating one or adding one with no ink changes nothing.
+- **Pass `min_hole_area` to fill pinholes.** A hole that encloses less than that is filled, along with any shapes inside it. It's 0 by default.
+- **Pass `unit` to get whole numbers.** Each coordinate then comes back as the nearest whole number of that length from (0, 0), still as a float. Detail that's finer than a unit may be lost. The tolerance and `min_hole_area` stay in the drawing's own measure.
+
+## What's proved
+The proofs take the claims of Stet's standard library as given. [Their exact terms](#the-terms-of-the-proofs) are at the end of this page.
+
+**For outlines,** these rules are proved. The first three are about a moving stroke, once its nib and positions have been rounded to about 15 digits. A *step* is one of the straight pieces that a move is cut into.
+- The ink includes the nib at every pose and every step, and keeps to the convex hull of the nib before and after each step, give or take rounding.
+- Every contour closes, and no part of a stroke cancels another. Going over its poses again loses no ink.
+- If the nib neither turns nor changes size, the outline is exact. It inks all that the nib passes over, and nothing outside those hulls.
+- A stroke that never moves or changes returns the nib itself, if it's accepted.
+- A pose or a tolerance that makes no sense is refused, and a stroke of an ordinary size is accepted.
+- `Nib` and `outline` always end. Their one possible panic, for a point that's out of range, is checked on every call. `nib.at` never panics.
+
+**For borders,** far less is proved, and nothing about what ink a border encloses, or that it has any shapes at all.
+- A drawing is refused if its settings make no sense or one of its outlines would be refused. If ordinary strokes each have an outline, putting them together makes none of them too thin.
+- With a unit, every coordinate is a whole number.
+- The arithmetic of crossings is exact, and so is that of rounding one point to a grid or a unit. Applying it to a whole border is only tested.
+
+## What's only tested
+These are checked by examples, and most of them on random input too, against slow models.
+- The nib is measured rightly and put in the right place, and integers aren't rounded.
+- A turn keeps to the tolerance, and leaves no crack deeper than that inside one pass of the nib.
+- A nib that isn't convex is refused, and a convex one is accepted even if its corners are too slight for the proof. A nib is refused as too thin only if it's about as thin as rounding, and is never just left out. Each refusal gives the right reason.
+- No point of an outline is ever out of range.
+- A border encloses its strokes' ink, and keeps this page's rules on shapes, contours, order, rounding, seams, pinholes, units and crossings. That no two of its sides cross is also checked on every call.
+- `border` ends, and no drawing makes it panic.
+
+A negative `max_steps` or `max_crossings` is the caller's mistake, and does panic. Running out of memory isn't covered.
+
+## Exact limits
+You'll only need the rest of this page if your numbers are very large or very small, or your drawings are huge.
+
+A stroke's *reach* is the most that a pose's x or y, without its sign, and the scaled nib's radius about its (0, 0) add up to. The stroke's points are rounded to a grid, whose *spacing* is a power of two and at most 2^-51 of that reach.
+
+### Outlines
+- **Large strokes.** A reach of 2^52 (about 4.5e15) or more is refused as `too_large`, so a fixed integer nib on integer positions is always exact.
+- **Turns.** A stroke that turns needs a tolerance of at least 1,024 spacings. One that's 100 times finer takes 10 times the steps, and a move that doesn't turn is one step. A stroke is refused if its turns add more than `max_steps`. By default that's 2,000,000 divided by the number of the nib's corners, which takes up to about 650 MB.
+- **Thin nibs.** A moving stroke is refused if rounding would flatten its nib, except at the end of a taper, which may then leave no ink.
+- **Still strokes.** These return `nib.at(pose)`, which isn't put on the grid. Unless its scale is 0, one is refused as `nib_too_thin(0)` if its exact area is 0 or runs clockwise. It may also be refused if rounding has dented its corners and they're all within about 12 spacings of one line. Corners that are convex and counterclockwise are never too thin. Where its sides are so close that they cross, as they may by a sharp tip, a sliver no wider than rounding may count against other ink.
+
+### Borders
+- **Contours.** None touches itself, or has a corner that repeats or runs straight on, and two meet only at single points. Pieces that meet only at points are separate shapes, and a hole that touches another contour is still a separate hole. Each contour starts at its corner with the least x, and then the least y. Shapes are sorted by their outer contours, corner by corner, and so are each shape's holes.
+- **Rounding.** Corners are put on the coarsest grid of any stroke with ink. Apart from seams, the border moves by at most 3 spacings. Ink or blank that's thinner than 5 may vanish or be pinched in two, and strokes that just touch along a slanted side may come apart by that much. With fixed integer nibs on integer positions, a border is exact if the true corners that are left once its pinholes are filled are all integers, unless a unit other than 1 rounds them.
+- **Seams.** Where nibs neither turn nor change size, ink merges along level or upright sides that touch or are less than a spacing apart, even within one stroke. So rows at a pitch of the nib's width are solid. Such sides may also merge if they're less than 16 spacings apart, which adds no ink more than 8 from an outline. Every gap is kept if all the strokes are fixed integer nibs on integer positions, but one that isn't lets seams close all over its drawing.
+- **Units.** A half goes up, so -1.5 becomes -1, though one that misses a half by no more than the rounding above may go either way. A side that passes within half a unit of a corner, in both x and y, may be bent to meet it. A whole dot may be lost, and so may a slanted line that's up to 1.42 units wide, however long it is. At a unit of 1, a border that's all integers is unchanged. No unit is too coarse.
+- **Units and pinholes.** Whatever is filled without a unit is filled with one too, and counts as ink when the border is rounded. A hole that's left is also filled if its rounded area, times the unit squared, is less than `min_hole_area`. Apart from those, the ink only changes within 0.71 units of the border that you'd get without a unit.
+- **Crossings.** `max_crossings` limits memory, and not time. It counts the crossings that are corners of the border, and each place where rounding bends a side. Where the ink hides many crossings, it's merged a part at a time, and those on the parts' borders count too, so a huge tangle is refused even if another stroke covers it. So is a still nib, or a few steps of one stroke, that hides more than the limit by itself. A unit adds nothing to the count, and nor does reordering or repeating the strokes.
 
 A drawing is refused for the first of these reasons that applies.
 
@@ -72,68 +122,33 @@ A drawing is refused for the first of these reasons that applies.
 | `invalid_tolerance` | The tolerance isn't a finite number above zero. |
 | `invalid_hole_area` | `min_hole_area` is negative or isn't finite. |
 | `invalid_unit` | `unit` is given, and isn't a finite number above zero. |
-| `stroke_refused(index, reason)` | `outline` would refuse that stroke. You can pass `max_steps`, which applies to each stroke. |
-| `nib_too_thin(index)` | The coarsest grid would flatten that stroke's nib, or nearly so, other than at the end of a taper. A nib that's 32 spacings wide, which is at most about 1.4e-14 of the drawing's reach, is never too thin. |
-| `unit_too_fine(finest)` | `unit` is less than the coarsest grid's spacing, which `finest` holds. That's at most 2^-51 (about 4.4e-16) of the greatest reach of any stroke with ink, counting its lifted poses, or else the smallest float. So a billionth of that reach is never too fine, and nor is 1. |
-| `too_many_crossings` | More than `max_crossings` crossings would be held in memory at once. The default is 10,000,000, which takes 1.4 to 2 GB, or 2.4 GB with a unit. See below for what counts. |
+| `stroke_refused(index, reason)` | `outline` would refuse that stroke, even if it has no ink. `max_steps` applies to each stroke. |
+| `nib_too_thin(index)` | The coarsest grid would flatten that stroke's nib, or nearly so, other than at the end of a taper. That can happen even to a lone stroke that has an outline, but never to a nib that's 32 spacings wide. |
+| `unit_too_fine(finest)` | `unit` is less than the coarsest grid's spacing, which `finest` holds. Neither 1 nor a billionth of the inked strokes' reach, counting their lifted poses, is ever too fine. |
+| `too_many_crossings` | More than `max_crossings` would be held at once. The default is 10,000,000, which takes 1.4 to 2 GB, or 2.4 GB with a unit. |
 
-**Crossings.** The limit is on memory, so it counts the crossings that are corners of the border, and each place where rounding has to bend a side to meet a corner. Crossings that are hidden inside the ink don't count as such. But where there are many, the drawing is merged a part at a time, and the crossings on the borders of the parts that are being held count too. So a huge tangle is refused even if another stroke covers it. A drawing is also refused if one still nib, or a few steps of one stroke, hide more crossings than the limit by themselves. A unit adds nothing to the count, and nor does reordering or repeating the strokes.
+### Times
+These are for one core of a modest machine. A border takes longer in proportion to its corners, and holds all of its outlines in memory at once.
 
-The limit doesn't bound the time. These times are for one core of a modest machine.
-
-| Drawing | Time |
+| Job | Time |
 |-|-|
-| A pen that rests for 4,000 poses, or slides along its own side for 10,000 | 0.1 seconds |
+| The outline of a million steps of a four-cornered nib | 1 second |
+| The border of a pen that rests for 4,000 poses, or slides along its side for 10,000 | 0.1 seconds |
 | 300 laps of one circle, of 100 poses each | 1 second, and 10 for 3,000 laps |
-| 1,000 strokes of 100 poses from a tablet, whose jitter spins a nib of 32 corners | 15 to 20 seconds and 270 MB. With 64 corners, 25 seconds and 540 MB |
-| A lattice that's at the default limit | 20 to 25 seconds, and about twice that with a unit |
-| A random scribble that's near the default limit, or refused for it | Up to a minute and a half |
+| A page of 1,000 turning strokes of 100 poses, whose border has 650,000 corners | 4 seconds and 170 MB. A unit adds 60% to the time, or 80% with a `min_hole_area` |
+| A page from a tablet, whose jitter spins a nib of 32 corners | 15 to 20 seconds and 270 MB. With 64 corners, 25 seconds and 540 MB |
+| 10,000 hairlines that share one unit's width | 10 to 20 seconds, which grows with the square of their number |
 | A scribble of 20,000 long lines that fills in solid | 20 seconds, and in proportion for more |
+| A lattice at the default limit on crossings | 20 to 25 seconds, and twice that with a unit |
+| A random scribble near that limit, or refused for it | Up to a minute and a half |
 
-## What's proved
-The claims are on `outline` and `border` in penstroke.stet, on `Nib.new` in outlines/nib.stet, and in borders/position.stet, borders/coarseness.stet and proved.stet.
+### The terms of the proofs
+The claims to read first are on `outline` and `border` in penstroke.stet, on `Nib.new` in outlines/nib.stet, and in proved.stet.
+- **Rounding.** A moving stroke's points are all on its grid, and its ink is within one spacing of a step's hull, in x and in y. It's exact if every pose has the same angle and scale, to the bit. If the reach is at least 1e-14, the spacing is at most 4.5e-16 of it, and each corner of the rounded nib is within 17 spacings of `nib.at(pose)`, in x and in y. If the reach is at least 1, the spacing is at most 1.
+- **Ordinary strokes.** A stroke is ordinary if its positions and scales are at most a million, and wherever its scale isn't 0, the scaled nib's radius and thickness are from a millionth to a million. The thickness is the area over twice the radius, and the unscaled radius may be up to 1e25. Such a stroke is accepted if it has ink. If it turns, it also needs a tolerance of at least a millionth, and steps that are within the default limit.
+- **Still strokes.** One is accepted if its scale is 0, or its nib is at least 1,024 spacings thick, or it passes a check of its area that's made on every call and is only tested. Its tolerance and pose have to make sense, its reach has to be below 2^52, and its scale and radius at most 1e25.
+- **Nibs.** A convex polygon is accepted, and all of its corners are kept counterclockwise, if each turns by more than rounding could explain once it's on a grid.
+- **Refusals.** `outline` refuses just the strokes that `is_acceptable` in outlines/stroke.stet rules out. `border` refuses the drawings that `is_acceptable_drawing` in borders/refusals.stet rules out, and any other only for its crossings. A unit of at least 1, or a billionth of each inked stroke's reach, isn't too fine if those reaches are at least 1e-14. Finding the coarsest grid is only tested.
 
-**The outline of a moving stroke.** Each point that `outline` returns is on the stroke's grid. These rules are about the nib and its positions once they're rounded to that grid, and they hold everywhere, even between the grid's points. A step is one of the straight pieces that a move is cut into.
-- The filled outline includes the nib at every pose, and at every step between poses.
-- The winding count is never negative, so one part of a stroke can't cancel another.
-- All the ink is within one grid spacing, in x and in y, of the convex hull of the nib before and after some step.
-- If every pose has the same angle and scale, to the bit, the outline is exact. It inks all that the nib passes over, and nothing outside the hull of the nib at the two ends of a move.
-- If a stroke goes on to visit its own poses again, in any order, it keeps the same grid and all the ink that it had.
-- Every contour closes.
-
-**Rounding.** For an accepted stroke whose reach is at least 1e-14, the spacing is at most 4.5e-16 of that reach, and each corner of the rounded nib is within 17 spacings of where `nib.at(pose)` puts it, in x and in y. If its reach is at least 1, the spacing is never more than 1.
-
-**What's accepted.** Here a nib's thickness is its area over twice its radius. A stroke is *ordinary* if its positions and scales are at most a million, and at each pose whose scale isn't 0, the scaled nib's radius and thickness are from a millionth to a million. The unscaled radius may be up to 1e25.
-- `Nib` accepts a convex polygon in either direction, and keeps all its corners in counterclockwise order, if each corner turns by more than rounding could explain. That's judged once the corners are on a grid.
-- A still stroke is accepted if its scale is 0, or the scaled nib is at least 1,024 spacings thick, or its corners pass the check of their area. Its tolerance and pose have to make sense, its reach has to be below 2^52, and its scale and its nib's radius at most 1e25.
-- A still stroke that's accepted returns just `nib.at(pose)`. If that's thinner than 1,024 spacings, and its scale isn't 0, its area is checked on every call.
-- An ordinary stroke with ink is accepted, at any tolerance that makes sense, if it doesn't turn. One that turns is accepted if its tolerance is at least a millionth and its steps are within the default limit.
-- A pose that isn't finite, a negative scale, a tolerance that isn't a finite number above zero, a reach of 2^52 or more, and turns that need more than `max_steps` are always refused. `is_acceptable` in outlines/stroke.stet has the whole rule.
-
-**Borders.** Nothing is proved about what ink a border encloses, or that it has any shapes at all. That's only tested, and so are finding the coarsest grid and counting the crossings. These are proved.
-- A drawing is always refused if its tolerance, least area or unit makes no sense, if its unit is less than the coarsest grid's spacing, or if one of its strokes' outlines would be. `is_acceptable_drawing` in borders/refusals.stet has the whole rule, and a drawing that meets it can only be refused for its crossings.
-- If ordinary strokes each have an outline, putting them in one drawing makes none of them too thin.
-- With a unit, every coordinate is a whole number.
-- A unit isn't too fine if it's at least 1, or at least a billionth of the reach of each stroke with ink. That's for strokes whose reach is at least 1e-14.
-- The arithmetic that rounds one point to a unit gives the nearest whole number, and a half goes up. Measuring the unit in spacings, applying that to each corner, and bending the sides are only tested.
-- The arithmetic of crossings is exact. That covers whether two edges cross and where, which of two such points comes first, which side of an edge one is on, and which point of the grid is nearest to it.
-
-**Panics.** `Nib` and `outline` always end, and have only one panic that isn't ruled out, for a point that's off its grid. That's checked on every call. `nib.at` never panics. A negative `max_steps` is the caller's mistake and does panic, and running out of memory isn't covered.
-
-The proofs take the claims of Stet's standard library as given.
-
-## What's only tested
-- That `nib.at` and the steps between poses put the nib in the right place, and that its radius and thickness are measured rightly.
-- That the check of a still stroke's area is right, that a thicker nib doesn't need it, and that only a nib about as thin as rounding fails it. These are compared with exact arithmetic, for random nibs and poses.
-- That integers land exactly on the grid, which makes the exact outline above that of your own integer nib. The result is compared with a model in integer arithmetic, for random nibs and routes of any size that's accepted.
-- That a turn keeps to the tolerance. No ink is farther than the tolerance from the true mark, no part of the mark is farther from ink, and nothing deeper than that inside one pass of the nib is blank, even a hairline crack. These are compared with a model on random strokes, and the first two also on strokes that slide along a side of the nib.
-- That no point is ever off its grid, at sizes from the smallest floats up to the limit on the reach.
-- That a convex nib is accepted, and kept counterclockwise, even if some corners are too slight or too close together for the proof.
-- That a nib which isn't convex is refused, that so is a moving stroke whose nib rounding would flatten, and which reason each refusal gives.
-- That a border's shapes and contours keep the rules above, including their order and their pinholes. These are compared with a model in integer arithmetic, for random drawings. That no two sides cross is also checked on every call.
-- That a border encloses its strokes' ink to within 3 spacings, is exact for integers once its pinholes are filled, and doesn't depend on the strokes' order or repeats.
-- That merging a part at a time gives just the border that one pass does, and that a stroke's slices fill just what its outline does. Random dense marks are accepted at a low limit on crossings, and large ones are run by test/dense_marks.stet.
-- That seams close, and that wider gaps don't. These are checked on random fills and pairs of rows.
-- That a stroke is never left out of a border for being thin, that a nib 32 spacings wide is never refused for it, how crossings are counted, and which reason each refusal gives.
-- That a border in units keeps the rules on shapes, contours, order and pinholes, that its corners are rounded from those without a unit, that its ink changes only within 0.71 units, that it loses no deeper ink at any least area, and that a unit of 1 leaves an integer border unchanged. These are checked on random drawings. That a unit adds no crossings to the count is tested by examples.
-- That `border` ends, and that no drawing makes it panic. A negative `max_steps` or `max_crossings` is the caller's mistake.
+## Working on the package
+The top of penstroke.stet says what's in each folder, and NOTES.md has the rules that must always hold. `sh .ci/run` proves the claims and runs the tests.
