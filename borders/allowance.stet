@@ -1,5 +1,4 @@
-// Limits the crossings that are held in memory at once, since a tangle can have more than would
-// fit.
+// Limits the crossings that are held at once, since a tangle can have too many for memory.
 
 // How many more crossings may be held.
 pub data Allowance { crossings: Int }

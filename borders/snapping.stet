@@ -47,8 +47,8 @@ pub fn snap_keeping_overlaps(overlay: Overlay, edit allowance: Allowance) -> Mer
   Merged { contours }
 }
 
-// Sides that land on top of each other cancel out as they're found. That's slower, but it's only
-// there that bends can be many, so this needs no allowance and is never refused.
+// Sides that land on top of each other cancel out as they're found. Bends can only be many where
+// that happens, so this needs no allowance, and is never refused.
 fn snap_canceling_overlaps(take overlay: Overlay) -> Merged {
   patches = patches_of(overlay)
   var netting = Netting.new()

@@ -1,5 +1,4 @@
-// Nibs and measures that the tests share with the scripts in test/, which can't import a .tests
-// file.
+// Nibs and measures that the tests share with test/'s scripts, which can't import a .tests file.
 
 import math { tau }
 import random { Rng }
