@@ -246,8 +246,8 @@ fn Overlay.connect(
     if not starts_here { continue }
     @sides[spokes[(at + 1) % spokes.size].0].next = index
     edit side = @sides[index]
-    side.start = stop.rounded(@coarseness)
     side.is_rounded = @coarseness != same_grid or not stop.is_node()
+    side.start = if side.is_rounded { stop.rounded(@coarseness) } else { stop.node }
     side.is_crossing = is_crossing
     if is_crossing { @crossings += 1 }
   }
